@@ -1,0 +1,19 @@
+# Notes
+
+## Open questions
+- SPEC.md doesn't say where a round begins. Here it leaves the workshop and comes back to it, both
+  legs count, and the workshop isn't one of the sixteen stops.
+- SPEC.md doesn't say what's on the bike as it leaves. The dispatcher has to give that as
+  `start_load`, since a guess that was too low would hide an overload. The load is one number, so
+  the command doesn't know which repair is which, beyond the pickups that a delivery waits for.
+- SPEC.md doesn't say what to do with a starting round that isn't valid. Here the command says what's
+  wrong with it, and replaces it with a valid one, which may be slower.
+
+## Rules that must always hold
+1. Every stop appears in the round exactly once.
+2. No delivery comes before a pickup that it waits for.
+3. The bike is never overloaded, and never hands over more than it carries.
+4. A valid starting round is never replaced by a slower one.
+5. The printed loads and travel times are those of the printed round.
+6. The same seed gives the same round, from the vector search and from the plain one.
+7. The dispatcher is told that there's no valid round only if there's none.
