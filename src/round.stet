@@ -1,0 +1,131 @@
+// The rules that a round has to keep, and what it costs to ride.
+import ./job { Job, StopId, max_stops, place_of, workshop }
+
+// Only `ride` makes one of these, so it has been checked against a job.
+pub type Round {
+  pub readonly order: List<StopId>,
+  pub readonly loads: List<Int>,  // The load after each stop.
+  pub readonly time: Int,
+}
+
+pub type Fault =
+  | missing(StopId)
+  | repeated(StopId)
+  | too_early(delivery: StopId, pickup: StopId)
+  | leaves_overloaded
+  | overloaded(StopId)
+  | runs_short(StopId)
+
+spec fn visits_each_stop_once(job: Job, order: [StopId]) -> Bool {
+  order.all(stop => stop < job.stops.size)
+    and every stop in 0..job.stops.size { order.count(visited => visited == stop) == 1 }
+}
+
+spec fn pickups_come_first(job: Job, order: [StopId]) -> Bool {
+  every at in 0..order.size {
+    every pickup in job.stops[order[at]].after { order[..at].has(pickup) }
+  }
+}
+
+pub spec fn load_after(job: Job, visited: [StopId]) -> Int {
+  job.start_load
+    + visited.sum(stop => if stop < job.stops.size { job.stops[stop].change } else { 0 })
+}
+
+spec fn load_always_fits(job: Job, order: [StopId]) -> Bool {
+  every count in 0..=order.size { 0 <= load_after(job, order[..count]) <= job.capacity }
+}
+
+pub spec fn is_valid(job: Job, order: [StopId]) -> Bool {
+  visits_each_stop_once(job, order)
+    and pickups_come_first(job, order)
+    and load_always_fits(job, order)
+}
+
+// The travel time from the workshop to the last of the first `count` stops.
+spec fn time_out(job: Job, order: [StopId], count: Int) -> Int {
+  if count <= 0 or count > order.size or not order.all(stop => stop < job.stops.size) { return 0 }
+  from = if count == 1 { 0 } else { Int(order[count - 2]) + 1 }
+  time_out(job, order, count - 1) + job.times[from][Int(order[count - 1]) + 1]
+}
+
+pub spec fn round_trip_time(job: Job, order: [StopId]) -> Int {
+  last = order.last() else return 0
+  time_out(job, order, order.size)
+    + if last < job.stops.size { job.times[Int(last) + 1][0] } else { 0 }
+}
+
+// The round keeps every rule, and its loads and its time are right.
+pub spec fn is_round_of(job: Job, round: Round) -> Bool {
+  is_valid(job, round.order)
+    and round.time == round_trip_time(job, round.order)
+    and round.loads.size == round.order.size
+    and every at, load in round.loads { load == load_after(job, round.order[..at + 1]) }
+}
+
+fn check_visits(job: Job, order: [StopId]) {
+  require job.has_stops(order)
+  claim succeeds == visits_each_stop_once(job, order)
+
+  for stop in 0..job.stops.size {
+    visits = order.count(visited => visited == stop)
+    if visits == 0 { fail Fault.missing(u8(stop)) }
+    if visits > 1 { fail Fault.repeated(u8(stop)) }
+  }
+}
+
+fn check_pickups(job: Job, order: [StopId]) {
+  require job.has_stops(order)
+  claim succeeds == pickups_come_first(job, order)
+
+  for at, stop in order {
+    for pickup in job.stops[stop].after {
+      if not order[..at].has(pickup) { fail Fault.too_early(stop, pickup) }
+    }
+  }
+}
+
+fn checked_loads(job: Job, order: [StopId]) -> List<Int> {
+  require job.has_stops(order)
+  claim succeeds == load_always_fits(job, order)
+  claim if succeeds {
+    result.size == order.size
+      and every at, load in result { load == load_after(job, order[..at + 1]) }
+  }
+
+  if job.start_load > job.capacity { fail Fault.leaves_overloaded }
+  var loads = List<Int>(), load: Int = job.start_load
+  for stop in order {
+    load += job.stops[stop].change
+    if load > job.capacity { fail Fault.overloaded(stop) }
+    if load < 0 { fail Fault.runs_short(stop) }
+    loads.push(load)
+  }
+
+  loads
+}
+
+fn travel_time(job: Job, order: [StopId]) -> Int {
+  require job.has_stops(order)
+  claim result == round_trip_time(job, order)
+
+  if order.is_empty() { return 0 }
+  var time = 0, place = workshop
+  for stop in order {
+    time += job.times[place][place_of(stop)]
+    place = place_of(stop)
+  }
+
+  time + job.times[place][workshop]
+}
+
+// Visits the stops in this order, and fails with a Fault if that breaks a rule.
+pub fn ride(job: Job, order: [StopId]) -> Round {
+  require job.has_stops(order)
+  claim succeeds == is_valid(job, order)
+  claim if succeeds { result.order == order and is_round_of(job, result) }
+
+  check_visits(job, order)
+  check_pickups(job, order)
+  Round { order, loads: checked_loads(job, order), time: travel_time(job, order) }
+}

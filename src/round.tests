@@ -1,0 +1,48 @@
+import ./job { Stop }
+
+// A tandem goes from Ann to Bo, a wheel is returned to Cy, and a frame is collected from Di.
+fn errands(capacity: job.Amount = 50, start_load: job.Amount = 10) -> Job {
+  Job {
+    capacity,
+    start_load,
+    stops: [
+      Stop { name: "Ann", change: 40 },
+      Stop { name: "Bo", change: -40, after: [0] },
+      Stop { name: "Cy", change: -10 },
+      Stop { name: "Di", change: 15 },
+    ],
+    times: [
+      [0, 1, 2, 3, 4],
+      [10, 0, 20, 30, 40],
+      [100, 200, 0, 300, 400],
+      [1000, 2000, 3000, 0, 4000],
+      [10_000, 20_000, 30_000, 40_000, 0],
+    ],
+  }
+}
+
+test "a round has the load after each stop, and the time there and back" {
+  expect ride(errands(), [0, 1, 2, 3])
+    == Round { order: [0, 1, 2, 3], loads: [50, 10, 0, 15], time: 14_321 }
+  expect ride(errands(), [2, 0, 1, 3]).time == 12_423
+}
+
+test "every stop has to appear once" {
+  expect ride(errands(), [0, 1, 3]) fails :missing(2)
+  expect ride(errands(), [0, 1, 2, 3, 3]) fails :repeated(3)
+  expect ride(errands(), []) fails :missing(0)
+}
+
+test "a delivery waits for its pickup, even if the bike carries enough" {
+  expect ride(errands(100, 50), [1, 0, 2, 3]) fails :too_early(1, 0)
+}
+
+test "the load stays between nothing and the capacity" {
+  expect ride(errands(capacity: 49), [0, 1, 2, 3]) fails :overloaded(0)
+  expect ride(errands(start_load: 9), [0, 1, 2, 3]) fails :runs_short(2)
+  expect ride(errands(start_load: 51), [2, 0, 1, 3]) fails :leaves_overloaded
+}
+
+test "a round with no stops takes no time" {
+  expect ride(Job { capacity: 0, start_load: 0, stops: [], times: [[7]] }, []).time == 0
+}
