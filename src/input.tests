@@ -1,0 +1,74 @@
+const ann = `{"name": "Ann", "pickup": 7}`
+const bo = `{"name": "Bo", "delivery": 5, "after": ["Ann", "Ann"]}`
+
+fn document(first: Str = ann, second: Str = bo, more: Str = "") -> Text {
+  stops = "\"stops\": [{first}, {second}]"
+  `{"capacity": 9, "start_load": 1, "times": [[0, 1, 2], [3, 0, 4], [5, 6, 0]], `
+    + stops
+    + more
+    + "}"
+}
+
+fn refusal(source: Str) -> Text {
+  _ = read(source) catch e { return e.message }
+  "accepted"
+}
+
+test "a job is read, and starts in the listed order" {
+  request = read(document())
+  expect request.start == [0, 1]
+  expect request.job == Job {
+    capacity: 9,
+    start_load: 1,
+    stops: [Stop { name: "Ann", change: 7 }, Stop { name: "Bo", change: -5, after: [0] }],
+    times: [[0, 1, 2], [3, 0, 4], [5, 6, 0]],
+  }
+}
+
+test "a starting round is read as it's given, valid or not" {
+  expect read(document(more: `, "round": ["Bo", "Ann", "Bo"]`)).start == [1, 0, 1]
+  expect read(document(more: `, "round": []`)).start == []
+  expect refusal(document(more: `, "round": ["Cy"]`)) == "`round` names \"Cy\", which isn't a stop"
+}
+
+test "a stop has its own name, and is a pickup or a delivery" {
+  expect refusal(document(second: ann)) == `more than one stop is named "Ann"`
+  expect refusal(document(`{"name": " ", "pickup": 1}`)) == "a stop's name is blank"
+  expect refusal(document(each(`{"name": "Ann"}`, `{"name": "Ann", "pickup": 1, "delivery": 1}`)))
+    == `"Ann" needs either a pickup or a delivery`
+}
+
+test "only a delivery waits, and only for a pickup" {
+  expect refusal(document(second: `{"name": "Bo", "pickup": 1, "after": ["Ann"]}`))
+    == "\"Bo\" is a pickup, and only a delivery can have `after`"
+  expect refusal(document(`{"name": "Ann", "delivery": 1}`))
+    == "`after` in \"Bo\" names \"Ann\", which isn't a pickup"
+  expect refusal(document(`{"name": "Al", "pickup": 1}`))
+    == "`after` in \"Bo\" names \"Ann\", which isn't a stop"
+}
+
+test "the table of times has a row and a column for each place" {
+  expect refusal(document().replace(", [5, 6, 0]", each("", ", [5, 6]", ", [5, 6, 0, 1]")))
+    == "`times` has to be 3 by 3: the workshop, and then each stop"
+}
+
+test "a size is a whole number in range" {
+  size = each("-1", "1.5", "100000000000000001")
+  expect refusal(document().replace("7", size)).contains("stops[0].pickup")
+}
+
+test "a misspelled field isn't skipped" {
+  expect refusal(document().replace("after", "afer")).contains("afer")
+}
+
+test "a seventeenth stop is refused" {
+  expect refusal(document(second: List.filled(16, bo).join(", ")))
+    == "there are 17 stops, and a round has at most 16"
+}
+
+test "damaged input is read or refused, with no panic" (position: u16, new_byte: u8?) {
+  var source = document(more: `, "round": ["Ann", "Bo"]`).into_bytes()
+  at = Int(position) % source.size
+  if new_byte is some(byte) { source[at] = byte } else { source.truncate(at) }
+  _ = read(source) catch _ { return }
+}
