@@ -2,12 +2,13 @@ import cli
 import io
 import system
 import ./input
+import ./planner
 import ./report
-import ./round
 
 // Improves a round of up to sixteen pickups and deliveries, and prints the load after every stop.
 data Options {
   file: cli.File?,  // the job, as JSON; standard input if it's left out
+  seed: u64 = 1,    // the same seed gives the same round
 }
 
 Options is cli.Cli { file as "FILE" }
@@ -28,11 +29,12 @@ fn main() -> u8 {
 
   request = input.read(source) catch e { return report_error(exit_bad_input, e.message) }
   job = request.job
-  start = round.ride(job, request.start) catch fault {
-    return report_error(exit_no_round, report.describe(job, fault))
+  plan = planner.plan(job, request.start, options.seed) catch e {
+    reason = report.describe(job, e.fault)
+    return report_error(exit_no_round, "no round is valid. In the starting one, {reason}")
   }
 
-  io.write_stdout(report.round_table(job, start)) catch e {
+  io.write_stdout(report.plan_text(job, plan)) catch e {
     return report_error(exit_output_lost, "the output is incomplete: {e}")
   }
 

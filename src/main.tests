@@ -20,7 +20,9 @@ test "prints the load after every stop, from a file or standard input" with scen
     2  Bo             -40    10
     3  Cy             -10     0
     4  Di             +15    15
+
     Travel time: 41
+    Starting round: 41
 
     """
   with_tool(() => {
@@ -29,7 +31,7 @@ test "prints the load after every stop, from a file or standard input" with scen
   })
 }
 
-test "says what's wrong with a starting round" with scenarios {
+test "replaces a starting round that isn't valid, and says why" with scenarios {
   (names, reason) = each(
     (`"Ann", "Bo", "Cy"`, `"Di" is missing`),
     (`"Ann", "Ann", "Bo", "Cy", "Di"`, `"Ann" appears more than once`),
@@ -37,8 +39,21 @@ test "says what's wrong with a starting round" with scenarios {
     (`"Di", "Ann", "Bo", "Cy"`, `the bike is overloaded at "Ann"`),
   )
   with_tool(() => {
-    expect run_command("", input: starting_with(names))
-      == CommandResult { exit_code: 1, stderr: "shuffler: {reason}\n" }
+    run = run_command("", input: starting_with(names))
+    expect run.exit_code == 0 and run.stdout.ends_with("Starting round: not valid, as {reason}\n")
+  })
+}
+
+test "exits with 1 if no round is valid" with scenarios {
+  (given, changed, reason) = each(
+    (`"capacity": 50`, `"capacity": 39`, `the bike is overloaded at "Ann"`),
+    (`"capacity": 50`, `"capacity": 9`, "the bike is overloaded as it leaves the workshop"),
+    (`"delivery": 10`, `"delivery": 26`, `the bike carries too little for "Cy"`),
+  )
+  stderr = "shuffler: no round is valid. In the starting one, {reason}\n"
+  with_tool(() => {
+    expect run_command("", input: morning.replace(given, changed))
+      == CommandResult { exit_code: 1, stderr }
   })
 }
 

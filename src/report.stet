@@ -2,6 +2,7 @@
 import json
 import unicode
 import ./job { Job, StopId }
+import ./planner { Plan }
 import ./round { Fault, Round }
 
 fn signed(change: Int) -> Text {
@@ -9,7 +10,7 @@ fn signed(change: Int) -> Text {
 }
 
 // Has a line for each stop, with the load that the bike leaves it with.
-pub fn round_table(job: Job, round: Round) -> Text {
+fn round_table(job: Job, round: Round) -> Text {
   var rows: List<List<Text>> = [
     ["#", "Stop", "Change", "Load"],
     ["0", "(workshop)", "", "{job.start_load}"],
@@ -19,7 +20,7 @@ pub fn round_table(job: Job, round: Round) -> Text {
     rows.push(["{at + 1}", stop.name, signed(stop.change), "{round.loads[at]}"])
   }
 
-  unicode.format_table(rows, [:right, :left, :right, :right]) + "Travel time: {round.time}\n"
+  unicode.format_table(rows, [:right, :left, :right, :right])
 }
 
 fn name(job: Job, stop: StopId) -> Text { json.quote(job.stops[stop].name) }
@@ -33,4 +34,13 @@ pub fn describe(job: Job, fault: Fault) -> Text {
     :overloaded(stop) => "the bike is overloaded at {name(job, stop)}"
     :runs_short(stop) => "the bike carries too little for {name(job, stop)}"
   }
+}
+
+pub fn plan_text(job: Job, plan: Plan) -> Text {
+  start = match plan.start {
+    :took(time) => "{time}"
+    :broke(fault) => "not valid, as {describe(job, fault)}"
+  }
+
+  round_table(job, plan.best) + "\nTravel time: {plan.best.time}\nStarting round: {start}\n"
 }

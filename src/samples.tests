@@ -1,0 +1,70 @@
+// Generated jobs, and a slow way to list their valid rounds, for the other tests.
+import random { Rng }
+import ./job { Amount, Job, Stop, StopId }
+import ./round
+
+pub table Scale | largest: Amount {
+  tiny          | 3  // Ties, and loads that only just fit, are common.
+  kilograms     | 120
+  grams         | 120_000
+  huge          | 100_000_000_000_000_000
+}
+
+// Returns a job that has a valid round. Its capacity is just enough for one random order, or a
+// little more, and its deliveries wait for some of the pickups that precede them in that order.
+pub fn feasible_job(edit rng: Rng, size: Size, scale: Scale) -> Job {
+  var stops = List.filled_by(size, id => Stop { name: "stop {id}", change: 0 })
+  var order: List<StopId> = List.filled_by(size, id => u8(id))
+  rng.shuffle(edit order)
+
+  start_load = rng.between(0, scale.largest)
+  pair_chance = [0.0, 0.1, 0.3, 1.0][rng.below(4)]
+  var load = start_load, peak = start_load, pickups = List<StopId>()
+  for id in order {
+    next_load = rng.between(0, scale.largest)
+    stops[id].change = next_load - load
+    if next_load >= load {
+      pickups.push(id)
+    } else {
+      for pickup in pickups {
+        if rng.chance(pair_chance) { stops[id].after.push(pickup) }
+      }
+    }
+
+    load = next_load
+    peak = max(peak, load)
+  }
+
+  longest = Scale.all[rng.below(Scale.all.size)].largest
+  times: List<List<Amount>> =
+    List.filled_by(size + 1, _ => List.filled_by(size + 1, _ => rng.between(0, longest)))
+  capacity = if rng.chance(0.5) { peak } else { rng.between(peak, scale.largest) }
+  Job { capacity, start_load, stops, times }
+}
+
+// Returns a job whose capacity and starting load may leave it no valid round.
+pub fn any_job(edit rng: Rng, size: Size, scale: Scale) -> Job {
+  job = feasible_job(edit rng, size, scale)
+  Job {
+    ..job,
+    capacity: rng.between(job.capacity * 3 / 4, job.capacity),
+    start_load: rng.between(job.start_load * 3 / 4, job.start_load),
+  }
+}
+
+pub fn is_valid(job: Job, order: [StopId]) -> Bool {
+  _ = round.ride(job, order) catch _ { return false }
+  true
+}
+
+// Tries every order, so the job has to be small.
+pub fn valid_orders(job: Job) -> List<List<StopId>> {
+  var orders: List<List<StopId>> = [[]]
+  for _ in job.stops {
+    orders = orders.flat_map(order => {
+      job.listed_order().filter(stop => not order.has(stop)).map(stop => order + [stop])
+    })
+  }
+
+  orders.filter(order => is_valid(job, order))
+}
