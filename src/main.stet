@@ -1,14 +1,16 @@
 import cli
 import io
 import system
+import ./effort
 import ./input
 import ./planner
 import ./report
 
 // Improves a round of up to sixteen pickups and deliveries, and prints the load after every stop.
 data Options {
-  file: cli.File?,  // the job, as JSON; standard input if it's left out
-  seed: u64 = 1,    // the same seed gives the same round
+  file: cli.File?,                     // the job, as JSON; standard input if it's left out
+  seed: u64 = 1,                       // the same seed gives the same round
+  tries: Size = effort.default_tries,  // how many times to shake the round and improve it again
 }
 
 Options is cli.Cli { file as "FILE" }
@@ -29,7 +31,8 @@ fn main() -> u8 {
 
   request = input.read(source) catch e { return report_error(exit_bad_input, e.message) }
   job = request.job
-  plan = planner.plan(job, request.start, options.seed) catch e {
+  settings = planner.Settings { seed: options.seed, tries: options.tries }
+  plan = planner.plan(job, request.start, settings) catch e {
     reason = report.describe(job, e.fault)
     return report_error(exit_no_round, "no round is valid. In the starting one, {reason}")
   }

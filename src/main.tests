@@ -12,16 +12,16 @@ fn starting_with(names: Str) -> Text {
   morning.replace(`"stops"`, "\"round\": [{names}], \"stops\"")
 }
 
-test "prints the load after every stop, from a file or standard input" with scenarios {
+test "prints the best round and its loads, from a file or standard input" with scenarios {
   stdout = """
     #  Stop        Change  Load
     0  (workshop)            10
-    1  Ann            +40    50
-    2  Bo             -40    10
-    3  Cy             -10     0
+    1  Cy             -10     0
+    2  Ann            +40    40
+    3  Bo             -40     0
     4  Di             +15    15
 
-    Travel time: 41
+    Travel time: 31
     Starting round: 41
 
     """

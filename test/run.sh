@@ -20,7 +20,7 @@ expect_text() {
 
 cp "$(dirname "$0")/../examples/morning.json" .
 expect_exit 0 "$PROGRAM" morning.json
-expect_text out 'Travel time: 41'
+expect_text out 'Travel time: 31'
 
 expect_exit 2 "$PROGRAM" missing
 expect_text err 'no such file or folder'
