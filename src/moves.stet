@@ -1,7 +1,7 @@
 // Every reversal and relocation of a round's stops, as a sixteen-byte shuffle.
-import ./job { max_stops }
+import ./job { StopId, max_stops }
 
-pub type Lane = u8 where it < max_stops
+pub type Lane = StopId
 
 // A round's stops, or the positions that a shuffle takes them from. The lanes past the end of a
 // shorter round hold their own numbers, and no move disturbs them.
