@@ -1,3 +1,4 @@
+import ./round
 import ./samples { Scale }
 
 test "there's no builder only if no order is valid" (seed: u32, size: u8, scale: Scale) {
@@ -10,7 +11,9 @@ test "a built order is valid" (seed: u32, size: u8, scale: Scale) {
   var rng = random.new(seed)
   job = samples.feasible_job(edit rng, size % 17, scale)
   builder = for_job(job) else panic("the job has a valid round")
-  for _ in 0..10 { expect samples.is_valid(job, builder.random_order(edit rng)) }
+  for _ in 0..10 {
+    expect round.keeps_rules(job, builder.random_order(edit rng))
+  }
 }
 
 test "every valid order comes up" {

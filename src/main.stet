@@ -8,9 +8,10 @@ import ./report
 
 // Improves a round of up to sixteen pickups and deliveries, and prints the load after every stop.
 data Options {
-  file: cli.File?,                     // the job, as JSON; standard input if it's left out
-  seed: u64 = 1,                       // the same seed gives the same round
+  file: cli.File?,  // the job, as JSON; standard input if it's left out
+  seed: u64 = 1,  // the same seed gives the same round
   tries: Size = effort.default_tries,  // how many times to shake the round and improve it again
+  plain: Bool,  // use the plain search, which is slower and finds the same round
 }
 
 Options is cli.Cli { file as "FILE" }
@@ -31,7 +32,7 @@ fn main() -> u8 {
 
   request = input.read(source) catch e { return report_error(exit_bad_input, e.message) }
   job = request.job
-  settings = planner.Settings { seed: options.seed, tries: options.tries }
+  settings = planner.Settings { seed: options.seed, tries: options.tries, is_plain: options.plain }
   plan = planner.plan(job, request.start, settings) catch e {
     reason = report.describe(job, e.fault)
     return report_error(exit_no_round, "no round is valid. In the starting one, {reason}")

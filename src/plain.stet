@@ -63,8 +63,10 @@ fn shake(job: Job, moves: [Move], start: [StopId], edit rng: Rng) -> List<StopId
   order
 }
 
-// Returns the quickest order that it finds. `start` has to be valid, and `builder` the job's.
+// Returns the quickest order that it finds. `builder` has to be the job's.
 pub fn search(job: Job, builder: Builder, start: [StopId], seed: u64, tries: Size) -> List<StopId> {
+  require round.keeps_rules(job, start)
+
   moves = all_moves(start.size)
   if moves.is_empty() { return start }
 

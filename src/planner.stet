@@ -1,11 +1,12 @@
 // Turns the dispatcher's starting round into the round to ride.
 import random
 import ./builder { Builder }
+import ./fast
 import ./job { Job, StopId }
 import ./plain
 import ./round { Fault, Round, is_round_of, is_valid, ride, round_trip_time }
 
-pub data Settings { seed: u64, tries: Size }
+pub data Settings { seed: u64, tries: Size, is_plain: Bool = false }
 
 // What the dispatcher's own round came to.
 pub type Start = took(Int) | broke(Fault)
@@ -25,7 +26,13 @@ fn checked(job: Job, order: [StopId]) -> Round {
 fn search(job: Job, builder: Builder, start: [StopId], settings: Settings) -> Round {
   claim is_round_of(job, result)
 
-  checked(job, plain.search(job, builder, start, settings.seed, settings.tries))
+  order = if settings.is_plain {
+    plain.search(job, builder, start, settings.seed, settings.tries)
+  } else {
+    fast.search(job, builder, start, settings.seed, settings.tries)
+  }
+
+  checked(job, order)
 }
 
 pub fn plan(job: Job, start: [StopId], settings: Settings) -> Plan {

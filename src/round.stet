@@ -129,3 +129,11 @@ pub fn ride(job: Job, order: [StopId]) -> Round {
   check_pickups(job, order)
   Round { order, loads: checked_loads(job, order), time: travel_time(job, order) }
 }
+
+pub fn keeps_rules(job: Job, order: [StopId]) -> Bool {
+  claim result == is_valid(job, order)
+
+  if not job.has_stops(order) { return false }
+  _ = ride(job, order) catch _ { return false }
+  true
+}

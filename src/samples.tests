@@ -52,11 +52,6 @@ pub fn any_job(edit rng: Rng, size: Size, scale: Scale) -> Job {
   }
 }
 
-pub fn is_valid(job: Job, order: [StopId]) -> Bool {
-  _ = round.ride(job, order) catch _ { return false }
-  true
-}
-
 // Tries every order, so the job has to be small.
 pub fn valid_orders(job: Job) -> List<List<StopId>> {
   var orders: List<List<StopId>> = [[]]
@@ -66,5 +61,5 @@ pub fn valid_orders(job: Job) -> List<List<StopId>> {
     })
   }
 
-  orders.filter(order => is_valid(job, order))
+  orders.filter(order => round.keeps_rules(job, order))
 }

@@ -21,13 +21,13 @@ fn screened(job: Job, seed: u32) -> List<(List<Lane>, Bool)> {
 test "a valid move always passes" (seed: u32, size: u8, scale: Scale) {
   var rng = random.new(seed)
   job = samples.feasible_job(edit rng, size % 17, scale)
-  for (order, passes) in screened(job, seed) { expect passes or not samples.is_valid(job, order) }
+  for (order, passes) in screened(job, seed) { expect passes or not round.keeps_rules(job, order) }
 }
 
 test "with a capacity below 128, only valid moves pass" (seed: u32, size: u8) {
   var rng = random.new(seed)
   job = samples.feasible_job(edit rng, size % 17, each(Scale.tiny, Scale.kilograms))
-  for (order, passes) in screened(job, seed) { expect passes == samples.is_valid(job, order) }
+  for (order, passes) in screened(job, seed) { expect passes == round.keeps_rules(job, order) }
 }
 
 test "with scaled loads, few invalid moves pass" {
@@ -35,7 +35,7 @@ test "with scaled loads, few invalid moves pass" {
   for seed in 0..20 {
     job = samples.feasible_job(edit rng, 16, :grams)
     for (order, passes) in screened(job, u32(seed)) {
-      if samples.is_valid(job, order) { continue }
+      if round.keeps_rules(job, order) { continue }
       invalid += 1
       let_through += Int(passes)
     }
