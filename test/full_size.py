@@ -1,0 +1,142 @@
+#!/usr/bin/env python3
+"""Runs the built program on rounds of sixteen stops, and checks what it prints from scratch.
+
+The Stet tests run vector code a lane at a time, so this is what tries the real instructions. Give a
+number as the argument to try that many jobs of each kind.
+"""
+import json
+import math
+import os
+import random
+import subprocess
+import sys
+
+STOPS = 16
+LARGEST = 10**17
+
+
+def street_times(rng):
+    points = [(rng.randrange(900), rng.randrange(900)) for _ in range(STOPS + 1)]
+    return [[round(math.dist(a, b)) + rng.randrange(60) for b in points] for a in points]
+
+
+def random_times(rng, longest):
+    return [[rng.randint(0, longest) for _ in range(STOPS + 1)] for _ in range(STOPS + 1)]
+
+
+def couriered(rng, pairs, largest):
+    stops = []
+    for n in range(pairs):
+        size = rng.randint(largest // 5, largest)
+        stops.append({"name": f"p{n}", "pickup": size})
+        stops.append({"name": f"d{n}", "delivery": size, "after": [f"p{n}"]})
+    return stops
+
+
+def job_of(capacity, start_load, stops, times):
+    return {"capacity": capacity, "start_load": start_load, "stops": stops, "times": times}
+
+
+def eight_pairs(rng):
+    return job_of(100, 0, couriered(rng, 8, 60), street_times(rng))
+
+
+def workshop_day_in_grams(rng):
+    returns = [{"name": f"r{n}", "delivery": rng.randint(3000, 18000)} for n in range(4)]
+    collections = [{"name": f"c{n}", "pickup": rng.randint(3000, 15000)} for n in range(4)]
+    stops = couriered(rng, 4, 40000) + collections + returns
+    return job_of(75000, sum(stop["delivery"] for stop in returns), stops, street_times(rng))
+
+
+def every_delivery_waits_for_every_pickup(rng):
+    names = [f"p{n}" for n in range(8)]
+    stops = [{"name": f"d{n}", "delivery": 1, "after": names} for n in range(8)]
+    return job_of(8, 0, stops + [{"name": name, "pickup": 1} for name in names], street_times(rng))
+
+
+def largest_numbers(rng):
+    return job_of(LARGEST, 0, couriered(rng, 8, LARGEST), random_times(rng, LARGEST))
+
+
+def no_constraints(rng):
+    stops = [{"name": f"c{n}", "pickup": 1} for n in range(STOPS)]
+    return job_of(STOPS, 0, stops, random_times(rng, 500))
+
+
+def change(stop):
+    return stop.get("pickup", 0) - stop.get("delivery", 0)
+
+
+def ride(job, order):
+    """Returns the loads and the time of a list of names, or None if it breaks a rule."""
+    names = [stop["name"] for stop in job["stops"]]
+    if sorted(order) != sorted(names):
+        return None
+    loads = [job["start_load"]]
+    for at, name in enumerate(order):
+        stop = job["stops"][names.index(name)]
+        loads.append(loads[-1] + change(stop))
+        if not set(stop.get("after", [])) <= set(order[:at]):
+            return None
+    if min(loads) < 0 or max(loads) > job["capacity"]:
+        return None
+    places = [0] + [names.index(name) + 1 for name in order] + [0]
+    return loads, sum(job["times"][a][b] for a, b in zip(places, places[1:]))
+
+
+def quickest_time(job):
+    """Solves the job exactly, by the quickest way to end at each stop of each set of stops."""
+    stops, times = job["stops"], job["times"]
+    bits = {stop["name"]: 1 << n for n, stop in enumerate(stops)}
+    waits = [sum(bits[name] for name in stop.get("after", [])) for stop in stops]
+    changes = [change(stop) for stop in stops]
+    layer = {(0, job["start_load"]): {0: 0}}
+    for _ in stops:
+        following = {}
+        for (visited, load), ends in layer.items():
+            for n in range(STOPS):
+                next_load = load + changes[n]
+                if visited >> n & 1 or waits[n] & ~visited or not 0 <= next_load <= job["capacity"]:
+                    continue
+                time = min(time + times[end][n + 1] for end, time in ends.items())
+                following.setdefault((visited | 1 << n, next_load), {})[n + 1] = time
+        layer = following
+    return min(time + times[end][0] for ends in layer.values() for end, time in ends.items())
+
+
+def run(job, *arguments):
+    command = [os.environ["PROGRAM"], *arguments]
+    return subprocess.check_output(command, input=json.dumps(job), text=True)
+
+
+def read_round(job, output):
+    """Checks the printed round, and returns its names and its time."""
+    lines = output.splitlines()
+    rows = [line.split() for line in lines[1 : STOPS + 2]]
+    order = [row[1] for row in rows[1:]]
+    time = int(lines[-2].removeprefix("Travel time: "))
+    assert ride(job, order) == ([int(row[-1]) for row in rows], time), (job, output)
+    return order, time
+
+
+def check(job, seed):
+    for tries in ("0", "1", "3", "100"):
+        arguments = ("--seed", str(seed), "--tries", tries)
+        output = run(job, *arguments)
+        read_round(job, output)
+        assert output == run(job, *arguments, "--plain"), (job, arguments)
+
+    order, time = read_round(job, run(job, "--seed", str(seed)))
+    assert time == quickest_time(job), (job, seed)
+    assert read_round(job, run({**job, "round": order}, "--seed", "99")) == (order, time), job
+
+
+for kind in (
+    eight_pairs,
+    workshop_day_in_grams,
+    every_delivery_waits_for_every_pickup,
+    largest_numbers,
+    no_constraints,
+):
+    for seed in range(int(sys.argv[1]) if len(sys.argv) > 1 else 3):
+        check(kind(random.Random(seed)), seed)
