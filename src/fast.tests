@@ -37,3 +37,18 @@ test "a seed gives the plain search's round" (seed: u32, size: u8, scale: Scale,
 test "a seed gives the plain search's round, past a restart" {
   expect_same_round(random_case(each(u32(1), 2), 16, each(Scale.all)), 7, 40)
 }
+
+// This job has two valid rounds, and no single move leads from one to the other.
+test "a restart reaches a round that no valid move can" {
+  var stops = [2, -7, 9, -4, 2].map(change => job.Stop { name: "any", change })
+  stops[3].after = [2]
+  var times: List<List<Amount>> = List.filled(6, [1, 1, 1, 1, 1, 1])
+  times[workshop][place_of(0)] = 50
+  job = Job { capacity: 9, start_load: 5, stops, times }
+  builder = builder.for_job(job) else panic("the job has a valid round")
+  case = Case { job, builder, start: job.listed_order() }
+  seed = u64(each(0..10))
+  expect search(job, builder, case.start, seed, tries_per_restart - 1) == case.start
+  expect search(job, builder, case.start, seed, effort.default_tries) == [4, 1, 2, 3, 0]
+  expect_same_round(case, seed, tries_per_restart)
+}
