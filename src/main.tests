@@ -61,6 +61,8 @@ test "a name can't put control characters on the terminal" with scenarios {
   with_tool(() => {
     run = run_command("", input: morning.replace("Di", `D\u001b\ni`))
     expect run.stdout.contains("D\u{fffd}\u{fffd}i")
+    faulty = run_command("", input: starting_with("").replace("Ann", `A\u009b\u202en`))
+    expect faulty.stdout.ends_with("as \"A\u{fffd}\u{fffd}n\" is missing\n")
   })
 }
 

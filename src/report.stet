@@ -1,5 +1,6 @@
 // Words a round, or what's wrong with one, for the dispatcher.
 import json
+import printf
 import unicode
 import ./job { Job, StopId }
 import ./planner { Plan }
@@ -23,7 +24,9 @@ fn round_table(job: Job, round: Round) -> Text {
   unicode.format_table(rows, [:right, :left, :right, :right])
 }
 
-fn name(job: Job, stop: StopId) -> Text { json.quote(job.stops[stop].name) }
+fn name(job: Job, stop: StopId) -> Text {
+  json.quote(printf.replace_control_chars(job.stops[stop].name))
+}
 
 pub fn describe(job: Job, fault: Fault) -> Text {
   match fault {
