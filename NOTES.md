@@ -17,3 +17,15 @@
 5. The printed loads and travel times are those of the printed round.
 6. The same seed gives the same round, from the vector search and from the plain one.
 7. The dispatcher is told that there's no valid round only if there's none.
+
+## Other rules
+- A valid starting round is kept as it is, unless a round is strictly quicker.
+- A starting round that leaves out or repeats a stop is replaced like any other invalid one, but a
+  name that isn't a stop's is an error.
+- A stop that both returns and collects a repair is given as two stops, with no time between them.
+- The bike may come back to the workshop with a load.
+- A job with no stops has an empty round, which takes no time. The time from a place to itself never
+  counts.
+- Names are compared exactly, and can't be blank. Control characters in them print as U+FFFD.
+- A field that the job format doesn't have is an error, so that a misspelled `after` can't be missed.
+- With `--tries 0`, the starting round is still improved until no single move helps.
