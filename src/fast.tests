@@ -38,6 +38,13 @@ test "a seed gives the plain search's round, past a restart" {
   expect_same_round(random_case(each(u32(1), 2), 16, each(Scale.all)), 7, 40)
 }
 
+test "a seed gives the plain search's round, on a workshop's job" (seed: u32, is_in_grams: Bool) {
+  var rng = random.new(seed)
+  job = samples.workshop_job(edit rng, 16, kilogram: if is_in_grams { 1000 } else { 1 })
+  builder = builder.for_job(job) else panic("the job has a valid round")
+  expect_same_round(Case { start: builder.random_order(edit rng), job, builder }, seed, 1)
+}
+
 // This job has two valid rounds, and no single move leads from one to the other.
 test "a restart reaches a round that no valid move can" {
   var stops = [2, -7, 9, -4, 2].map(change => job.Stop { name: "any", change })

@@ -52,6 +52,36 @@ pub fn any_job(edit rng: Rng, size: Size, scale: Scale) -> Job {
   }
 }
 
+// Returns a job like a workshop's own: repairs to return, to collect and to carry between two
+// stops, on a bike with little room to spare, with times that follow a map. `kilogram` and `second`
+// are those in the job's units.
+pub fn workshop_job(edit rng: Rng, size: Size, kilogram: Int = 1, second: Int = 1) -> Job {
+  var stops = List<Stop>(), start_load = 0, end_load = 0, largest = 0
+  pairs = rng.between(0, size / 2)
+  while stops.size < size {
+    change = rng.between(3 * kilogram, 22 * kilogram)
+    if stops.size < 2 * pairs {
+      stops.push(Stop { name: "pickup", change })
+      stops.push(Stop { name: "drop", change: -change, after: [u8(stops.size - 1)] })
+      largest = max(largest, change)
+    } else if rng.chance(0.5) {
+      stops.push(Stop { name: "return", change: -change })
+      start_load += change
+    } else {
+      stops.push(Stop { name: "collect", change })
+      end_load += change
+    }
+  }
+
+  places = List.filled_by(size + 1, _ => (rng.below(850 * second), rng.below(850 * second)))
+  times: List<List<Amount>> = places.map(from => {
+    places.map(to => (from.0 - to.0).abs() + (from.1 - to.1).abs() + rng.below(100 * second))
+  })
+
+  capacity = max(max(start_load, end_load), largest) + rng.between(0, 20 * kilogram)
+  Job { capacity, start_load, stops, times }
+}
+
 // Tries every order, so the job has to be small.
 pub fn valid_orders(job: Job) -> List<List<StopId>> {
   var orders: List<List<StopId>> = [[]]

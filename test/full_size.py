@@ -11,6 +11,8 @@ import random
 import subprocess
 import sys
 
+import workshop
+
 STOPS = 16
 LARGEST = 10**17
 
@@ -137,6 +139,7 @@ for kind in (
     every_delivery_waits_for_every_pickup,
     largest_numbers,
     no_constraints,
+    workshop.full_round,
 ):
     for seed in range(int(sys.argv[1]) if len(sys.argv) > 1 else 3):
         check(kind(random.Random(seed)), seed)
