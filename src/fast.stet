@@ -1,9 +1,10 @@
 // The search, on a round that's held in one vector. It gives the same round as the plain one.
 import masks
 import random { Rng }
-import ./builder { Builder, set_of }
+import ./builder { set_of }
 import ./effort { draws_per_shake, moves_per_shake, tries_per_restart }
 import ./job { Amount, Change, Job, StopId, max_stops, place_of, workshop }
+import ./lazy_builder
 import ./moves { Cut, Move, Row, row_of, shuffled }
 import ./plain
 import ./round
@@ -179,13 +180,23 @@ simd fn Searcher.shake(self, start: Row, edit rng: Rng) -> Row {
   stops
 }
 
-// Returns the quickest order that it finds. `builder` has to be the job's.
-pub fn search(job: Job, builder: Builder, start: [StopId], seed: u64, tries: Size) -> List<StopId> {
+// Returns a valid order to start from, or none if the job has none.
+pub fn first_order(job: Job, seed: u64) -> List<StopId>? {
+  tested claim same as plain.first_order
+
+  var builder = try lazy_builder.for_job(job)
+  var rng = random.new(seed)
+  builder.random_order(edit rng)
+}
+
+// Returns the quickest order that it finds.
+pub fn search(job: Job, start: [StopId], seed: u64, tries: Size) -> List<StopId> {
   require round.keeps_rules(job, start)
   tested claim same as plain.search
 
   if start.size < 2 { return start }
   searcher = Searcher(job)
+  var builder = lazy_builder.for_job(job) else panic("the starting round is valid")
   var rng = random.new(seed), current = searcher.descend(row_of(start))
   var best = current
   for number in 1..=tries {

@@ -1,12 +1,12 @@
 import ./samples { Scale }
 
-data Case { job: Job, builder: Builder, start: List<StopId> }
+data Case { job: Job, start: List<StopId> }
 
 fn random_case(seed: u32, size: Size, scale: Scale) -> Case {
   var rng = random.new(seed)
   job = samples.feasible_job(edit rng, size, scale)
   builder = builder.for_job(job) else panic("the job has a valid round")
-  Case { start: builder.random_order(edit rng), job, builder }
+  Case { start: builder.random_order(edit rng), job }
 }
 
 test "a move's time is that of the whole round that it gives" (seed: u32, size: u8, scale: Scale) {
@@ -25,8 +25,14 @@ test "a move's time is that of the whole round that it gives" (seed: u32, size: 
 }
 
 fn expect_same_round(case: Case, seed: u64, tries: Size) {
-  expect search(case.job, case.builder, case.start, seed, tries)
-    == plain.search(case.job, case.builder, case.start, seed, tries)
+  expect search(case.job, case.start, seed, tries)
+    == plain.search(case.job, case.start, seed, tries)
+}
+
+test "a seed gives the plain first order" (seed: u32, size: u8, scale: Scale) {
+  var rng = random.new(seed)
+  job = samples.any_job(edit rng, size % 13, scale)
+  expect first_order(job, seed) == plain.first_order(job, seed)
 }
 
 // With only a few tries, the result still depends on every step that was taken.
@@ -42,7 +48,7 @@ test "a seed gives the plain search's round, on a workshop's job" (seed: u32, is
   var rng = random.new(seed)
   job = samples.workshop_job(edit rng, 16, kilogram: if is_in_grams { 1000 } else { 1 })
   builder = builder.for_job(job) else panic("the job has a valid round")
-  expect_same_round(Case { start: builder.random_order(edit rng), job, builder }, seed, 1)
+  expect_same_round(Case { start: builder.random_order(edit rng), job }, seed, 1)
 }
 
 // This job has two valid rounds, and no single move leads from one to the other.
@@ -52,10 +58,9 @@ test "a restart reaches a round that no valid move can" {
   var times: List<List<Amount>> = List.filled(6, [1, 1, 1, 1, 1, 1])
   times[workshop][place_of(0)] = 50
   job = Job { capacity: 9, start_load: 5, stops, times }
-  builder = builder.for_job(job) else panic("the job has a valid round")
-  case = Case { job, builder, start: job.listed_order() }
+  case = Case { job, start: job.listed_order() }
   seed = u64(each(0..10))
-  expect search(job, builder, case.start, seed, tries_per_restart - 1) == case.start
-  expect search(job, builder, case.start, seed, effort.default_tries) == [4, 1, 2, 3, 0]
+  expect search(job, case.start, seed, tries_per_restart - 1) == case.start
+  expect search(job, case.start, seed, effort.default_tries) == [4, 1, 2, 3, 0]
   expect_same_round(case, seed, tries_per_restart)
 }

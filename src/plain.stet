@@ -1,6 +1,6 @@
 // The search, written the slow and obvious way. It defines the round that each seed gives.
 import random { Rng }
-import ./builder { Builder }
+import ./builder
 import ./effort { draws_per_shake, moves_per_shake, tries_per_restart }
 import ./job { Job, StopId }
 import ./round
@@ -63,13 +63,20 @@ fn shake(job: Job, moves: [Move], start: [StopId], edit rng: Rng) -> List<StopId
   order
 }
 
-// Returns the quickest order that it finds. `builder` has to be the job's.
-pub fn search(job: Job, builder: Builder, start: [StopId], seed: u64, tries: Size) -> List<StopId> {
+// Returns a valid order to start from, or none if the job has none.
+pub fn first_order(job: Job, seed: u64) -> List<StopId>? {
+  var rng = random.new(seed)
+  (try builder.for_job(job)).random_order(edit rng)
+}
+
+// Returns the quickest order that it finds.
+pub fn search(job: Job, start: [StopId], seed: u64, tries: Size) -> List<StopId> {
   require round.keeps_rules(job, start)
 
   moves = all_moves(start.size)
   if moves.is_empty() { return start }
 
+  builder = builder.for_job(job) else panic("the starting round is valid")
   var rng = random.new(seed), current = descend(job, moves, start)
   var best = current
   for number in 1..=tries {

@@ -13,6 +13,6 @@ test "finds the quickest round of a small job" (seed: u32, size: u8, scale: Scal
   var rng = random.new(seed)
   job = samples.feasible_job(edit rng, size % 6, scale)
   builder = builder.for_job(job) else panic("the job has a valid round")
-  found = search(job, builder, builder.random_order(edit rng), seed, tries: 400)
+  found = search(job, builder.random_order(edit rng), seed, tries: 400)
   expect time_of(job, found) == samples.valid_orders(job).map(order => time_of(job, order)).min()
 }

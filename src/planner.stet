@@ -1,6 +1,4 @@
 // Turns the dispatcher's starting round into the round to ride.
-import random
-import ./builder { Builder }
 import ./fast
 import ./job { Job, StopId }
 import ./plain
@@ -23,13 +21,21 @@ fn checked(job: Job, order: [StopId]) -> Round {
   ride(job, order) catch _ { panic("a proposed round breaks a rule") }
 }
 
-fn search(job: Job, builder: Builder, start: [StopId], settings: Settings) -> Round {
+fn first_order(job: Job, settings: Settings) -> List<StopId>? {
+  if settings.is_plain {
+    plain.first_order(job, settings.seed)
+  } else {
+    fast.first_order(job, settings.seed)
+  }
+}
+
+fn search(job: Job, start: [StopId], settings: Settings) -> Round {
   claim is_round_of(job, result)
 
   order = if settings.is_plain {
-    plain.search(job, builder, start, settings.seed, settings.tries)
+    plain.search(job, start, settings.seed, settings.tries)
   } else {
-    fast.search(job, builder, start, settings.seed, settings.tries)
+    fast.search(job, start, settings.seed, settings.tries)
   }
 
   checked(job, order)
@@ -42,14 +48,11 @@ pub fn plan(job: Job, start: [StopId], settings: Settings) -> Plan {
     succeeds and round_trip_time(job, result.best.order) <= round_trip_time(job, start)
   }
 
-  maybe_builder = builder.for_job(job)
   given = ride(job, start) catch fault {
-    builder = maybe_builder else fail NoValidRound { fault }
-    var rng = random.new(settings.seed)
-    best = search(job, builder, builder.random_order(edit rng), settings)
-    return Plan { best, start: :broke(fault) }
+    first = first_order(job, settings) else fail NoValidRound { fault }
+    return Plan { best: search(job, first, settings), start: :broke(fault) }
   }
 
-  found = search(job, maybe_builder else panic("the starting round is valid"), start, settings)
+  found = search(job, start, settings)
   Plan { best: if found.time < given.time { found } else { given }, start: :took(given.time) }
 }

@@ -1,3 +1,5 @@
+import random
+import ./builder
 import ./samples { Scale }
 
 test "a valid start is kept unless a round is quicker" (seed: u32, size: u8, scale: Scale) {
