@@ -6,9 +6,15 @@ import ./effort { draws_per_shake, moves_per_shake, tries_per_restart }
 import ./job { Amount, Change, Job, StopId, max_stops, place_of, workshop }
 import ./lazy_builder
 import ./moves { Cut, Move, Row, row_of, shuffled }
+import ./optimum
 import ./plain
 import ./round
 import ./screen { Batch, Screen, batch_size, batches_of }
+
+// The quicker the best round so far, the less work it is to find the time of the quickest. Neither
+// of these changes the round that a seed gives.
+const tries_before_optimum = 12
+const tries_worth_an_optimum = 32
 
 type Place = u8 where it <= max_stops
 
@@ -198,8 +204,14 @@ pub fn search(job: Job, start: [StopId], seed: u64, tries: Size) -> List<StopId>
   searcher = Searcher(job)
   var builder = lazy_builder.for_job(job) else panic("the starting round is valid")
   var rng = random.new(seed), current = searcher.descend(row_of(start))
-  var best = current
+  var best = current, quickest: Int? = none
   for number in 1..=tries {
+    // Only a quicker round replaces the best, so once there's none the other tries change nothing.
+    if number == tries_before_optimum + 1 and tries >= tries_worth_an_optimum {
+      quickest = optimum.quickest_time(job, best.time)
+    }
+
+    if best.time == quickest { break }
     stops = if number % tries_per_restart == 0 {
       row_of(builder.random_order(edit rng))
     } else {

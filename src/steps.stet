@@ -4,7 +4,10 @@ import masks
 import ./builder { set_of }
 import ./job { Amount, Change, Job }
 
-// A job's rules in fixed arrays, with a lane for each stop. A set of stops has a bit for each.
+// A set of stops has a bit for each.
+pub inline fn has(stops: u16, stop: Int) -> Bool { (stops & (u16(1) << stop)) != 0 }
+
+// A job's rules in fixed arrays, with a lane for each stop.
 pub data Steps {
   all: u16,
   capacity: Amount,

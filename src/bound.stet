@@ -1,0 +1,163 @@
+// A lower bound on the time that it takes to finish a partial round.
+//
+// Tolls and fees (prices.stet) shift each leg's time so that most of a round's time is a constant,
+// and what's left of each leg, its excess, isn't negative. The rest of a round has to leave each
+// cluster that it still has a stop in, and to reach each of those stops from another of them.
+import masks
+import ./job { Job, StopId, place_of, workshop }
+import ./prices { Cost, Costs, Fee, Prices, depot }
+import ./steps { Steps, has }
+
+// Small enough that 32 of them add up in an i32.
+const max_excess = 1 << 25
+
+pub type Excess = i32 where 0 <= it <= max_excess
+
+// A figure for each choice of stops from each quarter of a set.
+type Quarters<T> = [[T; 16]; 4]
+
+// A round is quicker than the known one by just as much as its legs' excess is below the budget. An
+// excess that's over the budget is kept as the budget, since either rules a round out.
+pub type Bound {
+  pub readonly budget: Excess,
+  pub readonly legs: [[Excess; 16]; 17],  // `legs[from][to]`, with the workshop last.
+  pub readonly legs_home: [Excess; 16],
+  clusters: [u16; 16],
+  fees: [Fee; 16],
+  cheapest_in: Quarters<[Excess; 16]>,  // The least excess from a set to each stop, without fees.
+  cheapest_home: Quarters<Excess>,
+}
+
+// A leg that no valid round has costs `known`, and so does one that takes longer.
+fn costs_of(job: Job, steps: Steps, known: Cost) -> Costs {
+  var costs: Costs = [[known; 17]; 17]
+  end_load = job.start_load + steps.changes[..].sum()
+  for from in 0..job.stops.size {
+    times = job.times[place_of(u8(from))]
+    change = steps.changes[from]
+    for to in 0..job.stops.size {
+      fits = (change + steps.changes[to]).abs() <= job.capacity
+      is_possible = (from != to) & fits & (not has(steps.pickups[from], to))
+      costs[to][from] = i32(if is_possible { min(times[place_of(u8(to))], known) } else { known })
+    }
+
+    if steps.pickups[from] == 0 and 0 <= job.start_load + change <= job.capacity {
+      costs[from][depot] = i32(min(job.times[workshop][place_of(u8(from))], known))
+    }
+
+    is_awaited = masks.bitmask_x16(stop => has(steps.pickups[stop], from)) != 0
+    if not is_awaited and 0 <= end_load - change <= job.capacity {
+      costs[depot][from] = i32(min(times[workshop], known))
+    }
+  }
+
+  costs
+}
+
+// The fees of the clusters that hold both `stops` and each stop.
+inline fn shared_fees(prices: Prices, stops: u16) -> [i32; 16] {
+  var total = [i32(0); 16]
+  for at, cluster in prices.clusters {
+    fee = if (cluster & stops) == stops { prices.fees[at] } else { 0 }
+    for stop in 0..16 {
+      total[stop] += if has(cluster, stop) { fee } else { 0 }
+    }
+  }
+
+  total
+}
+
+// `known` is the time of a valid round. Returns none if the figures are too large for the lanes.
+pub simd fn for_job(job: Job, steps: Steps, known: Int) -> Bound? {
+  require job.stops.size > 0
+
+  known_cost = try Cost.of(known)
+  costs = costs_of(job, steps, known_cost)
+  prices = prices.propose(costs, steps.all, known_cost)
+  inside = shared_fees(prices, 0)
+
+  // Each leg with its toll, less the fees of the clusters that it enters.
+  var shifted = [[i32(0); 16]; 17], least = [i32.max_value(); 16], least_home = i32.max_value()
+  for from in 0..17 {
+    if from != depot and not has(steps.all, from) { continue }
+    shared = if from == depot { [i32(0); 16] } else { shared_fees(prices, u16(1) << from) }
+    for to in 0..16 {
+      shifted[from][to] = costs[to][from] + prices.tolls[from] - inside[to] + shared[to]
+      least[to] = min(least[to], shifted[from][to])
+    }
+
+    least_home = min(least_home, costs[depot][from] + prices.tolls[from])
+  }
+
+  var allowance = known + prices.tolls[depot] - least_home
+  for stop in 0..job.stops.size { allowance += Int(prices.tolls[stop]) - least[stop] }
+  budget = try Excess.of(max(allowance, 0))
+
+  var bound = Bound {
+    budget,
+    legs: [[budget; 16]; 17],
+    legs_home: [budget; 16],
+    clusters: prices.clusters,
+    fees: prices.fees,
+    cheapest_in: [[[budget; 16]; 16]; 4],
+    cheapest_home: [[budget; 16]; 4],
+  }
+
+  for to in 0..16 {
+    bound.legs[depot][to] = min(shifted[depot][to] - least[to], budget)
+  }
+
+  for from in 0..job.stops.size {
+    toll = prices.tolls[from]
+    var excess: [Excess; 16] = [0; 16]
+    for to in 0..16 {
+      excess[to] = min(shifted[from][to] - least[to], budget)
+      leg = costs[to][from] + toll + inside[from] - inside[to] - least[to]
+      bound.legs[from][to] = min(leg, budget)
+    }
+
+    home = min(costs[depot][from] + toll - least_home, budget)
+    bound.legs_home[from] = min(home + inside[from], budget)
+
+    (quarter, bit) = (from / 4, 1 << (from % 4))
+    for others in 0..bit {
+      without = bound.cheapest_in[quarter][others]
+      for to in 0..16 {
+        bound.cheapest_in[quarter][others + bit][to] = min(without[to], excess[to])
+      }
+
+      bound.cheapest_home[quarter][others + bit] = min(bound.cheapest_home[quarter][others], home)
+    }
+  }
+
+  bound
+}
+
+// Returns the stops that may come next in a round that's under the budget. `onward` is the partial
+// round's excess once it has gone on to each stop.
+pub inline fn Bound.promising(self, remaining: u16, onward: [Excess; 16]) -> u16 {
+  (a, b, c, d) = (remaining % 16, remaining / 16 % 16, remaining / 256 % 16, remaining / 4096)
+  var cheapest: [Excess; 16] = [0; 16]
+  for to in 0..16 {
+    cheapest[to] = min(
+      min(@cheapest_in[0][a][to], @cheapest_in[1][b][to]),
+      min(@cheapest_in[2][c][to], @cheapest_in[3][d][to]),
+    )
+  }
+
+  var rest: i32 = 0
+  for lane in 0..16 {
+    leg = if has(remaining, lane) { cheapest[lane] } else { 0 }
+    fee = if (@clusters[lane] & remaining) != 0 { @fees[lane] } else { 0 }
+    rest += leg + fee
+  }
+
+  home = min(
+    min(@cheapest_home[0][a], @cheapest_home[1][b]),
+    min(@cheapest_home[2][c], @cheapest_home[3][d]),
+  )
+
+  // The leg to the next stop is already in `onward`.
+  room = @budget - home - rest
+  masks.bitmask_x16(stop => onward[stop] - cheapest[stop] < room)
+}

@@ -1,0 +1,78 @@
+import random { Rng }
+import ./builder
+import ./job { place_of, workshop }
+import ./round
+import ./samples { Scale }
+
+// Keeps the quickest way to end at each place of each set of stops, and drops nothing.
+fn plain_quickest_time(job: Job) -> Int {
+  var layer = Map.of_pairs([((u16(0), workshop), (Int(job.start_load), 0))])
+  for _ in job.stops {
+    var next = Map<(u16, Int), (Int, Int)>()
+    for (visited, place), (load, time) in layer {
+      for id, stop in job.stops {
+        is_ready = stop.after.all(pickup => ((visited >> pickup) & 1) == 1)
+        next_load = load + stop.change
+        if ((visited >> id) & 1) == 1 or not is_ready or not (0 <= next_load <= job.capacity) {
+          continue
+        }
+
+        next_place = place_of(u8(id))
+        arrival = (next_load, time + job.times[place][next_place])
+        edit best = next.get_or_insert((visited | (u16(1) << id), next_place), arrival)
+        best = min(best, arrival)
+      }
+    }
+
+    layer = next
+  }
+
+  layer.map((end, arrival) => arrival.1 + job.times[end.1][workshop]).min()
+    else panic("a round is valid")
+}
+
+// The known round may be the quickest, or nearly so, or any other.
+fn expect_quickest_time(job: Job, edit rng: Rng) {
+  builder = builder.for_job(job) else panic("the job has a valid round")
+  any_time = round.ride(job, builder.random_order(edit rng)).time
+  quickest = plain_quickest_time(job)
+  for known in [quickest, quickest + 1, quickest + quickest / 20, any_time] {
+    found = quickest_time(job, known)
+    expect found == quickest or (found is none and known > 4_000_000)
+  }
+}
+
+test "the plain model finds the quickest of all the valid orders" (
+  seed: u32,
+  size: u8,
+  scale: Scale,
+) {
+  var rng = random.new(seed)
+  job = samples.feasible_job(edit rng, 1 + size % 5, scale)
+  expect plain_quickest_time(job)
+    == samples.valid_orders(job).map(order => round.ride(job, order).time).min()
+}
+
+test "finds the quickest time" (seed: u32, size: u8, scale: Scale) {
+  var rng = random.new(seed)
+  expect_quickest_time(samples.feasible_job(edit rng, 1 + size % 9, scale), edit rng)
+}
+
+test "finds the quickest time for a workshop's job, in any unit" (seed: u32, size: u8) {
+  var rng = random.new(seed)
+  second = each(1, 1000, 3000)
+  expect_quickest_time(samples.workshop_job(edit rng, 2 + size % 8, second: second), edit rng)
+}
+
+test "finds the quickest time for a full round" {
+  var rng = random.new(each(0..3))
+  expect_quickest_time(samples.feasible_job(edit rng, 16, :tiny), edit rng)
+}
+
+test "a leg that takes far too long doesn't make the times too large" (seed: u32) {
+  var rng = random.new(seed)
+  job = samples.workshop_job(edit rng, 7)
+  var times = job.times
+  times[rng.below(8)][rng.below(8)] = Scale.huge.largest
+  expect_quickest_time(Job { ..job, times }, edit rng)
+}

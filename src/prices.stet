@@ -1,0 +1,188 @@
+// Proposes the prices for a lower bound on a round's time, in the way of Held and Karp.
+//
+// A round leaves each place once, so a toll for leaving a place adds the same to every round. A
+// round also enters each cluster of stops at least once, so it pays each cluster's fee at least
+// once. The bound in bound.stet holds for any tolls and fees. These only have to make it tight.
+import masks
+import ./steps { has }
+
+// Here the workshop comes after the stops, so that a stop's number is its lane.
+pub const depot = 16
+
+pub const max_cost = 1 << 24
+pub type Cost = i32 where 0 <= it <= max_cost
+pub type Toll = i32 where -max_cost <= it <= max_cost
+pub type Fee = Cost
+
+// `costs[to][from]` is the time of a leg.
+pub type Costs = [[Cost; 17]; 17]
+
+// Lanes with no cluster have no fee.
+pub data Prices { tolls: [Toll; 17], clusters: [u16; 16], fees: [Fee; 16] }
+
+// More of these tighten the bound by too little to pay for themselves.
+const adjustments = 10
+
+// Stands for a leg that can't be chosen. It's above any cost, even after fees are taken off.
+const unusable = 1 << 30
+
+// The cheapest legs into a cluster from each stop and from the workshop, less the fees inside it,
+// and the stops that those legs lead to.
+data Cluster {
+  stops: u16,
+  from_stops: [i32; 16],
+  targets: [i32; 16],
+  from_depot: i32,
+  depot_target: i32,
+}
+
+// The cheapest leg into a cluster.
+data Entry { stops: u16, source: u8, target: u8 }
+
+// The cheapest way to reach every stop from the workshop and to get back to it, if a place could be
+// left any number of times. If each is left once, it's the quickest round.
+data Tree { prices: Prices, cost: Int, departures: [Int; 17] }
+
+inline fn legs_into(costs: Costs, tolls: [Toll; 17], sources: u16, place: Int) -> [i32; 16] {
+  var legs = [i32(0); 16]
+  for from in 0..16 {
+    leg = costs[place][from] + tolls[from]
+    legs[from] = if has(sources, from) { leg } else { unusable }
+  }
+
+  legs
+}
+
+inline fn single(costs: Costs, tolls: [Toll; 17], all: u16, stop: Int) -> Cluster {
+  stops = u16(1) << stop
+  Cluster {
+    stops,
+    from_stops: legs_into(costs, tolls, all & ~stops, stop),
+    targets: [i32(stop); 16],
+    from_depot: costs[stop][depot] + tolls[depot],
+    depot_target: i32(stop),
+  }
+}
+
+inline fn Cluster.absorb(edit self, other: Cluster) {
+  @stops |= other.stops
+  for from in 0..16 {
+    is_cheaper = other.from_stops[from] < @from_stops[from]
+    cheapest = min(@from_stops[from], other.from_stops[from])
+    @targets[from] = if is_cheaper { other.targets[from] } else { @targets[from] }
+    @from_stops[from] = if has(@stops, from) { unusable } else { cheapest }
+  }
+
+  @depot_target = if other.from_depot < @from_depot { other.depot_target } else { @depot_target }
+  @from_depot = min(@from_depot, other.from_depot)
+}
+
+// Finds the cheapest leg in, and takes its cost off them all, as the cluster's fee.
+inline fn Cluster.enter(edit self) -> (Entry, i32) {
+  var fee = @from_depot
+  for from in 0..16 { fee = min(fee, @from_stops[from]) }
+  cheapest = masks.bitmask_x16(from => @from_stops[from] == fee)
+  source = (u32(cheapest) | (1 << depot)).trailing_zeros()
+  target = if source < depot { @targets[source] } else { @depot_target }
+  for from in 0..16 { @from_stops[from] -= fee }
+  @from_depot -= fee
+  (Entry { stops: @stops, source: u8(source), target: u8(target) }, fee)
+}
+
+// Edmonds's algorithm. It follows cheapest legs backward until they come from a stop that's already
+// reached, and merges the clusters of any loop that they make on the way.
+inline fn cheapest_tree(
+  costs: Costs,
+  tolls: [Toll; 17],
+  all: u16,
+  edit path: [Cluster; 16],
+) -> Tree {
+  var tree = Tree {
+    prices: Prices { tolls, clusters: [0; 16], fees: [0; 16] },
+    cost: 0,
+    departures: [0; 17],
+  }
+
+  var entries = [Entry { stops: 0, source: 0, target: 0 }; 32], entry_count = 0, cluster_count = 0
+  var unreached = u32(all)
+  while unreached != 0 {
+    var cluster = single(costs, tolls, all, unreached.trailing_zeros())
+    var depth = 0, on_path = u32(cluster.stops)
+    loop {
+      (entry, fee) = cluster.enter()
+      entries[entry_count] = entry
+      entry_count += 1
+      tree.cost += fee
+      tree.prices.clusters[cluster_count] = cluster.stops
+      tree.prices.fees[cluster_count] = if cluster.stops.count_ones() > 1 {
+        min(fee, max_cost)
+      } else {
+        0
+      }
+
+      cluster_count += Int(cluster.stops.count_ones() > 1)
+
+      source = u32(1) << entry.source
+      if (unreached & source) == 0 { break }
+      if (on_path & source) == 0 {
+        path[depth] = cluster
+        depth += 1
+        cluster = single(costs, tolls, all, entry.source)
+        on_path |= source
+      } else {
+        while (u32(cluster.stops) & source) == 0 {
+          depth -= 1
+          cluster.absorb(path[depth])
+        }
+      }
+    }
+
+    unreached &= ~on_path
+  }
+
+  // A leg into a cluster replaces the legs into each smaller cluster that its target is in.
+  var entered: u16 = 0
+  for entry in reverse entries[..entry_count] {
+    is_used = (entry.stops & entered) == 0
+    entered |= u16(is_used) << entry.target
+    tree.departures[entry.source] += Int(is_used)
+  }
+
+  homeward = legs_into(costs, tolls, all, depot)
+  var home = homeward[0]
+  for from in 0..16 { home = min(home, homeward[from]) }
+  tree.departures[masks.bitmask_x16(from => homeward[from] == home).trailing_zeros()] += 1
+  tree.cost += home - tolls[..].sum(toll => Int(toll))
+  tree
+}
+
+// Raises the toll of a place that the cheapest tree leaves more than once, and lowers that of one
+// that it never leaves. `known` is the time of some round, which sets the size of the steps.
+pub simd fn propose(costs: Costs, all: u16, known: Cost) -> Prices {
+  var tolls: [Toll; 17] = [0; 17]
+  var path = [single(costs, tolls, all, 0); 16]
+  var best = Prices { tolls, clusters: [0; 16], fees: [0; 16] }, best_cost = Int.min_value()
+  var pace: F32 = 1.0
+  places = u32(all) | (1 << depot)
+  for _ in 0..adjustments {
+    tree = cheapest_tree(costs, tolls, all, edit path)
+    if tree.cost > best_cost { (best, best_cost) = (tree.prices, tree.cost) }
+
+    var excess = copy tree.departures, spread = 0
+    for place in 0..17 {
+      excess[place] -= Int((places >> place) & 1)
+      spread += excess[place] * excess[place]
+    }
+
+    gap = min(known - tree.cost, known / 5)
+    if spread == 0 or gap <= 0 { break }
+    step = (pace * F32(gap) / F32(spread)).to_int_clamped(1, max_cost)
+    for place in 0..17 {
+      tolls[place] = i32((tolls[place] + step * excess[place]).clamp(-max_cost, max_cost))
+    }
+
+    pace *= 0.8
+  }
+
+  best
+}
