@@ -1,15 +1,19 @@
 // The search, on a round that's held in one vector. It gives the same round as the plain one.
+import hint
 import masks
 import random { Rng }
-import ./builder { set_of }
+import cpu/simd512
+import ./batches { batch_size }
 import ./effort { draws_per_shake, moves_per_shake, tries_per_restart }
-import ./job { Amount, Change, Job, StopId, max_stops, place_of, workshop }
+import ./estimates { Estimates, Estimator }
+import ./job { Amount, Job, StopId, max_stops, place_of, workshop }
 import ./lazy_builder
 import ./moves { Cut, Move, Row, row_of, shuffled }
 import ./optimum
 import ./plain
 import ./round
-import ./screen { Batch, Screen, batch_size, batches_of }
+import ./screen { Clearances, Screen }
+import ./steps { Steps }
 
 // The quicker the best round so far, the less work it is to find the time of the quickest. Neither
 // of these changes the round that a seed gives.
@@ -21,60 +25,48 @@ type Place = u8 where it <= max_stops
 // A job in fixed arrays, and the moves for its number of stops.
 type Searcher {
   size: Cut,
-  capacity: Amount,
-  start_load: Amount,
-  changes: [Change; 16],
-  pickups: [u16; 16],  // For each stop, the set that it waits for.
+  steps: Steps,
   times: [[Amount; 17]; 17],
   screen: Screen,
-  reversals: List<Move>,
-  reversal_batches: List<Batch>,
-  relocations: List<Move>,
-  relocation_batches: List<Batch>,
+  estimator: Estimator,
+  moves: List<Move>,
 }
+
+// Space that's used again for each step of a descent.
+type Scratch { clearances: Clearances = Clearances(), estimates: Estimates = Estimates() }
 
 data Candidate { stops: Row, time: Int }
 
 fn Searcher.new(job: Job) -> Searcher {
-  size = u8(job.stops.size)
-  var changes: [Change; 16] = [0; 16], pickups = [u16(0); 16]
-  for id, stop in job.stops {
-    changes[id] = stop.change
-    pickups[id] = set_of(stop.after)
-  }
+  require job.stops.size >= 2
 
+  size = u8(job.stops.size)
+  steps = Steps(job)
   var times: [[Amount; 17]; 17] = [[0; 17]; 17]
   for from, row in job.times { times[from][..row.size].copy_from(row) }
-
-  reversals = moves.reversals(size)
-  relocations = moves.relocations(size)
   Searcher {
     size,
-    capacity: job.capacity,
-    start_load: job.start_load,
-    changes,
-    pickups,
+    steps,
     times,
-    screen: Screen(job),
-    reversal_batches: batches_of(reversals),
-    relocation_batches: batches_of(relocations),
-    reversals,
-    relocations,
+    screen: Screen(job, steps),
+    estimator: Estimator(job),
+    moves: moves.all_moves(size),
   }
 }
 
-// The exact test, which the screen only approximates when it has scaled the loads.
-inline fn Searcher.is_valid(self, stops: Row) -> Bool {
-  var load = @start_load, visited: u16 = 0
-  for stop in stops[..@size] {
-    next_load = load + @changes[stop]
-    if not (0 <= next_load <= @capacity) or (@pickups[stop] & ~visited) != 0 { return false }
-    load = next_load
-    visited |= u16(1) << stop
+// The exact test of an order that has passed the screen, which may have scaled the loads.
+inline fn Searcher.fits(self, stops: Row) -> Bool {
+  if @screen.is_exact { return true }
+  var load = @steps.start_load
+  for stop in stops {
+    load = Amount.of(load + @steps.changes[stop]) else return false
+    if load > @steps.capacity { return false }
   }
 
   true
 }
+
+inline fn Searcher.is_valid(self, stops: Row) -> Bool { @screen.passes(stops) and @fits(stops) }
 
 // A round's legs, indexed by the cut that each one crosses. A move replaces two or three of them,
 // so a candidate's time can be added up without going over the rest.
@@ -129,54 +121,72 @@ inline fn Searcher.time_relocated(self, legs: Legs, move: Move) -> Int {
   legs.total + (added - removed)
 }
 
-// Replaces `best` with the quickest valid round that one of these moves makes of `stops`, if that's
-// quicker. Only the moves that pass the screen are timed.
-inline fn Searcher.scan(
-  self,
-  stops: Row,
-  moves: [Move],
-  batches: [Batch],
-  edit best: Candidate,
-  time_of: fn(Move) -> Int,
-) {
-  arranged = @screen.arrange(stops)
-  for number, batch in batches {
-    var passing = u64(@screen.passing(arranged, batch))
-    while passing != 0 {
-      move = moves[number * batch_size + masks.first_set_bit(passing)]
-      passing = masks.clear_first_set_bit(passing)
-      time = time_of(move)
+inline fn Searcher.time_after(self, legs: Legs, move: Move) -> Int {
+  if move.is_reversal() { @time_reversed(legs, move) } else { @time_relocated(legs, move) }
+}
+
+inline fn Searcher.time_of(self, stops: Row) -> Int {
+  var time = 0, place = workshop
+  for stop in stops[..@size] {
+    time += @times[place][place_of(stop)]
+    place = place_of(stop)
+  }
+
+  time + @times[place][workshop]
+}
+
+// Times each move whose estimate is close enough to the best so far, and returns the quickest.
+simd fn Searcher.compare_closely(self, stops: Row, estimates: Estimates) -> Candidate {
+  hint.no_inline()
+  legs = @legs(stops)
+  var best = Candidate { stops, time: legs.total }, cutoff = @estimator.cutoff(0)
+  for batch in 0..batches.batches_for(@size) {
+    var close = u64(masks.bitmask_x32(k => estimates.added[batch * batch_size + k] <= cutoff))
+    while close != 0 {
+      move = batches.move_at(batch, masks.first_set_bit(close))
+      close = masks.clear_first_set_bit(close)
+      time = @time_after(legs, move)
       if time >= best.time { continue }
-      candidate = shuffled(stops, move.shuffle)
-      if @is_valid(candidate) { best = Candidate { stops: candidate, time } }
+      candidate = shuffled(stops, move.shuffle())
+      if not @fits(candidate) { continue }
+      best = Candidate { stops: candidate, time }
+      cutoff = @estimator.cutoff(time - legs.total)
     }
   }
+
+  best
 }
 
 // Makes the valid move that saves the most time, until none saves any.
-simd fn Searcher.descend(self, start: Row) -> Candidate {
-  var stops = start
+simd fn Searcher.descend(self, start: Row, edit scratch: Scratch) -> Candidate {
+  simd512.enable()
+  var current = Candidate { stops: start, time: @time_of(start) }
+  cutoff = @estimator.cutoff(0)
   loop {
-    legs = @legs(stops)
-    var best = Candidate { stops, time: legs.total }
-    @scan(stops, @reversals, @reversal_batches, edit best, move => @time_reversed(legs, move))
-    @scan(stops, @relocations, @relocation_batches, edit best, move => @time_relocated(legs, move))
-    if best.time == legs.total { return best }
-    stops = best.stops
+    @screen.measure(current.stops, edit scratch.clearances)
+    least = @estimator.estimate(current.stops, scratch.clearances, edit scratch.estimates)
+    if least > cutoff { return current }
+
+    // Unless the times were scaled, an estimate is exact.
+    if @estimator.unit == 1 {
+      stops = shuffled(current.stops, scratch.estimates.first_move_with(least).shuffle())
+      if @fits(stops) {
+        current = Candidate { stops, time: current.time + least }
+        continue
+      }
+    }
+
+    best = @compare_closely(current.stops, scratch.estimates)
+    if best.time == current.time { return current }
+    current = best
   }
 }
 
 simd fn Searcher.shake(self, start: Row, edit rng: Rng) -> Row {
+  simd512.enable()
   var stops = start, made = 0
   for _ in 0..draws_per_shake {
-    drawn = rng.below(@reversals.size + @relocations.size)
-    move = if drawn < @reversals.size {
-      @reversals[drawn]
-    } else {
-      @relocations[drawn - @reversals.size]
-    }
-
-    candidate = shuffled(stops, move.shuffle)
+    candidate = shuffled(stops, @moves[rng.below(@moves.size)].shuffle())
     if not @is_valid(candidate) { continue }
     stops = candidate
     made += 1
@@ -203,7 +213,8 @@ pub fn search(job: Job, start: [StopId], seed: u64, tries: Size) -> List<StopId>
   if start.size < 2 { return start }
   searcher = Searcher(job)
   var builder = lazy_builder.for_job(job) else panic("the starting round is valid")
-  var rng = random.new(seed), current = searcher.descend(row_of(start))
+  var scratch = Scratch {}
+  var rng = random.new(seed), current = searcher.descend(row_of(start), edit scratch)
   var best = current, quickest: Int? = none
   for number in 1..=tries {
     // Only a quicker round replaces the best, so once there's none the other tries change nothing.
@@ -218,7 +229,7 @@ pub fn search(job: Job, start: [StopId], seed: u64, tries: Size) -> List<StopId>
       searcher.shake(current.stops, edit rng)
     }
 
-    current = searcher.descend(stops)
+    current = searcher.descend(stops, edit scratch)
     if current.time < best.time { best = current }
   }
 

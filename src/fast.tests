@@ -1,3 +1,4 @@
+import ./builder
 import ./samples { Scale }
 
 data Case { job: Job, start: List<StopId> }
@@ -14,13 +15,13 @@ test "a move's time is that of the whole round that it gives" (seed: u32, size: 
   searcher = Searcher(job)
   stops = row_of(start)
   legs = searcher.legs(stops)
-  timed = searcher.reversals.map(move => (move, searcher.time_reversed(legs, move)))
-    + searcher.relocations.map(move => (move, searcher.time_relocated(legs, move)))
-  for (move, time) in timed {
-    candidate = shuffled(stops, move.shuffle)
+  for move in searcher.moves {
+    candidate = shuffled(stops, move.shuffle())
     order = candidate[..start.size]
     expect searcher.is_valid(candidate) == round.keeps_rules(job, order)
-    if searcher.is_valid(candidate) { expect time == round.ride(job, order).time }
+    if searcher.is_valid(candidate) {
+      expect searcher.time_after(legs, move) == round.ride(job, order).time
+    }
   }
 }
 

@@ -1,90 +1,179 @@
-// Rules out the moves that would break a rule, 32 moves at a time.
+// Rules out the moves that would break a rule, a batch at a time.
 //
-// Each move has a byte lane of its own. One shuffle of the round's loads fetches the next stop's
-// change for all 32 candidates, so their running loads take one addition for each stop.
+// A move keeps each run of stops whole, so it only has to be asked whether the run's highest and
+// lowest loads still fit where it lands, and whether it has passed a pickup that it waits for.
+import arrays
 import masks
+import ./batches { Runs, batch_size, by_last_stop, by_stop_before, chunk_count, store_runs }
 import ./job { Job }
-import ./moves { Lane, Move, Row, inverse, shuffled }
+import ./moves { Cut, Row, shuffled }
+import ./rows { accumulated, positions, running_totals, shifted }
+import ./steps { Steps }
 
-pub const batch_size = 32
+// A capacity below this needs no scaling, and then the screen is exact.
+const scaled_capacity = 8000
 
-// The shuffles of up to 32 moves, side by side. Move k fills position p from `from[p][k]`, and
-// sends the stop at position p to `to[p][k]`.
-pub type Batch { from: [[Lane; batch_size]; 16], to: [[Lane; batch_size]; 16], in_use: u32 }
+type Load = i16 where 0 <= it <= 8191
 
-fn batch_of(moves: [Move]) -> Batch {
-  var batch = Batch { from: [[0; batch_size]; 16], to: [[0; batch_size]; 16], in_use: 0 }
-  for k, move in moves {
-    batch.in_use |= u32(1) << k
-    for position in 0..16 {
-      batch.from[position][k] = move.shuffle[position]
-      batch.to[move.shuffle[position]][k] = u8(position)
-    }
-  }
-
-  batch
+// A job's rules, with its loads scaled to fit in 16 bits.
+pub type Screen {
+  pub readonly is_exact: Bool,
+  size: Cut,
+  start_load: Load,
+  limit: Load,
+  changes: [i16; 16],
+  pickups: [u16; 16],
 }
-
-pub fn batches_of(moves: [Move]) -> List<Batch> {
-  moves.chunks(batch_size).map(chunk => batch_of(chunk))
-}
-
-data Pair { pickup: Lane, delivery: Lane }
-
-// A job's rules, with its loads scaled to fit in bytes. A change is kept modulo 256, so a load that
-// goes below zero wraps to one that's above the limit.
-pub type Screen { start_load: u8, limit: u8, changes: [u8; 16], pairs: List<Pair> }
 
 // Scaling rounds every load down, so a running total can be too low, by at most all that was
 // rounded away. Starting that much higher, with that much more room, keeps a valid move from being
-// ruled out. A capacity below 128 needs no scaling, and then the screen is exact.
-pub fn Screen.new(job: Job) -> Screen {
-  require job.start_load <= job.capacity
-
-  unit = job.capacity / 128 + 1
+// ruled out. The job has to have a valid round.
+pub fn Screen.new(job: Job, steps: Steps) -> Screen {
+  unit = job.capacity / scaled_capacity + 1
   rounded_away = job.start_load % unit + job.stops.sum(stop => stop.change.floor_mod(unit))
   slack = rounded_away / unit
-  var changes = [u8(0); 16], pairs = List<Pair>()
-  for id, stop in job.stops {
-    changes[id] = u8.wrap(stop.change.floor_div(unit))
-    for pickup in stop.after { pairs.push(Pair { pickup, delivery: u8(id) }) }
-  }
-
   Screen {
-    start_load: u8(job.start_load / unit + slack),
-    limit: u8(job.capacity / unit + slack),
-    changes,
-    pairs,
+    is_exact: rounded_away == 0,
+    size: u8(job.stops.size),
+    start_load: i16(job.start_load / unit + slack),
+    limit: i16(job.capacity / unit + slack),
+    changes: arrays.map(steps.changes, change => i16(change.floor_div(unit))),
+    pickups: steps.pickups,
   }
 }
 
-// The screen, as it applies to one order of the stops.
-pub type Arranged { changes: [u8; 16], positions: Row }
-
-pub inline fn Screen.arrange(self, stops: Row) -> Arranged {
-  Arranged { changes: shuffled(@changes, stops), positions: inverse(stops) }
+// An order of the stops, with a lane for each position.
+type Arranged {
+  changes: [i16; 16],
+  loads: [i16; 16],    // After each stop.
+  visited: [u16; 16],  // Up to each stop, and including it.
+  pickups: [u16; 16],
 }
 
-// Returns a bit for each move that may be valid. None of them puts a delivery before its pickup,
-// but if the loads were scaled, some may not quite fit. Call this from a `simd fn`.
-pub inline fn Screen.passing(self, round: Arranged, batch: Batch) -> u32 {
-  changes = round.changes
-  var load = [@start_load; batch_size], peak = [u8(0); batch_size]
-  for position in 0..16 {
-    for k in 0..batch_size {
-      load[k] = load[k] +% changes[batch.from[position][k]]
-      peak[k] = max(peak[k], load[k])
-    }
+const stop_bits: [u16; 16] = arrays.map(moves.unmoved, stop => u16(1) << stop)
+
+// The loads are added modulo 2^16. They're right up to the first one that doesn't fit.
+inline fn Screen.arrange(self, stops: Row) -> Arranged {
+  changes = shuffled(@changes, stops)
+  var loads = running_totals(changes)
+  for lane in 0..16 { loads[lane] = loads[lane] +% @start_load }
+  visited = accumulated(shuffled(stop_bits, stops), (earlier, stop) => earlier | stop)
+  Arranged { changes, loads, visited, pickups: shuffled(@pickups, stops) }
+}
+
+// Screens one order. It's true for a valid one, and unless the screen is exact, for some that only
+// just don't fit.
+pub inline fn Screen.passes(self, stops: Row) -> Bool {
+  round = @arrange(stops)
+  masks.bitmask_x16(at => {
+    (u16.wrap(round.loads[at]) > u16(@limit)) | ((round.pickups[at] & ~round.visited[at]) != 0)
+  }) == 0
+}
+
+// What the runs of one valid round allow. A run that doesn't exist allows no load.
+pub type Clearances {
+  load_before: [i16; 16],
+  load_after: [i16; 16],
+  unvisited: [u16; 16],  // Before each stop.
+
+  // For a run that moves earlier: the load that it can start with, and the pickups before it that
+  // it waits for.
+  least_start: Runs<i16>,
+  most_start: Runs<i16>,
+  awaited: Runs<u16>,
+
+  // For a run that moves later, by its first and last stops: the load that it can end with.
+  least_end: [[i16; 16]; 16],
+  most_end: [[i16; 16]; 16],
+
+  pub readonly can_reverse: [[i16; 16]; 16],
+}
+
+pub fn Clearances.new() -> Clearances {
+  Clearances {
+    load_before: [0; 16],
+    load_after: [0; 16],
+    unvisited: [0; 16],
+    least_start: [0; chunk_count * batch_size],
+    most_start: [-1; chunk_count * batch_size],
+    awaited: [0; chunk_count * batch_size],
+    least_end: [[0; 16]; 16],
+    most_end: [[-1; 16]; 16],
+    can_reverse: [[0; 16]; 16],
+  }
+}
+
+// `stops` has to be valid.
+pub inline fn Screen.measure(self, stops: Row, edit clearances: Clearances) {
+  round = @arrange(stops)
+  after = round.loads
+  visited_before = shifted(round.visited, 1)
+  for lane in 0..16 {
+    clearances.load_after[lane] = after[lane]
+    clearances.load_before[lane] = after[lane] -% round.changes[lane]
+    clearances.unvisited[lane] = ~visited_before[lane]
   }
 
-  // The limit is never above 143, so a peak of 255 rules a move out.
-  for pair in @pairs {
-    pickup = round.positions[pair.pickup]
-    delivery = round.positions[pair.delivery]
-    for k in 0..batch_size {
-      peak[k] |= if batch.to[pickup][k] > batch.to[delivery][k] { 255 } else { 0 }
+  // These have a lane for each last stop of a run that starts at `start`.
+  var highest = copy after, lowest = copy after, awaited = [u16(0); 16]
+  for start in reverse 0..Int(@size) {
+    before = clearances.load_before[start]
+    unvisited = clearances.unvisited[start]
+    var least_start = [i16(0); 16], most_start = [i16(0); 16], awaited_earlier = [u16(0); 16]
+    for last in 0..16 {
+      is_after = positions[last] >= i16(start)
+      exists = is_after & (positions[last] < i16(@size))
+      highest[last] = if is_after { max(highest[last], before) } else { highest[last] }
+      lowest[last] = if is_after { min(lowest[last], before) } else { lowest[last] }
+      awaited[last] |= if is_after { round.pickups[start] } else { 0 }
+      room = @limit -% highest[last]
+
+      least_start[last] = before -% lowest[last]
+      most_start[last] = if exists { before +% room } else { -1 }
+      awaited_earlier[last] = awaited[last] & ~unvisited
+      clearances.least_end[start][last] = after[last] -% lowest[last]
+      clearances.most_end[start][last] = if exists { after[last] +% room } else { -1 }
+
+      // Turned around, each load inside the run is this less what it was.
+      both_ends = before +% after[last]
+      fits = (both_ends -% lowest[last] <= @limit) & (both_ends >= highest[last])
+      is_clear = exists & (positions[last] > i16(start)) & fits & ((awaited[last] & unvisited) == 0)
+      clearances.can_reverse[start][last] = if is_clear { -1 } else { 0 }
+    }
+
+    if start > 0 {
+      store_runs(edit clearances.least_start, start, least_start)
+      store_runs(edit clearances.most_start, start, most_start)
+      store_runs(edit clearances.awaited, start, awaited_earlier)
     }
   }
+}
 
-  masks.bitmask_x32(k => peak[k] <= @limit) & batch.in_use
+// Returns its value for each run of a chunk that it may be valid to move to `first`, and
+// `otherwise` for the rest.
+pub inline fn Clearances.screen_relocations(
+  self,
+  first: Int,
+  chunk: Int,
+  values: [i16; batch_size],
+  otherwise: i16,
+) -> [i16; batch_size] {
+  require 0 <= first < 16, 0 <= chunk < chunk_count
+
+  least_end = by_stop_before(@least_end[first], chunk)
+  most_end = by_stop_before(@most_end[first], chunk)
+  end_load = by_last_stop(@load_after, chunk)
+  (start_load, unvisited) = (@load_before[first], @unvisited[first])
+  var screened = [otherwise; batch_size]
+  for k in 0..batch_size {
+    run = chunk * batch_size + k
+    passes = (@least_start[run] <= start_load)
+      & (start_load <= @most_start[run])
+      & (least_end[k] <= end_load[k])
+      & (end_load[k] <= most_end[k])
+      & ((@awaited[run] & unvisited) == 0)
+    screened[k] = if passes { values[k] } else { otherwise }
+  }
+
+  screened
 }

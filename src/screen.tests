@@ -1,20 +1,42 @@
 import random
 import ./builder
+import ./moves { Lane, Move }
 import ./round
 import ./samples { Scale }
+
+// The moves that pass the screen in their batches.
+fn passing_moves(screen: Screen, stops: Row) -> List<Move> {
+  var clearances = Clearances(), passing = List<Move>()
+  screen.measure(stops, edit clearances)
+  for first in 0..16 {
+    for last in 0..16 {
+      if clearances.can_reverse[first][last] != 0 {
+        passing.push(Move { first: u8(first), middle: u8(first), end: u8(last + 1) })
+      }
+    }
+  }
+
+  for number, batch in batches.batches {
+    first = batch.first else continue
+    for lane, passes in clearances.screen_relocations(first, batch.chunk, [1; batch_size], 0) {
+      if passes == 1 { passing.push(batches.move_at(number, lane)) }
+    }
+  }
+
+  passing
+}
 
 // Every move from a random valid round: the order that it gives, and whether it passes the screen.
 fn screened(job: Job, seed: u32) -> List<(List<Lane>, Bool)> {
   var rng = random.new(seed)
   builder = builder.for_job(job) else panic("the job has a valid round")
   stops = moves.row_of(builder.random_order(edit rng))
-  size = u8(job.stops.size)
-  candidates = moves.reversals(size) + moves.relocations(size)
-  screen = Screen(job)
-  passing = batches_of(candidates).map(batch => screen.passing(screen.arrange(stops), batch))
-  List.filled_by(candidates.size, at => {
-    passes = ((passing[at / batch_size] >> (at % batch_size)) & 1) == 1
-    (copy shuffled(stops, candidates[at].shuffle)[..size], passes)
+  screen = Screen(job, Steps(job))
+  passing = Set.of(passing_moves(screen, stops))
+  moves.all_moves(u8(job.stops.size)).map(move => {
+    candidate = shuffled(stops, move.shuffle())
+    expect screen.passes(candidate) == passing.has(move)
+    (copy candidate[..job.stops.size], passing.has(move))
   })
 }
 
@@ -24,7 +46,7 @@ test "a valid move always passes" (seed: u32, size: u8, scale: Scale) {
   for (order, passes) in screened(job, seed) { expect passes or not round.keeps_rules(job, order) }
 }
 
-test "with a capacity below 128, only valid moves pass" (seed: u32, size: u8) {
+test "with loads that need no scaling, only valid moves pass" (seed: u32, size: u8) {
   var rng = random.new(seed)
   job = samples.feasible_job(edit rng, size % 17, each(Scale.tiny, Scale.kilograms))
   for (order, passes) in screened(job, seed) { expect passes == round.keeps_rules(job, order) }
@@ -41,11 +63,13 @@ test "with scaled loads, few invalid moves pass" {
     }
   }
 
-  expect let_through * 10 < invalid
+  expect let_through * 100 < invalid
 }
 
-test "the unused lanes of a last batch never pass" {
-  stops = List.filled(3, job.Stop { name: "any", change: 0 })
-  screen = Screen(Job { capacity: 0, start_load: 0, stops, times: List.filled(4, [0, 0, 0, 0]) })
-  expect screen.passing(screen.arrange(moves.unmoved), batch_of(moves.reversals(3))) == 0b111
+test "the lanes that a short round doesn't use never pass" {
+  size = each(0..=16)
+  stops = List.filled(size, job.Stop { name: "any", change: 0 })
+  times: List<List<job.Amount>> = List.filled(size + 1, List.filled(size + 1, 0))
+  job = Job { capacity: 0, start_load: 0, stops, times }
+  expect passing_moves(Screen(job, Steps(job)), moves.unmoved) == moves.all_moves(u8(size))
 }
