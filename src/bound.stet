@@ -5,8 +5,8 @@
 // cluster that it still has a stop in, and to reach each of those stops from another of them.
 import masks
 import ./job { Job, StopId, place_of, workshop }
-import ./prices { Cost, Costs, Fee, Prices, depot }
-import ./steps { Steps, has }
+import ./prices { Cost, Costs, Fee, Prices, depot, max_cost }
+import ./steps { Steps, has, stop_bits }
 
 // Small enough that 32 of them add up in an i32.
 const max_excess = 1 << 25
@@ -54,18 +54,28 @@ fn costs_of(job: Job, steps: Steps, known: Cost) -> Costs {
   costs
 }
 
-// The fees of the clusters that hold both `stops` and each stop.
-inline fn shared_fees(prices: Prices, stops: u16) -> [i32; 16] {
-  var total = [i32(0); 16]
-  for at, cluster in prices.clusters {
-    fee = if (cluster & stops) == stops { prices.fees[at] } else { 0 }
-    for stop in 0..16 {
-      total[stop] += if has(cluster, stop) { fee } else { 0 }
+type FeeTotal = i32 where 0 <= it <= 16 * max_cost
+
+// For each place and each stop, the fees of the clusters that hold both.
+inline fn shared_fees(prices: Prices) -> [[FeeTotal; 16]; 17] {
+  var totals: [[FeeTotal; 16]; 17] = [[0; 16]; 17]
+  for at in 0..Int(prices.count) {
+    (cluster, fee) = (prices.clusters[at], prices.fees[at])
+    var members = u64(cluster)
+    while members != 0 {
+      edit total = totals[masks.first_set_bit(members)]
+      members = masks.clear_first_set_bit(members)
+      for stop in 0..16 {
+        total[stop] += if has(cluster, stop) { fee } else { 0 }
+      }
     }
   }
 
-  total
+  totals
 }
+
+// A leg with its toll, less the fees of the clusters that it enters.
+type Shifted = i32 where -17 * max_cost <= it <= 18 * max_cost
 
 // `known` is the time of a valid round. Returns none if the figures are too large for the lanes.
 pub simd fn for_job(job: Job, steps: Steps, known: Int) -> Bound? {
@@ -74,19 +84,24 @@ pub simd fn for_job(job: Job, steps: Steps, known: Int) -> Bound? {
   known_cost = try Cost.of(known)
   costs = costs_of(job, steps, known_cost)
   prices = prices.propose(costs, steps.all, known_cost)
-  inside = shared_fees(prices, 0)
+  shared = shared_fees(prices)
+  var inside: [FeeTotal; 16] = [0; 16]
+  for stop in 0..job.stops.size { inside[stop] = shared[stop][stop] }
 
-  // Each leg with its toll, less the fees of the clusters that it enters.
-  var shifted = [[i32(0); 16]; 17], least = [i32.max_value(); 16], least_home = i32.max_value()
-  for from in 0..17 {
-    if from != depot and not has(steps.all, from) { continue }
-    shared = if from == depot { [i32(0); 16] } else { shared_fees(prices, u16(1) << from) }
+  var shifted: [[Shifted; 16]; 17] = [[0; 16]; 17], least: [Shifted; 16] = [18 * max_cost; 16]
+  var least_home = 2 * max_cost
+  for row in 0..=job.stops.size {
+    from = if row == job.stops.size { depot } else { row }
+    toll = prices.tolls[from]
+    var outward: [Cost; 16] = [0; 16]
+    for to in 0..job.stops.size { outward[to] = costs[to][from] }
     for to in 0..16 {
-      shifted[from][to] = costs[to][from] + prices.tolls[from] - inside[to] + shared[to]
-      least[to] = min(least[to], shifted[from][to])
+      leg = outward[to] + toll - inside[to] + shared[from][to]
+      shifted[from][to] = leg
+      least[to] = min(least[to], leg)
     }
 
-    least_home = min(least_home, costs[depot][from] + prices.tolls[from])
+    least_home = min(least_home, costs[depot][from] + toll)
   }
 
   var allowance = known + prices.tolls[depot] - least_home
@@ -108,16 +123,15 @@ pub simd fn for_job(job: Job, steps: Steps, known: Int) -> Bound? {
   }
 
   for from in 0..job.stops.size {
-    toll = prices.tolls[from]
+    fees_inside = inside[from]
     var excess: [Excess; 16] = [0; 16]
     for to in 0..16 {
       excess[to] = min(shifted[from][to] - least[to], budget)
-      leg = costs[to][from] + toll + inside[from] - inside[to] - least[to]
-      bound.legs[from][to] = min(leg, budget)
+      bound.legs[from][to] = min(excess[to] + fees_inside - shared[from][to], budget)
     }
 
-    home = min(costs[depot][from] + toll - least_home, budget)
-    bound.legs_home[from] = min(home + inside[from], budget)
+    home = min(i32(costs[depot][from] + prices.tolls[from] - least_home), budget)
+    bound.legs_home[from] = min(home + fees_inside, budget)
 
     (quarter, bit) = (from / 4, 1 << (from % 4))
     for others in 0..bit {
@@ -133,6 +147,8 @@ pub simd fn for_job(job: Job, steps: Steps, known: Int) -> Bound? {
   bound
 }
 
+type Part = i32 where 0 <= it <= 2 * max_excess
+
 // Returns the stops that may come next in a round that's under the budget. `onward` is the partial
 // round's excess once it has gone on to each stop.
 pub inline fn Bound.promising(self, remaining: u16, onward: [Excess; 16]) -> u16 {
@@ -145,12 +161,15 @@ pub inline fn Bound.promising(self, remaining: u16, onward: [Excess; 16]) -> u16
     )
   }
 
-  var rest: i32 = 0
+  var parts: [Part; 16] = [0; 16]
   for lane in 0..16 {
-    leg = if has(remaining, lane) { cheapest[lane] } else { 0 }
+    leg = if (stop_bits[lane] & remaining) != 0 { cheapest[lane] } else { 0 }
     fee = if (@clusters[lane] & remaining) != 0 { @fees[lane] } else { 0 }
-    rest += leg + fee
+    parts[lane] = leg + fee
   }
+
+  var rest: i32 = 0
+  for lane in 0..16 { rest += parts[lane] }
 
   home = min(
     min(@cheapest_home[0][a], @cheapest_home[1][b]),

@@ -18,7 +18,12 @@ pub type Fee = Cost
 pub type Costs = [[Cost; 17]; 17]
 
 // Lanes with no cluster have no fee.
-pub data Prices { tolls: [Toll; 17], clusters: [u16; 16], fees: [Fee; 16] }
+pub data Prices {
+  tolls: [Toll; 17],
+  clusters: [u16; 16],
+  fees: [Fee; 16],
+  count: u8 where it <= 16,
+}
 
 // More of these tighten the bound by too little to pay for themselves.
 const adjustments = 10
@@ -98,7 +103,7 @@ inline fn cheapest_tree(
   edit path: [Cluster; 16],
 ) -> Tree {
   var tree = Tree {
-    prices: Prices { tolls, clusters: [0; 16], fees: [0; 16] },
+    prices: Prices { tolls, clusters: [0; 16], fees: [0; 16], count: 0 },
     cost: 0,
     departures: [0; 17],
   }
@@ -140,6 +145,8 @@ inline fn cheapest_tree(
     unreached &= ~on_path
   }
 
+  tree.prices.count = u8(cluster_count)
+
   // A leg into a cluster replaces the legs into each smaller cluster that its target is in.
   var entered: u16 = 0
   for entry in reverse entries[..entry_count] {
@@ -161,7 +168,8 @@ inline fn cheapest_tree(
 pub simd fn propose(costs: Costs, all: u16, known: Cost) -> Prices {
   var tolls: [Toll; 17] = [0; 17]
   var path = [single(costs, tolls, all, 0); 16]
-  var best = Prices { tolls, clusters: [0; 16], fees: [0; 16] }, best_cost = Int.min_value()
+  var best = Prices { tolls, clusters: [0; 16], fees: [0; 16], count: 0 }
+  var best_cost = Int.min_value()
   var pace: F32 = 1.0
   places = u32(all) | (1 << depot)
   for _ in 0..adjustments {

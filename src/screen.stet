@@ -8,7 +8,7 @@ import ./batches { Runs, batch_size, by_last_stop, by_stop_before, chunk_count, 
 import ./job { Job }
 import ./moves { Cut, Row, shuffled }
 import ./rows { accumulated, positions, running_totals, shifted }
-import ./steps { Steps }
+import ./steps { Steps, stop_bits }
 
 // A capacity below this needs no scaling, and then the screen is exact.
 const scaled_capacity = 8000
@@ -49,8 +49,6 @@ type Arranged {
   visited: [u16; 16],  // Up to each stop, and including it.
   pickups: [u16; 16],
 }
-
-const stop_bits: [u16; 16] = arrays.map(moves.unmoved, stop => u16(1) << stop)
 
 // The loads are added modulo 2^16. They're right up to the first one that doesn't fit.
 inline fn Screen.arrange(self, stops: Row) -> Arranged {

@@ -1,11 +1,15 @@
 // Says which stops may come next. The load and the pickups that are done depend only on which stops
 // have been visited, and not on their order.
+import arrays
 import masks
 import ./builder { set_of }
 import ./job { Amount, Change, Job }
+import ./moves
 
 // A set of stops has a bit for each.
-pub inline fn has(stops: u16, stop: Int) -> Bool { (stops & (u16(1) << stop)) != 0 }
+pub const stop_bits: [u16; 16] = arrays.map(moves.unmoved, stop => u16(1) << stop)
+
+pub inline fn has(stops: u16, stop: Int) -> Bool { (stops & stop_bits[stop]) != 0 }
 
 // A job's rules in fixed arrays, with a lane for each stop.
 pub data Steps {
