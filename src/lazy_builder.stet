@@ -3,12 +3,17 @@
 import masks
 import random { Rng }
 import ./job { Amount, Job, StopId }
-import ./steps { Steps }
+import ./steps { Steps, has }
 
 const open_slots = 256
 
 pub type LazyBuilder {
   steps: Steps,
+  deliveries: u16,
+
+  // If so, a delivery can't be too early once it's allowed, and no other next stop need be tried.
+  never_runs_short: Bool,
+
   // Some sets that can be finished. A newer one takes an older one's slot.
   open: [u16; open_slots],
   dead_ends: List<u64>,  // A bit for each set. It's empty until a dead end is found.
@@ -28,9 +33,15 @@ simd fn LazyBuilder.can_finish(edit self, visited: u16, load: Amount) -> Bool {
 
   if @is_known_dead_end(visited) { return false }
 
-  var untried = u64(@steps.allowed(visited, load))
+  // Deliveries make room, so they're tried first.
+  allowed = @steps.allowed(visited, load)
+  var untried = u64(allowed & @deliveries) | (u64(allowed & ~@deliveries) << 16)
+  if @never_runs_short and (allowed & @deliveries) != 0 {
+    untried = u64(1) << masks.first_set_bit(untried)
+  }
+
   while untried != 0 {
-    stop = masks.first_set_bit(untried)
+    stop = masks.first_set_bit(untried) % 16
     untried = masks.clear_first_set_bit(untried)
     if @can_finish(visited | (u16(1) << stop), load + @steps.changes[stop]) {
       @open[open_slot(visited)] = visited
@@ -43,11 +54,35 @@ simd fn LazyBuilder.can_finish(edit self, visited: u16, load: Amount) -> Bool {
   false
 }
 
+// True if each delivery either has a pickup of its own that it waits for and that's at least as
+// large, or is covered by the starting load. That's enough for the load never to go below zero in
+// an order that has the pickups first.
+fn never_runs_short(job: Job) -> Bool {
+  var spare: Int = job.start_load, used: u16 = 0
+  for stop in job.stops {
+    if stop.change >= 0 { continue }
+    own = stop.after.first_where(
+      pickup => not has(used, pickup) and job.stops[pickup].change >= -stop.change
+    )
+    if own is some(pickup) { used |= u16(1) << pickup } else { spare += stop.change }
+  }
+
+  spare >= 0
+}
+
 // Returns none if the job has no valid round.
 pub fn for_job(job: Job) -> LazyBuilder? {
   end_load = job.start_load + job.stops.sum(stop => stop.change)
   if job.start_load > job.capacity or not (0 <= end_load <= job.capacity) { return none }
-  var builder = LazyBuilder { steps: Steps(job), open: [0; open_slots], dead_ends: [] }
+  steps = Steps(job)
+  var builder = LazyBuilder {
+    steps,
+    deliveries: masks.bitmask_x16(stop => steps.changes[stop] < 0),
+    never_runs_short: never_runs_short(job),
+    open: [0; open_slots],
+    dead_ends: [],
+  }
+
   if builder.can_finish(0, job.start_load) { builder } else { none }
 }
 

@@ -22,3 +22,12 @@ test "builds the same orders for a workshop's job" (seed: u32) {
   var rng = random.new(seed)
   expect_same_orders(samples.workshop_job(edit rng, 16), seed)
 }
+
+// Delivering "a" at once would leave too little for "b", which has to go before the pickup fits.
+test "a delivery isn't made first if that would run the bike short" {
+  stops = [("a", -1), ("b", -9), ("c", 6)].map(((name, change)) => job.Stop { name, change })
+  times: List<List<Amount>> = List.filled(4, [0, 0, 0, 0])
+  job = Job { capacity: 9, start_load: 9, stops, times }
+  expect not never_runs_short(job) and for_job(job) is not none
+  expect_same_orders(job, 1)
+}
