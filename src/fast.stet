@@ -20,6 +20,8 @@ import ./steps { Steps }
 const tries_before_optimum = 12
 const tries_worth_an_optimum = 32
 
+const settled_slots = 64
+
 type Place = u8 where it <= max_stops
 
 // A job in fixed arrays, and the moves for its number of stops.
@@ -33,7 +35,14 @@ type Searcher {
 }
 
 // Space that's used again for each step of a descent.
-type Scratch { clearances: Clearances = Clearances(), estimates: Estimates = Estimates() }
+type Scratch {
+  clearances: Clearances = Clearances(),
+  estimates: Estimates = Estimates(),
+
+  // Some rounds that no move improves, by their time. Most descents end on one that's been seen. An
+  // unused slot repeats a stop, so it matches no round.
+  settled: [Row; settled_slots] = [[0; 16]; settled_slots],
+}
 
 data Candidate { stops: Row, time: Int }
 
@@ -163,9 +172,10 @@ simd fn Searcher.descend(self, start: Row, edit scratch: Scratch) -> Candidate {
   var current = Candidate { stops: start, time: @time_of(start) }
   cutoff = @estimator.cutoff(0)
   loop {
+    if scratch.settled[current.time.floor_mod(settled_slots)] == current.stops { return current }
     @screen.measure(current.stops, edit scratch.clearances)
     least = @estimator.estimate(current.stops, scratch.clearances, edit scratch.estimates)
-    if least > cutoff { return current }
+    if least > cutoff { break }
 
     // Unless the times were scaled, an estimate is exact.
     if @estimator.unit == 1 {
@@ -177,9 +187,12 @@ simd fn Searcher.descend(self, start: Row, edit scratch: Scratch) -> Candidate {
     }
 
     best = @compare_closely(current.stops, scratch.estimates)
-    if best.time == current.time { return current }
+    if best.time == current.time { break }
     current = best
   }
+
+  scratch.settled[current.time.floor_mod(settled_slots)] = current.stops
+  current
 }
 
 simd fn Searcher.shake(self, start: Row, edit rng: Rng) -> Row {
