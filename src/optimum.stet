@@ -9,6 +9,9 @@ import ./job { Amount, Job, StopId }
 import ./prices { depot }
 import ./steps { Steps }
 
+// Room that's never used costs nothing, whereas a list that grows leaves used pages behind it.
+const usual_sets = 1024
+
 // The partial rounds of one length. Each list has an item for each set of stops that they've
 // visited.
 type Layer {
@@ -134,6 +137,11 @@ pub simd fn quickest_time(job: Job, known: Int) -> Int? {
   var layer = Layer { visited: [0], onward: [bound.legs[depot]] }
   loads = Loads(steps)
   var scratch = Scratch {}
+  layer.onward.reserve(usual_sets)
+  scratch.slots.reserve(8 * usual_sets)
+  scratch.arrivals.reserve(2 * usual_sets)
+  scratch.next_stops.reserve(usual_sets)
+  layer.visited.reserve(usual_sets)
   for _ in job.stops {
     count = choose_next_stops(layer, steps, loads, bound, edit scratch.next_stops)
     if count == 0 { return known }
