@@ -3,7 +3,6 @@
 // A relocation swaps two runs of stops. The second can be any of the 120 runs that don't start the
 // round, so those are listed once, in four chunks. A batch is one chunk with one start for the
 // first run. The reversals use the same list, with the stop before the run as their first.
-import arrays
 import ./moves { Cut, Lane, Move }
 
 pub const batch_size = 32
@@ -14,12 +13,10 @@ pub type Runs<T> = [T; chunk_count * batch_size]
 
 type RowOffset = u8 where it <= 112
 
-// Where the runs that start at each position would begin, if one ended at position 0.
-const run_offsets: [RowOffset; 16] = arrays.map(moves.unmoved, start => if start == 0 {
-  0
-} else {
-  u8(112 - (16 - Int(start)) * (15 - start) / 2)
-})
+// Where a row of the runs that start at each position begins. No run starts at 0.
+const run_offsets: [RowOffset; 16] = [
+  0, 7, 21, 34, 46, 57, 67, 76, 84, 91, 97, 102, 106, 109, 111, 112,
+]
 
 // Stores the runs that start at `start`, from a row with a lane for each last stop. The row's
 // earlier lanes spill onto earlier runs, so store the latest start first.

@@ -1,5 +1,3 @@
-import arrays
-
 test "the lanes hold every move once, in the plain search's order" {
   var laid_out = List<Move>()
   for number, batch in batches {
@@ -17,7 +15,7 @@ test "the lanes hold every move once, in the plain search's order" {
 test "rows that are stored latest first leave each run in its lane" {
   var runs: Runs<(Int, Int)> = [(0, 0); chunk_count * batch_size]
   for start in reverse 1..16 {
-    store_runs(edit runs, start, arrays.map(moves.unmoved, last => (start, Int(last))))
+    store_runs(edit runs, start, moves.each_lane(last => (start, Int(last))))
   }
 
   for run in 8..runs.size {

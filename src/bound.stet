@@ -4,9 +4,9 @@
 // and what's left of each leg, its excess, isn't negative. The rest of a round has to leave each
 // cluster that it still has a stop in, and to reach each of those stops from another of them.
 import masks
-import ./job { Job, StopId, place_of, workshop }
-import ./prices { Cost, Costs, Fee, Prices, depot, max_cost }
-import ./steps { Steps, has, stop_bits }
+import ./job { Job, place_of, workshop }
+import ./prices { Cost, Costs, Fee, Prices, max_cost }
+import ./steps { Steps, depot, has, stop_bits }
 
 // Small enough that 32 of them add up in an i32.
 const max_excess = 1 << 25

@@ -3,10 +3,11 @@ import ./batches {
   Runs, batch_count, batch_size, by_last_stop, by_stop_before, chunk_count, latest_start,
   store_runs,
 }
-import ./job { Job, StopId }
+import ./job { Job }
 import ./moves { Move, Row, shuffled }
 import ./rows { positions }
 import ./screen { Clearances }
+import ./steps { depot }
 
 // A move changes at most 17 legs, so with legs of up to this, what it adds fits in 16 bits.
 const max_leg = 1927
@@ -17,9 +18,6 @@ type LegChange = i16 where -max_leg <= it <= max_leg
 
 // The estimate in a lane whose move didn't pass, or that has no move.
 pub const ruled_out: i16 = 32_767
-
-// Here the workshop comes after the stops, so that a stop's number is its lane.
-const depot = 16
 
 // A job's times, in a unit that makes them fit.
 pub type Estimator {
@@ -79,7 +77,8 @@ pub fn Estimator.cutoff(self, time: Int) -> i16 {
 pub type Estimates {
   pub readonly added: [i16; batch_count * batch_size],
 
-  // What it adds if the leg into position p goes to the place after position q instead.
+  // A relocation redirects three legs. `skipping[p][q]` is what it adds if the leg into position p
+  // goes to the place after q instead, and `returning[p][q]` if the leg out of q goes to p.
   skipping: [[LegChange; 16]; 16],
   returning: [[LegChange; 16]; 16],
   skipping_runs: Runs<LegChange>,
@@ -98,15 +97,11 @@ pub fn Estimates.new() -> Estimates {
 
 const next_lane: Row = [1, 2, 3, 4, 5, 6, 7, 8, 9, 10, 11, 12, 13, 14, 15, 15]
 
-// Fills in `estimates.added`, and returns the least of them. `clearances` has to be for `stops`.
-pub inline fn Estimator.estimate(
-  self,
-  stops: Row,
-  clearances: Clearances,
-  edit estimates: Estimates,
-) -> i16 {
-  // The legs into and out of each position, and what it would add to ride those between the first
-  // stop and each other one the other way.
+// The legs into and out of each position. `turning` is what it would add to ride those from the
+// first stop to each other one the other way.
+data Legs { into: [Leg; 16], out_of: [Leg; 16], turning: [i16; 16] }
+
+inline fn Estimator.legs(self, stops: Row) -> Legs {
   var leg_in: [Leg; 16] = [0; 16], leg_back: [Leg; 16] = [0; 16]
   last_lane = @size - 1
   leg_in[0] = @from[depot][stops[0]]
@@ -122,7 +117,18 @@ pub inline fn Estimator.estimate(
     turns[at] = leg_back[at] - leg_in[at]
   }
 
-  turning = rows.running_totals(turns)
+  Legs { into: leg_in, out_of: leg_out, turning: rows.running_totals(turns) }
+}
+
+// Works out what each new leg would add, and from those, what each reversal does.
+inline fn Estimator.compare_legs(
+  self,
+  stops: Row,
+  clearances: Clearances,
+  edit estimates: Estimates,
+) {
+  legs = @legs(stops)
+  last_lane = @size - 1
   next_stops = shuffled(stops, next_lane)
   var onward: [Leg; 16] = [0; 16]  // From the stop at `first` to the place after each position.
   for first in reverse 0..Int(@size) {
@@ -132,10 +138,12 @@ pub inline fn Estimator.estimate(
     to_next = shuffled(@from[place], next_stops)
     can_reverse = clearances.can_reverse[first]
     var reversing = [i16(0); 16], skipping: [LegChange; 16] = [0; 16]
-    (removed, turned_before) = (leg_in[first], turning[first])
+    (removed, turned_before) = (legs.into[first], legs.turning[first])
     for last in 0..16 {
-      ends = to_stop[last] + onward[last] - removed - leg_out[last]
-      added = ends +% (turning[last] -% turned_before)
+      ends = to_stop[last] + onward[last] - removed - legs.out_of[last]
+
+      // The total fits, as `max_leg` says, so it's right modulo 2^16.
+      added = ends +% (legs.turning[last] -% turned_before)
       reversing[last] = if can_reverse[last] != 0 { added } else { ruled_out }
       onward[last] = if positions[last] == i16(last_lane) { home } else { to_next[last] }
       skipping[last] = onward[last] - removed
@@ -144,13 +152,22 @@ pub inline fn Estimator.estimate(
     estimates.skipping[first] = skipping
     from_stop = shuffled(@into[stops[first]], stops)
     for last in 0..16 {
-      estimates.returning[first][last] = from_stop[last] - leg_out[last]
+      estimates.returning[first][last] = from_stop[last] - legs.out_of[last]
     }
 
     if first > 0 { store_runs(edit estimates.skipping_runs, first, skipping) }
     if first < 15 { store_runs(edit estimates.reversing, first + 1, reversing) }
   }
+}
 
+// Fills in `estimates.added`, and returns the least of them. `clearances` has to be for `stops`.
+pub inline fn Estimator.estimate(
+  self,
+  stops: Row,
+  clearances: Clearances,
+  edit estimates: Estimates,
+) -> i16 {
+  @compare_legs(stops, clearances, edit estimates)
   var least = [ruled_out; batch_size]
   for chunk in 0..chunk_count {
     var skipping_runs: [LegChange; batch_size] = [0; batch_size]
@@ -161,7 +178,7 @@ pub inline fn Estimator.estimate(
       skipping_runs[k] = estimates.skipping_runs[run]
     }
 
-    for first in 0..Int(min(latest_start[chunk], last_lane)) {
+    for first in 0..Int(min(latest_start[chunk], @size - 1)) {
       ahead = by_stop_before(estimates.skipping[first], chunk)
       back = by_last_stop(estimates.returning[first], chunk)
       var sums = [i16(0); batch_size]

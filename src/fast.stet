@@ -1,5 +1,4 @@
 // The search, on a round that's held in one vector. It gives the same round as the plain one.
-import hint
 import masks
 import random { Rng }
 import cpu/simd512
@@ -39,8 +38,8 @@ type Scratch {
   clearances: Clearances = Clearances(),
   estimates: Estimates = Estimates(),
 
-  // Some rounds that no move improves, by their time. Most descents end on one that's been seen. An
-  // unused slot repeats a stop, so it matches no round.
+  // Some rounds that no move improves, by their time. Descents often end on one that's been seen.
+  // An unused slot repeats a stop, so it matches no round.
   settled: [Row; settled_slots] = [[0; 16]; settled_slots],
 }
 
@@ -146,7 +145,6 @@ inline fn Searcher.time_of(self, stops: Row) -> Int {
 
 // Times each move whose estimate is close enough to the best so far, and returns the quickest.
 simd fn Searcher.compare_closely(self, stops: Row, estimates: Estimates) -> Candidate {
-  hint.no_inline()
   legs = @legs(stops)
   var best = Candidate { stops, time: legs.total }, cutoff = @estimator.cutoff(0)
   for batch in 0..batches.batches_for(@size) {

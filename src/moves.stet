@@ -9,6 +9,12 @@ pub type Row = [Lane; 16]
 
 pub const unmoved: Row = [0, 1, 2, 3, 4, 5, 6, 7, 8, 9, 10, 11, 12, 13, 14, 15]
 
+pub fn each_lane<T: Plain>(value: fn(Lane) -> T) -> [T; 16] {
+  var row = [value(0); 16]
+  for lane in unmoved { row[lane] = value(lane) }
+  row
+}
+
 // A cut is just before the stop at that position, or after the last.
 pub type Cut = u8 where it <= max_stops
 

@@ -6,8 +6,7 @@
 import masks
 import ./bound { Bound, Excess }
 import ./job { Amount, Job, StopId }
-import ./prices { depot }
-import ./steps { Steps }
+import ./steps { Steps, depot }
 
 // Room that's never used costs nothing, whereas a list that grows leaves used pages behind it.
 const usual_sets = 1024

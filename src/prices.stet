@@ -4,10 +4,7 @@
 // round also enters each cluster of stops at least once, so it pays each cluster's fee at least
 // once. The bound in bound.stet holds for any tolls and fees. These only have to make it tight.
 import masks
-import ./steps { has }
-
-// Here the workshop comes after the stops, so that a stop's number is its lane.
-pub const depot = 16
+import ./steps { depot, has }
 
 pub const max_cost = 1 << 24
 pub type Cost = i32 where 0 <= it <= max_cost

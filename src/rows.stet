@@ -1,8 +1,7 @@
 // Running totals along a vector that has a lane for each position of a round.
-import arrays
 import ./moves
 
-pub const positions: [i16; 16] = arrays.map(moves.unmoved, lane => i16(lane))
+pub const positions: [i16; 16] = moves.each_lane(lane => i16(lane))
 
 // Moves each lane up by `distance`, and fills in with zeros.
 pub inline fn shifted<T: Addable>(row: [T; 16], distance: Int) -> [T; 16] {

@@ -2,7 +2,6 @@
 //
 // A move keeps each run of stops whole, so it only has to be asked whether the run's highest and
 // lowest loads still fit where it lands, and whether it has passed a pickup that it waits for.
-import arrays
 import masks
 import ./batches { Runs, batch_size, by_last_stop, by_stop_before, chunk_count, store_runs }
 import ./job { Job }
@@ -37,14 +36,13 @@ pub fn Screen.new(job: Job, steps: Steps) -> Screen {
     size: u8(job.stops.size),
     start_load: i16(job.start_load / unit + slack),
     limit: i16(job.capacity / unit + slack),
-    changes: arrays.map(steps.changes, change => i16(change.floor_div(unit))),
+    changes: moves.each_lane(stop => i16(steps.changes[stop].floor_div(unit))),
     pickups: steps.pickups,
   }
 }
 
 // An order of the stops, with a lane for each position.
 type Arranged {
-  changes: [i16; 16],
   loads: [i16; 16],    // After each stop.
   visited: [u16; 16],  // Up to each stop, and including it.
   pickups: [u16; 16],
@@ -52,11 +50,10 @@ type Arranged {
 
 // The loads are added modulo 2^16. They're right up to the first one that doesn't fit.
 inline fn Screen.arrange(self, stops: Row) -> Arranged {
-  changes = shuffled(@changes, stops)
-  var loads = running_totals(changes)
+  var loads = running_totals(shuffled(@changes, stops))
   for lane in 0..16 { loads[lane] = loads[lane] +% @start_load }
   visited = accumulated(shuffled(stop_bits, stops), (earlier, stop) => earlier | stop)
-  Arranged { changes, loads, visited, pickups: shuffled(@pickups, stops) }
+  Arranged { loads, visited, pickups: shuffled(@pickups, stops) }
 }
 
 // Screens one order. It's true for a valid one, and unless the screen is exact, for some that only
@@ -70,8 +67,8 @@ pub inline fn Screen.passes(self, stops: Row) -> Bool {
 
 // What the runs of one valid round allow. A run that doesn't exist allows no load.
 pub type Clearances {
-  load_before: [i16; 16],
-  load_after: [i16; 16],
+  load_before: [Load; 16],
+  load_after: [Load; 16],
   unvisited: [u16; 16],  // Before each stop.
 
   // For a run that moves earlier: the load that it can start with, and the pickups before it that
@@ -84,6 +81,7 @@ pub type Clearances {
   least_end: [[i16; 16]; 16],
   most_end: [[i16; 16]; 16],
 
+  // By its first and last stops, whether a reversal passes. It's 0 if not.
   pub readonly can_reverse: [[i16; 16]; 16],
 }
 
@@ -104,11 +102,13 @@ pub fn Clearances.new() -> Clearances {
 // `stops` has to be valid.
 pub inline fn Screen.measure(self, stops: Row, edit clearances: Clearances) {
   round = @arrange(stops)
-  after = round.loads
   visited_before = shifted(round.visited, 1)
+  var after: [Load; 16] = [0; 16]
+  for lane in 0..16 { after[lane] = round.loads[lane] }
+  loads_before = shifted(round.loads, 1)
   for lane in 0..16 {
     clearances.load_after[lane] = after[lane]
-    clearances.load_before[lane] = after[lane] -% round.changes[lane]
+    clearances.load_before[lane] = if lane == 0 { @start_load } else { loads_before[lane] }
     clearances.unvisited[lane] = ~visited_before[lane]
   }
 
@@ -124,17 +124,17 @@ pub inline fn Screen.measure(self, stops: Row, edit clearances: Clearances) {
       highest[last] = if is_after { max(highest[last], before) } else { highest[last] }
       lowest[last] = if is_after { min(lowest[last], before) } else { lowest[last] }
       awaited[last] |= if is_after { round.pickups[start] } else { 0 }
-      room = @limit -% highest[last]
+      room = @limit - highest[last]
 
-      least_start[last] = before -% lowest[last]
-      most_start[last] = if exists { before +% room } else { -1 }
+      least_start[last] = before - lowest[last]
+      most_start[last] = if exists { before + room } else { -1 }
       awaited_earlier[last] = awaited[last] & ~unvisited
-      clearances.least_end[start][last] = after[last] -% lowest[last]
-      clearances.most_end[start][last] = if exists { after[last] +% room } else { -1 }
+      clearances.least_end[start][last] = after[last] - lowest[last]
+      clearances.most_end[start][last] = if exists { after[last] + room } else { -1 }
 
       // Turned around, each load inside the run is this less what it was.
-      both_ends = before +% after[last]
-      fits = (both_ends -% lowest[last] <= @limit) & (both_ends >= highest[last])
+      both_ends = before + after[last]
+      fits = (both_ends - lowest[last] <= @limit) & (both_ends >= highest[last])
       is_clear = exists & (positions[last] > i16(start)) & fits & ((awaited[last] & unvisited) == 0)
       clearances.can_reverse[start][last] = if is_clear { -1 } else { 0 }
     }

@@ -1,13 +1,16 @@
 // Says which stops may come next. The load and the pickups that are done depend only on which stops
 // have been visited, and not on their order.
-import arrays
 import masks
 import ./builder { set_of }
 import ./job { Amount, Change, Job }
 import ./moves
 
+// In the vector code's tables the workshop comes after the stops, so that a stop's number is its
+// lane.
+pub const depot = 16
+
 // A set of stops has a bit for each.
-pub const stop_bits: [u16; 16] = arrays.map(moves.unmoved, stop => u16(1) << stop)
+pub const stop_bits: [u16; 16] = moves.each_lane(stop => u16(1) << stop)
 
 pub inline fn has(stops: u16, stop: Int) -> Bool { (stops & stop_bits[stop]) != 0 }
 
