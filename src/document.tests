@@ -46,6 +46,15 @@ test "anything unusual is left to the library" {
   _ = decode(source) catch _ { return }
 }
 
+test "a missing list or a name that isn't UTF-8 is refused" {
+  source = each(
+    copy `{"capacity":1,"start_load":0,"times":[]}`.bytes,
+    copy `{"capacity":1,"start_load":0,"stops":[]}`.bytes,
+    compact.bytes.replace("B", [u8(0xff)]),
+  )
+  expect decode(source) fails json.Error { .. }
+}
+
 test "a file with any one byte changed, added or removed is read as the library reads it" {
   at = each(0..compact.size)
   expect_same_document(compact.bytes[..at])

@@ -52,6 +52,29 @@ test "a seed gives the plain search's round, on a workshop's job" (seed: u32, is
   expect_same_round(Case { start: builder.random_order(edit rng), job }, seed, 1)
 }
 
+// These go past the try at which the search may stop early.
+test "stopping early doesn't change the round" (seed: u32, size: u8, scale: Scale, tries: u8) {
+  expect_same_round(
+    random_case(seed, 2 + size % 7, scale),
+    seed,
+    tries_worth_an_optimum + tries % 40,
+  )
+}
+
+// Scaling hides the one gram that's missing if the delivery comes first, which would be quicker.
+test "a move that only just runs short isn't made" {
+  stops = [1, -500_001].map(change => job.Stop { name: "any", change })
+  job = Job {
+    capacity: 1_000_000,
+    start_load: 500_000,
+    stops,
+    times: [[0, 9, 1], [1, 0, 9], [9, 1, 0]],
+  }
+
+  expect Searcher(job).screen.passes(row_of([1, 0]))
+  expect search(job, [0, 1], 1, tries_worth_an_optimum) == [0, 1]
+}
+
 // This job has two valid rounds, and no single move leads from one to the other.
 test "a restart reaches a round that no valid move can" {
   var stops = [2, -7, 9, -4, 2].map(change => job.Stop { name: "any", change })

@@ -108,7 +108,7 @@ def quickest_time(job):
 
 def run(job, *arguments):
     command = [os.environ["PROGRAM"], *arguments]
-    return subprocess.check_output(command, input=json.dumps(job), text=True)
+    return subprocess.check_output(command, input=json.dumps(job), text=True, timeout=60)
 
 
 def read_round(job, output):
@@ -121,7 +121,8 @@ def read_round(job, output):
     return order, time
 
 
-def check(job, seed):
+def check(kind, seed):
+    job = kind(random.Random(seed))
     for tries in ("0", "1", "3", "100"):
         arguments = ("--seed", str(seed), "--tries", tries)
         output = run(job, *arguments)
@@ -130,6 +131,8 @@ def check(job, seed):
 
     order, time = read_round(job, run(job, "--seed", str(seed)))
     assert time == quickest_time(job), (job, seed)
+    if kind is not largest_numbers:  # Those are too large for the search to know when to stop.
+        assert read_round(job, run(job, "--seed", str(seed), "--tries", str(10**12))) == (order, time)
     assert read_round(job, run({**job, "round": order}, "--seed", "99")) == (order, time), job
 
 
@@ -142,4 +145,4 @@ for kind in (
     workshop.full_round,
 ):
     for seed in range(int(sys.argv[1]) if len(sys.argv) > 1 else 3):
-        check(kind(random.Random(seed)), seed)
+        check(kind, seed)
