@@ -1,6 +1,6 @@
-// Builds valid rounds from nothing. The load and the pickups that are done depend only on which
-// stops have been visited, and not on their order. So a table of at most 65,536 sets of stops says
-// exactly which steps lead to a dead end.
+// Builds the plain search's valid rounds from nothing. The load and the pickups that are done
+// depend only on which stops have been visited, and not on their order. So a table of at most
+// 65,536 sets of stops says exactly which steps lead to a dead end.
 import random { Rng }
 import ./job { Job, StopId }
 
