@@ -2,7 +2,7 @@
 import ./fast
 import ./job { Job, StopId }
 import ./plain
-import ./round { Fault, Round, is_round_of, is_valid, ride, round_trip_time }
+import ./round { Fault, Round, has_fault, is_round_of, is_valid, ride, round_trip_time }
 
 pub data Settings { seed: u64, tries: Size, is_plain: Bool = false }
 
@@ -46,6 +46,21 @@ pub fn plan(job: Job, start: [StopId], settings: Settings) -> Plan {
   claim if succeeds { is_round_of(job, result.best) }
   claim if is_valid(job, start) {
     succeeds and round_trip_time(job, result.best.order) <= round_trip_time(job, start)
+  }
+
+  // What's said of the starting round is true.
+  claim if succeeds {
+    match result.start {
+      :took(time) => is_valid(job, start) and time == round_trip_time(job, start)
+      :broke(fault) => not is_valid(job, start) and has_fault(job, start, fault)
+    }
+  }
+
+  claim if fails refusal { has_fault(job, start, refusal.fault) }
+
+  // A valid starting round is kept unless the new one is quicker.
+  claim if is_valid(job, start) and succeeds and result.best.order != start {
+    result.best.time < round_trip_time(job, start)
   }
 
   given = ride(job, start) catch fault {

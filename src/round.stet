@@ -63,9 +63,28 @@ pub spec fn is_round_of(job: Job, round: Round) -> Bool {
     and every at, load in round.loads { load == load_after(job, round.order[..at + 1]) }
 }
 
+// The order really has this fault.
+pub spec fn has_fault(job: Job, order: [StopId], fault: Fault) -> Bool {
+  match fault {
+    :missing(stop) => stop < job.stops.size and not order.has(stop)
+    :repeated(stop) => order.count(visited => visited == stop) > 1
+    :too_early(delivery, pickup) => delivery < job.stops.size
+      and job.stops[delivery].after.has(pickup)
+      and any at in 0..order.size { order[at] == delivery and not order[..at].has(pickup) }
+    :leaves_overloaded => job.start_load > job.capacity
+    :overloaded(stop) => any at in 0..order.size {
+      order[at] == stop and load_after(job, order[..at + 1]) > job.capacity
+    }
+    :runs_short(stop) => any at in 0..order.size {
+      order[at] == stop and load_after(job, order[..at + 1]) < 0
+    }
+  }
+}
+
 fn check_visits(job: Job, order: [StopId]) {
   require job.has_stops(order)
   claim succeeds == visits_each_stop_once(job, order)
+  claim if fails fault { has_fault(job, order, fault) }
 
   for stop in 0..job.stops.size {
     visits = order.count(visited => visited == stop)
@@ -77,6 +96,7 @@ fn check_visits(job: Job, order: [StopId]) {
 fn check_pickups(job: Job, order: [StopId]) {
   require job.has_stops(order)
   claim succeeds == pickups_come_first(job, order)
+  claim if fails fault { has_fault(job, order, fault) }
 
   for at, stop in order {
     for pickup in job.stops[stop].after {
@@ -88,6 +108,7 @@ fn check_pickups(job: Job, order: [StopId]) {
 fn checked_loads(job: Job, order: [StopId]) -> List<Int> {
   require job.has_stops(order)
   claim succeeds == load_always_fits(job, order)
+  claim if fails fault { has_fault(job, order, fault) }
   claim if succeeds {
     result.size == order.size
       and every at, load in result { load == load_after(job, order[..at + 1]) }
@@ -124,6 +145,7 @@ pub fn ride(job: Job, order: [StopId]) -> Round {
   require job.has_stops(order)
   claim succeeds == is_valid(job, order)
   claim if succeeds { result.order == order and is_round_of(job, result) }
+  claim if fails fault { has_fault(job, order, fault) }
 
   check_visits(job, order)
   check_pickups(job, order)
