@@ -16,12 +16,12 @@ pub type Fault =
   | overloaded(StopId)
   | runs_short(StopId)
 
-spec fn visits_each_stop_once(job: Job, order: [StopId]) -> Bool {
+pub spec fn visits_each_stop_once(job: Job, order: [StopId]) -> Bool {
   order.all(stop => stop < job.stops.size)
     and every stop in 0..job.stops.size { order.count(visited => visited == stop) == 1 }
 }
 
-spec fn pickups_come_first(job: Job, order: [StopId]) -> Bool {
+pub spec fn pickups_come_first(job: Job, order: [StopId]) -> Bool {
   every at in 0..order.size {
     every pickup in job.stops[order[at]].after { order[..at].has(pickup) }
   }
@@ -32,7 +32,7 @@ pub spec fn load_after(job: Job, visited: [StopId]) -> Int {
     + visited.sum(stop => if stop < job.stops.size { job.stops[stop].change } else { 0 })
 }
 
-spec fn load_always_fits(job: Job, order: [StopId]) -> Bool {
+pub spec fn load_always_fits(job: Job, order: [StopId]) -> Bool {
   every count in 0..=order.size { 0 <= load_after(job, order[..count]) <= job.capacity }
 }
 

@@ -1,0 +1,113 @@
+part of progress
+
+pub proof fn load_after_step(job: Job, visited: u16, stop: Int) {
+  require 0 <= stop < job.stops.size, not has_bit(visited, stop)
+  claim load_with(job, with_stop(visited, stop)) == load_with(job, visited) + job.stops[stop].change
+
+  sets.total_with_stop(visited, stop, changes_of(job), job.stops.size)
+}
+
+pub proof fn load_at_start(job: Job) {
+  claim load_with(job, 0) == job.start_load
+
+  sets.empty_total(changes_of(job), job.stops.size)
+}
+
+// What the rules ask of a round, apart from that no stop is left out.
+spec fn keeps_rules_so_far(job: Job, order: [StopId]) -> Bool {
+  opaque
+
+  order.all(stop => stop < job.stops.size)
+    and (every stop in 0..job.stops.size { order.count(visited => visited == stop) <= 1 })
+    and round.pickups_come_first(job, order)
+    and round.load_always_fits(job, order)
+}
+
+proof fn one_more_stop(job: Job, earlier: [StopId], last: StopId) {
+  spec order = earlier + [last]
+  claim keeps_rules_so_far(job, order)
+    == (keeps_rules_so_far(job, earlier)
+      and last < job.stops.size
+      and not earlier.has(last)
+      and (every pickup in job.stops[last].after { earlier.has(pickup) })
+      and 0 <= load_after(job, order) <= job.capacity)
+
+  prove every count in 0..=earlier.size { order[..count] == earlier[..count] }
+  prove order[..order.size] == order and order[earlier.size] == last
+  prove every stop in 0..16 {
+    order.count(visited => visited == stop)
+      == earlier.count(visited => visited == stop) + Int(last == stop)
+  }
+
+  prove earlier.has(last) == (earlier.count(visited => visited == Int(last)) > 0)
+  prove round.load_always_fits(job, order)
+    == (round.load_always_fits(job, earlier) and 0 <= load_after(job, order) <= job.capacity)
+}
+
+proof fn rules_by_steps(job: Job, order: [StopId]) {
+  claim is_begun(job, order) == keeps_rules_so_far(job, order)
+  claim if is_begun(job, order) { load_with(job, stops_in(order)) == load_after(job, order) }
+
+  if order.is_empty() {
+    load_at_start(job)
+    prove load_after(job, order[..0]) == job.start_load
+  } else {
+    earlier = order[..order.size - 1]
+    last = order[order.size - 1]
+    rules_by_steps(job, earlier)
+    one_more_stop(job, earlier, last)
+    prove order == earlier + [last]
+    prove has_bit(stops_in(earlier), last) == earlier.has(last)
+    if last < job.stops.size and not earlier.has(last) {
+      load_after_step(job, stops_in(earlier), last)
+      prove load_after(job, order) == load_after(job, earlier) + job.stops[last].change
+      prove is_within(stops_in(job.stops[last].after), stops_in(earlier))
+        == every pickup in job.stops[last].after { earlier.has(pickup) }
+    }
+  }
+}
+
+pub proof fn valid_by_steps(job: Job, order: [StopId]) {
+  claim is_valid(job, order) == (is_begun(job, order) and stops_in(order) == all_stops(job))
+
+  rules_by_steps(job, order)
+  sets.same_stops(stops_in(order), all_stops(job))
+  prove every stop in 0..job.stops.size {
+    (order.count(visited => visited == stop) > 0) == has_bit(stops_in(order), stop)
+  }
+}
+
+pub proof fn begun_has_size(job: Job, order: [StopId]) {
+  require is_begun(job, order)
+  claim order.all(stop => stop < job.stops.size) and order.all_distinct(stop => Int(stop))
+  claim is_within(stops_in(order), all_stops(job))
+  claim order.size <= job.stops.size
+  claim (order.size == job.stops.size) == (stops_in(order) == all_stops(job))
+
+  prove order.all(stop => stop < job.stops.size) and order.all_distinct(stop => Int(stop))
+
+  pigeonhole_in_range(order, stop => Int(stop), 0, job.stops.size)
+  sets.same_stops(stops_in(order), all_stops(job))
+  if stops_in(order) == all_stops(job) {
+    pigeonhole(range_list(0, job.stops.size), stop => stop, order.map(stop => Int(stop)))
+  }
+}
+
+proof fn open_from_start(job: Job, order: [StopId]) {
+  require is_begun(job, order), is_open(job, stops_in(order))
+  claim has_round(job)
+
+  if not order.is_empty() {
+    prove leads_on(job, stops_in(order[..order.size - 1]), order[order.size - 1])
+    open_from_start(job, order[..order.size - 1])
+  }
+}
+
+pub proof fn valid_order_is_found(job: Job) {
+  claim every order: List<StopId> {
+    if is_valid(job, order) { has_round(job) }
+  } by {
+    valid_by_steps(job, order)
+    open_from_start(job, order)
+  }
+}
