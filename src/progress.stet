@@ -9,6 +9,15 @@ import ./sets { first_stops, is_within, stops_in, total_of, with_stop }
 
 pub spec fn all_stops(job: Job) -> u16 { first_stops(job.stops.size) }
 
+// A lane that has no stop changes nothing, and waits for nothing.
+pub spec fn change_at(job: Job, lane: Int) -> Int {
+  if 0 <= lane < job.stops.size { job.stops[lane].change } else { 0 }
+}
+
+pub spec fn awaited_by(job: Job, lane: Int) -> u16 {
+  if 0 <= lane < job.stops.size { stops_in(job.stops[lane].after) } else { 0 }
+}
+
 pub spec fn changes_of(job: Job) -> [Int] {
   opaque
 
@@ -30,7 +39,7 @@ pub spec fn load_fits(job: Job, visited: u16) -> Bool {
 pub spec fn can_step(job: Job, visited: u16, stop: Int) -> Bool {
   0 <= stop < job.stops.size
     and not has_bit(visited, stop)
-    and is_within(stops_in(job.stops[stop].after), visited)
+    and is_within(awaited_by(job, stop), visited)
     and load_fits(job, with_stop(visited, stop))
 }
 

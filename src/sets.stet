@@ -1,4 +1,5 @@
 // The words that proofs use for sets of stops. A set has a bit for each.
+import masks
 import ./job { StopId }
 
 pub spec fn with_stop(set: u16, stop: Int) -> u16 {
@@ -69,4 +70,16 @@ pub proof fn stop_by_mask(set: u16, stop: Int) {
   require 0 <= stop < 16
   claim ((set & (u16(1) << stop)) != 0) == has_bit(set, stop)
   claim set | (u16(1) << stop) == with_stop(set, stop)
+}
+
+// What a loop over a mask's bits knows of the one that it takes.
+pub proof fn lowest_bit(mask: u64) {
+  require mask != 0
+
+  spec lowest = masks.first_set_bit(mask)
+  claim has_bit(mask, lowest)
+  claim every k in 0..lowest { not has_bit(mask, k) }
+  claim every k in 0..64 {
+    has_bit(masks.clear_first_set_bit(mask), k) == (has_bit(mask, k) and k > lowest)
+  }
 }

@@ -111,3 +111,30 @@ pub proof fn valid_order_is_found(job: Job) {
     open_from_start(job, order)
   }
 }
+
+proof fn open_set_ends_well(job: Job, visited: u16) {
+  require is_open(job, visited), load_fits(job, visited)
+  claim load_fits(job, all_stops(job))
+  decreases 65_535 - visited
+
+  if range_list(0, 16).first_where(stop => leads_on(job, visited, stop)) is some(stop) {
+    open_set_ends_well(job, with_stop(visited, stop))
+  }
+}
+
+pub proof fn load_at_end(job: Job) {
+  claim load_with(job, all_stops(job)) == job.start_load + job.stops.sum(stop => stop.change)
+  claim if has_round(job) { load_fits(job, all_stops(job)) }
+
+  prove every count in 0..=job.stops.size {
+    total_of(all_stops(job), changes_of(job), count) == job.stops[..count].sum(stop => stop.change)
+  }
+
+  load_at_start(job)
+  if has_round(job) { open_set_ends_well(job, 0) }
+}
+
+pub proof fn no_choices_between(job: Job, visited: u16, from: Int, to: Int) {
+  require 0 <= from <= to <= 16, every stop in from..to { not can_step(job, visited, stop) }
+  claim choices_after(job, visited, to) == choices_after(job, visited, from)
+}
