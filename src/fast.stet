@@ -10,7 +10,8 @@ import ./lazy_builder
 import ./moves { Cut, Move, Row, row_of, shuffled }
 import ./optimum
 import ./plain
-import ./round
+import ./progress { has_round }
+import ./round { is_valid, round_trip_time }
 import ./screen { Clearances, Screen }
 import ./steps { Steps }
 
@@ -210,6 +211,7 @@ simd fn Searcher.shake(self, start: Row, edit rng: Rng) -> Row {
 // Returns a valid order to start from, or none if the job has none.
 pub fn first_order(job: Job, seed: u64) -> List<StopId>? {
   claim same as plain.first_order except ["deep recursion"]
+  claim if result is some(order) { is_valid(job, order) } else { not has_round(job) }
 
   var builder = try lazy_builder.for_job(job)
   var rng = random.new(seed)

@@ -1,4 +1,6 @@
 // Every reversal and relocation of a round's stops, as a sixteen-byte shuffle.
+part proofs/moves
+
 import ./job { StopId, max_stops }
 
 pub type Lane = StopId
@@ -25,6 +27,8 @@ pub data Move { first: Cut, middle: Cut, end: Cut } where first <= middle <= end
 pub fn Move.is_reversal(self) -> Bool { @middle == @first }
 
 pub inline fn Move.shuffle(self) -> Row {
+  claim every at in 0..16 { result[at] == source(self, at) }
+
   var shuffle = unmoved
   for lane in 0..16 {
     at = unmoved[lane]
@@ -40,6 +44,8 @@ pub inline fn Move.shuffle(self) -> Row {
 
 // In a `simd fn`, this is a single instruction.
 pub inline fn shuffled<T: Plain>(row: [T; 16], shuffle: Row) -> [T; 16] {
+  claim every lane in 0..16 { identical(result[lane], row[shuffle[lane]]) }
+
   var result = row
   for lane in 0..16 { result[lane] = row[shuffle[lane]] }
   result
@@ -53,21 +59,34 @@ pub fn row_of(order: [Lane]) -> Row {
 
 // In the plain search's order, which settles what a seed draws.
 pub fn all_moves(size: Cut) -> List<Move> {
+  claim result == moves_for(size)
+
   var moves = List<Move>()
   moves.reserve(800)
   for first in 0..Int(size) {
-    for end in first + 2..=Int(size) {
+    invariant is_listed_below(moves, size, rank_of(false, first, 0, 0))
+
+    for end in first + 2..Int(size) + 1 {
+      invariant is_listed_below(moves, size, rank_of(false, first, first, end))
+
       moves.push(Move { first: u8(first), middle: u8(first), end: u8(end) })
     }
   }
 
   for first in 0..Int(size) {
+    invariant is_listed_below(moves, size, rank_of(true, first, 0, 0))
+
     for middle in first + 1..Int(size) {
-      for end in middle + 1..=Int(size) {
+      invariant is_listed_below(moves, size, rank_of(true, first, middle, 0))
+
+      for end in middle + 1..Int(size) + 1 {
+        invariant is_listed_below(moves, size, rank_of(true, first, middle, end))
+
         moves.push(Move { first: u8(first), middle: u8(middle), end: u8(end) })
       }
     }
   }
 
+  proof only_one_list(moves, size, rank_limit)
   moves
 }

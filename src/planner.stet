@@ -2,6 +2,7 @@
 import ./fast
 import ./job { Job, StopId }
 import ./plain
+import ./progress
 import ./round { Fault, Round, has_fault, is_round_of, is_valid, ride, round_trip_time }
 
 pub data Settings { seed: u64, tries: Size, is_plain: Bool = false }
@@ -22,6 +23,13 @@ fn checked(job: Job, order: [StopId]) -> Round {
 }
 
 fn first_order(job: Job, settings: Settings) -> List<StopId>? {
+  claim if result is some(order) {
+    is_valid(job, order)
+  } else {
+    every order: List<StopId> { not is_valid(job, order) }
+  }
+
+  proof progress.valid_order_is_found(job)
   if settings.is_plain {
     plain.first_order(job, settings.seed)
   } else {
@@ -54,6 +62,11 @@ pub fn plan(job: Job, start: [StopId], settings: Settings) -> Plan {
       :took(time) => is_valid(job, start) and time == round_trip_time(job, start)
       :broke(fault) => not is_valid(job, start) and has_fault(job, start, fault)
     }
+  }
+
+  // A job is refused only if no order at all is valid.
+  claim if fails {
+    every order: List<StopId> { not is_valid(job, order) }
   }
 
   claim if fails refusal { has_fault(job, start, refusal.fault) }

@@ -44,12 +44,16 @@ pub spec fn is_valid(job: Job, order: [StopId]) -> Bool {
 
 // The travel time from the workshop to the last of the first `count` stops.
 spec fn time_out(job: Job, order: [StopId], count: Int) -> Int {
+  claim result >= 0
+
   if count <= 0 or count > order.size or not order.all(stop => stop < job.stops.size) { return 0 }
   from = if count == 1 { 0 } else { Int(order[count - 2]) + 1 }
   time_out(job, order, count - 1) + job.times[from][Int(order[count - 1]) + 1]
 }
 
 pub spec fn round_trip_time(job: Job, order: [StopId]) -> Int {
+  claim result >= 0
+
   last = order.last() else return 0
   time_out(job, order, order.size)
     + if last < job.stops.size { job.times[Int(last) + 1][0] } else { 0 }

@@ -138,3 +138,11 @@ pub proof fn no_choices_between(job: Job, visited: u16, from: Int, to: Int) {
   require 0 <= from <= to <= 16, every stop in from..to { not can_step(job, visited, stop) }
   claim choices_after(job, visited, to) == choices_after(job, visited, from)
 }
+
+pub proof fn valid_has_size(job: Job, order: [StopId]) {
+  require is_valid(job, order)
+  claim order.size == job.stops.size
+
+  valid_by_steps(job, order)
+  begun_has_size(job, order)
+}

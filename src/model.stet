@@ -1,0 +1,78 @@
+// What a search comes to, for proofs alone. The plain search and the fast one are each proved to
+// give this round, so neither proof has to follow the other's loops.
+import random { Rng }
+import ./effort { draws_per_shake, moves_per_shake, tries_per_restart }
+import ./job { Job, StopId }
+import ./moves { Move, is_move, moved, moves_for, rank }
+import ./progress { Drawn, drawn_order }
+import ./round { is_valid, round_trip_time }
+
+// The time after a move. One that would break a rule isn't made.
+pub spec fn time_with(job: Job, order: [StopId], move: Move) -> Int {
+  candidate = moved(order, move)
+  round_trip_time(job, if is_valid(job, candidate) { candidate } else { order })
+}
+
+// The quickest valid order that one of these moves gives, if it's quicker. The first of equals
+// wins.
+pub spec fn best_of(job: Job, order: [StopId], moves: [Move]) -> [StopId] {
+  claim result == order
+    or (is_valid(job, result) and round_trip_time(job, result) < round_trip_time(job, order))
+
+  last = moves.last() else return order
+  best = best_of(job, order, moves[..moves.size - 1])
+  if time_with(job, order, last) < round_trip_time(job, best) { moved(order, last) } else { best }
+}
+
+pub spec fn improved(job: Job, order: [StopId]) -> [StopId] {
+  best_of(job, order, moves_for(job.stops.size))
+}
+
+pub spec fn descent(job: Job, order: [StopId]) -> [StopId] {
+  claim if is_valid(job, order) { is_valid(job, result) }
+  claim round_trip_time(job, result) <= round_trip_time(job, order)
+  decreases round_trip_time(job, order)
+
+  next = improved(job, order)
+  if next == order { order } else { descent(job, next) }
+}
+
+// Makes up to `wanted` valid moves, in up to `draws` draws.
+pub spec fn shaken(job: Job, order: [StopId], start: Rng, draws: Int, wanted: Int) -> Drawn {
+  claim if is_valid(job, order) { is_valid(job, result.order) }
+  decreases draws
+
+  moves = moves_for(job.stops.size)
+  if draws <= 0 or wanted <= 0 or moves.is_empty() { return Drawn { order, rng: start } }
+  var rng = start
+  drawn = rng.below(moves.size)
+  candidate = moved(order, moves[drawn])
+  if is_valid(job, candidate) {
+    shaken(job, candidate, rng, draws - 1, wanted - 1)
+  } else {
+    shaken(job, order, rng, draws - 1, wanted)
+  }
+}
+
+pub spec data Search { current: List<StopId>, best: List<StopId>, rng: Rng }
+
+pub spec fn after_tries(job: Job, start: [StopId], seed: u64, tries: Int) -> Search {
+  if tries <= 0 {
+    return Search { current: descent(job, start), best: descent(job, start), rng: random.new(seed) }
+  }
+
+  before = after_tries(job, start, seed, tries - 1)
+  drawn = if tries % tries_per_restart == 0 {
+    drawn_order(job, before.rng, job.stops.size)
+  } else {
+    shaken(job, before.current, before.rng, draws_per_shake, moves_per_shake)
+  }
+
+  current = descent(job, drawn.order)
+  is_quicker = round_trip_time(job, current) < round_trip_time(job, before.best)
+  Search { current, best: if is_quicker { current } else { before.best }, rng: drawn.rng }
+}
+
+pub spec fn searched(job: Job, start: [StopId], seed: u64, tries: Int) -> [StopId] {
+  if start.size < 2 { start } else { after_tries(job, start, seed, tries).best }
+}
