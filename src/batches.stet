@@ -3,6 +3,8 @@
 // A relocation swaps two runs of stops. The second can be any of the 120 runs that don't start the
 // round, so those are listed once, in four chunks. A batch is one chunk with one start for the
 // first run. The reversals use the same list, with the stop before the run as their first.
+part proofs/batches
+
 import ./moves { Cut, Lane, Move }
 
 pub const batch_size = 32
@@ -22,9 +24,24 @@ const run_offsets: [RowOffset; 16] = [
 // earlier lanes spill onto earlier runs, so store the latest start first.
 pub inline fn store_runs<T: Plain>(edit runs: Runs<T>, start: Int, row: [T; 16]) {
   require 1 <= start < 16
+  claim every run in 0..run_count {
+    is_stored = run >= first_run - 1 and before_run[run] == start - 1
+    is_kept = before_run[run] >= start or run < first_run
+    if is_stored {
+      identical(runs[run], row[last_of_run[run]])
+    } else {
+      not is_kept or identical(runs[run], (old runs)[run])
+    }
+  } by {
+    run_is_listed(run)
+    row_covers_run(start, run)
+  }
 
   at = Int(run_offsets[start])
   for lane in 0..16 { runs[at + lane] = row[lane] }
+  prove every run in 0..run_count {
+    identical(runs[run], if at <= run < at + 16 { row[run - at] } else { (old runs)[run] })
+  }
 }
 
 fn for_each_run(value: fn(Int, Int) -> Int) -> Runs<Lane> {
@@ -42,6 +59,7 @@ pub const last_of_run: Runs<Lane> = for_each_run((_, last) => last)
 
 inline fn spread<T: Plain>(row: [T; 16], lanes: Runs<Lane>, chunk: Int) -> [T; batch_size] {
   require 0 <= chunk < chunk_count
+  claim every k in 0..batch_size { identical(result[k], row[lanes[chunk * batch_size + k]]) }
 
   var result = [row[0]; batch_size]
   for k in 0..batch_size { result[k] = row[lanes[chunk * batch_size + k]] }
@@ -98,6 +116,10 @@ pub inline fn batches_for(size: Cut) -> Int { Int(last_batch[max(Int(size) - 2, 
 
 // The lane has to hold a move.
 pub inline fn move_at(batch: Int, lane: Int) -> Move {
+  require 0 <= batch < batch_count, 0 <= lane < batch_size
+  claim if move_in(batch * batch_size + lane) is some(move) { result == move }
+
+  proof batch_is_listed(batch)
   run = Int(batches[batch].chunk) * batch_size + lane
   (before, end) = (before_run[run], last_of_run[run] + 1)
   is_reversal = batch < chunk_count

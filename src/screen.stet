@@ -6,7 +6,7 @@ import masks
 import ./batches { Runs, batch_size, by_last_stop, by_stop_before, chunk_count, store_runs }
 import ./job { Job }
 import ./moves { Cut, Row, shuffled }
-import ./rows { accumulated, positions, running_totals, shifted }
+import ./rows { positions, running_totals, running_unions, shifted }
 import ./steps { Steps, stop_bits }
 
 // A capacity below this needs no scaling, and then the screen is exact.
@@ -52,7 +52,7 @@ type Arranged {
 inline fn Screen.arrange(self, stops: Row) -> Arranged {
   var loads = running_totals(shuffled(@changes, stops))
   for lane in 0..16 { loads[lane] = loads[lane] +% @start_load }
-  visited = accumulated(shuffled(stop_bits, stops), (earlier, stop) => earlier | stop)
+  visited = running_unions(shuffled(stop_bits, stops))
   Arranged { loads, visited, pickups: shuffled(@pickups, stops) }
 }
 
