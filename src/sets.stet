@@ -83,3 +83,7 @@ pub proof fn lowest_bit(mask: u64) {
     has_bit(masks.clear_first_set_bit(mask), k) == (has_bit(mask, k) and k > lowest)
   }
 }
+
+pub proof fn union_has(a: u16, b: u16, stop: Int) {
+  claim has_bit(a | b, stop) == (has_bit(a, stop) or has_bit(b, stop))
+}
