@@ -2,11 +2,22 @@
 //
 // A move keeps each run of stops whole, so it only has to be asked whether the run's highest and
 // lowest loads still fit where it lands, and whether it has passed a pickup that it waits for.
+part proofs/screen
+
 import masks
-import ./batches { Runs, batch_size, by_last_stop, by_stop_before, chunk_count, store_runs }
-import ./job { Job }
-import ./moves { Cut, Row, shuffled }
+import ./batches {
+  Runs, batch_size, before_run, by_last_stop, by_stop_before, chunk_count, first_run, last_of_run,
+  run_count, store_runs,
+}
+import ./job { Job, StopId }
+import ./move_rules {
+  awaited_in, highest_of, loads_of, lowest_of, move_fits, pickups_passed, visited_by,
+}
+import ./moves { Cut, Move, Row, is_move, moved, shuffled }
+import ./progress { awaited_by, change_at }
+import ./row_rules { are_changes_of, is_in_order, is_plausible, is_row, load_at, loads_fit }
 import ./rows { positions, running_totals, running_unions, shifted }
+import ./sets { stops_in, total_of }
 import ./steps { Steps, stop_bits }
 
 // A capacity below this needs no scaling, and then the screen is exact.
@@ -22,13 +33,37 @@ pub type Screen {
   limit: Load,
   changes: [i16; 16],
   pickups: [u16; 16],
+  pub readonly job: ProofOnly<Job>,
+  unit: ProofOnly<Int>,
+}
+  claim @size == @job.stops.size and is_plausible(@job)
+  claim is_scaled(@job, @unit, @start_load, @changes, @limit)
+  claim @is_exact == (all_rounded_away(@job, @unit) == 0)
+  claim @start_load <= @limit and every change in @changes { -8191 <= change <= 8191 }
+  claim every stop in 0..16 { @pickups[stop] == awaited_by(@job, stop) }
+
+pub spec fn Screen.has_room_for(self, stops: [StopId]) -> Bool {
+  loads_fit(@start_load, @changes, @limit, stops)
+}
+
+// The row keeps the rules, going by the scaled loads.
+pub spec fn Screen.allows(self, stops: [StopId]) -> Bool {
+  is_row(stops, @job.stops.size) and @has_room_for(stops) and is_in_order(@job, stops)
+}
+
+pub spec fn Screen.keeps(self, stops: Row, move: Move) -> Bool {
+  is_move(move, @job.stops.size) and @allows(moved(stops, move))
 }
 
 // Scaling rounds every load down, so a running total can be too low, by at most all that was
 // rounded away. Starting that much higher, with that much more room, keeps a valid move from being
 // ruled out. The job has to have a valid round.
 pub fn Screen.new(job: Job, steps: Steps) -> Screen {
+  proved require steps.job == job and is_plausible(job)
+  claim result.job == job
+
   unit = job.capacity / scaled_capacity + 1
+  proof scaled_figures_fit(job, unit)
   rounded_away = job.start_load % unit + job.stops.sum(stop => stop.change.floor_mod(unit))
   slack = rounded_away / unit
   Screen {
@@ -38,6 +73,8 @@ pub fn Screen.new(job: Job, steps: Steps) -> Screen {
     limit: i16(job.capacity / unit + slack),
     changes: moves.each_lane(stop => i16(steps.changes[stop].floor_div(unit))),
     pickups: steps.pickups,
+    job: proof_only(job),
+    unit: proof_only(unit),
   }
 }
 
@@ -50,16 +87,27 @@ type Arranged {
 
 // The loads are added modulo 2^16. They're right up to the first one that doesn't fit.
 inline fn Screen.arrange(self, stops: Row) -> Arranged {
+  claim @is_arranged(stops, result)
+
   var loads = running_totals(shuffled(@changes, stops))
   for lane in 0..16 { loads[lane] = loads[lane] +% @start_load }
   visited = running_unions(shuffled(stop_bits, stops))
+  prove every at in 0..16 { visited[at] == visited_by(stops, at + 1) } by {
+    unions_are_visited(stops, visited, at)
+  }
+
   Arranged { loads, visited, pickups: shuffled(@pickups, stops) }
 }
 
 // Screens one order. It's true for a valid one, and unless the screen is exact, for some that only
 // just don't fit.
 pub inline fn Screen.passes(self, stops: Row) -> Bool {
+  proved require is_row(stops, @job.stops.size)
+  claim result == @allows(stops)
+
   round = @arrange(stops)
+  proof loads_are_right(self, stops, round, 16)
+  proof order_by_masks(@job, stops)
   masks.bitmask_x16(at => {
     (u16.wrap(round.loads[at]) > u16(@limit)) | ((round.pickups[at] & ~round.visited[at]) != 0)
   }) == 0
@@ -86,6 +134,8 @@ pub type Clearances {
 }
 
 pub fn Clearances.new() -> Clearances {
+  claim every size in 0..17 { result.is_ready_for(size) }
+
   Clearances {
     load_before: [0; 16],
     load_after: [0; 16],
@@ -101,7 +151,14 @@ pub fn Clearances.new() -> Clearances {
 
 // `stops` has to be valid.
 pub inline fn Screen.measure(self, stops: Row, edit clearances: Clearances) {
+  proved require @allows(stops) and clearances.is_ready_for(@job.stops.size)
+  claim clearances.are_for(self, stops) and clearances.is_ready_for(@job.stops.size)
+
   round = @arrange(stops)
+  spec loads = @loads(stops)
+  proof loads_are_right(self, stops, round, 16)
+  prove every load in loads { 0 <= load <= @limit }
+  prove every at in 0..16 { round.loads[at] == loads[at + 1] }
   visited_before = shifted(round.visited, 1)
   var after: [Load; 16] = [0; 16]
   for lane in 0..16 { after[lane] = round.loads[lane] }
@@ -112,18 +169,59 @@ pub inline fn Screen.measure(self, stops: Row, edit clearances: Clearances) {
     clearances.unvisited[lane] = ~visited_before[lane]
   }
 
+  proof sets.same_stops(visited_by(stops, 0), 0)
+  prove clearances.has_cuts(self, stops)
+
   // These have a lane for each last stop of a run that starts at `start`.
   var highest = copy after, lowest = copy after, awaited = [u16(0); 16]
   for start in reverse 0..Int(@size) {
+    invariant clearances.has_cuts(self, stops) and clearances.has_runs_from(self, stops, start)
+    invariant every last in 0..16 {
+      @has_extremes(stops, start, last, lowest[last], highest[last], awaited[last])
+    }
+
     before = clearances.load_before[start]
     unvisited = clearances.unvisited[start]
     var least_start = [i16(0); 16], most_start = [i16(0); 16], awaited_earlier = [u16(0); 16]
+    spec earlier = clearances
     for last in 0..16 {
+      invariant every k in 0..16 {
+        @has_extremes(
+          stops,
+          if k < last { start } else { start + 1 },
+          k,
+          lowest[k],
+          highest[k],
+          awaited[k],
+        )
+      }
+
+      invariant every k in 0..last {
+        is_early_run(self, stops, start, k, least_start[k], most_start[k], awaited_earlier[k])
+          and is_late_run(
+            self,
+            stops,
+            start,
+            k,
+            clearances.least_end[start][k],
+            clearances.most_end[start][k],
+            clearances.can_reverse[start][k],
+          )
+      }
+
+      invariant every row in start + 1..16 {
+        clearances.least_end[row] == earlier.least_end[row]
+          and clearances.most_end[row] == earlier.most_end[row]
+          and clearances.can_reverse[row] == earlier.can_reverse[row]
+      }
+
+      proof longer_run(self, stops, start, last, lowest[last], highest[last], awaited[last])
       is_after = positions[last] >= i16(start)
       exists = is_after & (positions[last] < i16(@size))
       highest[last] = if is_after { max(highest[last], before) } else { highest[last] }
       lowest[last] = if is_after { min(lowest[last], before) } else { lowest[last] }
       awaited[last] |= if is_after { round.pickups[start] } else { 0 }
+      prove @has_extremes(stops, start, last, lowest[last], highest[last], awaited[last])
       room = @limit - highest[last]
 
       least_start[last] = before - lowest[last]
@@ -137,9 +235,28 @@ pub inline fn Screen.measure(self, stops: Row, edit clearances: Clearances) {
       fits = (both_ends - lowest[last] <= @limit) & (both_ends >= highest[last])
       is_clear = exists & (positions[last] > i16(start)) & fits & ((awaited[last] & unvisited) == 0)
       clearances.can_reverse[start][last] = if is_clear { -1 } else { 0 }
+      prove is_early_run(
+        self,
+        stops,
+        start,
+        last,
+        least_start[last],
+        most_start[last],
+        awaited_earlier[last],
+      )
+      prove is_late_run(
+        self,
+        stops,
+        start,
+        last,
+        clearances.least_end[start][last],
+        clearances.most_end[start][last],
+        clearances.can_reverse[start][last],
+      )
     }
 
     if start > 0 {
+      prove most_start[0] == -1
       store_runs(edit clearances.least_start, start, least_start)
       store_runs(edit clearances.most_start, start, most_start)
       store_runs(edit clearances.awaited, start, awaited_earlier)
@@ -157,6 +274,9 @@ pub inline fn Clearances.screen_relocations(
   otherwise: i16,
 ) -> [i16; batch_size] {
   require 0 <= first < 16, 0 <= chunk < chunk_count
+  claim every k in 0..batch_size {
+    result[k] == if @lets_relocate(first, chunk * batch_size + k) { values[k] } else { otherwise }
+  }
 
   least_end = by_stop_before(@least_end[first], chunk)
   most_end = by_stop_before(@most_end[first], chunk)
