@@ -1,12 +1,15 @@
 // Adds up how much time each move that passes the screen would add, a batch at a time.
+part proofs/estimates
+
 import ./batches {
   Runs, batch_count, batch_size, by_last_stop, by_stop_before, chunk_count, latest_start,
-  store_runs,
+  store_runs, before_run, first_run, lane_count, last_of_run, move_in, run_count,
 }
 import ./job { Job }
-import ./moves { Move, Row, shuffled }
+import ./move_times { has_legs_up_to, hop, leg_time, time_added, turning_before }
+import ./moves { Move, Row, is_move, shuffled }
 import ./rows { positions }
-import ./screen { Clearances }
+import ./screen { Clearances, Screen, relocation_is_screened, reversal_is_screened }
 import ./steps { depot }
 
 // A move changes at most 17 legs, so with legs of up to this, what it adds fits in 16 bits.
@@ -25,14 +28,28 @@ pub type Estimator {
   size: u8 where 2 <= it <= 16,
   from: [[Leg; 16]; 17],  // From each place to each stop.
   into: [[Leg; 16]; 17],  // Into each place from each stop.
+  pub readonly job: ProofOnly<Job>,
 }
+  claim @size == @job.stops.size and has_legs_up_to(@job, @unit, max_leg)
+  claim @unit <= 100_000_000_000_000
+  claim every row in 0..17 {
+    every stop in 0..16 {
+      @from[row][stop] == leg_time(@job, @unit, place_in(row), stop + 1)
+        and @into[row][stop] == leg_time(@job, @unit, stop + 1, place_in(row))
+    }
+  }
 
 pub fn Estimator.new(job: Job) -> Estimator {
   require job.stops.size >= 2
+  claim result.job == job
 
   var longest = 0
   for from, row in job.times {
+    invariant is_longest_before(job, longest, from, 0)
+
     for to, time in row {
+      invariant is_longest_before(job, longest, from, to)
+
       longest = max(longest, if from == to { 0 } else { time })
     }
   }
@@ -43,10 +60,18 @@ pub fn Estimator.new(job: Job) -> Estimator {
     size: u8(job.stops.size),
     from: [[0; 16]; 17],
     into: [[0; 16]; 17],
+    job: proof_only(job),
   }
 
+  proof legs_fit(job, longest)
   for from, row in job.times {
+    invariant estimator.has_legs_before(from, 0)
+
     for to, time in row {
+      invariant estimator.has_legs_before(from, to)
+
+      proof unfold leg_time(job, unit, from, to)
+      prove leg_time(job, unit, from, to) == if from == to { 0 } else { time / unit }
       if from == to { continue }
       leg = i16(if unit == 1 { time } else { time / unit })
       if to > 0 {
@@ -64,6 +89,9 @@ pub fn Estimator.new(job: Job) -> Estimator {
 
 // Returns the highest estimate that a move can have, if it adds less than `time`.
 pub fn Estimator.cutoff(self, time: Int) -> i16 {
+  proved require -@most_saved() <= time <= 0
+  claim result == highest_estimate(@unit, time) and result < ruled_out
+
   // Each leg that a move takes away was rounded down by less than a unit.
   highest = if @unit == 1 {
     time - 1
@@ -86,6 +114,8 @@ pub type Estimates {
 }
 
 pub fn Estimates.new() -> Estimates {
+  claim every size in 0..17 { result.is_ready_for(size) }
+
   Estimates {
     added: [ruled_out; batch_count * batch_size],
     skipping: [[0; 16]; 16],
@@ -102,10 +132,15 @@ const next_lane: Row = [1, 2, 3, 4, 5, 6, 7, 8, 9, 10, 11, 12, 13, 14, 15, 15]
 data Legs { into: [Leg; 16], out_of: [Leg; 16], turning: [i16; 16] }
 
 inline fn Estimator.legs(self, stops: Row) -> Legs {
+  claim @has_legs(stops, result)
+
   var leg_in: [Leg; 16] = [0; 16], leg_back: [Leg; 16] = [0; 16]
   last_lane = @size - 1
   leg_in[0] = @from[depot][stops[0]]
   for at in 1..Int(@size) {
+    invariant every k in 0..at { leg_in[k] == @hop(stops, k - 1, k) }
+    invariant leg_back[0] == 0 and every k in 1..at { leg_back[k] == @hop(stops, k, k - 1) }
+
     leg_in[at] = @from[stops[at - 1]][stops[at]]
     leg_back[at] = @into[stops[at - 1]][stops[at]]
   }
@@ -117,7 +152,14 @@ inline fn Estimator.legs(self, stops: Row) -> Legs {
     turns[at] = leg_back[at] - leg_in[at]
   }
 
-  Legs { into: leg_in, out_of: leg_out, turning: rows.running_totals(turns) }
+  turning = rows.running_totals(turns)
+  prove every at in 0..Int(@size) {
+    turning[at] == turning_before(@job, @unit, stops, at + 1) - @hop(stops, 0, -1)
+  } by {
+    turns_add_up(self, stops, turns, turning, at)
+  }
+
+  Legs { into: leg_in, out_of: leg_out, turning }
 }
 
 // Works out what each new leg would add, and from those, what each reversal does.
@@ -126,12 +168,22 @@ inline fn Estimator.compare_legs(
   stops: Row,
   clearances: Clearances,
   edit estimates: Estimates,
+  screen: ProofOnly<Screen>,
 ) {
+  proved require screen.job == @job
+    and clearances.are_for(screen, stops)
+    and estimates.is_ready_for(@size)
+  claim @has_legs_compared(screen, stops, 0, estimates) and estimates.added == old estimates.added
+
   legs = @legs(stops)
   last_lane = @size - 1
   next_stops = shuffled(stops, next_lane)
   var onward: [Leg; 16] = [0; 16]  // From the stop at `first` to the place after each position.
   for first in reverse 0..Int(@size) {
+    invariant @has_legs_compared(screen, stops, first, estimates)
+    invariant first == @size
+      or every last in 0..Int(@size) { onward[last] == @hop(stops, first - 1, last + 1) }
+
     place = if first == 0 { depot } else { Int(stops[first - 1]) }
     home = if first == 0 { 0 } else { @into[depot][stops[first - 1]] }
     to_stop = shuffled(@from[place], stops)
@@ -139,8 +191,23 @@ inline fn Estimator.compare_legs(
     can_reverse = clearances.can_reverse[first]
     var reversing = [i16(0); 16], skipping: [LegChange; 16] = [0; 16]
     (removed, turned_before) = (legs.into[first], legs.turning[first])
+    spec later = onward
+    prove every last in 0..Int(@size) {
+      to_stop[last] == @hop(stops, first - 1, last)
+        and @hop(stops, first - 1, last + 1) == if last == last_lane { home } else { to_next[last] }
+    } by {
+      unfold leg_time(@job, @unit, 0, 0)
+    }
+
     for last in 0..16 {
+      invariant every k in last..16 { onward[k] == later[k] }
+      invariant every k in 0..last { reversing[k] == @reversal_estimate(screen, stops, first, k) }
+      invariant every k in 0..min(last, @size) {
+        onward[k] == @hop(stops, first - 1, k + 1) and skipping[k] == @skipped(stops, first, k)
+      }
+
       ends = to_stop[last] + onward[last] - removed - legs.out_of[last]
+      proof reversal_is_estimated(self, screen, stops, clearances, legs, first, last, ends)
 
       // The total fits, as `max_leg` says, so it's right modulo 2^16.
       added = ends +% (legs.turning[last] -% turned_before)
@@ -151,12 +218,23 @@ inline fn Estimator.compare_legs(
 
     estimates.skipping[first] = skipping
     from_stop = shuffled(@into[stops[first]], stops)
+    spec returning = estimates.returning
     for last in 0..16 {
+      invariant every row in first + 1..16 { estimates.returning[row] == returning[row] }
+      invariant every k in 0..min(last, @size) {
+        estimates.returning[first][k] == @returned(stops, first, k)
+      }
+
       estimates.returning[first][last] = from_stop[last] - legs.out_of[last]
     }
 
+    prove @has_rows_from(stops, first, estimates.skipping, estimates.returning)
+    proof unfold @reversal_estimate(screen, stops, 0, 0)
     if first > 0 { store_runs(edit estimates.skipping_runs, first, skipping) }
+    prove @has_skips_from(stops, first, estimates.skipping_runs)
     if first < 15 { store_runs(edit estimates.reversing, first + 1, reversing) }
+    prove every run in 0..run_count { before_run[run] < 15 } by { batches.run_is_listed(run) }
+    prove @has_reversals_from(screen, stops, first, estimates.reversing)
   }
 }
 
@@ -166,10 +244,25 @@ pub inline fn Estimator.estimate(
   stops: Row,
   clearances: Clearances,
   edit estimates: Estimates,
+  screen: ProofOnly<Screen>,
 ) -> i16 {
-  @compare_legs(stops, clearances, edit estimates)
+  proved require screen.job == @job
+    and clearances.are_for(screen, stops)
+    and estimates.is_ready_for(@job.stops.size)
+  claim every lane in 0..lane_count {
+    result <= estimates.added[lane] and estimates.added[lane] == @estimate_in(screen, stops, lane)
+  }
+
+  claim @is_estimate(screen, stops, result) and estimates.is_ready_for(@job.stops.size)
+
+  @compare_legs(stops, clearances, edit estimates, screen)
+  spec compared = estimates
+  proof nothing_filled(self, screen, stops, estimates)
   var least = [ruled_out; batch_size]
   for chunk in 0..chunk_count {
+    invariant @has_filled(screen, stops, estimates.added, least, chunk, -1)
+
+    spec (was, was_least) = (estimates.added, least)
     var skipping_runs: [LegChange; batch_size] = [0; batch_size]
     for k in 0..batch_size {
       run = chunk * batch_size + k
@@ -178,28 +271,60 @@ pub inline fn Estimator.estimate(
       skipping_runs[k] = estimates.skipping_runs[run]
     }
 
+    prove every run in 0..run_count {
+      estimates.reversing[run] == @estimate_in(screen, stops, run)
+    } by {
+      reversal_lane(self, screen, stops, estimates.reversing, run)
+    }
+
+    proof batch_filled(self, screen, stops, was, was_least, estimates.added, least, chunk, -1)
     for first in 0..Int(min(latest_start[chunk], @size - 1)) {
+      invariant @has_filled(screen, stops, estimates.added, least, chunk, first)
+
+      spec (before, least_before) = (estimates.added, least)
+      proof batches.batch_is_found(first, chunk)
       ahead = by_stop_before(estimates.skipping[first], chunk)
       back = by_last_stop(estimates.returning[first], chunk)
       var sums = [i16(0); batch_size]
       for k in 0..batch_size { sums[k] = ahead[k] + back[k] + skipping_runs[k] }
       added = clearances.screen_relocations(first, chunk, sums, ruled_out)
       at = batches.relocation_batch(first, chunk) * batch_size
+      prove every k in 0..batch_size { added[k] == @estimate_in(screen, stops, at + k) } by {
+        relocation_lane(self, screen, stops, clearances, compared, first, chunk, k)
+      }
+
       estimates.added[at..at + batch_size].copy_from(added)
       for k in 0..batch_size { least[k] = min(least[k], added[k]) }
+      proof batch_filled(
+        self, screen, stops, before, least_before, estimates.added, least, chunk, first,
+      )
     }
+
+    proof chunk_filled(self, screen, stops, estimates.added, least, chunk)
   }
 
+  proof all_filled(self, screen, stops, estimates.added, least)
   var lowest = ruled_out
-  for k in 0..batch_size { lowest = min(lowest, least[k]) }
+  for k in 0..batch_size {
+    invariant @is_estimate(screen, stops, lowest) and every j in 0..k { lowest <= least[j] }
+
+    lowest = min(lowest, least[k])
+  }
+
   lowest
 }
 
 // Returns the first move that has this estimate. Where it is can't be predicted, so this doesn't
 // branch.
 pub inline fn Estimates.first_move_with(self, estimate: i16) -> Move {
+  spec lane = first_lane_with(@added, estimate, 0)
+  proved require lane < lane_count and move_in(lane) is not none
+  claim move_in(lane) == result
+
   var found = [u16.max_value(); batch_size]
   for batch in reverse 0..batch_count {
+    invariant every k in 0..batch_size { found[k] == first_batch_with(@added, estimate, batch, k) }
+
     for k in 0..batch_size {
       found[k] = if @added[batch * batch_size + k] == estimate {
         u16(batch * batch_size)
@@ -210,6 +335,12 @@ pub inline fn Estimates.first_move_with(self, estimate: i16) -> Move {
   }
 
   var first = u16.max_value()
-  for k in 0..batch_size { first = min(first, found[k] | u16(k)) }
+  for k in 0..batch_size {
+    invariant first >= lane and (k <= lane % batch_size or first == lane)
+
+    proof first_batch_is_first(@added, estimate, 0, k)
+    first = min(first, found[k] | u16(k))
+  }
+
   batches.move_at(first / batch_size, first % batch_size)
 }

@@ -2,7 +2,6 @@ import random
 import ./builder
 import ./round
 import ./samples { Scale }
-import ./screen { Screen }
 import ./steps { Steps }
 
 // Every valid move from a random valid round has an estimate that's within its cutoff, and that's
@@ -13,8 +12,9 @@ fn expect_sound_estimates(job: Job, edit rng: random.Rng) {
   stops = moves.row_of(start.order)
   estimator = Estimator(job)
   var clearances = Clearances(), estimates = Estimates(), by_move = Map<moves.Move, i16>()
-  Screen(job, Steps(job)).measure(stops, edit clearances)
-  least = estimator.estimate(stops, clearances, edit estimates)
+  screen = Screen(job, Steps(job))
+  screen.measure(stops, edit clearances)
+  least = estimator.estimate(stops, clearances, edit estimates, proof_only(screen))
   for at, estimate in estimates.added {
     if estimate != ruled_out {
       by_move[batches.move_at(at / batch_size, at % batch_size)] = estimate
@@ -48,8 +48,9 @@ test "a reversal that changes all 17 legs by the most there is still fits" {
   job = Job { capacity: 0, start_load: 0, stops, times }
   estimator = Estimator(job)
   var clearances = Clearances(), estimates = Estimates()
-  Screen(job, Steps(job)).measure(moves.unmoved, edit clearances)
-  _ = estimator.estimate(moves.unmoved, clearances, edit estimates)
+  screen = Screen(job, Steps(job))
+  screen.measure(moves.unmoved, edit clearances)
+  _ = estimator.estimate(moves.unmoved, clearances, edit estimates, proof_only(screen))
   expect batches.move_at(0, 22) == moves.Move { first: 0, middle: 0, end: 16 }
   expect estimates.added[22] == 17 * (across / estimator.unit - along / estimator.unit)
   if along > 0 {

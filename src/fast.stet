@@ -173,7 +173,12 @@ simd fn Searcher.descend(self, start: Row, edit scratch: Scratch) -> Candidate {
   loop {
     if scratch.settled[current.time.floor_mod(settled_slots)] == current.stops { return current }
     @screen.measure(current.stops, edit scratch.clearances)
-    least = @estimator.estimate(current.stops, scratch.clearances, edit scratch.estimates)
+    least = @estimator.estimate(
+      current.stops,
+      scratch.clearances,
+      edit scratch.estimates,
+      proof_only(@screen),
+    )
     if least > cutoff { break }
 
     // Unless the times were scaled, an estimate is exact.

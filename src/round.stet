@@ -43,7 +43,7 @@ pub spec fn is_valid(job: Job, order: [StopId]) -> Bool {
 }
 
 // The travel time from the workshop to the last of the first `count` stops.
-spec fn time_out(job: Job, order: [StopId], count: Int) -> Int {
+pub spec fn time_out(job: Job, order: [StopId], count: Int) -> Int {
   claim result >= 0
 
   if count <= 0 or count > order.size or not order.all(stop => stop < job.stops.size) { return 0 }

@@ -163,3 +163,10 @@ pub proof fn lanes_follow_ranks(a: Move, b: Move) {
     if a.first < b.first { batches_are_in_order(a.first, b.first, b_run / batch_size) }
   }
 }
+
+pub proof fn reversals_come_first(chunk: Int) {
+  require 0 <= chunk < chunk_count
+  claim batches[chunk].first is none and batches[chunk].chunk == chunk
+
+  cases chunk
+}
