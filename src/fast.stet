@@ -1,19 +1,25 @@
 // The search, on a round that's held in one vector. It gives the same round as the plain one.
+part proofs/fast
+
 import masks
 import random { Rng }
 import cpu/simd512
-import ./batches { batch_size }
+import ./batches { batch_size, lane_count, move_in }
 import ./effort { draws_per_shake, moves_per_shake, tries_per_restart }
-import ./estimates { Estimates, Estimator }
+import ./estimates { Estimates, Estimator, first_lane_with, highest_estimate, ruled_out }
 import ./job { Amount, Job, StopId, max_stops, place_of, workshop }
 import ./lazy_builder
-import ./moves { Cut, Move, Row, row_of, shuffled }
+import ./model { after_tries, descent, improved, searched, shaken, time_with }
+import ./move_times { hop, place_at, row_time, time_added, time_before, turning_before }
+import ./moves { Cut, Move, Row, is_move, moved, moves_for, row_of, shuffled }
 import ./optimum
 import ./plain
 import ./progress { has_round }
 import ./round { is_valid, round_trip_time }
-import ./screen { Clearances, Screen }
+import ./row_rules { is_plausible, is_row, load_at, loads_fit }
+import ./screen { Clearances, Screen, scaling_is_safe }
 import ./steps { Steps }
+import ./sets
 
 // The quicker the best round so far, the less work it is to find the time of the quickest. Neither
 // of these changes the round that a seed gives.
@@ -33,6 +39,11 @@ type Searcher {
   estimator: Estimator,
   moves: List<Move>,
 }
+  claim @screen.job == @steps.job and @estimator.job == @steps.job
+  claim @size == @steps.job.stops.size and @moves == moves_for(@size)
+  claim every from in 0..@size + 1 {
+    every to in 0..@size + 1 { @times[from][to] == @steps.job.times[from][to] }
+  }
 
 // Space that's used again for each step of a descent.
 type Scratch {
@@ -48,6 +59,8 @@ data Candidate { stops: Row, time: Int }
 
 fn Searcher.new(job: Job) -> Searcher {
   require job.stops.size >= 2
+  proved require is_plausible(job)
+  claim result.job() == job
 
   size = u8(job.stops.size)
   steps = Steps(job)
@@ -65,9 +78,19 @@ fn Searcher.new(job: Job) -> Searcher {
 
 // The exact test of an order that has passed the screen, which may have scaled the loads.
 inline fn Searcher.fits(self, stops: Row) -> Bool {
+  proved require @screen.allows(stops)
+  claim result == @is_round(stops)
+
+  proof screened_row(self, stops)
   if @screen.is_exact { return true }
   var load = @steps.start_load
-  for stop in stops {
+  for at, stop in stops {
+    invariant load == load_at(@steps.start_load, @steps.changes, stops, at)
+    invariant every cut in 0..at + 1 {
+      0 <= load_at(@steps.start_load, @steps.changes, stops, cut) <= @steps.capacity
+    }
+
+    prove load + @steps.changes[stop] == load_at(@steps.start_load, @steps.changes, stops, at + 1)
     load = Amount.of(load + @steps.changes[stop]) else return false
     if load > @steps.capacity { return false }
   }
@@ -75,7 +98,13 @@ inline fn Searcher.fits(self, stops: Row) -> Bool {
   true
 }
 
-inline fn Searcher.is_valid(self, stops: Row) -> Bool { @screen.passes(stops) and @fits(stops) }
+inline fn Searcher.is_valid(self, stops: Row) -> Bool {
+  proved require is_row(stops, @size)
+  claim result == @is_round(stops)
+
+  proof screened_row(self, stops)
+  @screen.passes(stops) and @fits(stops)
+}
 
 // A round's legs, indexed by the cut that each one crosses. A move replaces two or three of them,
 // so a candidate's time can be added up without going over the rest.
@@ -85,15 +114,20 @@ type Legs {
   time: [Amount; 17],
   turning: [Int; 17],  // What it would add to ride each leg before this one the other way.
   total: Int,
+  stops: ProofOnly<Row>,
 }
 
 inline fn Searcher.legs(self, stops: Row) -> Legs {
+  proved require is_row(stops, @size)
+  claim @has_legs(stops, result) and result.stops == stops
+
   var legs = Legs {
     from: [workshop; 17],
     to: [workshop; 17],
     time: [0; 17],
     turning: [0; 17],
     total: 0,
+    stops: proof_only(stops),
   }
 
   for at in 0..16 {
@@ -102,8 +136,15 @@ inline fn Searcher.legs(self, stops: Row) -> Legs {
     legs.from[at + 1] = place
   }
 
+  prove @has_places(stops, legs.from, legs.to)
   var turning = 0
-  for cut in 0..=@size {
+  for cut in 0..Int(@size) + 1 {
+    invariant @has_leg_times(stops, legs, cut)
+    invariant legs.total == time_before(@job(), 1, stops, cut)
+      and turning == turning_before(@job(), 1, stops, cut)
+
+    proof hop_is_in_table(self, stops, cut - 1, cut)
+    proof hop_is_in_table(self, stops, cut, cut - 1)
     time = @times[legs.from[cut]][legs.to[cut]]
     legs.time[cut] = time
     legs.turning[cut] = turning
@@ -115,14 +156,25 @@ inline fn Searcher.legs(self, stops: Row) -> Legs {
 }
 
 inline fn Searcher.time_reversed(self, legs: Legs, move: Move) -> Int {
+  proved require @has_legs(legs.stops, legs) and is_move(move, @size) and move.is_reversal()
+  claim result == legs.total + time_added(@job(), 1, legs.stops, move)
+
   (first, end) = (move.first, move.end)
+  proof hop_is_in_table(self, legs.stops, first - 1, end - 1)
+  proof hop_is_in_table(self, legs.stops, first, end)
   added = @times[legs.from[first]][legs.from[end]] + @times[legs.to[first]][legs.to[end]]
   removed = legs.time[first] + legs.time[end]
   legs.total + (added - removed) + (legs.turning[end] - legs.turning[first + 1])
 }
 
 inline fn Searcher.time_relocated(self, legs: Legs, move: Move) -> Int {
+  proved require @has_legs(legs.stops, legs) and is_move(move, @size) and not move.is_reversal()
+  claim result == legs.total + time_added(@job(), 1, legs.stops, move)
+
   (first, middle, end) = (move.first, move.middle, move.end)
+  proof hop_is_in_table(self, legs.stops, first - 1, middle)
+  proof hop_is_in_table(self, legs.stops, end - 1, first)
+  proof hop_is_in_table(self, legs.stops, middle - 1, end)
   added = @times[legs.from[first]][legs.to[middle]]
     + @times[legs.from[end]][legs.to[first]]
     + @times[legs.from[middle]][legs.to[end]]
@@ -131,47 +183,105 @@ inline fn Searcher.time_relocated(self, legs: Legs, move: Move) -> Int {
 }
 
 inline fn Searcher.time_after(self, legs: Legs, move: Move) -> Int {
+  proved require @has_legs(legs.stops, legs) and is_move(move, @size)
+  claim result == legs.total + time_added(@job(), 1, legs.stops, move)
+
   if move.is_reversal() { @time_reversed(legs, move) } else { @time_relocated(legs, move) }
 }
 
 inline fn Searcher.time_of(self, stops: Row) -> Int {
+  proved require is_row(stops, @size)
+  claim result == @time_in(stops)
+
   var time = 0, place = workshop
-  for stop in stops[..@size] {
+  for at, stop in stops[..@size] {
+    invariant time == time_before(@job(), 1, stops, at) and place == place_at(@job(), stops, at - 1)
+
+    proof hop_is_in_table(self, stops, at - 1, at)
     time += @times[place][place_of(stop)]
     place = place_of(stop)
   }
 
+  proof hop_is_in_table(self, stops, @size - 1, @size)
+  proof time_is_limited(self, stops)
   time + @times[place][workshop]
 }
 
 // Times each move whose estimate is close enough to the best so far, and returns the quickest.
 simd fn Searcher.compare_closely(self, stops: Row, estimates: Estimates) -> Candidate {
+  proved require @is_round(stops) and @has_estimates(stops, estimates)
+  claim @is_timed(result) and @order_of(result.stops) == improved(@job(), @order_of(stops))
+
   legs = @legs(stops)
+  proof time_is_limited(self, stops)
   var best = Candidate { stops, time: legs.total }, cutoff = @estimator.cutoff(0)
+  spec var chosen = -1
   for batch in 0..batches.batches_for(@size) {
+    spec base = batch * batch_size
+
+    invariant @is_chosen(stops, chosen, best) and chosen < base
+    invariant cutoff == highest_estimate(@estimator.unit, best.time - legs.total)
+      and cutoff < ruled_out
+    invariant every lane in 0..base { @is_beaten(stops, lane, chosen, best.time) }
+
     var close = u64(masks.bitmask_x32(k => estimates.added[batch * batch_size + k] <= cutoff))
+    prove every lane in base..base + batch_size {
+      has_bit(close, lane - base) or @is_beaten(stops, lane, chosen, best.time)
+    } by {
+      cutoff_is_safe(self, stops, lane, best.time - legs.total)
+    }
+
     while close != 0 {
+      invariant @is_chosen(stops, chosen, best) and chosen < base + batch_size
+      invariant cutoff == highest_estimate(@estimator.unit, best.time - legs.total)
+        and cutoff < ruled_out
+      invariant every k in 0..64 {
+        if has_bit(close, k) {
+          k < batch_size and chosen < base + k and estimates.added[base + k] != ruled_out
+        }
+      }
+
+      invariant every lane in 0..base + batch_size {
+        has_bit(close, lane - base) or @is_beaten(stops, lane, chosen, best.time)
+      }
+
+      spec tried = base + masks.first_set_bit(close)
+      proof sets.lowest_bit(close)
+      proof estimated_lane(self, stops, tried)
       move = batches.move_at(batch, masks.first_set_bit(close))
       close = masks.clear_first_set_bit(close)
       time = @time_after(legs, move)
+      proof move_is_made(self, stops, move, row_after(stops, move))
       if time >= best.time { continue }
       candidate = shuffled(stops, move.shuffle())
+      prove candidate == row_after(stops, move)
       if not @fits(candidate) { continue }
       best = Candidate { stops: candidate, time }
+      spec chosen = tried
       cutoff = @estimator.cutoff(time - legs.total)
     }
   }
 
+  proof chosen_is_best(self, stops, chosen, best)
   best
 }
 
 // Makes the valid move that saves the most time, until none saves any.
 simd fn Searcher.descend(self, start: Row, edit scratch: Scratch) -> Candidate {
+  proved require @is_round(start) and scratch.is_ready_for(self)
+  claim @is_timed(result) and @order_of(result.stops) == descent(@job(), @order_of(start))
+  claim scratch.is_ready_for(self)
+
   simd512.enable()
   var current = Candidate { stops: start, time: @time_of(start) }
   cutoff = @estimator.cutoff(0)
   loop {
+    invariant @is_timed(current) and scratch.is_ready_for(self)
+    invariant descent(@job(), @order_of(current.stops)) == descent(@job(), @order_of(start))
+    decreases current.time
+
     if scratch.settled[current.time.floor_mod(settled_slots)] == current.stops { return current }
+    proof screened_row(self, current.stops)
     @screen.measure(current.stops, edit scratch.clearances)
     least = @estimator.estimate(
       current.stops,
@@ -179,11 +289,18 @@ simd fn Searcher.descend(self, start: Row, edit scratch: Scratch) -> Candidate {
       edit scratch.estimates,
       proof_only(@screen),
     )
-    if least > cutoff { break }
+    if least > cutoff {
+      proof nothing_is_close(self, current.stops)
+      break
+    }
 
     // Unless the times were scaled, an estimate is exact.
     if @estimator.unit == 1 {
+      spec lane = first_lane_with(scratch.estimates.added, least, 0)
+      prove lane < lane_count
+      proof estimated_lane(self, current.stops, lane)
       stops = shuffled(current.stops, scratch.estimates.first_move_with(least).shuffle())
+      proof least_is_best(self, current.stops, scratch.estimates, least, stops)
       if @fits(stops) {
         current = Candidate { stops, time: current.time + least }
         continue
@@ -200,10 +317,21 @@ simd fn Searcher.descend(self, start: Row, edit scratch: Scratch) -> Candidate {
 }
 
 simd fn Searcher.shake(self, start: Row, edit rng: Rng) -> Row {
+  spec whole = shaken(@job(), @order_of(start), old rng, draws_per_shake, moves_per_shake)
+  proved require @is_round(start)
+  claim @is_round(result) and @order_of(result) == whole.order and rng == whole.rng
+
   simd512.enable()
+  proof moves.has_moves(@size)
   var stops = start, made = 0
-  for _ in 0..draws_per_shake {
-    candidate = shuffled(stops, @moves[rng.below(@moves.size)].shuffle())
+  for draw in 0..draws_per_shake {
+    invariant made < moves_per_shake and @is_round(stops)
+    invariant shaken(@job(), @order_of(stops), rng, draws_per_shake - draw, moves_per_shake - made)
+      == whole
+
+    move = @moves[rng.below(@moves.size)]
+    candidate = shuffled(stops, move.shuffle())
+    proof move_is_made(self, stops, move, candidate)
     if not @is_valid(candidate) { continue }
     stops = candidate
     made += 1
@@ -229,12 +357,19 @@ pub fn search(job: Job, start: [StopId], seed: u64, tries: Size) -> List<StopId>
   tested claim same as plain.search
 
   if start.size < 2 { return start }
+  proof row_rules.valid_is_plausible(job, start)
+  proof row_rules.valid_is_distinct(job, start)
+  proof progress.valid_order_is_found(job)
   searcher = Searcher(job)
   var builder = lazy_builder.for_job(job) else panic("the starting round is valid")
   var scratch = Scratch {}
   var rng = random.new(seed), current = searcher.descend(row_of(start), edit scratch)
   var best = current, quickest: Int? = none
-  for number in 1..=tries {
+  for number in 1..tries + 1 {
+    invariant searcher.is_timed(current)
+      and scratch.is_ready_for(searcher)
+      and builder.steps.job == job
+
     // Only a quicker round replaces the best, so once there's none the other tries change nothing.
     if number == tries_before_optimum + 1 and tries >= tries_worth_an_optimum {
       quickest = optimum.quickest_time(job, best.time)
@@ -242,7 +377,9 @@ pub fn search(job: Job, start: [StopId], seed: u64, tries: Size) -> List<StopId>
 
     if best.time == quickest { break }
     stops = if number % tries_per_restart == 0 {
-      row_of(builder.random_order(edit rng))
+      order = builder.random_order(edit rng)
+      proof row_rules.valid_is_distinct(job, order)
+      row_of(order)
     } else {
       searcher.shake(current.stops, edit rng)
     }

@@ -1,5 +1,7 @@
 // What a search comes to, for proofs alone. The plain search and the fast one are each proved to
 // give this round, so neither proof has to follow the other's loops.
+part proofs/model
+
 import random { Rng }
 import ./effort { draws_per_shake, moves_per_shake, tries_per_restart }
 import ./job { Job, StopId }

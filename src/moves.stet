@@ -52,6 +52,9 @@ pub inline fn shuffled<T: Plain>(row: [T; 16], shuffle: Row) -> [T; 16] {
 }
 
 pub fn row_of(order: [Lane]) -> Row {
+  require order.size <= 16
+  claim result[..order.size] == order and every at in order.size..16 { result[at] == at }
+
   var row = unmoved
   row[..order.size].copy_from(order)
   row

@@ -1,0 +1,58 @@
+part of model
+
+// The move is the quickest, and the first of those that are.
+pub spec fn is_best_move(job: Job, order: [StopId], best: Move) -> Bool {
+  is_move(best, job.stops.size)
+    and time_with(job, order, best) < round_trip_time(job, order)
+    and every move: Move {
+      if is_move(move, job.stops.size) {
+        time_with(job, order, move) >= time_with(job, order, best) + Int(rank(move) < rank(best))
+      }
+    }
+}
+
+proof fn no_better_than(job: Job, order: [StopId], listed: [Move], time: Int) {
+  require time <= round_trip_time(job, order),
+    every move in listed { time <= time_with(job, order, move) }
+  claim time <= round_trip_time(job, best_of(job, order, listed))
+
+  if not listed.is_empty() { no_better_than(job, order, listed[..listed.size - 1], time) }
+}
+
+pub proof fn no_move_helps(job: Job, order: [StopId]) {
+  require every move: Move {
+    if is_move(move, job.stops.size) { time_with(job, order, move) >= round_trip_time(job, order) }
+  }
+
+  claim improved(job, order) == order
+
+  no_better_than(job, order, moves_for(job.stops.size), round_trip_time(job, order))
+}
+
+proof fn best_stays(job: Job, order: [StopId], listed: [Move], at: Int) {
+  require 0 <= at < listed.size
+
+  spec time = time_with(job, order, listed[at])
+
+  require time < round_trip_time(job, order)
+  require every i, move in listed { time_with(job, order, move) >= time + Int(i < at) }
+
+  claim best_of(job, order, listed) == moved(order, listed[at])
+
+  earlier = listed[..listed.size - 1]
+  if at < earlier.size {
+    best_stays(job, order, earlier, at)
+  } else {
+    no_better_than(job, order, earlier, time + 1)
+  }
+}
+
+pub proof fn best_move_is_made(job: Job, order: [StopId], best: Move) {
+  require is_best_move(job, order, best)
+  claim improved(job, order) == moved(order, best)
+
+  listed = moves_for(job.stops.size)
+  moves.moves_are_listed(job.stops.size, moves.rank_limit)
+  prove listed.has(best)
+  if listed.find(best) is some(at) { best_stays(job, order, listed, at) }
+}
