@@ -22,6 +22,10 @@ pub data Prices {
   count: u8 where it <= 16,
 }
 
+pub spec fn Prices.has_no_stray_fees(self) -> Bool {
+  every lane in Int(@count)..16 { @fees[lane] == 0 }
+}
+
 // More of these tighten the bound by too little to pay for themselves.
 const adjustments = 10
 
@@ -99,6 +103,8 @@ inline fn cheapest_tree(
   all: u16,
   edit path: [Cluster; 16],
 ) -> Tree {
+  claim result.prices.has_no_stray_fees()
+
   var tree = Tree {
     prices: Prices { tolls, clusters: [0; 16], fees: [0; 16], count: 0 },
     cost: 0,
@@ -108,9 +114,14 @@ inline fn cheapest_tree(
   var entries = [Entry { stops: 0, source: 0, target: 0 }; 32], entry_count = 0, cluster_count = 0
   var unreached = u32(all)
   while unreached != 0 {
+    invariant 0 <= cluster_count and every lane in cluster_count..16 { tree.prices.fees[lane] == 0 }
+
     var cluster = single(costs, tolls, all, unreached.trailing_zeros())
     var depth = 0, on_path = u32(cluster.stops)
     loop {
+      invariant 0 <= cluster_count
+        and every lane in cluster_count..16 { tree.prices.fees[lane] == 0 }
+
       (entry, fee) = cluster.enter()
       entries[entry_count] = entry
       entry_count += 1
@@ -163,6 +174,8 @@ inline fn cheapest_tree(
 // Raises the toll of a place that the cheapest tree leaves more than once, and lowers that of one
 // that it never leaves. `known` is the time of some round, which sets the size of the steps.
 pub simd fn propose(costs: Costs, all: u16, known: Cost) -> Prices {
+  claim result.has_no_stray_fees()
+
   var tolls: [Toll; 17] = [0; 17]
   var path = [single(costs, tolls, all, 0); 16]
   var best = Prices { tolls, clusters: [0; 16], fees: [0; 16], count: 0 }

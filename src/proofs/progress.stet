@@ -146,3 +146,11 @@ pub proof fn valid_has_size(job: Job, order: [StopId]) {
   valid_by_steps(job, order)
   begun_has_size(job, order)
 }
+
+pub proof fn valid_end_load(job: Job, order: [StopId]) {
+  require is_valid(job, order)
+  claim load_after(job, order) == load_with(job, all_stops(job))
+
+  valid_by_steps(job, order)
+  rules_by_steps(job, order)
+}
