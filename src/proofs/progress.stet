@@ -154,3 +154,10 @@ pub proof fn valid_end_load(job: Job, order: [StopId]) {
   valid_by_steps(job, order)
   rules_by_steps(job, order)
 }
+
+pub proof fn each_step_is_allowed(job: Job, order: [StopId], at: Int) {
+  require is_begun(job, order), 0 <= at < order.size
+  claim can_step(job, stops_in(order[..at]), order[at])
+
+  if at < order.size - 1 { each_step_is_allowed(job, order[..order.size - 1], at) }
+}
