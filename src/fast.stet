@@ -15,7 +15,7 @@ import ./moves { Cut, Move, Row, is_move, moved, moves_for, row_of, shuffled }
 import ./optimum
 import ./plain
 import ./progress { has_round }
-import ./round { is_valid, round_trip_time }
+import ./round { is_at_most_quickest, is_valid, round_trip_time }
 import ./row_rules { is_plausible, is_row, load_at, loads_fit }
 import ./screen { Clearances, Screen, scaling_is_safe }
 import ./steps { Steps }
@@ -354,6 +354,8 @@ pub fn first_order(job: Job, seed: u64) -> List<StopId>? {
 // Returns the quickest order that it finds.
 pub fn search(job: Job, start: [StopId], seed: u64, tries: Size) -> List<StopId> {
   require round.keeps_rules(job, start)
+  claim result == searched(job, start, seed, tries)
+  claim is_valid(job, result)
   tested claim same as plain.search
 
   if start.size < 2 { return start }
@@ -366,6 +368,11 @@ pub fn search(job: Job, start: [StopId], seed: u64, tries: Size) -> List<StopId>
   var rng = random.new(seed), current = searcher.descend(row_of(start), edit scratch)
   var best = current, quickest: Int? = none
   for number in 1..tries + 1 {
+    spec before = after_tries(job, start, seed, number - 1)
+
+    invariant searcher.order_of(current.stops) == before.current and rng == before.rng
+    invariant searcher.order_of(best.stops) == before.best and searcher.is_timed(best)
+    invariant if quickest is some(time) { is_at_most_quickest(job, time) }
     invariant searcher.is_timed(current)
       and scratch.is_ready_for(searcher)
       and builder.steps.job == job
@@ -375,7 +382,11 @@ pub fn search(job: Job, start: [StopId], seed: u64, tries: Size) -> List<StopId>
       quickest = optimum.quickest_time(job, best.time)
     }
 
-    if best.time == quickest { break }
+    if best.time == quickest {
+      proof model.best_is_final(job, start, seed, number - 1, tries)
+      break
+    }
+
     stops = if number % tries_per_restart == 0 {
       order = builder.random_order(edit rng)
       proof row_rules.valid_is_distinct(job, order)

@@ -11,7 +11,7 @@ import ./job { Amount, Job, StopId }
 import ./move_rules { visited_by }
 import ./moves { Row }
 import ./progress { all_stops, can_step, change_at, changes_of, load_fits, load_with }
-import ./round { is_valid, round_trip_time }
+import ./round { is_at_most_quickest, is_valid, round_trip_time }
 import ./sets { total_of, with_stop }
 import ./steps { Steps, depot }
 
@@ -251,13 +251,6 @@ inline fn Layer.advance(edit self, bound: Bound, edit scratch: Scratch) {
     legs = bound.legs[arrival.stop]
     edit onward = @onward[arrival.position]
     for to in 0..16 { onward[to] = min(onward[to], arrival.excess + legs[to]) }
-  }
-}
-
-// No valid round is quicker than this.
-pub spec fn is_at_most_quickest(job: Job, time: Int) -> Bool {
-  every order: List<StopId> {
-    if is_valid(job, order) { time <= round_trip_time(job, order) }
   }
 }
 

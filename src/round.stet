@@ -59,6 +59,13 @@ pub spec fn round_trip_time(job: Job, order: [StopId]) -> Int {
     + if last < job.stops.size { job.times[Int(last) + 1][0] } else { 0 }
 }
 
+// No valid round is quicker than this.
+pub spec fn is_at_most_quickest(job: Job, time: Int) -> Bool {
+  every order: List<StopId> {
+    if is_valid(job, order) { time <= round_trip_time(job, order) }
+  }
+}
+
 // The round keeps every rule, and its loads and its time are right.
 pub spec fn is_round_of(job: Job, round: Round) -> Bool {
   is_valid(job, round.order)

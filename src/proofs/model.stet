@@ -1,5 +1,7 @@
 part of model
 
+import ../row_rules
+
 // The move is the quickest, and the first of those that are.
 pub spec fn is_best_move(job: Job, order: [StopId], best: Move) -> Bool {
   is_move(best, job.stops.size)
@@ -55,4 +57,30 @@ pub proof fn best_move_is_made(job: Job, order: [StopId], best: Move) {
   moves.moves_are_listed(job.stops.size, moves.rank_limit)
   prove listed.has(best)
   if listed.find(best) is some(at) { best_stays(job, order, listed, at) }
+}
+
+proof fn tries_are_valid(job: Job, start: [StopId], seed: u64, tries: Int) {
+  require is_valid(job, start), progress.has_round(job)
+  claim is_valid(job, after_tries(job, start, seed, tries).current)
+
+  if tries > 0 {
+    tries_are_valid(job, start, seed, tries - 1)
+    progress.drawn_is_valid(job, after_tries(job, start, seed, tries - 1).rng)
+  }
+}
+
+// Once no valid round is quicker than the best, the other tries change nothing.
+pub proof fn best_is_final(job: Job, start: [StopId], seed: u64, made: Int, tries: Int) {
+  spec best = after_tries(job, start, seed, made).best
+
+  require is_valid(job, start), progress.has_round(job), 0 <= made <= tries
+  require round.is_at_most_quickest(job, round_trip_time(job, best))
+
+  claim after_tries(job, start, seed, tries).best == best
+
+  if made < tries {
+    best_is_final(job, start, seed, made, tries - 1)
+    tries_are_valid(job, start, seed, tries)
+    row_rules.valid_is_distinct(job, after_tries(job, start, seed, tries).current)
+  }
 }

@@ -161,3 +161,29 @@ pub proof fn each_step_is_allowed(job: Job, order: [StopId], at: Int) {
 
   if at < order.size - 1 { each_step_is_allowed(job, order[..order.size - 1], at) }
 }
+
+proof fn drawn_so_far(job: Job, rng: Rng, count: Int) {
+  require has_round(job), 0 <= count <= job.stops.size
+
+  spec order = drawn_order(job, rng, count).order
+  claim order.size == count and is_begun(job, order) and is_open(job, stops_in(order))
+
+  if count > 0 {
+    earlier = drawn_order(job, rng, count - 1).order
+    drawn_so_far(job, rng, count - 1)
+    begun_has_size(job, earlier)
+    prove not choices_after(job, stops_in(earlier), job.stops.size).is_empty()
+    prove order[..count - 1] == earlier and leads_on(job, stops_in(earlier), order[count - 1])
+  }
+}
+
+pub proof fn drawn_is_valid(job: Job, rng: Rng) {
+  require has_round(job)
+
+  spec order = drawn_order(job, rng, job.stops.size).order
+  claim is_valid(job, order)
+
+  drawn_so_far(job, rng, job.stops.size)
+  begun_has_size(job, order)
+  valid_by_steps(job, order)
+}
