@@ -112,14 +112,21 @@ pub inline fn relocation_batch(first: Int, chunk: Int) -> Int {
 }
 
 // Later batches have no move for a round of this many stops.
-pub inline fn batches_for(size: Cut) -> Int { Int(last_batch[max(Int(size) - 2, 0)]) + 1 }
+pub inline fn batches_for(size: Cut) -> Int {
+  claim 0 < result <= batch_count
+
+  Int(last_batch[max(Int(size) - 2, 0)]) + 1
+}
 
 // The lane has to hold a move.
 pub inline fn move_at(batch: Int, lane: Int) -> Move {
   require 0 <= batch < batch_count, 0 <= lane < batch_size
-  claim if move_in(batch * batch_size + lane) is some(move) { result == move }
+  proved require move_in(batch * batch_size + lane) is not none
+  claim move_in(batch * batch_size + lane) == result
+  claim never panics
 
   proof batch_is_listed(batch)
+  proof unfold move_in(batch * batch_size + lane)
   run = Int(batches[batch].chunk) * batch_size + lane
   (before, end) = (before_run[run], last_of_run[run] + 1)
   is_reversal = batch < chunk_count

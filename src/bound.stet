@@ -135,6 +135,8 @@ pub simd fn for_job(job: Job, steps: Steps, known: Int) -> Bound? {
   require job.stops.size > 0
   proved require steps.job == job
   claim if result is some(bound) { bound.is_fair(job, known) and bound.is_low(job) }
+  claim never panics
+  claim terminates
 
   known_cost = try Cost.of(known)
   costs = costs_of(job, steps, known_cost)

@@ -5,7 +5,7 @@ import ./batches {
   Runs, batch_count, batch_size, by_last_stop, by_stop_before, chunk_count, latest_start,
   store_runs, before_run, first_run, lane_count, last_of_run, move_in, run_count,
 }
-import ./job { Job }
+import ./job { Job, max_amount }
 import ./move_times { has_legs_up_to, hop, leg_time, time_added, turning_before }
 import ./moves { Move, Row, is_move, shuffled }
 import ./rows { positions }
@@ -31,7 +31,7 @@ pub type Estimator {
   pub readonly job: ProofOnly<Job>,
 }
   claim @size == @job.stops.size and has_legs_up_to(@job, @unit, max_leg)
-  claim @unit <= 100_000_000_000_000
+  claim @unit <= max_amount / (max_leg + 1) + 1
   claim every row in 0..17 {
     every stop in 0..16 {
       @from[row][stop] == leg_time(@job, @unit, place_in(row), stop + 1)

@@ -7,7 +7,7 @@ import cpu/simd512
 import ./batches { batch_size, lane_count, move_in }
 import ./effort { draws_per_shake, moves_per_shake, tries_per_restart }
 import ./estimates { Estimates, Estimator, first_lane_with, highest_estimate, ruled_out }
-import ./job { Amount, Job, StopId, max_stops, place_of, workshop }
+import ./job { Amount, Job, StopId, max_amount, max_stops, place_of, workshop }
 import ./lazy_builder
 import ./model { after_tries, descent, improved, searched, shaken, time_with }
 import ./move_times { hop, place_at, row_time, time_added, time_before, turning_before }
@@ -61,6 +61,8 @@ fn Searcher.new(job: Job) -> Searcher {
   require job.stops.size >= 2
   proved require is_plausible(job)
   claim result.job() == job
+  claim never panics
+  claim terminates
 
   size = u8(job.stops.size)
   steps = Steps(job)
@@ -162,6 +164,9 @@ inline fn Searcher.time_reversed(self, legs: Legs, move: Move) -> Int {
   (first, end) = (move.first, move.end)
   proof hop_is_in_table(self, legs.stops, first - 1, end - 1)
   proof hop_is_in_table(self, legs.stops, first, end)
+  proof sums_fit(@job(), legs.stops, @size + 1)
+  proof sums_fit(@job(), legs.stops, first + 1)
+  proof sums_fit(@job(), legs.stops, end)
   added = @times[legs.from[first]][legs.from[end]] + @times[legs.to[first]][legs.to[end]]
   removed = legs.time[first] + legs.time[end]
   legs.total + (added - removed) + (legs.turning[end] - legs.turning[first + 1])
@@ -175,6 +180,7 @@ inline fn Searcher.time_relocated(self, legs: Legs, move: Move) -> Int {
   proof hop_is_in_table(self, legs.stops, first - 1, middle)
   proof hop_is_in_table(self, legs.stops, end - 1, first)
   proof hop_is_in_table(self, legs.stops, middle - 1, end)
+  proof sums_fit(@job(), legs.stops, @size + 1)
   added = @times[legs.from[first]][legs.to[middle]]
     + @times[legs.from[end]][legs.to[first]]
     + @times[legs.from[middle]][legs.to[end]]
@@ -271,6 +277,8 @@ simd fn Searcher.descend(self, start: Row, edit scratch: Scratch) -> Candidate {
   proved require @is_round(start) and scratch.is_ready_for(self)
   claim @is_timed(result) and @order_of(result.stops) == descent(@job(), @order_of(start))
   claim scratch.is_ready_for(self)
+  claim never panics
+  claim terminates
 
   simd512.enable()
   var current = Candidate { stops: start, time: @time_of(start) }
@@ -320,6 +328,8 @@ simd fn Searcher.shake(self, start: Row, edit rng: Rng) -> Row {
   spec whole = shaken(@job(), @order_of(start), old rng, draws_per_shake, moves_per_shake)
   proved require @is_round(start)
   claim @is_round(result) and @order_of(result) == whole.order and rng == whole.rng
+  claim never panics
+  claim terminates
 
   simd512.enable()
   proof moves.has_moves(@size)
@@ -356,7 +366,7 @@ pub fn search(job: Job, start: [StopId], seed: u64, tries: Size) -> List<StopId>
   require round.keeps_rules(job, start)
   claim result == searched(job, start, seed, tries)
   claim is_valid(job, result)
-  tested claim same as plain.search
+  claim same as plain.search except ["deep recursion"]
 
   if start.size < 2 { return start }
   proof row_rules.valid_is_plausible(job, start)

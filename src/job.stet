@@ -3,7 +3,7 @@
 pub const max_stops = 16
 
 // Any round's sum of these fits in an Int.
-const max_amount = 100_000_000_000_000_000
+pub const max_amount = 100_000_000_000_000_000
 
 // A travel time or the size of a load, in the dispatcher's own units.
 pub type Amount = Int where 0 <= it <= max_amount

@@ -7,7 +7,7 @@ part proofs/optimum
 
 import masks
 import ./bound { Bound, Excess, bound_is_safe, is_round }
-import ./job { Amount, Job, StopId }
+import ./job { Amount, Job, StopId, max_amount }
 import ./move_rules { visited_by }
 import ./moves { Row }
 import ./progress { all_stops, can_step, change_at, changes_of, load_fits, load_with }
@@ -186,7 +186,9 @@ inline fn Scratch.list_arrivals(edit self, layer: Layer, count: Size) {
 
 // Gives each new set a position. Whether a set is new is unpredictable, so that takes no branch.
 inline fn Scratch.number_sets(edit self, edit visited: List<u16>) {
-  proved require every arrival in @arrivals { arrival.set != 0 }
+  proved require are_of_one_size(@arrivals) and @arrivals.size <= 1 << 20
+  claim never panics
+  claim terminates
   claim are_same_arrivals(@arrivals, old @arrivals)
     and are_numbered(@arrivals, @arrivals.size, @found)
   claim visited.size == @found.size and visited.size <= 1 << 15
@@ -196,23 +198,39 @@ inline fn Scratch.number_sets(edit self, edit visited: List<u16>) {
   @slots.grow_to(1 << slot_bits, 0)
   last_slot = @slots.size - 1
 
+  prove @arrivals.size < @slots.size or slot_bits == 15
+  spec like = first_set(@arrivals)
   var sets: u32 = 0
   spec var found: [u16] = []
   for done, edit arrival in @arrivals {
     invariant are_same_arrivals(@arrivals, old @arrivals) and are_numbered(@arrivals, done, found)
     invariant @slots.size == last_slot + 1 and name_sets(@slots, found)
-    invariant sets == found.size and sets == @slots.count(entry => entry != 0)
+    invariant are_probed(@slots, slot_bits, like)
+    invariant sets == found.size and sets <= done and sets == @slots.count(entry => entry != 0)
 
     spec (was, was_found) = (@arrivals, found)
     key = u32(arrival.set)
     var slot = Int((key *% 0x9e37_79b1) >> (32 - slot_bits))
-    while min(@slots[slot], (@slots[slot] >> 16) ^ key) != 0 { slot = (slot + 1) & last_slot }
+    spec (home, end) = (slot, end_of_probe(@slots, key))
+    prove home == home_slot(key, slot_bits) by { unfold home_slot(key, slot_bits) }
+    proof probe_has_end(@slots, slot_bits, like, arrival.set)
+    while min(@slots[slot], (@slots[slot] >> 16) ^ key) != 0 {
+      invariant 0 <= slot < @slots.size and has_passed(@slots, key, home, slot)
+      decreases if slot <= end { end - slot } else { end - slot + @slots.size }
+
+      prove is_taken(@slots[slot], key)
+      prove (slot + 1) & last_slot == if slot == last_slot { 0 } else { slot + 1 }
+      slot = (slot + 1) & last_slot
+    }
+
     entry = @slots[slot]
     prove entry == 0 or entry >> 16 == key
     proof slot_is_packed(key, sets)
     spec found = if entry == 0 { found + [arrival.set] } else { found }
     is_new = u32(entry == 0)
     numbered = entry | (((key << 16) | sets) * is_new)
+    proof if entry == 0 { slot_is_filled(@slots, slot_bits, like, slot, numbered) }
+
     @slots[slot] = numbered
     arrival.position = u16.wrap(numbered)
     prove if entry == 0 {
@@ -231,7 +249,7 @@ inline fn Scratch.number_sets(edit self, edit visited: List<u16>) {
 }
 
 inline fn Layer.advance(edit self, bound: Bound, edit scratch: Scratch) {
-  proved require every arrival in scratch.arrivals { arrival.set != 0 }
+  proved require are_of_one_size(scratch.arrivals) and scratch.arrivals.size <= 1 << 20
   claim are_same_arrivals(scratch.arrivals, old scratch.arrivals)
   claim every arrival in scratch.arrivals { @has_taken(bound, arrival) }
   claim every set in @visited {
@@ -257,8 +275,10 @@ inline fn Layer.advance(edit self, bound: Bound, edit scratch: Scratch) {
 // `known` is the time of a valid round. Returns none if the times are too large to work with.
 pub simd fn quickest_time(job: Job, known: Int) -> Int? {
   require job.stops.size > 0
-  proved require job.start_load <= job.capacity
+  proved require job.start_load <= job.capacity and known >= 0
   claim if result is some(time) { is_at_most_quickest(job, time) }
+  claim never panics
+  claim terminates
 
   steps = Steps(job)
   bound = try bound.for_job(job, steps, known)

@@ -38,6 +38,7 @@ fn first_order(job: Job, settings: Settings) -> List<StopId>? {
 }
 
 fn search(job: Job, start: [StopId], settings: Settings) -> Round {
+  proved require is_valid(job, start)
   claim is_round_of(job, result)
 
   order = if settings.is_plain {

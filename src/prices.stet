@@ -3,6 +3,8 @@
 // A round leaves each place once, so a toll for leaving a place adds the same to every round. A
 // round also enters each cluster of stops at least once, so it pays each cluster's fee at least
 // once. The bound in bound.stet holds for any tolls and fees. These only have to make it tight.
+part proofs/prices
+
 import masks
 import ./steps { depot, has }
 
@@ -60,6 +62,10 @@ inline fn legs_into(costs: Costs, tolls: [Toll; 17], sources: u16, place: Int) -
 }
 
 inline fn single(costs: Costs, tolls: [Toll; 17], all: u16, stop: Int) -> Cluster {
+  require 0 <= stop < 16
+  claim result.has_legs_from(-max_cost) and result.stops == u16(1) << stop
+  claim result.stops.count_ones() == 1 and has_bit(result.stops, stop)
+
   stops = u16(1) << stop
   Cluster {
     stops,
@@ -71,6 +77,9 @@ inline fn single(costs: Costs, tolls: [Toll; 17], all: u16, stop: Int) -> Cluste
 }
 
 inline fn Cluster.absorb(edit self, other: Cluster) {
+  proved require @has_legs_from(0) and other.has_legs_from(0)
+  claim @has_legs_from(0) and @stops == old @stops | other.stops
+
   @stops |= other.stops
   for from in 0..16 {
     is_cheaper = other.from_stops[from] < @from_stops[from]
@@ -85,10 +94,17 @@ inline fn Cluster.absorb(edit self, other: Cluster) {
 
 // Finds the cheapest leg in, and takes its cost off them all, as the cluster's fee.
 inline fn Cluster.enter(edit self) -> (Entry, i32) {
+  proved require @has_legs_from(0) or @has_legs_from(-max_cost)
+  claim @has_legs_from(0) and @stops == old @stops
+  claim result.0.is_in_range() and not has_bit(@stops, result.0.source)
+  claim -max_cost <= result.1 <= 3 * max_cost and (result.1 >= 0 or not (old self).has_legs_from(0))
+  claim never panics
+
   var fee = @from_depot
   for from in 0..16 { fee = min(fee, @from_stops[from]) }
   cheapest = masks.bitmask_x16(from => @from_stops[from] == fee)
   source = (u32(cheapest) | (1 << depot)).trailing_zeros()
+  prove source <= depot and (source == depot or has_bit(cheapest, source))
   target = if source < depot { @targets[source] } else { @depot_target }
   for from in 0..16 { @from_stops[from] -= fee }
   @from_depot -= fee
@@ -104,6 +120,10 @@ inline fn cheapest_tree(
   edit path: [Cluster; 16],
 ) -> Tree {
   claim result.prices.has_no_stray_fees()
+  claim -200 * max_cost <= result.cost <= 200 * max_cost
+  claim every count in result.departures { 0 <= count <= 33 }
+  claim never panics
+  claim terminates
 
   var tree = Tree {
     prices: Prices { tolls, clusters: [0; 16], fees: [0; 16], count: 0 },
@@ -113,14 +133,32 @@ inline fn cheapest_tree(
 
   var entries = [Entry { stops: 0, source: 0, target: 0 }; 32], entry_count = 0, cluster_count = 0
   var unreached = u32(all)
+  proof path_is_done(unreached, 0)
   while unreached != 0 {
     invariant 0 <= cluster_count and every lane in cluster_count..16 { tree.prices.fees[lane] == 0 }
+    invariant unreached < 1 << 16 and every entry in entries { entry.is_in_range() }
+    invariant 0 <= entry_count <= 2 * lanes_done(unreached, 0)
+      and cluster_count <= lanes_done(unreached, 0)
+    invariant -max_cost * entry_count <= tree.cost <= 3 * max_cost * entry_count
+    decreases unreached
 
+    proof one_more_done(unreached, 0, unreached.trailing_zeros())
     var cluster = single(costs, tolls, all, unreached.trailing_zeros())
     var depth = 0, on_path = u32(cluster.stops)
     loop {
       invariant 0 <= cluster_count
         and every lane in cluster_count..16 { tree.prices.fees[lane] == 0 }
+      invariant (on_path & unreached) != 0 and every entry in entries { entry.is_in_range() }
+      invariant cluster.has_legs_from(0)
+        or (cluster.has_legs_from(-max_cost) and cluster.stops.count_ones() == 1)
+      invariant is_on_path(on_path, cluster.stops, path, depth)
+
+      // Each entry is for a new stop or for a merger, and each merger takes a cluster off the path.
+      invariant 0 <= entry_count and entry_count + depth + 2 <= 2 * lanes_done(unreached, on_path)
+      invariant cluster_count + Int(cluster.stops.count_ones() > 1) + depth
+        < lanes_done(unreached, on_path)
+      invariant -max_cost * entry_count <= tree.cost <= 3 * max_cost * entry_count
+      decreases 32 - entry_count
 
       (entry, fee) = cluster.enter()
       entries[entry_count] = entry
@@ -136,20 +174,36 @@ inline fn cheapest_tree(
       cluster_count += Int(cluster.stops.count_ones() > 1)
 
       source = u32(1) << entry.source
+      proof source_by_mask(unreached, entry.source)
+      proof source_by_mask(on_path, entry.source)
       if (unreached & source) == 0 { break }
+      prove entry.source < 16
       if (on_path & source) == 0 {
+        proof one_more_done(unreached, on_path, entry.source)
         path[depth] = cluster
         depth += 1
         cluster = single(costs, tolls, all, entry.source)
         on_path |= source
       } else {
+        spec deepest = depth
+        proof source_by_mask(cluster.stops, entry.source)
         while (u32(cluster.stops) & source) == 0 {
+          invariant cluster.has_legs_from(0) and is_on_path(on_path, cluster.stops, path, depth)
+          invariant depth < deepest or (depth == deepest and (u32(cluster.stops) & source) == 0)
+
+          proof source_by_mask(cluster.stops, entry.source)
           depth -= 1
+          prove every k in 0..16 {
+            has_bit(cluster.stops | path[depth].stops, k)
+              == (has_bit(cluster.stops, k) or has_bit(path[depth].stops, k))
+          }
+
           cluster.absorb(path[depth])
         }
       }
     }
 
+    proof path_is_done(unreached, on_path)
     unreached &= ~on_path
   }
 
@@ -157,7 +211,9 @@ inline fn cheapest_tree(
 
   // A leg into a cluster replaces the legs into each smaller cluster that its target is in.
   var entered: u16 = 0
-  for entry in reverse entries[..entry_count] {
+  for at, entry in reverse entries[..entry_count] {
+    invariant every count in tree.departures { 0 <= count <= entry_count - at }
+
     is_used = (entry.stops & entered) == 0
     entered |= u16(is_used) << entry.target
     tree.departures[entry.source] += Int(is_used)
@@ -167,6 +223,10 @@ inline fn cheapest_tree(
   var home = homeward[0]
   for from in 0..16 { home = min(home, homeward[from]) }
   tree.departures[masks.bitmask_x16(from => homeward[from] == home).trailing_zeros()] += 1
+  prove every count in 0..18 {
+    -count * max_cost <= tolls[..count].sum(toll => Int(toll)) <= count * max_cost
+  }
+
   tree.cost += home - tolls[..].sum(toll => Int(toll))
   tree
 }
@@ -175,6 +235,8 @@ inline fn cheapest_tree(
 // that it never leaves. `known` is the time of some round, which sets the size of the steps.
 pub simd fn propose(costs: Costs, all: u16, known: Cost) -> Prices {
   claim result.has_no_stray_fees()
+  claim never panics
+  claim terminates
 
   var tolls: [Toll; 17] = [0; 17]
   var path = [single(costs, tolls, all, 0); 16]

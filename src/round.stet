@@ -1,5 +1,5 @@
 // The rules that a round has to keep, and what it costs to ride.
-import ./job { Job, StopId, max_stops, place_of, workshop }
+import ./job { Job, StopId, max_amount, max_stops, place_of, workshop }
 
 // Only `ride` makes one of these, so it has been checked against a job.
 pub type Round {
@@ -137,13 +137,34 @@ fn checked_loads(job: Job, order: [StopId]) -> List<Int> {
   loads
 }
 
+proof fn visits_are_limited(job: Job, order: [StopId]) {
+  require visits_each_stop_once(job, order)
+  claim order.size <= job.stops.size
+
+  prove every j in 0..order.size {
+    every i in 0..j { order[i] != order[j] }
+  } by {
+    stop = Int(order[j])
+    count_join(order[..j], order[j..], visited => visited == stop)
+    prove order[..j] + order[j..] == order
+    prove order[j..].count(visited => visited == stop) > 0
+    prove order[..j].count(visited => visited == stop) == 0
+  }
+
+  pigeonhole_in_range(order, stop => Int(stop), 0, job.stops.size)
+}
+
 fn travel_time(job: Job, order: [StopId]) -> Int {
   require job.has_stops(order)
+  proved require order.size <= max_stops
   claim result == round_trip_time(job, order)
 
   if order.is_empty() { return 0 }
   var time = 0, place = workshop
-  for stop in order {
+  for at, stop in order {
+    invariant time == time_out(job, order, at) and time <= at * max_amount
+    invariant place == if at == 0 { workshop } else { place_of(order[at - 1]) }
+
     time += job.times[place][place_of(stop)]
     place = place_of(stop)
   }
@@ -157,8 +178,11 @@ pub fn ride(job: Job, order: [StopId]) -> Round {
   claim succeeds == is_valid(job, order)
   claim if succeeds { result.order == order and is_round_of(job, result) }
   claim if fails fault { has_fault(job, order, fault) }
+  claim never panics
+  claim terminates
 
   check_visits(job, order)
+  proof visits_are_limited(job, order)
   check_pickups(job, order)
   Round { order, loads: checked_loads(job, order), time: travel_time(job, order) }
 }

@@ -10,7 +10,7 @@ spec fn is_before(from: Int, to: Int, row: Int, column: Int) -> Bool {
 }
 
 spec fn is_longest_before(job: Job, longest: Int, row: Int, column: Int) -> Bool {
-  0 <= longest <= 100_000_000_000_000_000 and every from in 0..job.stops.size + 1 {
+  0 <= longest <= max_amount and every from in 0..job.stops.size + 1 {
     every to in 0..job.stops.size + 1 {
       if from != to and is_before(from, to, row, column) { job.times[from][to] <= longest }
     }

@@ -74,6 +74,18 @@ proof fn hop_is_in_table(searcher: Searcher, stops: Row, from: Int, to: Int) {
   move_times.exact_hop(job, stops, from, to)
 }
 
+// Any round's sums fit in an Int.
+proof fn sums_fit(job: Job, stops: Row, cut: Int) {
+  require 0 <= cut <= 17
+
+  spec most = 17 * max_amount
+  claim time_before(job, 1, stops, cut) <= most
+    and -most <= turning_before(job, 1, stops, cut) <= most
+
+  prove move_times.has_legs_up_to(job, 1, max_amount)
+  move_times.limited_time(job, 1, stops, max_amount, cut)
+}
+
 // The time after a lane's move, if it has one that's valid.
 spec fn Searcher.lane_time(self, stops: Row, lane: Int) -> Int {
   opaque

@@ -66,7 +66,7 @@ spec fn change_of(job: Job, quarter: Int, choice: Int) -> Int {
   opaque
 
   require 0 <= choice < 16
-  claim -400_000_000_000_000_000 <= result <= 400_000_000_000_000_000
+  claim -4 * max_amount <= result <= 4 * max_amount
 
   (if choice % 2 == 1 { change_at(job, 4 * quarter) } else { 0 })
     + (if choice / 2 % 2 == 1 { change_at(job, 4 * quarter + 1) } else { 0 })
@@ -594,5 +594,90 @@ proof fn one_more_numbered(
   prove every i in 0..was_found.size { found[i] == was_found[i] }
   prove every p in 0..was_found.size {
     any i in 0..done { arrivals[i].position == p }
+  }
+}
+
+spec fn first_set(arrivals: [Arrival]) -> u16 {
+  if arrivals.is_empty() { 0 } else { arrivals[0].set }
+}
+
+// The arrivals' sets all have the same number of stops, and aren't empty.
+spec fn are_of_one_size(arrivals: [Arrival]) -> Bool {
+  every arrival in arrivals {
+    arrival.set != 0 and arrival.set.count_ones() == first_set(arrivals).count_ones()
+  }
+}
+
+spec fn home_slot(key: u32, slot_bits: Int) -> Int {
+  opaque
+
+  require 1 <= slot_bits <= 15
+  claim 0 <= result < 1 << slot_bits
+
+  Int((key *% 0x9e37_79b1) >> (32 - slot_bits))
+}
+
+// Another set has this slot.
+spec fn is_taken(entry: u32, key: u32) -> Bool { entry != 0 and entry >> 16 != key }
+
+// A probe from `home` gets as far as `slot`, going round the end of the table if need be.
+spec fn has_passed(slots: [u32], key: u32, home: Int, slot: Int) -> Bool {
+  every at in 0..slots.size {
+    is_passed = if home <= slot { home <= at < slot } else { home <= at or at < slot }
+    not is_passed or is_taken(slots[at], key)
+  }
+}
+
+// Each set in the table is as large as `like`, and is where a probe for it ends.
+spec fn are_probed(slots: [u32], slot_bits: Int, like: u16) -> Bool {
+  1 <= slot_bits <= 15 and slots.size == 1 << slot_bits and every at, entry in slots {
+    entry == 0
+      or ((entry >> 16).count_ones() == like.count_ones()
+        and has_passed(slots, entry >> 16, home_slot(entry >> 16, slot_bits), at))
+  }
+}
+
+proof fn slot_is_filled(slots: [u32], slot_bits: Int, like: u16, slot: Int, entry: u32) {
+  require are_probed(slots, slot_bits, like), 0 <= slot < slots.size, slots[slot] == 0, entry != 0
+  require (entry >> 16).count_ones() == like.count_ones()
+  require has_passed(slots, entry >> 16, home_slot(entry >> 16, slot_bits), slot)
+  claim are_probed(slots.with_item_at(slot, entry), slot_bits, like)
+}
+
+// Some slot that would end a probe for this key.
+spec fn end_of_probe(slots: [u32], key: u32) -> Int {
+  slots.find_where(entry => not is_taken(entry, key)) else slots.size
+}
+
+proof fn last_bit_is_known(a: u32, b: u32) {
+  claim if a < 1 << 16 and b < 1 << 16 and a.count_ones() == b.count_ones() and a / 2 == b / 2 {
+    a == b
+  }
+}
+
+// The table never fills up. Sets of one size differ in more than their last bit, so there are at
+// most 2^15 of them, and none has two slots.
+proof fn probe_has_end(slots: [u32], slot_bits: Int, like: u16, set: u16) {
+  require are_probed(slots, slot_bits, like), set.count_ones() == like.count_ones()
+  require slot_bits == 15 or slots.count(entry => entry != 0) < slots.size
+
+  spec end = end_of_probe(slots, set)
+  claim 0 <= end < slots.size and not is_taken(slots[end], set)
+
+  if not slots.all(entry => is_taken(entry, set)) { return }
+  prove slots.count(entry => entry != 0) == slots.size
+  prove every j in 0..slots.size {
+    every i in 0..j { (slots[i] >> 16) / 2 != (slots[j] >> 16) / 2 }
+  } by {
+    prove has_passed(slots, slots[i] >> 16, home_slot(slots[i] >> 16, slot_bits), i)
+    prove has_passed(slots, slots[j] >> 16, home_slot(slots[j] >> 16, slot_bits), j)
+    prove slots[i] >> 16 != slots[j] >> 16
+    last_bit_is_known(slots[i] >> 16, slots[j] >> 16)
+  }
+
+  pigeonhole_in_range(slots, entry => Int((entry >> 16) / 2), 0, 1 << 15)
+  prove any entry in slots { (entry >> 16) / 2 == set / 2 }
+  prove every entry in slots { (entry >> 16) / 2 != set / 2 } by {
+    last_bit_is_known(entry >> 16, set)
   }
 }
