@@ -86,6 +86,8 @@ fn Builder.can_go_next(self, visited: u16, stop: StopId) -> Bool {
 // Returns none if the job has no valid round.
 pub fn for_job(job: Job) -> Builder? {
   claim if result is some(builder) { builder.is_for(job) } else { not has_round(job) }
+  claim never panics
+  claim terminates
 
   loads = load_of_each_set(job)
   stops = job.listed_order()
@@ -113,6 +115,8 @@ pub fn Builder.random_order(self, edit rng: Rng) -> List<StopId> {
   spec drawn = drawn_order(@job, old rng, @job.stops.size)
   claim result == drawn.order and rng == drawn.rng
   claim is_valid(@job, result)
+  claim never panics
+  claim terminates
 
   var order = List<StopId>(), choices = List<StopId>()
   while order.size < @pickups.size {

@@ -355,6 +355,8 @@ simd fn Searcher.shake(self, start: Row, edit rng: Rng) -> Row {
 pub fn first_order(job: Job, seed: u64) -> List<StopId>? {
   claim same as plain.first_order except ["deep recursion"]
   claim if result is some(order) { is_valid(job, order) } else { not has_round(job) }
+  claim never panics except ["deep recursion"]
+  claim terminates
 
   var builder = try lazy_builder.for_job(job)
   var rng = random.new(seed)
@@ -366,6 +368,8 @@ pub fn search(job: Job, start: [StopId], seed: u64, tries: Size) -> List<StopId>
   require round.keeps_rules(job, start)
   claim result == searched(job, start, seed, tries)
   claim is_valid(job, result)
+  claim never panics except ["deep recursion"]
+  claim terminates
   claim same as plain.search except ["deep recursion"]
 
   if start.size < 2 { return start }

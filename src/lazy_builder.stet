@@ -130,6 +130,8 @@ fn never_runs_short(job: Job) -> Bool {
 pub fn for_job(job: Job) -> LazyBuilder? {
   claim (result is not none) == has_round(job)
   claim if result is some(builder) { builder.steps.job == job }
+  claim never panics except ["deep recursion"]
+  claim terminates
 
   proof progress.load_at_start(job)
   proof progress.load_at_end(job)
@@ -155,6 +157,8 @@ pub simd fn LazyBuilder.random_order(edit self, edit rng: Rng) -> List<StopId> {
   claim result == drawn.order and rng == drawn.rng
   claim is_valid(job, result)
   claim @steps == old @steps
+  claim never panics except ["deep recursion"]
+  claim terminates
 
   proof progress.load_at_start(job)
   var order = List<StopId>(), visited: u16 = 0, load = @steps.start_load

@@ -99,6 +99,8 @@ fn try_ride(job: Job, order: [StopId]) -> round.Round? {
 fn descend(job: Job, moves: [Move], start: [StopId]) -> round.Round {
   proved require is_valid(job, start) and all_modeled(moves) == moves_for(job.stops.size)
   claim result.order == descent(job, start) and is_round_of(job, result)
+  claim never panics
+  claim terminates
 
   var best = try_ride(job, start) else panic("a descent starts from a valid round")
   loop {
@@ -122,8 +124,11 @@ fn descend(job: Job, moves: [Move], start: [StopId]) -> round.Round {
 
 fn shake(job: Job, moves: [Move], start: [StopId], edit rng: Rng) -> List<StopId> {
   proved require is_valid(job, start) and all_modeled(moves) == moves_for(job.stops.size)
+  proved require not moves.is_empty()
   spec whole = shaken(job, start, old rng, draws_per_shake, moves_per_shake)
   claim result == whole.order and rng == whole.rng
+  claim never panics
+  claim terminates
 
   var order = copy start, made = 0
   for draw in 0..draws_per_shake {
@@ -133,6 +138,7 @@ fn shake(job: Job, moves: [Move], start: [StopId], edit rng: Rng) -> List<StopId
     proof progress.valid_has_size(job, order)
     prove every at, move in moves { modeled(move) == moves_for(job.stops.size)[at] }
     candidate = moved(order, moves[rng.below(moves.size)])
+    prove job.has_stops(candidate)
     if try_ride(job, candidate) is none { continue }
     order = candidate
     made += 1
@@ -145,6 +151,8 @@ fn shake(job: Job, moves: [Move], start: [StopId], edit rng: Rng) -> List<StopId
 // Returns a valid order to start from, or none if the job has none.
 pub fn first_order(job: Job, seed: u64) -> List<StopId>? {
   claim if result is some(order) { is_valid(job, order) } else { not has_round(job) }
+  claim never panics
+  claim terminates
 
   var rng = random.new(seed)
   (try builder.for_job(job)).random_order(edit rng)
@@ -155,6 +163,8 @@ pub fn search(job: Job, start: [StopId], seed: u64, tries: Size) -> List<StopId>
   require round.keeps_rules(job, start)
   claim result == searched(job, start, seed, tries)
   claim is_valid(job, result)
+  claim never panics
+  claim terminates
 
   proof progress.valid_has_size(job, start)
   proof progress.valid_order_is_found(job)

@@ -15,9 +15,10 @@ pub data Plan { best: Round, start: Start }
 // Says what's wrong with the starting round too.
 pub data NoValidRound { fault: Fault }
 
-// Nothing that proposes an order is proved, so each one is checked before it can be printed.
+// Works out the loads and the time of an order that a search has given.
 fn checked(job: Job, order: [StopId]) -> Round {
-  claim is_round_of(job, result)
+  proved require is_valid(job, order)
+  claim result.order == order and is_round_of(job, result)
 
   ride(job, order) catch _ { panic("a proposed round breaks a rule") }
 }
@@ -77,6 +78,10 @@ pub fn plan(job: Job, start: [StopId], settings: Settings) -> Plan {
     result.best.time < round_trip_time(job, start)
   }
 
+  // So a job that has a valid round always gets one. The lazy builder recurses once for each stop.
+  claim never panics except ["deep recursion"]
+  claim terminates
+
   given = ride(job, start) catch fault {
     first = first_order(job, settings) else fail NoValidRound { fault }
     return Plan { best: search(job, first, settings), start: :broke(fault) }
@@ -84,4 +89,14 @@ pub fn plan(job: Job, start: [StopId], settings: Settings) -> Plan {
 
   found = search(job, start, settings)
   Plan { best: if found.time < given.time { found } else { given }, start: :took(given.time) }
+}
+
+// The same seed gives the same plan, or the same refusal, from either search.
+pub proof fn both_searches_agree(job: Job, start: [StopId], seed: u64, tries: Size) {
+  require job.has_stops(start)
+
+  spec fast_plan = plan(job, start, Settings { seed, tries, is_plain: false })
+  spec plain_plan = plan(job, start, Settings { seed, tries, is_plain: true })
+  claim if plain_plan succeeds { fast_plan == plain_plan }
+  claim if plain_plan fails refusal { fast_plan fails refusal }
 }

@@ -189,6 +189,8 @@ pub fn ride(job: Job, order: [StopId]) -> Round {
 
 pub fn keeps_rules(job: Job, order: [StopId]) -> Bool {
   claim result == is_valid(job, order)
+  claim never panics
+  claim terminates
 
   if not job.has_stops(order) { return false }
   _ = ride(job, order) catch _ { return false }
