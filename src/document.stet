@@ -22,6 +22,7 @@ Document is Json
 data Unusual {}
 
 type Reader { source: [u8], at: Size = 0 }
+  claim @at <= @source.size
 
 const string_end = ascii_set_where(byte => byte == '"' or byte == '\\' or byte < ' ')
 
@@ -36,12 +37,16 @@ inline fn Reader.peek(edit self) -> u8 {
 }
 
 inline fn Reader.accept(edit self, byte: u8) -> Bool {
+  proved require byte != 0
+
   if @peek() != byte { return false }
   @at += 1
   true
 }
 
 inline fn Reader.insist(edit self, byte: u8) {
+  proved require byte != 0
+
   if not @accept(byte) { fail Unusual {} }
 }
 
@@ -52,6 +57,8 @@ inline fn Reader.each_item(
   close: u8,
   read_item: fn(edit Reader) fails Unusual,
 ) {
+  proved require open != 0 and close != 0
+
   @insist(open)
   if @accept(close) { return }
   loop {
@@ -61,15 +68,30 @@ inline fn Reader.each_item(
 }
 
 inline fn Reader.amount(edit self) -> Amount {
+  // After any whitespace, it has read a whole number, and that's the result.
+  claim @source == old @source
+    and if succeeds {
+      any start in old @at..@at {
+        (every byte in @source[old @at..start] { byte.is_space() })
+          and @source[start..@at] == decimal(result)
+      }
+    }
+
+  claim if succeeds and @at < @source.size { not @source[@at].is_digit() }
+
   first = @peek()
   start = @at
   var amount: Amount = 0
   while @source.get(@at) is some(byte) and byte.is_digit() {
+    invariant start <= @at <= @source.size and amount == value_of_digits(@source[start..@at], 10)
+    invariant every digit in @source[start..@at] { digit_of(digit) < 10 }
+
     amount = Amount.of(amount * 10 + (byte - '0')) else fail Unusual {}
     @at += 1
   }
 
   if @at == start or (first == '0' and @at > start + 1) { fail Unusual {} }
+  proof one_decimal(@source[start..@at])
   amount
 }
 
@@ -115,6 +137,8 @@ fn Reader.stop(edit self) -> StopEntry {
 }
 
 fn read_ordinary(source: [u8]) -> Document {
+  claim never panics
+
   var capacity: Amount? = none, start_load: Amount? = none, stops: List<StopEntry>? = none
   var times: List<List<Amount>>? = none, round: List<Text>? = none
   var whole = Reader { source }

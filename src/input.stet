@@ -1,12 +1,78 @@
 // Reads the dispatcher's JSON file. README.md describes it.
 import json
-import ./document { StopEntry }
+import ./document { Document, StopEntry }
 import ./job { Job, Stop, StopId, max_stops }
 
 // The starting round may break any rule, but it only names the job's stops.
 pub data Request { job: Job, start: List<StopId> } where job.has_stops(start)
 
 pub data Invalid { message: Text }
+
+spec fn is_pickup_named(entries: [StopEntry], name: Str) -> Bool {
+  any entry in entries { entry.name == name and entry.pickup is not none }
+}
+
+spec fn is_good_entry(entries: [StopEntry], entry: StopEntry) -> Bool {
+  not entry.name.is_blank()
+    and entries.count(other => other.name == entry.name) <= 1
+    and (entry.pickup is none) != (entry.delivery is none)
+    and (entry.pickup is none or entry.after.is_empty())
+    and every name in entry.after { is_pickup_named(entries, name) }
+}
+
+// What README.md asks of a job.
+spec fn is_well_formed(document: Document) -> Bool {
+  entries = document.stops
+  entries.size <= 16
+    and (every entry in entries { is_good_entry(entries, entry) })
+    and document.times.size == entries.size + 1
+    and (every row in document.times { row.size == entries.size + 1 })
+    and every name in document.round else [] {
+      any entry in entries { entry.name == name }
+    }
+}
+
+// The stop has the entry's name and size, and waits for just the stops that the entry names.
+spec fn is_stop_for(entries: [StopEntry], entry: StopEntry, stop: Stop) -> Bool {
+  stop.name == entry.name
+    and stop.change == (entry.pickup else 0) - (entry.delivery else 0)
+    and (every id in stop.after { id < entries.size and entry.after.has(entries[id].name) })
+    and every name in entry.after {
+      any id in stop.after { id < entries.size and entries[id].name == name }
+    }
+}
+
+// The request is for the job that's written, and starts from the round that's written.
+pub spec fn is_request_for(document: Document, request: Request) -> Bool {
+  (job, start, entries) = (request.job, request.start, document.stops)
+  job.capacity == document.capacity
+    and job.start_load == document.start_load
+    and job.times == document.times
+    and job.stops.size == entries.size
+    and (every id, stop in job.stops { is_stop_for(entries, entries[id], stop) })
+    and match document.round {
+      some(names) => start.size == names.size
+        and every at, id in start { job.stops[id].name == names[at] }
+      none => start.size == entries.size and every at, id in start { id == at }
+    }
+}
+
+proof fn only_one_named(entries: [StopEntry], at: Int) {
+  require 0 <= at < entries.size
+
+  spec name = entries[at].name
+  claim if entries.count(other => other.name == name) <= 1 {
+    every i, entry in entries { i == at or entry.name != name }
+  }
+
+  prove entries == entries[..at] + [entries[at]] + entries[at + 1..]
+  prove entries.count(other => other.name == name)
+    == entries[..at].count(other => other.name == name)
+      + 1
+      + entries[at + 1..].count(other => other.name == name)
+  count_range(entries[..at], other => other.name == name)
+  count_range(entries[at + 1..], other => other.name == name)
+}
 
 fn invalid(message: Str) -> Invalid { Invalid { message } }
 
@@ -24,6 +90,13 @@ fn quoted(entry: StopEntry) -> Text { json.quote(entry.name) }
 
 fn read_stop(entries: [StopEntry], entry: StopEntry) -> Stop {
   require entries.size <= max_stops
+  claim if succeeds {
+    is_good_entry(entries, entry) and is_stop_for(entries, entry, result)
+  }
+
+  claim if every other in entries { is_good_entry(entries, other) } and entries.has(entry) {
+    succeeds
+  }
 
   if entry.name.is_blank() { fail invalid("a stop's name is blank") }
   if entries.count(other => other.name == entry.name) > 1 {
@@ -41,8 +114,15 @@ fn read_stop(entries: [StopEntry], entry: StopEntry) -> Stop {
   }
 
   var after = List<StopId>()
-  for earlier in entry.after {
+  for at, earlier in entry.after {
+    invariant every id in after { id < entries.size and entry.after.has(entries[id].name) }
+    invariant every name in entry.after[..at] {
+      is_pickup_named(entries, name)
+        and any id in after { id < entries.size and entries[id].name == name }
+    }
+
     pickup = find_stop(entries, earlier) else fail not_a_stop("`after` in {quoted(entry)}", earlier)
+    proof only_one_named(entries, pickup)
     if entries[pickup].pickup is none {
       fail invalid("`after` in {quoted(entry)} names {json.quote(earlier)}, which isn't a pickup")
     }
@@ -53,8 +133,10 @@ fn read_stop(entries: [StopEntry], entry: StopEntry) -> Stop {
   Stop { name: entry.name, change, after }
 }
 
-pub fn read(source: [u8]) -> Request {
-  document = document.decode(source) catch e { fail invalid("{e}") }
+fn request_for(document: Document) -> Request {
+  claim succeeds == is_well_formed(document)
+  claim if succeeds { is_request_for(document, result) }
+
   entries = document.stops
   if entries.size > max_stops {
     fail invalid("there are {entries.size} stops, and a round has at most {max_stops}")
@@ -78,4 +160,15 @@ pub fn read(source: [u8]) -> Request {
   }
 
   Request { job, start }
+}
+
+pub fn read(source: [u8]) -> Request {
+  claim if document.decode(source) returns written {
+    succeeds == is_well_formed(written) and (fails or is_request_for(written, result))
+  }
+
+  claim if succeeds { document.decode(source) succeeds }
+
+  written = document.decode(source) catch e { fail invalid("{e}") }
+  request_for(written)
 }
