@@ -25,6 +25,26 @@ fn report_error(exit_code: u8, message: Str) -> u8 {
 }
 
 fn main() -> u8 {
+  // What's printed is the plan for the job and the starting round that were read.
+  claim before io.write_stdout(text) {
+    any input.read(_) returned request {
+      any planner.plan(job, start, _) returned plan {
+        job == request.job and start == request.start and text == report.plan_text(job, plan)
+      }
+    }
+  }
+
+  // The options reach the search.
+  claim before planner.plan(_, _, settings) {
+    any cli.read<Options>(_, _, _, _, _) returned options {
+      settings.seed == options.seed
+        and settings.tries == options.tries
+        and settings.is_plain == options.plain
+    }
+  }
+
+  claim if result == exit_no_round { planner.plan failed _ }
+
   options = cli.read<Options>("shuffler") catch e { return cli.report(e) }
   source = io.reader_or_stdin(options.file?.path()).read_all() catch e {
     return report_error(exit_bad_input, "{e}")

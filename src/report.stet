@@ -1,41 +1,125 @@
 // Words a round, or what's wrong with one, for the dispatcher.
+part proofs/report
+
 import json
 import printf
 import unicode
 import ./job { Job, StopId }
 import ./planner { Plan }
-import ./round { Fault, Round }
+import ./round { Fault, Round, is_round_of }
 
 fn signed(change: Int) -> Text {
+  claim result == with_sign(change)
+
   if change > 0 { "+{change}" } else { "{change}" }
 }
 
+spec fn with_sign(change: Int) -> [u8] {
+  if change > 0 { ['+'] + signed_decimal(change) } else { signed_decimal(change) }
+}
+
+spec data Cells { number: List<u8>, stop: List<u8>, change: List<u8>, load: List<u8> }
+
+spec fn can_show(job: Job, round: Round) -> Bool {
+  round.loads.size == round.order.size and every stop in round.order { stop < job.stops.size }
+}
+
+// What each line of the table says: the headings, the workshop, and then each stop in turn.
+spec fn cells_of(job: Job, round: Round, line: Int) -> Cells {
+  require can_show(job, round), 0 <= line < round.order.size + 2
+
+  if line == 0 {
+    return Cells {
+      number: "#".bytes,
+      stop: "Stop".bytes,
+      change: "Change".bytes,
+      load: "Load".bytes,
+    }
+  }
+
+  if line == 1 {
+    return Cells {
+      number: "0".bytes,
+      stop: "(workshop)".bytes,
+      change: [],
+      load: signed_decimal(job.start_load),
+    }
+  }
+
+  stop = job.stops[round.order[line - 2]]
+  Cells {
+    number: signed_decimal(line - 1),
+    stop: stop.name.bytes,
+    change: with_sign(stop.change),
+    load: signed_decimal(round.loads[line - 2]),
+  }
+}
+
+spec fn is_row_of(row: [Text], cells: Cells) -> Bool {
+  row.size == 4
+    and row[0] == cells.number
+    and row[1] == cells.stop
+    and row[2] == cells.change
+    and row[3] == cells.load
+}
+
 // Has a line for each stop, with the load that the bike leaves it with.
-fn plain_round_table(job: Job, round: Round) -> Text {
+fn table_rows(job: Job, round: Round) -> List<List<Text>> {
+  proved require can_show(job, round)
+  claim result.size == round.order.size + 2
+  claim every line, row in result { is_row_of(row, cells_of(job, round, line)) }
+
   var rows: List<List<Text>> = [
     ["#", "Stop", "Change", "Load"],
     ["0", "(workshop)", "", "{job.start_load}"],
   ]
   for at, id in round.order {
+    invariant rows.size == at + 2
+      and every line, row in rows { is_row_of(row, cells_of(job, round, line)) }
+
     stop = job.stops[id]
     rows.push(["{at + 1}", stop.name, signed(stop.change), "{round.loads[at]}"])
   }
 
-  unicode.format_table(rows, [:right, :left, :right, :right])
+  rows
+}
+
+fn plain_round_table(job: Job, round: Round) -> Text {
+  proved require can_show(job, round)
+
+  unicode.format_table(table_rows(job, round), [:right, :left, :right, :right])
 }
 
 const printable_ascii = ascii_set_where(byte => byte is ' '..='~')
 
 fn width_of(number: Int) -> Int {
+  claim result == signed_decimal(number).size
+
+  proof if number > 0 { digits_by_logarithm(number) }
   if number > 0 { number.ilog10() + 1 } else { "{number}".size }
 }
 
 // Where each column of the table ends, or for the names, where it starts.
 data Columns { number_end: Size, name_start: Size, change_end: Size, load_end: Size }
 
-fn put_before(edit line: [u8], end: Size, cell: Str) { line[end - cell.size..end].copy_from(cell) }
+fn put_before(edit line: [u8], end: Size, cell: Str) {
+  require cell.size <= end <= line.size
+  claim line == (old line)[..end - cell.size] + cell.bytes + (old line)[end..]
+
+  line[end - cell.size..end].copy_from(cell)
+}
 
 fn Columns.add_line(self, edit output: List<u8>, number: Str, stop: Str, change: Str, load: Str) {
+  spec cells = Cells {
+    number: number.bytes,
+    stop: stop.bytes,
+    change: change.bytes,
+    load: load.bytes,
+  }
+
+  proved require @fit(cells)
+  claim output == old output + @line(cells)
+
   start = output.size
   output.grow_by(@load_end, ' ')
   edit line = output[start..]
@@ -43,17 +127,88 @@ fn Columns.add_line(self, edit output: List<u8>, number: Str, stop: Str, change:
   put_before(edit line, @name_start + stop.size, stop)
   put_before(edit line, @change_end, change)
   put_before(edit line, @load_end, load)
+  prove line + ['\n'] == @line(cells) by { unfold @line(cells) }
   output.push('\n')
+}
+
+spec fn spaces(count: Int) -> [u8] { repeated_byte(' ', count) }
+
+// Each cell is whole, and is at least two spaces from the next.
+spec fn Columns.fit(self, cells: Cells) -> Bool {
+  cells.number.size <= @number_end
+    and @number_end + 2 <= @name_start
+    and @name_start + cells.stop.size + 2 + cells.change.size <= @change_end
+    and @change_end + 2 + cells.load.size <= @load_end
+}
+
+spec fn Columns.line(self, cells: Cells) -> [u8] {
+  opaque
+
+  spaces(@number_end - cells.number.size)
+    + cells.number
+    + spaces(@name_start - @number_end)
+    + cells.stop
+    + spaces(@change_end - cells.change.size - @name_start - cells.stop.size)
+    + cells.change
+    + spaces(@load_end - cells.load.size - @change_end)
+    + cells.load
+    + ['\n']
+}
+
+spec fn Columns.lines(self, job: Job, round: Round, count: Int) -> [u8] {
+  require can_show(job, round), count <= round.order.size + 2
+
+  if count <= 0 {
+    []
+  } else {
+    @lines(job, round, count - 1) + @line(cells_of(job, round, count - 1))
+  }
+}
+
+spec fn Columns.lay_out(self, job: Job, round: Round, table: [u8]) -> Bool {
+  require can_show(job, round)
+
+  count = round.order.size + 2
+  table == @lines(job, round, count) and every line in 0..count { @fit(cells_of(job, round, line)) }
+}
+
+spec fn has_ascii_names(job: Job, round: Round) -> Bool {
+  require can_show(job, round)
+
+  every id in round.order {
+    every byte in job.stops[id].name.bytes { ' ' <= byte <= '~' }
+  }
 }
 
 // Where each character of the names takes one column, as it usually does, the table can be written
 // straight out.
 fn round_table(job: Job, round: Round) -> Text {
+  proved require can_show(job, round)
+  claim if has_ascii_names(job, round) {
+    any columns: Columns { columns.lay_out(job, round, result) }
+  } else {
+    result == plain_round_table(job, round)
+  }
+
   tested claim same as plain_round_table
 
   var name_width = "(workshop)".size, change_width = "Change".size
   var load_width = max("Load".size, width_of(job.start_load))
   for at, id in round.order {
+    invariant name_width >= 10
+      and change_width >= 6
+      and load_width >= max(4, signed_decimal(job.start_load).size)
+    invariant every k in 0..at {
+      cells = cells_of(job, round, k + 2)
+      cells.stop.size <= name_width
+        and cells.change.size <= change_width
+        and cells.load.size <= load_width
+    }
+
+    invariant every k in 0..at {
+      every byte in job.stops[round.order[k]].name.bytes { ' ' <= byte <= '~' }
+    }
+
     stop = job.stops[id]
     if stop.name.skip(0, printable_ascii) < stop.name.size { return plain_round_table(job, round) }
     name_width = max(name_width, stop.name.size)
@@ -65,15 +220,26 @@ fn round_table(job: Job, round: Round) -> Text {
   change_end = number_end + 2 + name_width + 2 + change_width
   load_end = change_end + 2 + load_width
   columns = Columns { number_end, name_start: number_end + 2, change_end, load_end }
+  prove every line in 0..round.order.size + 2 { columns.fit(cells_of(job, round, line)) } by {
+    if line > 0 { longer_numbers_are_wider(line - 1, round.order.size) }
+    if line > 1 {
+      prove cells_of(job, round, (line - 2) + 2).stop.size <= name_width
+    }
+  }
+
   var output = List<u8>()
   output.reserve((round.order.size + 2) * (load_end + 1))
   columns.add_line(edit output, "#", "Stop", "Change", "Load")
   columns.add_line(edit output, "0", "(workshop)", "", "{job.start_load}")
   for at, id in round.order {
+    invariant output == columns.lines(job, round, at + 2)
+
+    prove columns.fit(cells_of(job, round, at + 2))
     stop = job.stops[id]
     columns.add_line(edit output, "{at + 1}", stop.name, signed(stop.change), "{round.loads[at]}")
   }
 
+  prove columns.lay_out(job, round, output)
   output.into_text() else panic("every cell is ASCII")
 }
 
@@ -93,6 +259,18 @@ pub fn describe(job: Job, fault: Fault) -> Text {
 }
 
 pub fn plan_text(job: Job, plan: Plan) -> Text {
+  proved require is_round_of(job, plan.best)
+
+  // Both times are the plan's own, and follow its table.
+  spec top = round_table(job, plan.best).bytes
+    + "\nTravel time: ".bytes
+    + signed_decimal(plan.best.time)
+    + "\nStarting round: ".bytes
+  claim match plan.start {
+    :took(time) => result == top + signed_decimal(time) + ['\n']
+    :broke(fault) => result == top + "not valid, as ".bytes + describe(job, fault).bytes + ['\n']
+  }
+
   start = match plan.start {
     :took(time) => "{time}"
     :broke(fault) => "not valid, as {describe(job, fault)}"
