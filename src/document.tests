@@ -1,3 +1,6 @@
+import random { Rng }
+import ./samples { Scale }
+
 const morning: Str = embed "../examples/morning.json"
 
 const compact = `{"round":["Zoë","B"],"times":[[0,100000000000000000],[]],"stops":[{"name":"Zoë",`
@@ -67,4 +70,109 @@ test "a file with any one byte changed, added or removed is read as the library 
 
 test "any document that's written out is read as the library reads it" (document: Document) {
   expect_same_document(json.encode(document))
+}
+
+// A full job, as a person or another program might lay it out.
+type Layout { rng: Rng }
+
+fn Layout.padded(edit self, text: Str) -> Text {
+  gaps = ["", "", " ", "\n  ", "\r\n\t"]
+  before = gaps[@rng.below(gaps.size)]
+  after = gaps[@rng.below(gaps.size)]
+  "{before}{text}{after}"
+}
+
+fn Layout.joined(edit self, items: [Text]) -> Text {
+  if items.is_empty() { @padded("") } else { items.map(item => @padded(item)).join(",") }
+}
+
+fn Layout.list(edit self, items: [Text]) -> Text { "[{@joined(items)}]" }
+
+fn Layout.names(edit self, names: [Text]) -> Text { @list(names.map(name => json.quote(name))) }
+
+fn Layout.member(edit self, key: Str, value: Str) -> Text { "\"{key}\"{@padded(":")}{value}" }
+
+fn Layout.object(edit self, take members: List<Text>) -> Text {
+  @rng.shuffle(edit members)
+  "\{{@joined(members)}}"
+}
+
+fn Layout.stop(edit self, entry: StopEntry) -> Text {
+  var members: List<Text> = [@member("name", json.quote(entry.name))]
+  if entry.pickup is some(size) { members.push(@member("pickup", "{size}")) }
+  if entry.delivery is some(size) { members.push(@member("delivery", "{size}")) }
+  if not entry.after.is_empty() or @rng.chance(0.2) {
+    after = @names(entry.after)
+    members.push(@member("after", after))
+  }
+
+  @object(members)
+}
+
+fn Layout.document(edit self, document: Document) -> Text {
+  entries = document.stops.map(entry => @stop(entry))
+  rows = document.times.map(row => @list(row.map(time => "{time}")))
+  (stops, times) = (@list(entries), @list(rows))
+  var members: List<Text> = [
+    @member("capacity", "{document.capacity}"),
+    @member("start_load", "{document.start_load}"),
+    @member("stops", stops),
+    @member("times", times),
+  ]
+  if document.round is some(names) {
+    round = @names(names)
+    members.push(@member("round", round))
+  }
+
+  whole = @object(members)
+  @padded(whole)
+}
+
+// The names look like JSON's own punctuation, or aren't ASCII, but need no escape.
+fn random_document(edit rng: Rng, size: Size, scale: Scale) -> Document {
+  sample = samples.feasible_job(edit rng, size, scale)
+  words = ["Ann", "Zoë", "自転車", "🚲", "a, b: [c]}", " 12 ", "name", "\u{7f}"]
+  names: List<Text> = List.filled_by(size, id => "{words[rng.below(words.size)]}{id}")
+  var stops = List<StopEntry>()
+  for id, stop in sample.stops {
+    stops.push(StopEntry {
+      name: names[id],
+      pickup: Amount.of(stop.change),
+      delivery: if stop.change < 0 { -stop.change } else { none },
+      after: stop.after.map(pickup => names[pickup]),
+    })
+  }
+
+  Document {
+    capacity: sample.capacity,
+    start_load: sample.start_load,
+    stops,
+    times: sample.times,
+    round: if rng.chance(0.5) { rng.sample(names, size) } else { none },
+  }
+}
+
+test "the small reader reads a full job in any layout" (seed: u32, size: u8, scale: Scale) {
+  var layout = Layout { rng: random.new(seed) }
+  document = random_document(edit layout.rng, size % 17, scale)
+  source = layout.document(document)
+  expect read_ordinary(source) == document
+  expect plain_decode(source) == document
+}
+
+// A slip in an editor drops, repeats or moves more than one byte.
+test "a job with a piece cut out or pasted in is read as the library reads it" (
+  seed: u32,
+  size: u8,
+) {
+  var layout = Layout { rng: random.new(seed) }
+  document = random_document(edit layout.rng, size % 4, :kilograms)
+  source = layout.document(document).into_bytes()
+  for _ in 0..50 {
+    (at, from) = (layout.rng.below(source.size), layout.rng.below(source.size))
+    end = min(from + layout.rng.between(1, 24), source.size)
+    expect_same_document(concat([source[..from], source[end..]]))
+    expect_same_document(concat([source[..end], source[from..]]))
+    expect_same_document(concat([source[..at], source[from..end], source[at..]]))
+  }
 }

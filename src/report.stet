@@ -184,13 +184,12 @@ spec fn has_ascii_names(job: Job, round: Round) -> Bool {
 // straight out.
 fn round_table(job: Job, round: Round) -> Text {
   proved require can_show(job, round)
+  tested claim same as plain_round_table
   claim if has_ascii_names(job, round) {
     any columns: Columns { columns.lay_out(job, round, result) }
   } else {
     result == plain_round_table(job, round)
   }
-
-  tested claim same as plain_round_table
 
   var name_width = "(workshop)".size, change_width = "Change".size
   var load_width = max("Load".size, width_of(job.start_load))

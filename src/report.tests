@@ -14,3 +14,27 @@ test "the table is laid out as the library lays it out" (seed: u32, size: u8, sc
   ridden = round.ride(renamed, order)
   expect round_table(renamed, ridden) == plain_round_table(renamed, ridden)
 }
+
+// A column is as wide as its heading, or as one number that may be in any line.
+test "a column grows with each digit of its widest number" {
+  power = 10.pow(each(0..=17))
+  size = each(power - 1, power)
+  (start_load, change) = each((size, 0), (0, size), (size, -size))
+  stops: List<job.Stop> = [job.Stop { name: "A", change }]
+  job = Job { capacity: size, start_load, stops, times: [[0, 1], [1, 0]] }
+  ridden = round.ride(job, [0])
+  expect round_table(job, ridden) == plain_round_table(job, ridden)
+}
+
+test "a name of any one character is laid out as the library lays it out" {
+  name = "{Char(u8(each(0..=255)))}"
+  job = Job {
+    capacity: 1,
+    start_load: 0,
+    stops: [job.Stop { name, change: 1 }],
+    times: [[0, 1], [1, 0]],
+  }
+
+  ridden = round.ride(job, [0])
+  expect round_table(job, ridden) == plain_round_table(job, ridden)
+}
