@@ -65,6 +65,29 @@ def no_constraints(rng):
     return job_of(STOPS, 0, stops, random_times(rng, 500))
 
 
+def barely_fits(rng):
+    """The loads at both ends fit, so only a search can tell whether any round does."""
+    while True:
+        sizes = [rng.randint(45, 100) for _ in range(STOPS)]
+        pickups = [{"name": f"p{n}", "pickup": sizes[n]} for n in range(8)]
+        stops = pickups + [
+            {"name": f"d{n}", "delivery": sizes[n], "after": [f"p{rng.randrange(8)}"] * (n % 2)}
+            for n in range(8, STOPS)
+        ]
+        job = job_of(rng.randint(100, 115), rng.randint(0, 100), stops, street_times(rng))
+        if 0 <= job["start_load"] + sum(map(change, stops)) <= job["capacity"]:
+            return job
+
+
+def tangled_pairs(rng):
+    """The bike can't run short here, so the builder takes its short cut."""
+    stops = couriered(rng, 8, 60)
+    for delivery in stops[1::2]:
+        delivery["after"] = sorted({*delivery["after"], f"p{rng.randrange(8)}"})
+    rng.shuffle(stops)
+    return job_of(rng.randint(80, 130), 0, stops, street_times(rng))
+
+
 def change(stop):
     return stop.get("pickup", 0) - stop.get("delivery", 0)
 
@@ -87,12 +110,15 @@ def ride(job, order):
 
 
 def quickest_time(job):
-    """Solves the job exactly, by the quickest way to end at each stop of each set of stops."""
+    """Solves the job exactly, by the quickest way to end at each stop of each set of stops.
+
+    Returns None if it has no valid round.
+    """
     stops, times = job["stops"], job["times"]
     bits = {stop["name"]: 1 << n for n, stop in enumerate(stops)}
     waits = [sum(bits[name] for name in stop.get("after", [])) for stop in stops]
     changes = [change(stop) for stop in stops]
-    layer = {(0, job["start_load"]): {0: 0}}
+    layer = {(0, job["start_load"]): {0: 0}} if job["start_load"] <= job["capacity"] else {}
     for _ in stops:
         following = {}
         for (visited, load), ends in layer.items():
@@ -103,7 +129,8 @@ def quickest_time(job):
                 time = min(time + times[end][n + 1] for end, time in ends.items())
                 following.setdefault((visited | 1 << n, next_load), {})[n + 1] = time
         layer = following
-    return min(time + times[end][0] for ends in layer.values() for end, time in ends.items())
+    totals = [time + times[end][0] for ends in layer.values() for end, time in ends.items()]
+    return min(totals, default=None)
 
 
 def run(job, *arguments):
@@ -118,6 +145,13 @@ def read_round(job, output):
     order = [row[1] for row in rows[1:]]
     time = int(lines[-2].removeprefix("Travel time: "))
     assert ride(job, order) == ([int(row[-1]) for row in rows], time), (job, output)
+
+    start = ride(job, job.get("round", [stop["name"] for stop in job["stops"]]))
+    said = lines[-1].removeprefix("Starting round: ")
+    if start:
+        assert said == str(start[1]) and time <= start[1], (job, output)
+    else:
+        assert said.startswith("not valid, as "), (job, output)
     return order, time
 
 
@@ -133,9 +167,28 @@ def check(kind, seed):
     assert time == quickest_time(job), (job, seed)
     if kind is not largest_numbers:  # Those are too large for the search to know when to stop.
         assert read_round(job, run(job, "--seed", str(seed), "--tries", str(10**12))) == (order, time)
-    assert read_round(job, run({**job, "round": order}, "--seed", "99")) == (order, time), job
+    again = {**job, "round": order}
+    assert read_round(again, run(again, "--seed", "99")) == (order, time), job
 
 
+def is_refused(job):
+    """Checks that both searches refuse the job if it has no valid round, and plan it if it has."""
+    if quickest_time(job) is not None:
+        output = run(job, "--tries", "40")
+        read_round(job, output)
+        assert output == run(job, "--tries", "40", "--plain"), job
+        return False
+    for arguments in ([], ["--plain"]):
+        command = [os.environ["PROGRAM"], *arguments]
+        done = subprocess.run(
+            command, input=json.dumps(job), capture_output=True, text=True, timeout=60
+        )
+        assert (done.returncode, done.stdout) == (1, ""), (job, done)
+        assert done.stderr.startswith("shuffler: no round is valid."), (job, done)
+    return True
+
+
+count = int(sys.argv[1]) if len(sys.argv) > 1 else 3
 for kind in (
     eight_pairs,
     workshop_day_in_grams,
@@ -144,5 +197,9 @@ for kind in (
     no_constraints,
     workshop.full_round,
 ):
-    for seed in range(int(sys.argv[1]) if len(sys.argv) > 1 else 3):
+    for seed in range(count):
         check(kind, seed)
+
+for kind in (barely_fits, tangled_pairs):
+    outcomes = {is_refused(kind(random.Random(seed))) for seed in range(10 * count)}
+    assert outcomes == {True, False}, f"{kind.__name__} should give jobs with and without a round"
