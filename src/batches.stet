@@ -34,14 +34,10 @@ pub inline fn store_runs<T: Plain>(edit runs: Runs<T>, start: Int, row: [T; 16])
     }
   } by {
     run_is_listed(run)
-    row_covers_run(start, run)
   }
 
   at = Int(run_offsets[start])
   for lane in 0..16 { runs[at + lane] = row[lane] }
-  prove every run in 0..run_count {
-    identical(runs[run], if at <= run < at + 16 { row[run - at] } else { (old runs)[run] })
-  }
 }
 
 fn for_each_run(value: fn(Int, Int) -> Int) -> Runs<Lane> {
@@ -125,8 +121,6 @@ pub inline fn move_at(batch: Int, lane: Int) -> Move {
   claim move_in(batch * batch_size + lane) == result
   claim never panics
 
-  proof batch_is_listed(batch)
-  proof unfold move_in(batch * batch_size + lane)
   run = Int(batches[batch].chunk) * batch_size + lane
   (before, end) = (before_run[run], last_of_run[run] + 1)
   is_reversal = batch < chunk_count

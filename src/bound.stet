@@ -105,7 +105,6 @@ inline fn shared_fees(prices: Prices) -> [[FeeTotal; 16]; 17] {
       }
 
       spec member = masks.first_set_bit(members)
-      proof sets.lowest_bit(members)
       edit total = totals[masks.first_set_bit(members)]
       members = masks.clear_first_set_bit(members)
       for stop in 0..16 {
@@ -116,12 +115,6 @@ inline fn shared_fees(prices: Prices) -> [[FeeTotal; 16]; 17] {
         total[stop] += if has(cluster, stop) { fee } else { 0 }
       }
     }
-  }
-
-  prove every a in 0..17 {
-    every b in 0..16 { totals[a][b] == shared_fee(prices, a, b) }
-  } by {
-    unused_lanes_add_nothing(prices, a, b, 16)
   }
 
   totals
@@ -153,16 +146,12 @@ pub simd fn for_job(job: Job, steps: Steps, known: Int) -> Bound? {
   var least_home = 2 * max_cost
   for row in 0..job.stops.size + 1 {
     invariant Figures { job, costs, prices, least, least_home }.has_shifted(shifted, row)
-    invariant -max_cost <= least_home <= 2 * max_cost
 
     from = if row == job.stops.size { depot } else { row }
     toll = prices.tolls[from]
     var outward: [Cost; 16] = [0; 16]
     for to in 0..job.stops.size { outward[to] = costs[to][from] }
-    spec (was, was_least) = (shifted, least)
     for to in 0..16 {
-      invariant every other in 0..17 { other == from or shifted[other] == was[other] }
-      invariant every k in 0..16 { least[k] <= was_least[k] }
       invariant every k in 0..to {
         least[k] <= shifted[from][k]
           and (k >= job.stops.size or shifted[from][k] == shifted_leg(costs, prices, from, k))
@@ -196,7 +185,6 @@ pub simd fn for_job(job: Job, steps: Steps, known: Int) -> Bound? {
     cheapest_home: [[budget; 16]; 4],
   }
 
-  prove figures.has_shifted_row(shifted[depot], depot)
   for to in 0..16 {
     invariant every k in 0..to { bound.legs[depot][k] <= shifted[depot][k] - least[k] }
 
@@ -204,15 +192,14 @@ pub simd fn for_job(job: Job, steps: Steps, known: Int) -> Bound? {
   }
 
   for from in 0..job.stops.size {
+    // The earlier stops have their legs, and none of those is below the tables of the cheapest.
     invariant figures.make(shifted, bound, from)
     invariant figures.has_cheapest(shifted, bound.cheapest_in, bound.cheapest_home, from, 0)
 
     prove figures.has_shifted_row(shifted[from], from)
-    spec legs = bound.legs
     fees_inside = inside[from]
     var excess: [Excess; 16] = [0; 16]
     for to in 0..16 {
-      invariant every other in 0..17 { other == from or bound.legs[other] == legs[other] }
       invariant every k in 0..to {
         excess[k] <= shifted[from][k] - least[k]
           and bound.legs[from][k]
@@ -227,8 +214,6 @@ pub simd fn for_job(job: Job, steps: Steps, known: Int) -> Bound? {
     home = min(i32(costs[depot][from] + prices.tolls[from] - least_home), budget)
     bound.legs_home[from] = min(home + fees_inside, budget)
 
-    prove figures.has_legs(shifted[from], from, bound.legs[from], bound.legs_home[from], budget)
-    prove figures.make(shifted, bound, from + 1)
     (quarter, bit) = (from / 4, 1 << (from % 4))
     for others in 0..bit {
       invariant figures.has_cheapest(shifted, bound.cheapest_in, bound.cheapest_home, from, others)
@@ -255,8 +240,6 @@ pub simd fn for_job(job: Job, steps: Steps, known: Int) -> Bound? {
         figures, shifted, was, was_home, bound.cheapest_in, bound.cheapest_home, from, others,
       )
     }
-
-    proof all_choices(figures, shifted, bound.cheapest_in, bound.cheapest_home, from)
   }
 
   proof figures_are_fair(figures, shifted, bound, known)
@@ -282,7 +265,6 @@ pub inline fn Bound.promising(self, remaining: u16, onward: [Excess; 16]) -> u16
     )
   }
 
-  prove every to in 0..16 { cheapest[to] == @cheapest_legs(remaining)[to] }
   var parts: [Part; 16] = [0; 16]
   for lane in 0..16 {
     invariant every k in 0..lane {

@@ -18,7 +18,6 @@ pub fn set_of(stops: [StopId]) -> u16 {
   for at, stop in stops {
     invariant set == stops_in(stops[..at])
 
-    proof sets.stop_by_mask(set, stop)
     set |= u16(1) << stop
   }
 
@@ -74,7 +73,6 @@ fn Builder.can_go_next(self, visited: u16, stop: StopId) -> Bool {
 
   proof {
     sets.stop_by_mask(visited, stop)
-    sets.within_by_mask(@pickups[stop], visited)
     sets.within_by_size(visited, @job.stops.size)
     sets.within_by_size(with_stop(visited, stop), @job.stops.size)
   }

@@ -84,14 +84,12 @@ inline fn Reader.amount(edit self) -> Amount {
   var amount: Amount = 0
   while @source.get(@at) is some(byte) and byte.is_digit() {
     invariant start <= @at <= @source.size and amount == value_of_digits(@source[start..@at], 10)
-    invariant every digit in @source[start..@at] { digit_of(digit) < 10 }
 
     amount = Amount.of(amount * 10 + (byte - '0')) else fail Unusual {}
     @at += 1
   }
 
   if @at == start or (first == '0' and @at > start + 1) { fail Unusual {} }
-  proof one_decimal(@source[start..@at])
   amount
 }
 

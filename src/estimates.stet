@@ -70,7 +70,6 @@ pub fn Estimator.new(job: Job) -> Estimator {
     for to, time in row {
       invariant estimator.has_legs_before(from, to)
 
-      proof unfold leg_time(job, unit, from, to)
       prove leg_time(job, unit, from, to) == if from == to { 0 } else { time / unit }
       if from == to { continue }
       leg = i16(if unit == 1 { time } else { time / unit })
@@ -191,20 +190,13 @@ inline fn Estimator.compare_legs(
     can_reverse = clearances.can_reverse[first]
     var reversing = [i16(0); 16], skipping: [LegChange; 16] = [0; 16]
     (removed, turned_before) = (legs.into[first], legs.turning[first])
-    spec later = onward
     prove every last in 0..Int(@size) {
       to_stop[last] == @hop(stops, first - 1, last)
         and @hop(stops, first - 1, last + 1) == if last == last_lane { home } else { to_next[last] }
-    } by {
-      unfold leg_time(@job, @unit, 0, 0)
     }
 
     for last in 0..16 {
-      invariant every k in last..16 { onward[k] == later[k] }
       invariant every k in 0..last { reversing[k] == @reversal_estimate(screen, stops, first, k) }
-      invariant every k in 0..min(last, @size) {
-        onward[k] == @hop(stops, first - 1, k + 1) and skipping[k] == @skipped(stops, first, k)
-      }
 
       ends = to_stop[last] + onward[last] - removed - legs.out_of[last]
       proof reversal_is_estimated(self, screen, stops, clearances, legs, first, last, ends)
@@ -218,9 +210,7 @@ inline fn Estimator.compare_legs(
 
     estimates.skipping[first] = skipping
     from_stop = shuffled(@into[stops[first]], stops)
-    spec returning = estimates.returning
     for last in 0..16 {
-      invariant every row in first + 1..16 { estimates.returning[row] == returning[row] }
       invariant every k in 0..min(last, @size) {
         estimates.returning[first][k] == @returned(stops, first, k)
       }
@@ -231,10 +221,7 @@ inline fn Estimator.compare_legs(
     prove @has_rows_from(stops, first, estimates.skipping, estimates.returning)
     proof unfold @reversal_estimate(screen, stops, 0, 0)
     if first > 0 { store_runs(edit estimates.skipping_runs, first, skipping) }
-    prove @has_skips_from(stops, first, estimates.skipping_runs)
     if first < 15 { store_runs(edit estimates.reversing, first + 1, reversing) }
-    prove every run in 0..run_count { before_run[run] < 15 } by { batches.run_is_listed(run) }
-    prove @has_reversals_from(screen, stops, first, estimates.reversing)
   }
 }
 
@@ -260,6 +247,7 @@ pub inline fn Estimator.estimate(
   proof nothing_filled(self, screen, stops, estimates)
   var least = [ruled_out; batch_size]
   for chunk in 0..chunk_count {
+    // The earlier chunks have their estimates, and `least` covers them.
     invariant @has_filled(screen, stops, estimates.added, least, chunk, -1)
 
     spec (was, was_least) = (estimates.added, least)
@@ -279,10 +267,7 @@ pub inline fn Estimator.estimate(
 
     proof batch_filled(self, screen, stops, was, was_least, estimates.added, least, chunk, -1)
     for first in 0..Int(min(latest_start[chunk], @size - 1)) {
-      invariant @has_filled(screen, stops, estimates.added, least, chunk, first)
-
       spec (before, least_before) = (estimates.added, least)
-      proof batches.batch_is_found(first, chunk)
       ahead = by_stop_before(estimates.skipping[first], chunk)
       back = by_last_stop(estimates.returning[first], chunk)
       var sums = [i16(0); batch_size]
@@ -303,7 +288,6 @@ pub inline fn Estimator.estimate(
     proof chunk_filled(self, screen, stops, estimates.added, least, chunk)
   }
 
-  proof all_filled(self, screen, stops, estimates.added, least)
   var lowest = ruled_out
   for k in 0..batch_size {
     invariant @is_estimate(screen, stops, lowest) and every j in 0..k { lowest <= least[j] }

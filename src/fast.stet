@@ -18,8 +18,8 @@ import ./progress { has_round }
 import ./round { is_at_most_quickest, is_valid, round_trip_time }
 import ./row_rules { is_plausible, is_row, load_at, loads_fit }
 import ./screen { Clearances, Screen, scaling_is_safe }
-import ./steps { Steps }
 import ./sets
+import ./steps { Steps }
 
 // The quicker the best round so far, the less work it is to find the time of the quickest. Neither
 // of these changes the round that a seed gives.
@@ -138,15 +138,12 @@ inline fn Searcher.legs(self, stops: Row) -> Legs {
     legs.from[at + 1] = place
   }
 
-  prove @has_places(stops, legs.from, legs.to)
   var turning = 0
   for cut in 0..Int(@size) + 1 {
-    invariant @has_leg_times(stops, legs, cut)
     invariant legs.total == time_before(@job(), 1, stops, cut)
       and turning == turning_before(@job(), 1, stops, cut)
 
     proof hop_is_in_table(self, stops, cut - 1, cut)
-    proof hop_is_in_table(self, stops, cut, cut - 1)
     time = @times[legs.from[cut]][legs.to[cut]]
     legs.time[cut] = time
     legs.turning[cut] = turning
@@ -163,10 +160,7 @@ inline fn Searcher.time_reversed(self, legs: Legs, move: Move) -> Int {
 
   (first, end) = (move.first, move.end)
   proof hop_is_in_table(self, legs.stops, first - 1, end - 1)
-  proof hop_is_in_table(self, legs.stops, first, end)
   proof sums_fit(@job(), legs.stops, @size + 1)
-  proof sums_fit(@job(), legs.stops, first + 1)
-  proof sums_fit(@job(), legs.stops, end)
   added = @times[legs.from[first]][legs.from[end]] + @times[legs.to[first]][legs.to[end]]
   removed = legs.time[first] + legs.time[end]
   legs.total + (added - removed) + (legs.turning[end] - legs.turning[first + 1])
@@ -178,8 +172,6 @@ inline fn Searcher.time_relocated(self, legs: Legs, move: Move) -> Int {
 
   (first, middle, end) = (move.first, move.middle, move.end)
   proof hop_is_in_table(self, legs.stops, first - 1, middle)
-  proof hop_is_in_table(self, legs.stops, end - 1, first)
-  proof hop_is_in_table(self, legs.stops, middle - 1, end)
   proof sums_fit(@job(), legs.stops, @size + 1)
   added = @times[legs.from[first]][legs.to[middle]]
     + @times[legs.from[end]][legs.to[first]]
@@ -239,8 +231,6 @@ simd fn Searcher.compare_closely(self, stops: Row, estimates: Estimates) -> Cand
 
     while close != 0 {
       invariant @is_chosen(stops, chosen, best) and chosen < base + batch_size
-      invariant cutoff == highest_estimate(@estimator.unit, best.time - legs.total)
-        and cutoff < ruled_out
       invariant every k in 0..64 {
         if has_bit(close, k) {
           k < batch_size and chosen < base + k and estimates.added[base + k] != ruled_out
@@ -305,7 +295,6 @@ simd fn Searcher.descend(self, start: Row, edit scratch: Scratch) -> Candidate {
     // Unless the times were scaled, an estimate is exact.
     if @estimator.unit == 1 {
       spec lane = first_lane_with(scratch.estimates.added, least, 0)
-      prove lane < lane_count
       proof estimated_lane(self, current.stops, lane)
       stops = shuffled(current.stops, scratch.estimates.first_move_with(least).shuffle())
       proof least_is_best(self, current.stops, scratch.estimates, least, stops)

@@ -64,14 +64,6 @@ proof fn only_one_named(entries: [StopEntry], at: Int) {
   claim if entries.count(other => other.name == name) <= 1 {
     every i, entry in entries { i == at or entry.name != name }
   }
-
-  prove entries == entries[..at] + [entries[at]] + entries[at + 1..]
-  prove entries.count(other => other.name == name)
-    == entries[..at].count(other => other.name == name)
-      + 1
-      + entries[at + 1..].count(other => other.name == name)
-  count_range(entries[..at], other => other.name == name)
-  count_range(entries[at + 1..], other => other.name == name)
 }
 
 fn invalid(message: Str) -> Invalid { Invalid { message } }
@@ -114,12 +106,8 @@ fn read_stop(entries: [StopEntry], entry: StopEntry) -> Stop {
   }
 
   var after = List<StopId>()
-  for at, earlier in entry.after {
+  for earlier in entry.after {
     invariant every id in after { id < entries.size and entry.after.has(entries[id].name) }
-    invariant every name in entry.after[..at] {
-      is_pickup_named(entries, name)
-        and any id in after { id < entries.size and entries[id].name == name }
-    }
 
     pickup = find_stop(entries, earlier) else fail not_a_stop("`after` in {quoted(entry)}", earlier)
     proof only_one_named(entries, pickup)

@@ -94,7 +94,6 @@ fn never_runs_short(job: Job) -> Bool {
 
   var spare: Int = job.start_load, used: u16 = 0
   spec var counted: u16 = 0
-  proof nothing_counted(job)
   for id, stop in job.stops {
     invariant is_covered(job, counted, spare)
     invariant every k in 0..16 {
@@ -111,7 +110,6 @@ fn never_runs_short(job: Job) -> Bool {
     )
     if own is some(pickup) {
       proof count_pair(job, counted, spare, id, pickup)
-      proof sets.stop_by_mask(used, pickup)
       spec counted = with_stop(counted, pickup)
       used |= u16(1) << pickup
     } else {

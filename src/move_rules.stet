@@ -76,13 +76,7 @@ proof fn moved_load(start: Int, changes: [Int], stops: [StopId], move: Move, cut
   spec loads = loads_of(start, changes, stops)
   claim load_at(start, changes, moved(stops, move), cut) == load_once_moved(loads, move, cut)
 
-  if cut > 0 {
-    moved_load(start, changes, stops, move, cut - 1)
-    from = source(move, cut - 1)
-    prove loads[from + 1] == loads[from] + changes[stops[from]]
-    prove load_once_moved(loads, move, cut)
-      == load_once_moved(loads, move, cut - 1) + loads[from + 1] - loads[from]
-  }
+  if cut > 0 { moved_load(start, changes, stops, move, cut - 1) }
 }
 
 proof fn runs_decide_loads(loads: [Int], limit: Int, move: Move) {
@@ -91,25 +85,7 @@ proof fn runs_decide_loads(loads: [Int], limit: Int, move: Move) {
   spec all_fit = every cut in 0..17 { 0 <= load_once_moved(loads, move, cut) <= limit }
   claim all_fit == move_fits(loads, limit, move)
 
-  (first, middle, end) = (Int(move.first), Int(move.middle), Int(move.end))
   if not all_fit { return }
-  if middle == first {
-    prove every cut in first..end + 1 { 0 <= loads[first] + loads[end] - loads[cut] <= limit } by {
-      prove 0 <= load_once_moved(loads, move, first + end - cut) <= limit
-    }
-  } else {
-    prove every cut in middle..end + 1 {
-      0 <= loads[cut] + loads[first] - loads[middle] <= limit
-    } by {
-      prove 0 <= load_once_moved(loads, move, cut - middle + first) <= limit
-    }
-
-    prove every cut in first..middle + 1 {
-      0 <= loads[cut] + loads[end] - loads[middle] <= limit
-    } by {
-      prove 0 <= load_once_moved(loads, move, cut + end - middle) <= limit
-    }
-  }
 }
 
 pub proof fn moved_loads_fit(start: Int, changes: [Int], limit: Int, stops: [StopId], move: Move) {
@@ -148,10 +124,7 @@ proof fn awaited_bit(job: Job, stops: [StopId], first: Int, end: Int, k: Int) {
     == any at in first..end { has_bit(awaited_by(job, stops[at]), k) }
   decreases end - first
 
-  if first < end {
-    awaited_bit(job, stops, first + 1, end, k)
-    sets.union_has(awaited_in(job, stops, first + 1, end), awaited_by(job, stops[first]), k)
-  }
+  if first < end { awaited_bit(job, stops, first + 1, end, k) }
 }
 
 pub spec fn visited_by(stops: [StopId], cut: Int) -> u16 {
@@ -208,15 +181,8 @@ proof fn swaps_decide_order(job: Job, stops: [StopId], move: Move) {
       }
     } by {
       prove after[target(move, i)] == stops[i] and after[target(move, j)] == stops[j]
-      prove if swaps(move, i, j) { target(move, j) < target(move, i) }
     }
-  } else if passes_none(job, stops, move) {
-    prove every j in 0..16 {
-      every i in 0..j { not has_bit(awaited_by(job, after[i]), after[j]) }
-    } by {
-      prove source(move, i) < source(move, j) or swaps(move, source(move, j), source(move, i))
-    }
-  }
+  } else if passes_none(job, stops, move) {}
 }
 
 proof fn passed_bit(job: Job, stops: [StopId], move: Move, i: Int) {
@@ -228,19 +194,7 @@ proof fn passed_bit(job: Job, stops: [StopId], move: Move, i: Int) {
     swaps(move, i, j) and has_bit(awaited_by(job, stops[j]), stops[i])
   }
 
-  awaited = awaited_in(job, stops, move.middle, move.end)
-  (to_first, to_middle) = (visited_by(stops, move.first), visited_by(stops, move.middle))
   awaited_bit(job, stops, move.middle, move.end, stops[i])
-  prove has_bit(to_first, stops[i]) == (i < move.first)
-  prove has_bit(to_middle, stops[i]) == (i < move.middle)
-  prove every j in 0..16 {
-    if has_bit(awaited_by(job, stops[j]), stops[i]) { i < j }
-  }
-
-  prove has_bit(pickups_passed(job, stops, move), stops[i])
-    == (has_bit(awaited, stops[i])
-      and i >= move.first
-      and (move.middle == move.first or i < move.middle))
 }
 
 pub proof fn moved_is_in_order(job: Job, stops: [StopId], move: Move) {
@@ -262,9 +216,8 @@ pub proof fn moved_is_in_order(job: Job, stops: [StopId], move: Move) {
       passed_bit(job, stops, move, i)
     }
   } else if passes_none(job, stops, move) {
-    prove every i in 0..16 { not has_bit(passed, stops[i]) } by { passed_bit(job, stops, move, i) }
+    prove every i in 0..16 { not has_bit(passed, stops[i]) }
     row_rules.row_has_every_stop(stops, job.stops.size)
     prove every k in 0..16 { not has_bit(passed, k) }
-    sets.same_stops(passed, 0)
   }
 }

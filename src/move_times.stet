@@ -71,9 +71,6 @@ proof fn moved_hop(job: Job, unit: Int, stops: [StopId], move: Move, cut: Int) {
   claim time_before(job, unit, moved(stops, move), cut)
     == time_before(job, unit, moved(stops, move), cut - 1)
       + hop(job, unit, stops, source(move, cut - 2), source(move, cut - 1))
-
-  prove place_at(job, moved(stops, move), cut - 2) == place_at(job, stops, source(move, cut - 2))
-  prove place_at(job, moved(stops, move), cut - 1) == place_at(job, stops, source(move, cut - 1))
 }
 
 // Legs that stay together take the same time wherever they land.
@@ -112,10 +109,7 @@ proof fn turned_legs(job: Job, unit: Int, stops: [StopId], move: Move, cut: Int)
       + turning_before(job, unit, stops, move.end)
       - turning_before(job, unit, stops, mirror)
 
-  if move.first + 1 < cut {
-    turned_legs(job, unit, stops, move, cut - 1)
-    moved_hop(job, unit, stops, move, cut)
-  }
+  if move.first + 1 < cut { turned_legs(job, unit, stops, move, cut - 1) }
 }
 
 pub proof fn moved_time(job: Job, unit: Int, stops: [StopId], move: Move) {
@@ -127,13 +121,11 @@ pub proof fn moved_time(job: Job, unit: Int, stops: [StopId], move: Move) {
   kept_legs(job, unit, stops, move, 0, first, 0)
   kept_legs(job, unit, stops, move, end + 1, job.stops.size + 1, 0)
   moved_hop(job, unit, stops, move, first + 1)
-  moved_hop(job, unit, stops, move, end + 1)
   if middle == first {
     turned_legs(job, unit, stops, move, end)
   } else {
     join = first + end - middle
     kept_legs(job, unit, stops, move, first + 1, join, middle - first)
-    moved_hop(job, unit, stops, move, join + 1)
     kept_legs(job, unit, stops, move, join + 1, end, middle - end)
   }
 }
@@ -144,8 +136,6 @@ pub proof fn exact_hop(job: Job, stops: [StopId], from: Int, to: Int) {
     0 <= from < job.stops.size or 0 <= to < job.stops.size
   claim hop(job, 1, stops, from, to)
     == job.times[place_at(job, stops, from)][place_at(job, stops, to)]
-
-  unfold leg_time(job, 1, place_at(job, stops, from), place_at(job, stops, to))
 }
 
 pub proof fn exact_time(job: Job, stops: [StopId]) {
@@ -155,17 +145,13 @@ pub proof fn exact_time(job: Job, stops: [StopId]) {
   claim row_time(job, 1, stops) == round_trip_time(job, order)
 
   exact_time_out(job, stops, order.size)
-  exact_hop(job, stops, order.size - 1, order.size)
 }
 
 proof fn exact_time_out(job: Job, stops: [StopId], cut: Int) {
   require is_row(stops, job.stops.size), 0 <= cut <= job.stops.size
   claim time_before(job, 1, stops, cut) == round.time_out(job, stops[..job.stops.size], cut)
 
-  if cut > 0 {
-    exact_time_out(job, stops, cut - 1)
-    exact_hop(job, stops, cut - 2, cut - 1)
-  }
+  if cut > 0 { exact_time_out(job, stops, cut - 1) }
 }
 
 // Each leg is rounded down by less than a unit.
@@ -175,14 +161,7 @@ pub proof fn rounded_time(job: Job, unit: Int, stops: [StopId], cut: Int) {
   spec lost = time_before(job, 1, stops, cut) - unit * time_before(job, unit, stops, cut)
   claim 0 <= lost <= cut * (unit - 1)
 
-  if cut > 0 {
-    rounded_time(job, unit, stops, cut - 1)
-    (from, to) = (place_at(job, stops, cut - 2), place_at(job, stops, cut - 1))
-    prove 0 <= leg_time(job, 1, from, to) - unit * leg_time(job, unit, from, to) < unit by {
-      unfold leg_time(job, 1, from, to)
-      unfold leg_time(job, unit, from, to)
-    }
-  }
+  if cut > 0 { rounded_time(job, unit, stops, cut - 1) }
 }
 
 pub spec fn has_legs_up_to(job: Job, unit: Int, longest: Int) -> Bool {

@@ -70,21 +70,15 @@ pub fn all_moves(size: Cut) -> List<Move> {
     invariant is_listed_below(moves, size, rank_of(false, first, 0, 0))
 
     for end in first + 2..Int(size) + 1 {
-      invariant is_listed_below(moves, size, rank_of(false, first, first, end))
-
       moves.push(Move { first: u8(first), middle: u8(first), end: u8(end) })
     }
   }
 
   for first in 0..Int(size) {
-    invariant is_listed_below(moves, size, rank_of(true, first, 0, 0))
-
     for middle in first + 1..Int(size) {
       invariant is_listed_below(moves, size, rank_of(true, first, middle, 0))
 
       for end in middle + 1..Int(size) + 1 {
-        invariant is_listed_below(moves, size, rank_of(true, first, middle, end))
-
         moves.push(Move { first: u8(first), middle: u8(middle), end: u8(end) })
       }
     }

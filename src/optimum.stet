@@ -43,13 +43,11 @@ type Loads { start: Amount, changes: [[Int; 16]; 4], job: ProofOnly<Job> }
 inline fn Loads.new(steps: Steps) -> Loads {
   claim result.job == steps.job
 
-  proof count_all_stops(steps.job)
   proof no_change(steps.job)
   var changes = [[0; 16]; 4]
   for stop in 0..steps.all.count_ones() {
     invariant has_changes(steps.job, changes, stop, 0)
 
-    proof next_choices(stop)
     (quarter, bit) = (stop / 4, 1 << (stop % 4))
     for others in 0..bit {
       invariant has_changes(steps.job, changes, stop, others)
@@ -100,19 +98,12 @@ inline fn choose_next_stops(
     invariant layer.has_next_stops(steps.job, bound, next_stops, at)
       and count == stops_before(next_stops, at)
 
-    spec was = next_stops
     next = steps.allowed(visited, loads.after(visited))
       & bound.promising(steps.all & ~visited, layer.onward[at])
-    prove every stop in 0..16 {
-      has_bit(next, stop) == layer.goes_on(steps.job, bound, at, stop)
-    }
-
     next_stops[at] = next
-    proof same_stops_before(was, next_stops, at)
     count += next.count_ones()
   }
 
-  proof stops_only_add(next_stops, layer.visited.size, next_stops.size)
   count
 }
 
@@ -175,7 +166,6 @@ inline fn Scratch.list_arrivals(edit self, layer: Layer, count: Size) {
       @arrivals[arrived] = Arrival { excess: layer.onward[at][stop], set, stop }
       proof sets.stop_by_mask(layer.visited[at], stop)
       proof one_more_arrival(layer, @next_stops, earlier, at, @arrivals[arrived])
-      prove @arrivals[..arrived + 1] == earlier + [@arrivals[arrived]]
       spec listed = 16 * first + bit + 1
       arrived += 1
     }
@@ -261,10 +251,7 @@ inline fn Layer.advance(edit self, bound: Bound, edit scratch: Scratch) {
   scratch.number_sets(edit @visited)
   @onward.clear()
   @onward.grow_to(@visited.size, [bound.budget; 16])
-  for done, arrival in scratch.arrivals {
-    invariant @visited.size == scratch.found.size and @onward.size == scratch.found.size
-    invariant every i in 0..done { @has_taken(bound, scratch.arrivals[i]) }
-
+  for arrival in scratch.arrivals {
     @visited[arrival.position] = arrival.set
     legs = bound.legs[arrival.stop]
     edit onward = @onward[arrival.position]
@@ -293,6 +280,7 @@ pub simd fn quickest_time(job: Job, known: Int) -> Int? {
   proof progress.load_at_start(job)
   proof quick_rounds_start(job, bound, layer)
   for length in 0..job.stops.size {
+    // Every round that could beat the known one is still there, at no more than its real excess.
     invariant layer.has_sets_of(job, length) and layer.has_quick_rounds(job, bound, length)
     invariant length == 0 or have_quick_rounds(scratch.arrivals, job, bound, length - 1)
 

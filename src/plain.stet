@@ -72,15 +72,12 @@ proof fn push_move(moves: [Move], move: Move, size: Int) {
   require shuffles.is_move(next, size), is_listed_below(listed, size, shuffles.rank(next))
 
   claim is_listed_below(all_modeled(moves + [move]), size, shuffles.rank(next) + 1)
-
-  prove all_modeled(moves + [move]) == listed + [next]
 }
 
 fn moved(order: [StopId], move: Move) -> List<StopId> {
   proved require shuffles.is_move(modeled(move), order.size)
   claim result == shuffles.moved(order, modeled(move))
 
-  proof unfold shuffles.moved(order, modeled(move))
   match move {
     :reversal(first, end) => order[..first] + order[first..end].reversed() + order[end..]
     :relocation(first, middle, end) =>
@@ -136,9 +133,7 @@ fn shake(job: Job, moves: [Move], start: [StopId], edit rng: Rng) -> List<StopId
     invariant shaken(job, order, rng, draws_per_shake - draw, moves_per_shake - made) == whole
 
     proof progress.valid_has_size(job, order)
-    prove every at, move in moves { modeled(move) == moves_for(job.stops.size)[at] }
     candidate = moved(order, moves[rng.below(moves.size)])
-    prove job.has_stops(candidate)
     if try_ride(job, candidate) is none { continue }
     order = candidate
     made += 1

@@ -146,8 +146,6 @@ inline fn cheapest_tree(
     var cluster = single(costs, tolls, all, unreached.trailing_zeros())
     var depth = 0, on_path = u32(cluster.stops)
     loop {
-      invariant 0 <= cluster_count
-        and every lane in cluster_count..16 { tree.prices.fees[lane] == 0 }
       invariant (on_path & unreached) != 0 and every entry in entries { entry.is_in_range() }
       invariant cluster.has_legs_from(0)
         or (cluster.has_legs_from(-max_cost) and cluster.stops.count_ones() == 1)
@@ -193,11 +191,6 @@ inline fn cheapest_tree(
 
           proof source_by_mask(cluster.stops, entry.source)
           depth -= 1
-          prove every k in 0..16 {
-            has_bit(cluster.stops | path[depth].stops, k)
-              == (has_bit(cluster.stops, k) or has_bit(path[depth].stops, k))
-          }
-
           cluster.absorb(path[depth])
         }
       }
@@ -223,10 +216,6 @@ inline fn cheapest_tree(
   var home = homeward[0]
   for from in 0..16 { home = min(home, homeward[from]) }
   tree.departures[masks.bitmask_x16(from => homeward[from] == home).trailing_zeros()] += 1
-  prove every count in 0..18 {
-    -count * max_cost <= tolls[..count].sum(toll => Int(toll)) <= count * max_cost
-  }
-
   tree.cost += home - tolls[..].sum(toll => Int(toll))
   tree
 }

@@ -74,9 +74,6 @@ fn table_rows(job: Job, round: Round) -> List<List<Text>> {
     ["0", "(workshop)", "", "{job.start_load}"],
   ]
   for at, id in round.order {
-    invariant rows.size == at + 2
-      and every line, row in rows { is_row_of(row, cells_of(job, round, line)) }
-
     stop = job.stops[id]
     rows.push(["{at + 1}", stop.name, signed(stop.change), "{round.loads[at]}"])
   }
@@ -127,7 +124,6 @@ fn Columns.add_line(self, edit output: List<u8>, number: Str, stop: Str, change:
   put_before(edit line, @name_start + stop.size, stop)
   put_before(edit line, @change_end, change)
   put_before(edit line, @load_end, load)
-  prove line + ['\n'] == @line(cells) by { unfold @line(cells) }
   output.push('\n')
 }
 
@@ -221,9 +217,6 @@ fn round_table(job: Job, round: Round) -> Text {
   columns = Columns { number_end, name_start: number_end + 2, change_end, load_end }
   prove every line in 0..round.order.size + 2 { columns.fit(cells_of(job, round, line)) } by {
     if line > 0 { longer_numbers_are_wider(line - 1, round.order.size) }
-    if line > 1 {
-      prove cells_of(job, round, (line - 2) + 2).stop.size <= name_width
-    }
   }
 
   var output = List<u8>()
@@ -238,7 +231,6 @@ fn round_table(job: Job, round: Round) -> Text {
     columns.add_line(edit output, "{at + 1}", stop.name, signed(stop.change), "{round.loads[at]}")
   }
 
-  prove columns.lay_out(job, round, output)
   output.into_text() else panic("every cell is ASCII")
 }
 

@@ -146,9 +146,6 @@ proof fn visits_are_limited(job: Job, order: [StopId]) {
   } by {
     stop = Int(order[j])
     count_join(order[..j], order[j..], visited => visited == stop)
-    prove order[..j] + order[j..] == order
-    prove order[j..].count(visited => visited == stop) > 0
-    prove order[..j].count(visited => visited == stop) == 0
   }
 
   pigeonhole_in_range(order, stop => Int(stop), 0, job.stops.size)
@@ -163,7 +160,6 @@ fn travel_time(job: Job, order: [StopId]) -> Int {
   var time = 0, place = workshop
   for at, stop in order {
     invariant time == time_out(job, order, at) and time <= at * max_amount
-    invariant place == if at == 0 { workshop } else { place_of(order[at - 1]) }
 
     time += job.times[place][place_of(stop)]
     place = place_of(stop)

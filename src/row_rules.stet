@@ -27,12 +27,6 @@ pub proof fn row_has_every_stop(stops: [StopId], size: Int) {
   pigeonhole_in_range(stops, stop => Int(stop), 0, 16)
 }
 
-pub proof fn moved_row(stops: [StopId], size: Int, move: Move) {
-  require is_row(stops, size), is_move(move, size)
-  claim is_row(moved(stops, move), size)
-  claim moved(stops, move)[..size] == moved(stops[..size], move)
-}
-
 // The load after the first `count` stops.
 pub spec fn load_at(start: Int, changes: [Int], stops: [StopId], count: Int) -> Int {
   if count <= 0 or count > stops.size or changes.size < 16 { return start }
@@ -77,39 +71,13 @@ pub proof fn valid_is_plausible(job: Job, order: [StopId]) {
   require is_valid(job, order)
   claim is_plausible(job)
 
-  valid_is_distinct(job, order)
   prove load_after(job, order[..0]) == job.start_load
   prove every at in 0..order.size {
     -job.capacity <= change_at(job, order[at]) <= job.capacity
       and not has_bit(awaited_by(job, order[at]), order[at])
   } by {
-    prove load_after(job, order[..at + 1])
-      == load_after(job, order[..at]) + change_at(job, order[at])
     prove not order[..at].has(order[at])
   }
-
-  pigeonhole_in_range(order, stop => Int(stop), 0, order.size)
-}
-
-proof fn row_load(job: Job, changes: [Int], stops: [StopId], count: Int) {
-  require is_row(stops, job.stops.size), are_changes_of(job, changes), 0 <= count <= 16
-
-  spec order = stops[..job.stops.size]
-  claim load_at(job.start_load, changes, stops, count)
-    == load_after(job, order[..min(count, order.size)])
-
-  if count > 0 { row_load(job, changes, stops, count - 1) }
-}
-
-proof fn counted_once(order: [StopId], stop: Int) {
-  require every j in 0..order.size {
-    every i in 0..j { order[i] != order[j] }
-  }
-
-  claim order.count(visited => visited == stop)
-    == Int(any at in 0..order.size { order[at] == stop })
-
-  if not order.is_empty() { counted_once(order[..order.size - 1], stop) }
 }
 
 proof fn row_pickups(job: Job, stops: [StopId]) {
@@ -119,15 +87,6 @@ proof fn row_pickups(job: Job, stops: [StopId]) {
   claim round.pickups_come_first(job, order) == is_in_order(job, stops)
 
   row_has_every_stop(stops, job.stops.size)
-  prove if is_in_order(job, stops) {
-    every at in 0..order.size {
-      every pickup in job.stops[order[at]].after { order[..at].has(pickup) }
-    }
-  } by {
-    prove every at in 0..order.size {
-      every pickup in job.stops[order[at]].after { has_bit(awaited_by(job, stops[at]), pickup) }
-    }
-  }
 
   prove every j in 0..16 {
     every i in 0..j {
@@ -144,18 +103,11 @@ pub proof fn valid_row(job: Job, changes: [Int], stops: [StopId]) {
     == (loads_fit(job.start_load, changes, job.capacity, stops) and is_in_order(job, stops))
 
   row_has_every_stop(stops, job.stops.size)
-  prove every stop in 0..job.stops.size { order.count(visited => visited == stop) == 1 } by {
-    counted_once(order, stop)
-  }
+  prove every stop in 0..job.stops.size { order.count(visited => visited == stop) == 1 }
 
   row_pickups(job, stops)
   prove every count in 0..17 {
     load_at(job.start_load, changes, stops, count)
       == load_after(job, order[..min(count, order.size)])
-  } by {
-    row_load(job, changes, stops, count)
   }
-
-  prove round.load_always_fits(job, order)
-    == loads_fit(job.start_load, changes, job.capacity, stops)
 }

@@ -158,7 +158,6 @@ pub inline fn Screen.measure(self, stops: Row, edit clearances: Clearances) {
   spec loads = @loads(stops)
   proof loads_are_right(self, stops, round, 16)
   prove every load in loads { 0 <= load <= @limit }
-  prove every at in 0..16 { round.loads[at] == loads[at + 1] }
   visited_before = shifted(round.visited, 1)
   var after: [Load; 16] = [0; 16]
   for lane in 0..16 { after[lane] = round.loads[lane] }
@@ -169,13 +168,11 @@ pub inline fn Screen.measure(self, stops: Row, edit clearances: Clearances) {
     clearances.unvisited[lane] = ~visited_before[lane]
   }
 
-  proof sets.same_stops(visited_by(stops, 0), 0)
   prove clearances.has_cuts(self, stops)
 
   // These have a lane for each last stop of a run that starts at `start`.
   var highest = copy after, lowest = copy after, awaited = [u16(0); 16]
   for start in reverse 0..Int(@size) {
-    invariant clearances.has_cuts(self, stops) and clearances.has_runs_from(self, stops, start)
     invariant every last in 0..16 {
       @has_extremes(stops, start, last, lowest[last], highest[last], awaited[last])
     }
@@ -183,19 +180,7 @@ pub inline fn Screen.measure(self, stops: Row, edit clearances: Clearances) {
     before = clearances.load_before[start]
     unvisited = clearances.unvisited[start]
     var least_start = [i16(0); 16], most_start = [i16(0); 16], awaited_earlier = [u16(0); 16]
-    spec earlier = clearances
     for last in 0..16 {
-      invariant every k in 0..16 {
-        @has_extremes(
-          stops,
-          if k < last { start } else { start + 1 },
-          k,
-          lowest[k],
-          highest[k],
-          awaited[k],
-        )
-      }
-
       invariant every k in 0..last {
         is_early_run(self, stops, start, k, least_start[k], most_start[k], awaited_earlier[k])
           and is_late_run(
@@ -207,12 +192,6 @@ pub inline fn Screen.measure(self, stops: Row, edit clearances: Clearances) {
             clearances.most_end[start][k],
             clearances.can_reverse[start][k],
           )
-      }
-
-      invariant every row in start + 1..16 {
-        clearances.least_end[row] == earlier.least_end[row]
-          and clearances.most_end[row] == earlier.most_end[row]
-          and clearances.can_reverse[row] == earlier.can_reverse[row]
       }
 
       proof longer_run(self, stops, start, last, lowest[last], highest[last], awaited[last])
@@ -235,24 +214,6 @@ pub inline fn Screen.measure(self, stops: Row, edit clearances: Clearances) {
       fits = (both_ends - lowest[last] <= @limit) & (both_ends >= highest[last])
       is_clear = exists & (positions[last] > i16(start)) & fits & ((awaited[last] & unvisited) == 0)
       clearances.can_reverse[start][last] = if is_clear { -1 } else { 0 }
-      prove is_early_run(
-        self,
-        stops,
-        start,
-        last,
-        least_start[last],
-        most_start[last],
-        awaited_earlier[last],
-      )
-      prove is_late_run(
-        self,
-        stops,
-        start,
-        last,
-        clearances.least_end[start][last],
-        clearances.most_end[start][last],
-        clearances.can_reverse[start][last],
-      )
     }
 
     if start > 0 {

@@ -57,10 +57,6 @@ pub proof fn same_stops(a: u16, b: u16) {
   claim if is_within(a, b) and is_within(b, a) { a == b } by bits
 }
 
-pub proof fn within_by_mask(part: u16, whole: u16) {
-  claim ((part & ~whole) == 0) == is_within(part, whole) by bits
-}
-
 pub proof fn within_by_size(set: u16, count: Int) {
   require 0 <= count <= 16
   claim is_within(set, first_stops(count)) == (set <= first_stops(count)) by bits
@@ -82,8 +78,4 @@ pub proof fn lowest_bit(mask: u64) {
   claim every k in 0..64 {
     has_bit(masks.clear_first_set_bit(mask), k) == (has_bit(mask, k) and k > lowest)
   }
-}
-
-pub proof fn union_has(a: u16, b: u16, stop: Int) {
-  claim has_bit(a | b, stop) == (has_bit(a, stop) or has_bit(b, stop))
 }

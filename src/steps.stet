@@ -39,14 +39,6 @@ pub fn Steps.new(job: Job) -> Steps {
 
   var changes: [Change; 16] = [0; 16], pickups = [u16(0); 16]
   for id, stop in job.stops {
-    invariant every lane in 0..16 {
-      changes[lane] == if lane < id { change_at(job, lane) } else { 0 }
-    }
-
-    invariant every lane in 0..16 {
-      pickups[lane] == if lane < id { awaited_by(job, lane) } else { 0 }
-    }
-
     changes[id] = stop.change
     pickups[id] = set_of(stop.after)
   }
@@ -79,7 +71,6 @@ pub inline fn Steps.allowed(self, visited: u16, load: Amount) -> u16 {
           and not has_bit(visited, stop))
         == can_step(@job, visited, stop)
     } by {
-      sets.within_by_mask(@pickups[stop], visited)
       if stop < @job.stops.size and not has_bit(visited, stop) {
         progress.load_after_step(@job, visited, stop)
       }

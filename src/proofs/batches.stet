@@ -20,15 +20,6 @@ pub proof fn run_is_listed(run: Int) {
   }
 
   claim before < latest_start[run / batch_size]
-
-  cases run
-}
-
-proof fn runs_are_in_order(start: Int, later: Int) {
-  require 1 <= start < later < 16
-  claim run_of(start, 15) < run_of(later, later)
-
-  cases start, later
 }
 
 pub proof fn run_is_found(start: Int, last: Int) {
@@ -36,19 +27,6 @@ pub proof fn run_is_found(start: Int, last: Int) {
 
   spec run = run_of(start, last)
   claim first_run <= run < run_count and before_run[run] == start - 1 and last_of_run[run] == last
-
-  cases start, last
-}
-
-proof fn row_covers_run(start: Int, run: Int) {
-  require 1 <= start < 16, 0 <= run < run_count
-  claim if before_run[run] >= start { run > run_of(start, 15) }
-  claim if run < first_run {
-    run < run_of(start, 0) or (start == 1 and run == run_of(1, 0))
-  }
-
-  run_is_listed(run)
-  if before_run[run] >= start { runs_are_in_order(start, before_run[run] + 1) }
 }
 
 pub const lane_count = batch_count * batch_size
@@ -92,8 +70,6 @@ pub proof fn batch_is_listed(batch: Int) {
   } else {
     batch == chunk
   }
-
-  cases batch
 }
 
 pub proof fn batch_is_found(first: Int, chunk: Int) {
@@ -102,15 +78,12 @@ pub proof fn batch_is_found(first: Int, chunk: Int) {
   spec batch = relocation_batch(first, chunk)
   claim chunk_count <= batch < batch_count
   claim batches[batch].first == u8(first) and batches[batch].chunk == chunk
-
-  cases first, chunk
 }
 
 pub proof fn lane_has_move(lane: Int) {
   require 0 <= lane < lane_count
   claim if move_in(lane) is some(move) { moves.is_move(move, 16) and lane_of(move) == lane }
 
-  batch_is_listed(lane / batch_size)
   run_is_listed(run_at(lane))
 }
 
@@ -122,51 +95,11 @@ pub proof fn move_has_lane(move: Move, size: Cut) {
   start = if move.middle == move.first { move.first + 1 } else { Int(move.middle) }
   run = run_of(start, move.end - 1)
   run_is_found(start, move.end - 1)
-  run_is_listed(run)
-  if move.middle == move.first {
-    prove lane_of(move) == run
-    batch_is_listed(run / batch_size)
-    prove batches[run / batch_size].first is none by { cases run / batch_size }
-    prove run_at(run) == run
-  } else {
-    batch = relocation_batch(move.first, run / batch_size)
-    batch_is_found(move.first, run / batch_size)
-    prove lane_of(move) == batch * batch_size + run % batch_size
-    prove run_at(lane_of(move)) == run
-    prove last_batch[move.first] <= last_batch[size - 2] by { cases move.first, size }
-  }
-}
-
-proof fn batches_are_in_order(first: Int, later: Int, chunk: Int) {
-  require 0 <= chunk < chunk_count, 0 <= first < later < latest_start[chunk]
-  claim last_batch[first] < relocation_batch(later, chunk)
-
-  cases first, later
+  if move.middle == move.first {} else { batch_is_found(move.first, run / batch_size) }
 }
 
 // The lanes are in the order that the plain search tries the moves in, so ties go the same way.
 pub proof fn lanes_follow_ranks(a: Move, b: Move) {
   require moves.is_move(a, 16), moves.is_move(b, 16), moves.rank(a) < moves.rank(b)
   claim lane_of(a) < lane_of(b)
-
-  a_start = if a.middle == a.first { a.first + 1 } else { Int(a.middle) }
-  b_start = if b.middle == b.first { b.first + 1 } else { Int(b.middle) }
-  b_run = run_of(b_start, b.end - 1)
-  run_is_found(a_start, a.end - 1)
-  run_is_found(b_start, b.end - 1)
-  run_is_listed(b_run)
-  unfold lane_of(a)
-  unfold lane_of(b)
-  if a_start < b_start { runs_are_in_order(a_start, b_start) }
-  if b.middle != b.first {
-    batch_is_found(b.first, b_run / batch_size)
-    if a.first < b.first { batches_are_in_order(a.first, b.first, b_run / batch_size) }
-  }
-}
-
-pub proof fn reversals_come_first(chunk: Int) {
-  require 0 <= chunk < chunk_count
-  claim batches[chunk].first is none and batches[chunk].chunk == chunk
-
-  cases chunk
 }

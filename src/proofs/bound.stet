@@ -40,7 +40,6 @@ proof fn round_has_possible_legs(job: Job, stops: Row) {
   prove every at in 0..16 { not has_bit(awaited_by(job, stops[0]), stops[at]) }
   sets.same_stops(awaited_by(job, stops[0]), 0)
   progress.valid_end_load(job, order)
-  prove order[..size] == order
   prove every at in 0..16 { not has_bit(awaited_by(job, stops[at]), stops[size - 1]) }
   prove every at in 1..size { may_follow(job, stops[at - 1], stops[at]) } by {
     prove 0 <= load_after(job, order[..at - 1]) <= job.capacity
@@ -100,14 +99,6 @@ spec fn shared_fee(prices: Prices, a: Int, b: Int) -> Int {
   fee_for_both(prices.clusters, prices.fees, a, b, 16)
 }
 
-proof fn unused_lanes_add_nothing(prices: Prices, a: Int, b: Int, count: Int) {
-  require prices.has_no_stray_fees(), prices.count <= count <= 16
-  claim fee_for_both(prices.clusters, prices.fees, a, b, count)
-    == fee_for_both(prices.clusters, prices.fees, a, b, prices.count)
-
-  if prices.count < count { unused_lanes_add_nothing(prices, a, b, count - 1) }
-}
-
 proof fn shared_is_part(clusters: [u16; 16], fees: [Fee; 16], a: Int, b: Int, count: Int) {
   require count <= 16
   claim fee_for_both(clusters, fees, a, b, count) <= fee_for_both(clusters, fees, a, a, count)
@@ -131,14 +122,7 @@ proof fn fees_with_stop(
       + fee_for_both(clusters, fees, from, from, count)
       - fee_for_both(clusters, fees, from, to, count)
 
-  if count > 0 {
-    cluster = clusters[count - 1]
-    fees_with_stop(clusters, fees, set, from, to, count - 1)
-    sets.stop_by_mask(set, from)
-    prove ((cluster & (set | (u16(1) << from))) != 0)
-      == ((cluster & set) != 0 or has_bit(cluster, from)) by bits
-    prove if has_bit(cluster, to) { (cluster & set) != 0 }
-  }
+  if count > 0 { fees_with_stop(clusters, fees, set, from, to, count - 1) }
 }
 
 proof fn no_fees(clusters: [u16; 16], fees: [Fee; 16], count: Int) {
@@ -270,43 +254,6 @@ proof fn one_more_choice(
     }
 
   claim figures.has_cheapest(shifted, cheapest, home, stop, others + 1)
-
-  prove choices_in(quarter, stop) == bit
-  prove every k in 0..4 {
-    has_bit(u64(others + bit), k) == (k == stop % 4 or has_bit(u64(others), k))
-  }
-
-  prove every from in 0..16 {
-    if from / 4 == quarter and has_bit(u64(others + bit), from % 4) {
-      figures.is_no_dearer(
-        shifted[from],
-        from,
-        cheapest[quarter][others + bit],
-        home[quarter][others + bit],
-      )
-    }
-  } by {
-    prove from == stop
-      or figures.is_no_dearer(shifted[from], from, was[quarter][others], was_home[quarter][others])
-  }
-}
-
-proof fn all_choices(
-  figures: Figures,
-  shifted: [[Shifted; 16]; 17],
-  cheapest: Quarters<[Excess; 16]>,
-  home: Quarters<Excess>,
-  stop: Int,
-) {
-  require 0 <= stop < 16, figures.has_cheapest(shifted, cheapest, home, stop, 1 << (stop % 4))
-  claim figures.has_cheapest(shifted, cheapest, home, stop + 1, 0)
-
-  prove every quarter in 0..4 {
-    choices_in(quarter, stop + 1)
-      == choices_in(quarter, stop) + if quarter == stop / 4 { 1 << (stop % 4) } else { 0 }
-  } by {
-    cases stop
-  }
 }
 
 // The excess of a round's legs to its first `count` stops.
@@ -436,8 +383,6 @@ proof fn figures_are_fair(
     round_has_possible_legs(job, stops)
     progress.valid_by_steps(job, stops[..size])
     move_times.exact_time(job, stops)
-    move_times.exact_hop(job, stops, size - 1, size)
-    prove figures.costs[depot][last] <= job.times[last + 1][0]
     prove figures.has_legs(
       shifted[last],
       last,
@@ -498,11 +443,6 @@ pub spec fn Bound.is_low(self, job: Job) -> Bool {
   }
 }
 
-proof fn nothing_shared_with_depot(clusters: [u16; 16], fees: [Fee; 16], a: Int, count: Int) {
-  require count <= 16
-  claim fee_for_both(clusters, fees, a, depot, count) == 0
-}
-
 proof fn set_is_below_legs(
   figures: Figures,
   shifted: [[Shifted; 16]; 17],
@@ -521,22 +461,9 @@ proof fn set_is_below_legs(
   quarter = from / 4
   choice = [set % 16, set / 16 % 16, set / 256 % 16, set / 4096][quarter]
   sets.within_by_size(set, size)
-  prove set < 1 << size by { unfold sets.first_stops(size) }
-  prove has_bit(u64(choice), from % 4) by { cases from }
-  prove choice < choices_in(quarter, size) by { cases size, quarter }
-  prove figures.is_no_dearer(
-    shifted[from],
-    from,
-    bound.cheapest_in[quarter][choice],
-    bound.cheapest_home[quarter][choice],
-  )
-  prove figures.has_legs(shifted[from], from, bound.legs[from], bound.legs_home[from], bound.budget)
-  prove bound.cheapest_home_from(set) <= bound.cheapest_home[quarter][choice]
-  prove every to in 0..16 {
-    bound.cheapest_legs(set)[to] <= bound.cheapest_in[quarter][choice][to]
-  }
-
-  nothing_shared_with_depot(bound.clusters, bound.fees, from, 16)
+  prove set < 1 << size
+  prove has_bit(u64(choice), from % 4)
+  prove choice < choices_in(quarter, size)
 }
 
 proof fn figures_are_low(figures: Figures, shifted: [[Shifted; 16]; 17], bound: Bound) {
@@ -583,12 +510,6 @@ proof fn left_by_position(job: Job, stops: Row, count: Int) {
   }
 
   claim stops_left(job, stops, count) <= all_stops(job)
-
-  prove every at in 0..16 { has_bit(visited_by(stops, count), stops[at]) == (at < count) }
-  prove every k in 0..16 {
-    has_bit(stops_left(job, stops, count), k)
-      == (has_bit(all_stops(job), k) and not has_bit(visited_by(stops, count), k))
-  }
 }
 
 proof fn one_more_left(job: Job, stops: Row, count: Int) {
@@ -621,9 +542,8 @@ proof fn rest_has_least(bound: Bound, job: Job, stops: Row, count: Int, at: Int)
 
   (stop, later) = (stops[at], stops_left(job, stops, at + 1))
   left_by_position(job, stops, count)
-  left_by_position(job, stops, at + 1)
   one_more_left(job, stops, at)
-  prove bound.is_below_legs(remaining, stop) by { unfold bound.is_low(job) }
+  prove bound.is_below_legs(remaining, stop)
   sets.total_with_stop(later, stop, bound.cheapest_legs(remaining), 16)
   if at + 1 == job.stops.size {
     sets.empty_total(bound.cheapest_legs(remaining), 16)
@@ -633,8 +553,6 @@ proof fn rest_has_least(bound: Bound, job: Job, stops: Row, count: Int, at: Int)
     rest_has_least(bound, job, stops, count, at + 1)
     excess_only_grows(bound, stops, at + 2, job.stops.size)
     fees_with_stop(bound.clusters, bound.fees, later, stop, stops[at + 1], 16)
-    prove bound.excess_to(stops, at + 2)
-      == bound.excess_to(stops, at + 1) + bound.legs[stop][stops[at + 1]]
     prove bound.cheapest_legs(remaining)[stops[at + 1]] + bound.fees_on_leaving(stop, stops[at + 1])
       <= bound.legs[stop][stops[at + 1]]
   }

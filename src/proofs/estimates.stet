@@ -27,13 +27,6 @@ proof fn legs_fit(job: Job, longest: Int) {
       if max(from, to) > job.stops.size { leg_time(job, unit, from, to) == 0 }
     }
   }
-
-  prove longest < (max_leg + 1) * unit
-  prove every from in 0..17 {
-    every to in 0..17 { leg_time(job, unit, from, to) <= max_leg }
-  } by {
-    unfold leg_time(job, unit, from, to)
-  }
 }
 
 spec fn leg_if_before(job: Job, unit: Int, from: Int, to: Int, row: Int, column: Int) -> Int {
@@ -108,8 +101,6 @@ pub proof fn estimate_is_close(job: Job, unit: Int, stops: Row, move: Move, time
   move_times.moved_time(job, 1, stops, move)
   move_times.moved_time(job, unit, stops, move)
   move_times.rounded_time(job, unit, stops, job.stops.size + 1)
-  move_times.rounded_time(job, unit, moves.moved(stops, move), job.stops.size + 1)
-  prove (job.stops.size + 1) * (unit - 1) <= 17 * (unit - 1)
   prove unit * time_added(job, unit, stops, move) <= time - 1 + 17 * (unit - 1)
 }
 
@@ -122,8 +113,6 @@ pub proof fn saving_is_limited(estimator: Estimator, stops: Row) {
 
   move_times.rounded_time(job, unit, stops, job.stops.size + 1)
   move_times.limited_time(job, unit, stops, max_leg, job.stops.size + 1)
-  prove (job.stops.size + 1) * (unit - 1) <= 17 * (unit - 1)
-  prove unit * move_times.row_time(job, unit, stops) <= unit * 17 * max_leg
 }
 
 // What a lane's estimate should be.
@@ -180,12 +169,9 @@ proof fn reversal_is_estimated(
     }
 
   reversal_is_screened(clearances, screen, stops, first, last)
-  unfold estimator.reversal_estimate(screen, stops, first, last)
   if first < last < estimator.size {
     move = Move { first: u8(first), middle: u8(first), end: u8(last + 1) }
     estimate_fits(estimator, stops, move)
-    prove time_added(estimator.job, estimator.unit, stops, move)
-      == ends + legs.turning[last] - legs.turning[first]
   }
 }
 
@@ -269,14 +255,6 @@ pub spec fn Estimates.is_ready_for(self, size: Int) -> Bool {
     }
 }
 
-proof fn unused_lane(estimator: Estimator, screen: Screen, stops: Row, lane: Int) {
-  require screen.job == estimator.job, 0 <= lane < lane_count, is_unused(lane, estimator.size)
-  claim estimator.estimate_in(screen, stops, lane) == ruled_out
-
-  unfold estimator.estimate_in(screen, stops, lane)
-  unfold move_in(lane)
-}
-
 proof fn reversal_lane(
   estimator: Estimator,
   screen: Screen,
@@ -290,11 +268,6 @@ proof fn reversal_lane(
   claim runs[run] == estimator.estimate_in(screen, stops, run)
 
   batches.run_is_listed(run)
-  batches.reversals_come_first(run / batch_size)
-  prove batches.run_at(run) == run
-  unfold estimator.estimate_in(screen, stops, run)
-  unfold estimator.reversal_estimate(screen, stops, before_run[run], last_of_run[run])
-  unfold move_in(run)
 }
 
 proof fn relocation_lane(
@@ -327,10 +300,8 @@ proof fn relocation_lane(
       }
 
   batches.batch_is_found(first, chunk)
-  batches.run_is_listed(run)
   relocation_is_screened(clearances, screen, stops, first, run)
   prove batches.run_at(lane) == run
-  unfold estimator.estimate_in(screen, stops, lane)
   unfold move_in(lane)
   (before, last) = (Int(before_run[run]), Int(last_of_run[run]))
   if first <= before < last < estimator.size {
@@ -338,7 +309,6 @@ proof fn relocation_lane(
     prove move_in(lane) == move
     prove estimates.skipping[first][before] == estimator.skipped(stops, first, before)
     prove estimates.returning[first][last] == estimator.returned(stops, first, last)
-    prove estimates.skipping_runs[run] == estimator.skipped(stops, before + 1, last)
   }
 }
 
@@ -378,12 +348,6 @@ pub spec fn Estimator.is_estimate(self, screen: Screen, stops: Row, estimate: In
 proof fn nothing_filled(estimator: Estimator, screen: Screen, stops: Row, estimates: Estimates) {
   require screen.job == estimator.job, estimates.is_ready_for(estimator.size)
   claim estimator.has_filled(screen, stops, estimates.added, [ruled_out; batch_size], 0, -1)
-
-  prove every lane in 0..lane_count {
-    if is_unused(lane, estimator.size) { estimator.estimate_in(screen, stops, lane) == ruled_out }
-  } by {
-    unused_lane(estimator, screen, stops, lane)
-  }
 }
 
 // One more batch has been filled. Its `first` is -1 if it has reversals.
@@ -417,8 +381,6 @@ proof fn batch_filled(
 
   claim estimator.has_filled(screen, stops, added, least, chunk, first + 1)
 
-  unfold estimator.has_filled(screen, stops, was, was_least, chunk, first)
-  unfold estimator.has_filled(screen, stops, added, least, chunk, first + 1)
   prove every lane in 0..lane_count {
     if is_filled_before(lane / batch_size, estimator.size, chunk, first + 1) {
       added[lane] == estimator.estimate_in(screen, stops, lane)
@@ -426,10 +388,6 @@ proof fn batch_filled(
     }
   } by {
     batches.batch_is_listed(lane / batch_size)
-  }
-
-  prove every k in 0..batch_size { estimator.is_estimate(screen, stops, least[k]) } by {
-    prove added[at + k] == estimator.estimate_in(screen, stops, at + k)
   }
 }
 
@@ -450,38 +408,6 @@ proof fn chunk_filled(
   claim estimator.has_filled(screen, stops, added, least, chunk + 1, -1)
 
   unfold estimator.has_filled(screen, stops, added, least, chunk, first)
-  unfold estimator.has_filled(screen, stops, added, least, chunk + 1, -1)
-  prove every batch in 0..batch_count {
-    if is_filled_before(batch, estimator.size, chunk + 1, -1) {
-      is_filled_before(batch, estimator.size, chunk, first)
-    }
-  } by {
-    batches.batch_is_listed(batch)
-  }
-}
-
-proof fn all_filled(
-  estimator: Estimator,
-  screen: Screen,
-  stops: Row,
-  added: [i16; lane_count],
-  least: [i16; batch_size],
-) {
-  require screen.job == estimator.job,
-    estimator.has_filled(screen, stops, added, least, chunk_count, -1)
-  claim every lane in 0..lane_count {
-    added[lane] == estimator.estimate_in(screen, stops, lane)
-      and least[lane % batch_size] <= added[lane]
-  }
-
-  claim every k in 0..batch_size { estimator.is_estimate(screen, stops, least[k]) }
-  claim every lane in 0..lane_count {
-    if is_unused(lane, estimator.size) { added[lane] == ruled_out }
-  } by {
-    unused_lane(estimator, screen, stops, lane)
-  }
-
-  unfold estimator.has_filled(screen, stops, added, least, chunk_count, -1)
 }
 
 // The first lane from `from` on that has this estimate, or the number of lanes if there's none.

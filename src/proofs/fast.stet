@@ -34,9 +34,6 @@ proof fn move_is_made(searcher: Searcher, stops: Row, move: Move, after: Row) {
   claim searcher.time_in(after)
     == searcher.time_in(stops) + time_added(searcher.job(), 1, stops, move)
 
-  prove after == moved(stops, move)
-
-  row_rules.moved_row(stops, searcher.size, move)
   move_times.moved_time(searcher.job(), 1, stops, move)
   move_times.exact_time(searcher.job(), stops)
   move_times.exact_time(searcher.job(), after)
@@ -70,8 +67,6 @@ proof fn hop_is_in_table(searcher: Searcher, stops: Row, from: Int, to: Int) {
   spec job = searcher.job()
   claim hop(job, 1, stops, from, to)
     == searcher.times[place_at(job, stops, from)][place_at(job, stops, to)]
-
-  move_times.exact_hop(job, stops, from, to)
 }
 
 // Any round's sums fit in an Int.
@@ -82,7 +77,6 @@ proof fn sums_fit(job: Job, stops: Row, cut: Int) {
   claim time_before(job, 1, stops, cut) <= most
     and -most <= turning_before(job, 1, stops, cut) <= most
 
-  prove move_times.has_legs_up_to(job, 1, max_amount)
   move_times.limited_time(job, 1, stops, max_amount, cut)
 }
 
@@ -127,9 +121,6 @@ proof fn estimated_lane(searcher: Searcher, stops: Row, lane: Int) {
     and searcher.screen.keeps(stops, move)
     and searcher.estimate_in(stops, lane) == time_added(job, searcher.estimator.unit, stops, move)
     and searcher.lane_time(stops, lane) == time_with(job, searcher.order_of(stops), move)
-
-  unfold searcher.estimator.estimate_in(searcher.screen, stops, lane)
-  unfold searcher.lane_time(stops, lane)
 }
 
 // A lane whose estimate is above the cutoff for `time` has no valid move that adds less.
@@ -139,8 +130,6 @@ proof fn cutoff_is_safe(searcher: Searcher, stops: Row, lane: Int, time: Int) {
     searcher.estimate_in(stops, lane) <= highest_estimate(searcher.estimator.unit, time)
   }
 
-  unfold searcher.estimator.estimate_in(searcher.screen, stops, lane)
-  unfold searcher.lane_time(stops, lane)
   if move_in(lane) is some(move)
       and searcher.lane_time(stops, lane) < searcher.time_in(stops) + time {
     move_is_made(searcher, stops, move, row_after(stops, move))
@@ -185,14 +174,12 @@ proof fn chosen_is_best(searcher: Searcher, stops: Row, chosen: Int, best: Candi
   } by {
     batches.move_has_lane(move, searcher.size)
     unfold searcher.lane_time(stops, batches.lane_of(move))
-    prove searcher.is_beaten(stops, batches.lane_of(move), chosen, best.time)
   }
 
   if chosen < 0 {
     model.no_move_helps(job, order)
   } else if move_in(chosen) is some(winner) {
     batches.lane_has_move(chosen)
-    unfold searcher.lane_time(stops, chosen)
     prove every move: Move {
       if is_move(move, searcher.size) and moves.rank(move) < moves.rank(winner) {
         batches.lane_of(move) < chosen
@@ -252,7 +239,6 @@ proof fn least_is_best(
   time = searcher.time_in(best)
   time_is_limited(searcher, best)
   prove every lane in 0..lane_count { searcher.is_beaten(stops, lane, chosen, time) } by {
-    prove searcher.estimate_in(stops, lane) == estimates.added[lane]
     cutoff_is_safe(searcher, stops, lane, least + Int(lane < chosen))
   }
 

@@ -18,7 +18,6 @@ proof fn step_is_reached(job: Job, visited: u16, stop: Int) {
   claim visited | (u16(1) << stop) == with_stop(visited, stop)
 
   progress.load_after_step(job, visited, stop)
-  sets.stop_by_mask(visited, stop)
 }
 
 // The bike can't run short, as long as the pickups come first.
@@ -44,11 +43,12 @@ proof fn delivery_can_go_first(job: Job, visited: u16, delivery: Int) {
     both = with_stop(other, delivery)
     step_is_reached(job, visited, stop)
     progress.load_after_step(job, other, delivery)
+
+    // After the other stop, the bike still has enough for the delivery.
     prove is_closed(job, both)
     prove load_with(job, both) >= 0 by { unfold has_enough(job) }
     prove can_step(job, other, delivery)
     delivery_can_go_first(job, other, delivery)
-    sets.same_stops(both, with_stop(delivered, stop))
     prove leads_on(job, delivered, stop)
   }
 }
@@ -96,11 +96,7 @@ proof fn one_delivery_is_tried(job: Job, visited: u16, allowed: u16, deliveries:
   claim first < 16 and are_worth_trying(job, visited, u64(1) << first)
 
   prove first < 16 and has_bit(allowed, first) and has_bit(deliveries, first) by bits
-  prove every k in 0..64 { has_bit(u64(1) << first, k) == (k == first) }
-  if is_open(job, visited) {
-    delivery_can_go_first(job, visited, first)
-    prove has_bit(u64(1) << first, first) and leads_on(job, visited, first % 16)
-  }
+  if is_open(job, visited) { delivery_can_go_first(job, visited, first) }
 }
 
 proof fn next_try(job: Job, visited: u16, untried: u64) {
@@ -110,8 +106,6 @@ proof fn next_try(job: Job, visited: u16, untried: u64) {
   claim can_step(job, visited, stop)
   claim leads_on(job, visited, stop)
     or are_worth_trying(job, visited, masks.clear_first_set_bit(untried))
-
-  sets.lowest_bit(untried)
 }
 
 spec fn are_dead_ends(job: Job, words: [u64]) -> Bool {
@@ -126,10 +120,6 @@ proof fn new_dead_end(job: Job, words: [u64], set: u16) {
 
   spec word = words[set / 64] | (u64(1) << (set % 64))
   claim are_dead_ends(job, words.with_item_at(set / 64, word))
-
-  prove every k in 0..64 {
-    has_bit(word, k) == (has_bit(words[set / 64], k) or k == set % 64)
-  }
 }
 
 // However a round begins, the stops that have been counted leave the bike with at least `spare`.
@@ -139,20 +129,11 @@ spec fn is_covered(job: Job, counted: u16, spare: Int) -> Bool {
   }
 }
 
-proof fn nothing_counted(job: Job) {
-  claim is_covered(job, 0, job.start_load)
-
-  progress.load_at_start(job)
-}
-
 proof fn count_stop(job: Job, set: u16, counted: u16, stop: Int) {
   require 0 <= stop < job.stops.size, not has_bit(counted, stop)
   claim load_with(job, set & with_stop(counted, stop))
     == load_with(job, set & counted) + if has_bit(set, stop) { change_at(job, stop) } else { 0 }
 
-  sets.stop_by_mask(counted, stop)
-  sets.stop_by_mask(set & counted, stop)
-  prove not has_bit(set & counted, stop)
   progress.load_after_step(job, set & counted, stop)
   prove set & (counted | (u16(1) << stop))
     == if has_bit(set, stop) { (set & counted) | (u16(1) << stop) } else { set & counted } by bits
@@ -188,25 +169,8 @@ proof fn count_pair(job: Job, counted: u16, spare: Int, stop: Int, pickup: Int) 
   }
 }
 
-proof fn uncounted_only_add(set: u16, counted: u16, values: [Int], count: Int) {
-  require count <= 16, every k, value in values { has_bit(counted, k) or value >= 0 }
-  claim total_of(set, values, count) >= total_of(set & counted, values, count)
-
-  if 0 < count <= values.size {
-    uncounted_only_add(set, counted, values, count - 1)
-    prove has_bit(set & counted, count - 1)
-      == (has_bit(set, count - 1) and has_bit(counted, count - 1))
-  }
-}
-
 proof fn all_counted(job: Job, counted: u16, spare: Int) {
   require is_covered(job, counted, spare)
   require every stop in 0..16 { has_bit(counted, stop) or change_at(job, stop) >= 0 }
   claim if spare >= 0 { has_enough(job) }
-
-  prove every set: u16 {
-    if is_closed(job, set) { load_with(job, set) >= spare }
-  } by {
-    uncounted_only_add(set, counted, changes_of(job), job.stops.size)
-  }
 }

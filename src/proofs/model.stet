@@ -55,7 +55,6 @@ pub proof fn best_move_is_made(job: Job, order: [StopId], best: Move) {
 
   listed = moves_for(job.stops.size)
   moves.moves_are_listed(job.stops.size, moves.rank_limit)
-  prove listed.has(best)
   if listed.find(best) is some(at) { best_stays(job, order, listed, at) }
 }
 

@@ -94,13 +94,8 @@ pub proof fn only_one_list(listed: [Move], size: Int, limit: Int) {
   claim listed == moves_below(size, limit)
   decreases limit
 
-  if limit <= 0 {
-    prove if listed.size > 0 { rank(listed[0]) >= 0 }
-  } else if move_ranked(limit - 1, size) is some(move) {
-    prove listed.has(move)
-    prove listed[listed.size - 1] == move
+  if limit <= 0 {} else if move_ranked(limit - 1, size) is some(move) {
     only_one_list(listed[..listed.size - 1], size, limit - 1)
-    prove listed == listed[..listed.size - 1] + [move]
   } else {
     only_one_list(listed, size, limit - 1)
   }
@@ -111,5 +106,4 @@ pub proof fn has_moves(size: Int) {
 
   moves_are_listed(size, rank_limit)
   prove if size >= 2 { moves_for(size).has(Move { first: 0, middle: 0, end: 2 }) }
-  prove if not moves_for(size).is_empty() { is_move(moves_for(size)[0], size) }
 }

@@ -98,21 +98,6 @@ proof fn next_change(job: Job, stop: Int, others: Int) {
 
   claim change_of(job, quarter, others + bit)
     == change_of(job, quarter, others) + change_at(job, stop)
-
-  unfold change_of(job, quarter, others + bit)
-  unfold change_of(job, quarter, others)
-  cases stop % 4, others
-}
-
-proof fn next_choices(stop: Int) {
-  require 0 <= stop < 16
-  claim choices_in(stop / 4, stop) == 1 << (stop % 4)
-  claim every quarter in 0..4 {
-    choices_in(quarter, stop + 1)
-      == choices_in(quarter, stop) + if quarter == stop / 4 { 1 << (stop % 4) } else { 0 }
-  }
-
-  cases stop
 }
 
 spec fn quarter_of(set: u16, quarter: Int) -> Int {
@@ -131,19 +116,15 @@ proof fn load_of_quarter(job: Job, set: u16, quarter: Int) {
 
   first = 4 * quarter
   prove has_bit(set, first) == (choice % 2 == 1)
-      and has_bit(set, first + 1) == (choice / 2 % 2 == 1)
-      and has_bit(set, first + 2) == (choice / 4 % 2 == 1)
-      and has_bit(set, first + 3) == (choice / 8 == 1) by {
-    cases quarter
-  }
+    and has_bit(set, first + 1) == (choice / 2 % 2 == 1)
+    and has_bit(set, first + 2) == (choice / 4 % 2 == 1)
+    and has_bit(set, first + 3) == (choice / 8 == 1)
 
   prove every stop in 0..16 {
     total_of(set, changes_of(job), min(stop + 1, size))
       == total_of(set, changes_of(job), min(stop, size))
         + if has_bit(set, stop) { change_at(job, stop) } else { 0 }
   }
-
-  unfold change_of(job, quarter, choice)
 }
 
 proof fn load_by_quarters(job: Job, changes: [[Int; 16]; 4], set: u16) {
@@ -160,22 +141,12 @@ proof fn load_by_quarters(job: Job, changes: [[Int; 16]; 4], set: u16) {
       + changes[3][quarter_of(set, 3)]
 
   size = job.stops.size
-  prove set < 1 << size by { unfold sets.first_stops(size) }
-  prove every quarter in 0..4 { quarter_of(set, quarter) < choices_in(quarter, size) } by {
-    cases size, quarter
-  }
+  prove every quarter in 0..4 { quarter_of(set, quarter) < choices_in(quarter, size) }
 
   load_of_quarter(job, set, 0)
   load_of_quarter(job, set, 1)
   load_of_quarter(job, set, 2)
   load_of_quarter(job, set, 3)
-}
-
-proof fn count_all_stops(job: Job) {
-  claim all_stops(job).count_ones() == job.stops.size
-
-  unfold sets.first_stops(job.stops.size)
-  cases job.stops.size
 }
 
 // The stop may follow the layer's set, and a round that does so may be under the budget.
@@ -208,21 +179,13 @@ spec fn stops_before(sets: [u16], count: Int) -> Int {
   }
 }
 
-proof fn same_stops_before(a: [u16], b: [u16], count: Int) {
-  require count <= a.size, count <= b.size, every at in 0..count { a[at] == b[at] }
-  claim stops_before(a, count) == stops_before(b, count)
-}
-
 proof fn stops_only_add(sets: [u16], count: Int, later: Int) {
   require 0 <= count <= later <= sets.size
   claim stops_before(sets, count) <= stops_before(sets, later)
   claim (stops_before(sets, count) == stops_before(sets, later))
     == every at in count..later { sets[at] == 0 }
 
-  if count < later {
-    stops_only_add(sets, count, later - 1)
-    prove (sets[later - 1].count_ones() == 0) == (sets[later - 1] == 0)
-  }
+  if count < later { stops_only_add(sets, count, later - 1) }
 }
 
 spec fn four_sets(a: u16, b: u16, c: u16, d: u16) -> u64 {
@@ -276,16 +239,6 @@ proof fn none_between(layer: Layer, next_stops: [u16], arrivals: [Arrival], from
   require layer.has_arrivals(next_stops, arrivals, from), 0 <= from, to <= 16 * next_stops.size
   require every k in from..to { not has_bit(next_stops[k / 16], k % 16) }
   claim layer.has_arrivals(next_stops, arrivals, to)
-
-  unfold layer.has_arrivals(next_stops, arrivals, from)
-  prove every at in 0..next_stops.size {
-    every stop in 0..16 {
-      if from <= 16 * at + stop < to { not has_bit(next_stops[at], stop) }
-    }
-  } by {
-    prove (16 * at + stop) / 16 == at
-      and not has_bit(next_stops[(16 * at + stop) / 16], (16 * at + stop) % 16)
-  }
 }
 
 proof fn one_more_arrival(
@@ -301,11 +254,6 @@ proof fn one_more_arrival(
   require arrival.set == with_stop(layer.visited[at], arrival.stop),
     arrival.excess == layer.onward[at][arrival.stop]
   claim layer.has_arrivals(next_stops, arrivals + [arrival], 16 * at + arrival.stop + 1)
-
-  unfold layer.has_arrivals(next_stops, arrivals, 16 * at + arrival.stop)
-  prove layer.leads_to(next_stops, arrival)
-  prove (arrivals + [arrival])[arrivals.size] == arrival
-  prove every i in 0..arrivals.size { (arrivals + [arrival])[i] == arrivals[i] }
 }
 
 proof fn quick_round_goes_on(job: Job, bound: Bound, layer: Layer, stops: Row, count: Int) {
@@ -319,15 +267,11 @@ proof fn quick_round_goes_on(job: Job, bound: Bound, layer: Layer, stops: Row, c
       and layer.onward[at][stops[count]] <= bound.excess_to(stops, count + 1)
   }
 
-  prove layer.has_round(bound, stops, count) by { unfold layer.has_quick_rounds(job, bound, count) }
+  prove layer.has_round(bound, stops, count)
 
   bound_is_safe(bound, job, stops, count)
   progress.valid_by_steps(job, stops[..job.stops.size])
   progress.each_step_is_allowed(job, stops[..job.stops.size], count)
-  unfold visited_by(stops, count)
-  unfold visited_by(stops, count + 1)
-  prove stops[..job.stops.size][..count] == stops[..count]
-  prove with_stop(visited_by(stops, count), stops[count]) == visited_by(stops, count + 1)
 }
 
 proof fn no_quick_round(
@@ -348,11 +292,6 @@ proof fn no_quick_round(
   claim is_at_most_quickest(job, known)
 
   stops_only_add(next_stops, 0, next_stops.size)
-  prove every at in 0..layer.visited.size {
-    every stop in 0..16 { not layer.goes_on(job, bound, at, stop) }
-  } by {
-    prove not has_bit(next_stops[at], stop)
-  }
 
   prove every stops: Row { not is_quick(job, bound, stops) } by {
     quick_round_goes_on(job, bound, layer, stops, count)
@@ -388,19 +327,12 @@ proof fn least_excess(job: Job, bound: Bound, known: Int, least: Int) {
   } by {
     row_rules.valid_is_distinct(job, order)
     prove padded(order)[..job.stops.size] == order
-    prove is_round(job, padded(order))
-    unfold bound.is_fair(job, known)
   }
 }
 
 proof fn quick_rounds_start(job: Job, bound: Bound, layer: Layer) {
   require layer.visited == [u16(0)], layer.onward.size == 1, layer.onward[0] == bound.legs[depot]
   claim layer.has_quick_rounds(job, bound, 0)
-
-  prove every stops: Row { layer.has_round(bound, stops, 0) } by {
-    sets.same_stops(visited_by(stops, 0), 0)
-    prove layer.onward[0][stops[0]] <= bound.excess_to(stops, 1)
-  }
 }
 
 proof fn quick_rounds_arrive(
@@ -421,7 +353,6 @@ proof fn quick_rounds_arrive(
   claim have_quick_rounds(arrivals, job, bound, count)
   claim every arrival in arrivals { is_set_of(job, arrival.set, count + 1) }
 
-  unfold layer.has_arrivals(next_stops, arrivals, 16 * next_stops.size)
   prove every stops: Row {
     if is_quick(job, bound, stops) {
       has_arrival(
@@ -433,13 +364,6 @@ proof fn quick_rounds_arrive(
     }
   } by {
     quick_round_goes_on(job, bound, layer, stops, count)
-    prove every at in 0..layer.visited.size {
-      if layer.goes_on(job, bound, at, stops[count]) {
-        layer.has_arrived(arrivals, at, stops[count])
-      }
-    } by {
-      prove has_bit(next_stops[at], stops[count])
-    }
   }
 
   prove every at in 0..layer.visited.size {
@@ -459,8 +383,6 @@ proof fn one_stop_more(job: Job, set: u16, stop: Int, count: Int) {
 
   sets.within_by_size(set, job.stops.size)
   sets.within_by_size(with_stop(set, stop), job.stops.size)
-  sets.stop_by_mask(set, stop)
-  prove (set | (u16(1) << stop)).count_ones() == set.count_ones() + 1 by { cases stop }
 }
 
 // The layer has the arrival's set, with no more excess to each next stop than the arrival would
@@ -503,25 +425,6 @@ proof fn quick_rounds_advance(
         bound.excess_to(stops, count + 1),
       )
     }
-  } by {
-    unfold have_quick_rounds(was, job, bound, count)
-  }
-
-  prove have_quick_rounds(arrivals, job, bound, count)
-
-  if count + 1 < job.stops.size {
-    prove every stops: Row {
-      if is_quick(job, bound, stops) { layer.has_round(bound, stops, count + 1) }
-    } by {
-      prove has_arrival(
-        arrivals,
-        visited_by(stops, count + 1),
-        stops[count],
-        bound.excess_to(stops, count + 1),
-      )
-      prove bound.excess_to(stops, count + 2)
-        == bound.excess_to(stops, count + 1) + bound.legs[stops[count]][stops[count + 1]]
-    }
   }
 }
 
@@ -532,19 +435,6 @@ proof fn quick_rounds_end(job: Job, bound: Bound, arrivals: [Arrival], known: In
   require least <= bound.budget,
     every last in arrivals { least <= last.excess + bound.legs_home[last.stop] }
   claim is_at_most_quickest(job, known - (bound.budget - least))
-
-  size = job.stops.size
-  prove every stops: Row {
-    if is_quick(job, bound, stops) { least <= bound.excess_of(job, stops) }
-  } by {
-    unfold have_quick_rounds(arrivals, job, bound, size - 1)
-    prove has_arrival(
-      arrivals,
-      visited_by(stops, size),
-      stops[size - 1],
-      bound.excess_to(stops, size),
-    )
-  }
 
   least_excess(job, bound, known, least)
 }
@@ -590,11 +480,6 @@ proof fn one_more_numbered(
     or (found == was_found and position < found.size and found[position] == set)
 
   claim are_numbered(arrivals, done + 1, found)
-
-  prove every i in 0..was_found.size { found[i] == was_found[i] }
-  prove every p in 0..was_found.size {
-    any i in 0..done { arrivals[i].position == p }
-  }
 }
 
 spec fn first_set(arrivals: [Arrival]) -> u16 {
@@ -665,16 +550,13 @@ proof fn probe_has_end(slots: [u32], slot_bits: Int, like: u16, set: u16) {
   claim 0 <= end < slots.size and not is_taken(slots[end], set)
 
   if not slots.all(entry => is_taken(entry, set)) { return }
-  prove slots.count(entry => entry != 0) == slots.size
   prove every j in 0..slots.size {
     every i in 0..j { (slots[i] >> 16) / 2 != (slots[j] >> 16) / 2 }
   } by {
-    prove has_passed(slots, slots[i] >> 16, home_slot(slots[i] >> 16, slot_bits), i)
-    prove has_passed(slots, slots[j] >> 16, home_slot(slots[j] >> 16, slot_bits), j)
-    prove slots[i] >> 16 != slots[j] >> 16
     last_bit_is_known(slots[i] >> 16, slots[j] >> 16)
   }
 
+  // So a full table would have a set that differs from this one in just its last bit, if that.
   pigeonhole_in_range(slots, entry => Int((entry >> 16) / 2), 0, 1 << 15)
   prove any entry in slots { (entry >> 16) / 2 == set / 2 }
   prove every entry in slots { (entry >> 16) / 2 != set / 2 } by {

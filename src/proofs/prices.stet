@@ -36,20 +36,11 @@ proof fn one_more_done(unreached: u32, on_path: u32, stop: Int) {
   spec longer = on_path | (u32(1) << stop)
   claim lanes_done(unreached, longer) == lanes_done(unreached, on_path) + 1
   claim every k in 0..16 { has_bit(longer, k) == (has_bit(on_path, k) or k == stop) }
-
-  unfold lanes_done(unreached, longer)
-  unfold lanes_done(unreached, on_path)
-  prove (unreached & ~longer).count_ones() + 1 == (unreached & ~on_path).count_ones() by {
-    cases stop
-  }
 }
 
 proof fn path_is_done(unreached: u32, on_path: u32) {
   claim lanes_done(unreached & ~on_path, 0) == lanes_done(unreached, on_path)
   claim if unreached < 1 << 16 { lanes_done(unreached, on_path) >= 0 }
-
-  unfold lanes_done(unreached & ~on_path, 0)
-  unfold lanes_done(unreached, on_path)
 }
 
 proof fn source_by_mask(set: u32, source: Int) {

@@ -33,7 +33,6 @@ proof fn one_more_stop(job: Job, earlier: [StopId], last: StopId) {
       and 0 <= load_after(job, order) <= job.capacity)
 
   prove every count in 0..=earlier.size { order[..count] == earlier[..count] }
-  prove order[..order.size] == order and order[earlier.size] == last
   prove every stop in 0..16 {
     order.count(visited => visited == stop)
       == earlier.count(visited => visited == stop) + Int(last == stop)
@@ -48,19 +47,13 @@ proof fn rules_by_steps(job: Job, order: [StopId]) {
   claim is_begun(job, order) == keeps_rules_so_far(job, order)
   claim if is_begun(job, order) { load_with(job, stops_in(order)) == load_after(job, order) }
 
-  if order.is_empty() {
-    load_at_start(job)
-    prove load_after(job, order[..0]) == job.start_load
-  } else {
+  if order.is_empty() {} else {
     earlier = order[..order.size - 1]
     last = order[order.size - 1]
     rules_by_steps(job, earlier)
     one_more_stop(job, earlier, last)
-    prove order == earlier + [last]
-    prove has_bit(stops_in(earlier), last) == earlier.has(last)
     if last < job.stops.size and not earlier.has(last) {
       load_after_step(job, stops_in(earlier), last)
-      prove load_after(job, order) == load_after(job, earlier) + job.stops[last].change
       prove is_within(stops_in(job.stops[last].after), stops_in(earlier))
         == every pickup in job.stops[last].after { earlier.has(pickup) }
     }
@@ -71,7 +64,6 @@ pub proof fn valid_by_steps(job: Job, order: [StopId]) {
   claim is_valid(job, order) == (is_begun(job, order) and stops_in(order) == all_stops(job))
 
   rules_by_steps(job, order)
-  sets.same_stops(stops_in(order), all_stops(job))
   prove every stop in 0..job.stops.size {
     (order.count(visited => visited == stop) > 0) == has_bit(stops_in(order), stop)
   }
@@ -87,7 +79,6 @@ pub proof fn begun_has_size(job: Job, order: [StopId]) {
   prove order.all(stop => stop < job.stops.size) and order.all_distinct(stop => Int(stop))
 
   pigeonhole_in_range(order, stop => Int(stop), 0, job.stops.size)
-  sets.same_stops(stops_in(order), all_stops(job))
   if stops_in(order) == all_stops(job) {
     pigeonhole(range_list(0, job.stops.size), stop => stop, order.map(stop => Int(stop)))
   }
@@ -97,10 +88,7 @@ proof fn open_from_start(job: Job, order: [StopId]) {
   require is_begun(job, order), is_open(job, stops_in(order))
   claim has_round(job)
 
-  if not order.is_empty() {
-    prove leads_on(job, stops_in(order[..order.size - 1]), order[order.size - 1])
-    open_from_start(job, order[..order.size - 1])
-  }
+  if not order.is_empty() { open_from_start(job, order[..order.size - 1]) }
 }
 
 pub proof fn valid_order_is_found(job: Job) {
@@ -126,11 +114,6 @@ pub proof fn load_at_end(job: Job) {
   claim load_with(job, all_stops(job)) == job.start_load + job.stops.sum(stop => stop.change)
   claim if has_round(job) { load_fits(job, all_stops(job)) }
 
-  prove every count in 0..=job.stops.size {
-    total_of(all_stops(job), changes_of(job), count) == job.stops[..count].sum(stop => stop.change)
-  }
-
-  load_at_start(job)
   if has_round(job) { open_set_ends_well(job, 0) }
 }
 
@@ -172,8 +155,6 @@ proof fn drawn_so_far(job: Job, rng: Rng, count: Int) {
     earlier = drawn_order(job, rng, count - 1).order
     drawn_so_far(job, rng, count - 1)
     begun_has_size(job, earlier)
-    prove not choices_after(job, stops_in(earlier), job.stops.size).is_empty()
-    prove order[..count - 1] == earlier and leads_on(job, stops_in(earlier), order[count - 1])
   }
 }
 

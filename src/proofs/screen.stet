@@ -48,7 +48,6 @@ proof fn scaled_figures_fit(job: Job, unit: Int) {
   }
 
   remainders_add_up(job, unit, 16)
-  prove job.capacity < scaled_capacity * unit
 }
 
 proof fn part_of_total(set: u16, values: [Int], count: Int) {
@@ -75,14 +74,10 @@ proof fn load_in_units(
   claim load_at(job.start_load, exact, stops, cut)
     == job.start_load + unit * (load_at(start, scaled, stops, cut) - start) + lost
 
-  if cut == 0 {
-    sets.empty_total(remainders(job, unit), 16)
-  } else {
+  if cut == 0 {} else {
     stop = stops[cut - 1]
     load_in_units(job, unit, exact, scaled, start, stops, cut - 1)
-    prove not stops[..cut - 1].has(stop)
     sets.total_with_stop(stops_in(stops[..cut - 1]), stop, remainders(job, unit), 16)
-    prove stops_in(stops[..cut]) == sets.with_stop(stops_in(stops[..cut - 1]), stop)
     prove exact[stop] == unit * scaled[stop] + remainders(job, unit)[stop]
   }
 }
@@ -153,7 +148,6 @@ proof fn unions_are_visited(stops: Row, visited: [u16; 16], at: Int) {
 
   sets.stop_by_mask(stops_in(stops[..at]), stops[at])
   unfold visited_by(stops, at + 1)
-  unfold visited_by(stops, at)
   if at > 0 { unions_are_visited(stops, visited, at - 1) }
 }
 
@@ -170,9 +164,6 @@ proof fn loads_are_right(screen: Screen, stops: Row, round: Arranged, count: Int
   if count > 0 {
     loads_are_right(screen, stops, round, count - 1)
     prove loads[count] == loads[count - 1] + screen.changes[stops[count - 1]]
-    prove if every cut in 0..count { 0 <= loads[cut] <= screen.limit } {
-      round.loads[count - 1] == loads[count]
-    }
   }
 }
 
@@ -186,13 +177,6 @@ proof fn order_by_masks(job: Job, stops: Row) {
   claim is_ready == is_in_order(job, stops)
 
   row_rules.row_has_every_stop(stops, job.stops.size)
-  prove every at in 0..16 {
-    ((awaited_by(job, stops[at]) & ~visited_by(stops, at + 1)) == 0)
-      == every j in at + 1..16 { not has_bit(awaited_by(job, stops[at]), stops[j]) }
-  } by {
-    sets.within_by_mask(awaited_by(job, stops[at]), visited_by(stops, at + 1))
-    prove every j in 0..16 { has_bit(visited_by(stops, at + 1), stops[j]) == (j <= at) }
-  }
 }
 
 // The figures for each cut of the row.
@@ -371,7 +355,6 @@ proof fn move_is_allowed(screen: Screen, stops: Row, move: Move) {
     == (move_fits(screen.loads(stops), screen.limit, move)
       and pickups_passed(screen.job, stops, move) == 0)
 
-  row_rules.moved_row(stops, screen.size, move)
   move_rules.moved_loads_fit(screen.start_load, screen.changes, screen.limit, stops, move)
   move_rules.moved_is_in_order(screen.job, stops, move)
 }
@@ -389,7 +372,6 @@ pub proof fn reversal_is_screened(
     == (first < last
       and screen.keeps(stops, Move { first: u8(first), middle: u8(first), end: u8(last + 1) }))
 
-  unfold clearances.are_for(screen, stops)
   unfold is_late_run(
     screen,
     stops,
