@@ -34,6 +34,10 @@ fn main() -> u8 {
     }
   }
 
+  // Nothing else is printed there, apart from the help.
+  claim never uses Stdout except [io.write_stdout, cli.read, cli.report]
+  claim io.write_stdout.calls.size <= 1
+
   // The options reach the search.
   claim before planner.plan(_, _, settings) {
     any cli.read<Options>(_, _, _, _, _) returned options {

@@ -83,6 +83,7 @@ fn table_rows(job: Job, round: Round) -> List<List<Text>> {
 
 fn plain_round_table(job: Job, round: Round) -> Text {
   proved require can_show(job, round)
+  claim result == unicode.format_table(table_rows(job, round), [:right, :left, :right, :right])
 
   unicode.format_table(table_rows(job, round), [:right, :left, :right, :right])
 }
