@@ -16,7 +16,9 @@
 4. A valid starting round is never replaced by a slower one.
 5. The printed loads and travel times are those of the printed round.
 6. The same seed gives the same round, from the vector search and from the plain one.
-7. The dispatcher is told that there's no valid round only if there's none.
+7. The dispatcher is told that there's no valid round only if there's none. A job that has one
+   always gets one.
+8. What's said of the starting round is true: its time, or the fault that's named.
 
 ## Other rules
 - A valid starting round is kept as it is, unless a round is strictly quicker.

@@ -74,21 +74,41 @@ jobs.
 
 A job with a great many rounds that are nearly the quickest can take 2 ms, and 1.5 MB more memory.
 
-## What's proved, checked and tested
-**Proved** (src/round.stet and src/planner.stet), for any run that finishes without a panic:
-- A valid starting round is never refused, or replaced by a slower one.
-- The round check accepts a round exactly when every stop appears once, pickups precede their
-  deliveries, and the load stays between zero and the capacity. The loads and the travel time that it
-  works out are right.
+## What's proved and tested
+`stet prove` proves these for every job, starting round, seed and number of tries. The rules are
+written out in src/round.stet, and the main claims are at the top of `plan` in src/planner.stet.
 
-**Checked on every run:** the round that's printed has passed that check. The searches themselves
-aren't proved, so if one ever came up with an invalid round, the command would panic and print none.
+**The round**
+- Every stop appears once, pickups precede their deliveries, and the load stays between zero and the
+  capacity. The loads and the travel time are those of that round.
+- A job that has a valid round gets one, and a job is refused only if it has none. Planning always
+  ends, and never panics, given the memory and the stack for a recursion that's 17 calls deep.
+- A valid starting round is kept, unless the new one is strictly quicker.
+- The starting round's time is right, and a fault that's found in it is one that it has.
+- The same seed gives the same round with and without `--plain`. That covers the screen and the
+  estimates, however loads and times are scaled, and stopping early, since no valid round is quicker
+  than the time that the search stops at. Each search is proved to give the round that
+  src/model.stet describes.
 
-**Only tested:**
-- The same seed gives the same round as the plain search (src/plain.stet), which makes every try.
-- The time that the search stops at is that of the quickest valid round.
-- The screen never rules out a valid move.
-- A job is said to have no valid round only if it has none.
-- Reading the job, and printing the round. Each has a quick way for ordinary jobs, which is compared
-  with a library's (src/document.stet and src/report.stet).
-- How good the rounds are. test/full_size.py compares the built program with an exact solver.
+**Reading and printing**
+- Once the JSON has been parsed, a job is accepted exactly when its `stops`, `times` and `round` fit
+  together as "The job" says. The job and the starting round are then the ones that are written
+  (src/input.stet). Parsing it is only tested.
+- The command plans that job with the options that were given, and what it writes is that plan's
+  text (src/main.stet).
+- If the names are printable ASCII, each line of the table has the right stop, change and load,
+  whole and in its column. Otherwise the right cells are handed to a library, whose layout is only
+  tested. The two times follow the table (src/report.stet).
+
+**Only tested**
+- Parsing the JSON. A small reader takes ordinary jobs, and is compared with the json library, which
+  takes the rest (src/document.stet). It's only proved never to panic, and to read a number's digits
+  rightly.
+- That the ASCII table is laid out just as the library would lay it out.
+- The wording of faults and errors, the exit codes, and that reading and printing as a whole don't
+  panic.
+- That the search does stop early, and how good the rounds are. A bound that's too low would only
+  make it slower.
+- The machine code, with its vector instructions. The proofs are about the source, and take the
+  standard libraries' claims as given, so test/full_size.py checks the built program against
+  `--plain` and an exact solver.
