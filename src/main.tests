@@ -66,6 +66,16 @@ test "a name can't put control characters on the terminal" with scenarios {
   })
 }
 
+test "a direction mark doesn't make one stop print as another" with scenarios {
+  with_tool(() => {
+    run = run_command("", input: starting_with(`"Ann"`).replace("Bo", `Ann\u200e`))
+    expect run.stdout.contains(
+      "\n2  Ann            +40    40\n3  Ann\u{fffd}           -40     0\n"
+    )
+    expect run.stdout.ends_with("as \"Ann\u{fffd}\" is missing\n")
+  })
+}
+
 test "input that can't be read exits with 2" with scenarios {
   with_tool(() => {
     expect run_command("x")
