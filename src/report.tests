@@ -38,3 +38,23 @@ test "a name of any one character is laid out as the library lays it out" {
   ridden = round.ride(job, [0])
   expect round_table(job, ridden) == plain_round_table(job, ridden)
 }
+
+test "the table and a fault show every character of a name, or U+FFFD if it's a control" {
+  block = each(0..0x110)
+  var name = "<", shown = "<"
+  for code in block * 0x1000..(block + 1) * 0x1000 {
+    char = Char.of(u32(code)) else continue
+    name.push_char(char)
+    shown.push_char(if char.is_unsafe_to_print() { '\u{fffd}' } else { char })
+  }
+
+  job = Job {
+    capacity: 1,
+    start_load: 0,
+    stops: [job.Stop { name, change: 1 }],
+    times: [[0, 1], [1, 0]],
+  }
+
+  expect round_table(job, round.ride(job, [0])).contains("\n1  {shown} ")
+  expect describe(job, :missing(0)) == "{json.quote(shown)} is missing"
+}
