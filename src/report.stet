@@ -4,7 +4,7 @@ part proofs/report
 import json
 import printf
 import unicode
-import ./job { Job, StopId }
+import ./job { Job, Stop, StopId }
 import ./planner { Plan }
 import ./round { Fault, Round, is_round_of }
 
@@ -17,6 +17,9 @@ fn signed(change: Int) -> Text {
 spec fn with_sign(change: Int) -> [u8] {
   if change > 0 { ['+'] + signed_decimal(change) } else { signed_decimal(change) }
 }
+
+// The table library would leave some direction marks out, and then two stops could print as one.
+fn shown_name(stop: Stop) -> Text { printf.replace_control_chars(stop.name) }
 
 spec data Cells { number: List<u8>, stop: List<u8>, change: List<u8>, load: List<u8> }
 
@@ -55,10 +58,17 @@ spec fn cells_of(job: Job, round: Round, line: Int) -> Cells {
   }
 }
 
+// The cell has every character of the name, with U+FFFD for each control or direction mark.
+spec fn shows_name(cell: Str, name: Str) -> Bool {
+  cell.chars.remaining()
+    == name.chars.remaining().map(char => if char.is_unsafe_to_print() { '\u{fffd}' } else { char })
+}
+
 spec fn is_row_of(row: [Text], cells: Cells) -> Bool {
   row.size == 4
     and row[0] == cells.number
-    and row[1] == cells.stop
+    and cells.stop.utf8() is some(name)
+    and shows_name(row[1], name)
     and row[2] == cells.change
     and row[3] == cells.load
 }
@@ -75,7 +85,7 @@ fn table_rows(job: Job, round: Round) -> List<List<Text>> {
   ]
   for at, id in round.order {
     stop = job.stops[id]
-    rows.push(["{at + 1}", stop.name, signed(stop.change), "{round.loads[at]}"])
+    rows.push(["{at + 1}", shown_name(stop), signed(stop.change), "{round.loads[at]}"])
   }
 
   rows
@@ -235,9 +245,7 @@ fn round_table(job: Job, round: Round) -> Text {
   output.into_text() else panic("every cell is ASCII")
 }
 
-fn name(job: Job, stop: StopId) -> Text {
-  json.quote(printf.replace_control_chars(job.stops[stop].name))
-}
+fn name(job: Job, stop: StopId) -> Text { json.quote(shown_name(job.stops[stop])) }
 
 pub fn describe(job: Job, fault: Fault) -> Text {
   match fault {
