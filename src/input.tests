@@ -38,6 +38,11 @@ test "a stop has its own name, and is a pickup or a delivery" {
     == `"Ann" needs either a pickup or a delivery`
 }
 
+test "a name of invisible characters is blank" {
+  name = each("\u{ad}", "\u{3164}", " \u{2063}\u{fe0f} ", "\u{200e}")
+  expect refusal(document().replace("Bo", name)) == "a stop's name is blank"
+}
+
 test "only a delivery waits, and only for a pickup" {
   expect refusal(document(second: `{"name": "Bo", "pickup": 1, "after": ["Ann"]}`))
     == "\"Bo\" is a pickup, and only a delivery can have `after`"
