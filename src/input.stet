@@ -1,5 +1,6 @@
 // Reads the dispatcher's JSON file. README.md describes it.
 import json
+import unicode
 import ./document { Document, StopEntry }
 import ./job { Job, Stop, StopId, max_stops }
 
@@ -13,7 +14,9 @@ spec fn is_pickup_named(entries: [StopEntry], name: Str) -> Bool {
 }
 
 spec fn is_good_entry(entries: [StopEntry], entry: StopEntry) -> Bool {
-  not entry.name.is_blank()
+  (any char in entry.name.chars.remaining() {
+    not char.is_space() and not unicode.is_default_ignorable(char)
+  })
     and entries.count(other => other.name == entry.name) <= 1
     and (entry.pickup is none) != (entry.delivery is none)
     and (entry.pickup is none or entry.after.is_empty())

@@ -43,6 +43,19 @@ test "a name of invisible characters is blank" {
   expect refusal(document().replace("Bo", name)) == "a stop's name is blank"
 }
 
+test "any space or invisible character is refused as a name, and accepted in one" {
+  property = each("White_Space", "Default_Ignorable_Code_Point")
+  ranges = unicode.property_ranges(property) else panic("Unicode has this property")
+  for range in ranges.chunks(2) {
+    for code in range[0]..=range[1] {
+      char = Char.of(u32(code)) else panic("it isn't a surrogate")
+      expect refusal(document().replace(`"Bo"`, json.quote("{char} {char}")))
+        == "a stop's name is blank"
+      expect refusal(document().replace(`"Bo"`, json.quote("{char}é{char}"))) == "accepted"
+    }
+  }
+}
+
 test "only a delivery waits, and only for a pickup" {
   expect refusal(document(second: `{"name": "Bo", "pickup": 1, "after": ["Ann"]}`))
     == "\"Bo\" is a pickup, and only a delivery can have `after`"
