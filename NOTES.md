@@ -28,7 +28,8 @@
 - The bike may come back to the workshop with a load.
 - A job with no stops has an empty round, which takes no time. The time from a place to itself never
   counts.
-- Names are compared exactly, and can't be blank. Control characters and direction marks in them
-  print as U+FFFD, or as escapes in an error about the file, so that they can be found there.
+- Names are compared exactly. One that has only spaces and invisible characters is refused as blank.
+- Control characters and direction marks in a name print as U+FFFD, or as escapes in an error about
+  the file, so that they can be found there.
 - A field that the job format doesn't have is an error, so that a misspelled `after` can't be missed.
 - With `--tries 0`, the starting round is still improved until no single move helps.

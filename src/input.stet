@@ -83,6 +83,10 @@ fn not_a_stop(field: Str, name: Str) -> Invalid {
 
 fn quoted(entry: StopEntry) -> Text { json.quote(entry.name) }
 
+fn is_invisible(name: Str) -> Bool {
+  name.chars.all(char => char.is_space() or unicode.is_default_ignorable(char))
+}
+
 fn read_stop(entries: [StopEntry], entry: StopEntry) -> Stop {
   require entries.size <= max_stops
   claim if succeeds {
@@ -93,7 +97,7 @@ fn read_stop(entries: [StopEntry], entry: StopEntry) -> Stop {
     succeeds
   }
 
-  if entry.name.is_blank() { fail invalid("a stop's name is blank") }
+  if is_invisible(entry.name) { fail invalid("a stop's name is blank") }
   if entries.count(other => other.name == entry.name) > 1 {
     fail invalid("more than one stop is named {quoted(entry)}")
   }
