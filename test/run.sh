@@ -28,6 +28,8 @@ expect_text err 'no such file or folder'
 if [ -e /dev/full ]; then
   expect_exit 3 sh -c '"$PROGRAM" morning.json > /dev/full'
   expect_text err 'the output is incomplete'
+  expect_exit 3 sh -c '"$PROGRAM" --help > /dev/full'
+  expect_text err 'the output is incomplete'
 fi
 
 expect_exit 0 "$PROGRAM" --help
