@@ -1,6 +1,7 @@
 import cli
 import io
 import system
+import tasks { Exit }
 import ./effort
 import ./input
 import ./planner
@@ -47,6 +48,11 @@ fn main() -> u8 {
     }
   }
 
+  // It ends only by returning a code, which is 0 only if its output was written, and 3 only if that
+  // failed.
+  claim Exit.quit never called
+  claim (result == 0) == (io.write_stdout returned _)
+  claim (result == exit_output_lost) == (io.write_stdout failed _)
   claim if result == exit_no_round { planner.plan failed _ }
 
   options = cli.read<Options>("shuffler") catch e { return cli.report(e) }
