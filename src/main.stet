@@ -25,18 +25,29 @@ fn report_error(exit_code: u8, message: Str) -> u8 {
   io.report(exit_code, "shuffler: {system.unquoted_line(message)}")
 }
 
+// Returns the exit code.
+fn print(text: Str) -> u8 {
+  io.write_stdout(text) catch e {
+    return report_error(exit_output_lost, "the output is incomplete: {e}")
+  }
+
+  0
+}
+
 fn main() -> u8 {
-  // What's printed is the plan for the job and the starting round that were read.
+  // Unless it's the help, what's printed is the plan for the job and the starting round that were
+  // read.
   claim before io.write_stdout(text) {
-    any input.read(_) returned request {
+    cli.read<Options> failed cli.Error { reason: :help, .. } or any input.read(_) returned request {
       any planner.plan(job, start, _) returned plan {
         job == request.job and start == request.start and text == report.plan_text(job, plan)
       }
     }
   }
 
-  // Nothing else is printed there, apart from the help.
+  // Nothing else is printed there.
   claim never uses Stdout except [io.write_stdout, cli.read, cli.report]
+  claim Console.print never called and Console.line never called
   claim io.write_stdout.calls.size <= 1
 
   // The options reach the search.
@@ -55,7 +66,11 @@ fn main() -> u8 {
   claim (result == exit_output_lost) == (io.write_stdout failed _)
   claim if result == exit_no_round { planner.plan failed _ }
 
-  options = cli.read<Options>("shuffler") catch e { return cli.report(e) }
+  options = cli.read<Options>("shuffler", prints_help: false) catch e {
+    if e.reason is not :help { return cli.report(e) }
+    return print(e.help.map(line => "{line}\n").join(""))
+  }
+
   source = io.reader_or_stdin(options.file?.path()).read_all() catch e {
     return report_error(exit_bad_input, "{e}")
   }
@@ -68,9 +83,5 @@ fn main() -> u8 {
     return report_error(exit_no_round, "no round is valid. In the starting one, {reason}")
   }
 
-  io.write_stdout(report.plan_text(job, plan)) catch e {
-    return report_error(exit_output_lost, "the output is incomplete: {e}")
-  }
-
-  0
+  print(report.plan_text(job, plan))
 }
