@@ -1,8 +1,10 @@
 // Turns the dispatcher's starting round into the round to ride.
+import random
 import ./fast
 import ./job { Job, StopId }
+import ./model { searched }
 import ./plain
-import ./progress
+import ./progress { drawn_order }
 import ./round { Fault, Round, has_fault, is_round_of, is_valid, ride, round_trip_time }
 
 pub data Settings { seed: u64, tries: Size, is_plain: Bool = false }
@@ -23,9 +25,14 @@ fn checked(job: Job, order: [StopId]) -> Round {
   ride(job, order) catch _ { panic("a proposed round breaks a rule") }
 }
 
+// What the search starts from, if the dispatcher's round isn't valid.
+spec fn drawn_start(job: Job, seed: u64) -> [StopId] {
+  drawn_order(job, random.new(seed), job.stops.size).order
+}
+
 fn first_order(job: Job, settings: Settings) -> List<StopId>? {
   claim if result is some(order) {
-    is_valid(job, order)
+    is_valid(job, order) and order == drawn_start(job, settings.seed)
   } else {
     every order: List<StopId> { not is_valid(job, order) }
   }
@@ -41,6 +48,7 @@ fn first_order(job: Job, settings: Settings) -> List<StopId>? {
 fn search(job: Job, start: [StopId], settings: Settings) -> Round {
   proved require is_valid(job, start)
   claim is_round_of(job, result)
+  claim result.order == searched(job, start, settings.seed, settings.tries)
 
   order = if settings.is_plain {
     plain.search(job, start, settings.seed, settings.tries)
@@ -78,7 +86,19 @@ pub fn plan(job: Job, start: [StopId], settings: Settings) -> Plan {
     result.best.time < round_trip_time(job, start)
   }
 
-  // So a job that has a valid round always gets one. The lazy builder recurses once for each stop.
+  // The round is the one that this seed and number of tries give, by the search that was asked for.
+  spec origin = if is_valid(job, start) { start } else { drawn_start(job, settings.seed) }
+  claim if succeeds {
+    result.best.order == searched(job, origin, settings.seed, settings.tries)
+  }
+
+  claim if settings.is_plain {
+    fast.first_order never called and fast.search never called
+  } else {
+    plain.first_order never called and plain.search never called
+  }
+
+  // A job that has a valid round always gets one. The lazy builder recurses once for each stop.
   claim never panics except ["deep recursion"]
   claim terminates
 
@@ -88,6 +108,7 @@ pub fn plan(job: Job, start: [StopId], settings: Settings) -> Plan {
   }
 
   found = search(job, start, settings)
+  proof model.start_is_kept_or_beaten(job, start, settings.seed, settings.tries)
   Plan { best: if found.time < given.time { found } else { given }, start: :took(given.time) }
 }
 

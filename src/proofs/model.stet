@@ -83,3 +83,10 @@ pub proof fn best_is_final(job: Job, start: [StopId], seed: u64, made: Int, trie
     row_rules.valid_is_distinct(job, after_tries(job, start, seed, tries).current)
   }
 }
+
+pub proof fn start_is_kept_or_beaten(job: Job, start: [StopId], seed: u64, tries: Int) {
+  spec best = searched(job, start, seed, tries)
+  claim best == start or round_trip_time(job, best) < round_trip_time(job, start)
+
+  if tries > 0 { start_is_kept_or_beaten(job, start, seed, tries - 1) }
+}
