@@ -15,6 +15,13 @@ pub spec fn time_with(job: Job, order: [StopId], move: Move) -> Int {
   round_trip_time(job, if is_valid(job, candidate) { candidate } else { order })
 }
 
+// No single reversal or relocation gives a valid round that's quicker.
+pub spec fn is_settled(job: Job, order: [StopId]) -> Bool {
+  every move: Move {
+    if is_move(move, job.stops.size) { time_with(job, order, move) >= round_trip_time(job, order) }
+  }
+}
+
 // The quickest valid order that one of these moves gives, if it's quicker. The first of equals
 // wins.
 pub spec fn best_of(job: Job, order: [StopId], moves: [Move]) -> [StopId] {

@@ -2,7 +2,7 @@
 import random
 import ./fast
 import ./job { Job, StopId }
-import ./model { searched }
+import ./model { is_settled, searched }
 import ./plain
 import ./progress { drawn_order }
 import ./round { Fault, Round, has_fault, is_round_of, is_valid, ride, round_trip_time }
@@ -49,7 +49,9 @@ fn search(job: Job, start: [StopId], settings: Settings) -> Round {
   proved require is_valid(job, start)
   claim is_round_of(job, result)
   claim result.order == searched(job, start, settings.seed, settings.tries)
+  claim is_settled(job, result.order)
 
+  proof model.search_settles(job, start, settings.seed, settings.tries)
   order = if settings.is_plain {
     plain.search(job, start, settings.seed, settings.tries)
   } else {
@@ -85,6 +87,9 @@ pub fn plan(job: Job, start: [StopId], settings: Settings) -> Plan {
   claim if is_valid(job, start) and succeeds and result.best.order != start {
     result.best.time < round_trip_time(job, start)
   }
+
+  // The dispatcher can't do better by reversing or relocating one run of stops.
+  claim if succeeds { is_settled(job, result.best.order) }
 
   // The round is the one that this seed and number of tries give, by the search that was asked for.
   spec origin = if is_valid(job, start) { start } else { drawn_start(job, settings.seed) }

@@ -22,10 +22,7 @@ proof fn no_better_than(job: Job, order: [StopId], listed: [Move], time: Int) {
 }
 
 pub proof fn no_move_helps(job: Job, order: [StopId]) {
-  require every move: Move {
-    if is_move(move, job.stops.size) { time_with(job, order, move) >= round_trip_time(job, order) }
-  }
-
+  require is_settled(job, order)
   claim improved(job, order) == order
 
   no_better_than(job, order, moves_for(job.stops.size), round_trip_time(job, order))
@@ -89,4 +86,35 @@ pub proof fn start_is_kept_or_beaten(job: Job, start: [StopId], seed: u64, tries
   claim best == start or round_trip_time(job, best) < round_trip_time(job, start)
 
   if tries > 0 { start_is_kept_or_beaten(job, start, seed, tries - 1) }
+}
+
+proof fn best_is_quickest(job: Job, order: [StopId], listed: [Move]) {
+  claim every move in listed {
+    round_trip_time(job, best_of(job, order, listed)) <= time_with(job, order, move)
+  }
+
+  if not listed.is_empty() { best_is_quickest(job, order, listed[..listed.size - 1]) }
+}
+
+proof fn descent_settles(job: Job, order: [StopId]) {
+  claim is_settled(job, descent(job, order))
+  decreases round_trip_time(job, order)
+
+  if improved(job, order) == order {
+    moves.moves_are_listed(job.stops.size, moves.rank_limit)
+    best_is_quickest(job, order, moves_for(job.stops.size))
+  } else {
+    descent_settles(job, improved(job, order))
+  }
+}
+
+pub proof fn search_settles(job: Job, start: [StopId], seed: u64, tries: Int) {
+  require is_valid(job, start)
+  claim is_settled(job, searched(job, start, seed, tries))
+
+  progress.valid_has_size(job, start)
+  if tries > 0 { search_settles(job, start, seed, tries - 1) }
+  prove every order: List<StopId> { is_settled(job, descent(job, order)) } by {
+    descent_settles(job, order)
+  }
 }
