@@ -163,6 +163,7 @@ pub fn read(source: [u8]) -> Request {
   }
 
   claim if succeeds { document.decode(source) succeeds }
+  claim never panics
 
   written = document.decode(source) catch e { fail invalid("{e}") }
   request_for(written)

@@ -50,6 +50,15 @@ fn main() -> u8 {
   claim Console.print never called and Console.line never called
   claim io.write_stdout.calls.size <= 1
 
+  // The job is all that was read from the file that's named, or else from standard input.
+  claim before io.reader_or_stdin(path) {
+    any cli.read<Options>(_, _, _, _, _) returned options { identical(path, options.file?.path()) }
+  }
+
+  claim before input.read(source) {
+    any io.Reader.read_all(_, _) returned bytes { source == bytes }
+  }
+
   // The options reach the search.
   claim before planner.plan(_, _, settings) {
     any cli.read<Options>(_, _, _, _, _) returned options {
@@ -64,7 +73,16 @@ fn main() -> u8 {
   claim Exit.quit never called
   claim (result == 0) == (io.write_stdout returned _)
   claim (result == exit_output_lost) == (io.write_stdout failed _)
-  claim if result == exit_no_round { planner.plan failed _ }
+
+  // It gives 1 just when there's no valid round, and 2 just when something couldn't be read.
+  claim (result == exit_no_round) == (planner.plan failed _)
+  claim (result == exit_bad_input)
+    == ((any cli.read<Options>(_, _, _, _, _) failed e { e.reason is not :help })
+      or io.reader_or_stdin failed _
+      or io.Reader.read_all failed _
+      or input.read failed _)
+
+  claim never panics except ["deep recursion", report.round_table]
 
   options = cli.read<Options>("shuffler", prints_help: false) catch e {
     if e.reason is not :help { return cli.report(e) }

@@ -247,7 +247,19 @@ fn round_table(job: Job, round: Round) -> Text {
 
 fn name(job: Job, stop: StopId) -> Text { json.quote(shown_name(job.stops[stop])) }
 
+pub spec fn can_describe(job: Job, fault: Fault) -> Bool {
+  match fault {
+    :missing(stop) | :repeated(stop) | :overloaded(stop) | :runs_short(stop) =>
+      stop < job.stops.size
+    :too_early(delivery, pickup) => delivery < job.stops.size and pickup < job.stops.size
+    :leaves_overloaded => true
+  }
+}
+
 pub fn describe(job: Job, fault: Fault) -> Text {
+  proved require can_describe(job, fault)
+  claim never panics
+
   match fault {
     :missing(stop) => "{name(job, stop)} is missing"
     :repeated(stop) => "{name(job, stop)} appears more than once"
@@ -260,6 +272,7 @@ pub fn describe(job: Job, fault: Fault) -> Text {
 
 pub fn plan_text(job: Job, plan: Plan) -> Text {
   proved require is_round_of(job, plan.best)
+  proved require if plan.start is :broke(fault) { can_describe(job, fault) }
 
   // Both times are the plan's own, and follow its table.
   spec top = round_table(job, plan.best).bytes
@@ -270,6 +283,9 @@ pub fn plan_text(job: Job, plan: Plan) -> Text {
     :took(time) => result == top + signed_decimal(time) + ['\n']
     :broke(fault) => result == top + "not valid, as ".bytes + describe(job, fault).bytes + ['\n']
   }
+
+  // The table's width could overflow, though only for a name that's too long for any memory.
+  claim never panics except [round_table]
 
   start = match plan.start {
     :took(time) => "{time}"
