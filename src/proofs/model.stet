@@ -112,7 +112,6 @@ pub proof fn search_settles(job: Job, start: [StopId], seed: u64, tries: Int) {
   require is_valid(job, start)
   claim is_settled(job, searched(job, start, seed, tries))
 
-  progress.valid_has_size(job, start)
   if tries > 0 { search_settles(job, start, seed, tries - 1) }
   prove every order: List<StopId> { is_settled(job, descent(job, order)) } by {
     descent_settles(job, order)
