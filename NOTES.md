@@ -6,6 +6,14 @@
 - SPEC.md doesn't say what's on the bike as it leaves. The dispatcher has to give that as
   `start_load`, since a guess that was too low would hide an overload. The load is one number, so
   the command doesn't know which repair is which, beyond the pickups that a delivery waits for.
+  So a `start_load` that's too low can hide an overload too. With a capacity of 50, a `start_load`
+  of 0, a return of 40 and a collection of 40, the command puts the collection first and prints a
+  load of 40, though the bike would really carry 80. Should a job be refused if its deliveries with
+  no `after` add up to more than `start_load`? That would also refuse one that hands on goods that
+  are all alike.
+- SPEC.md doesn't say when two names are the same. Here they're compared exactly, so "Ann" and
+  "Ann " are two stops that look alike in the table, and a stop may be named "(workshop)". Should
+  names that look alike be refused?
 - SPEC.md doesn't say what to do with a starting round that isn't valid. Here the command says what's
   wrong with it, and replaces it with a valid one, which may be slower.
 

@@ -56,8 +56,8 @@ and a full round has 800 of them (src/moves.stet).
    It stops as soon as the search has reached that time, since the other tries couldn't change what's
    printed. If the round takes millions of units, it may not work that out, and then makes every try.
 
-The search doesn't promise the quickest round there is, though with the default tries it rarely
-misses it.
+The search doesn't promise the quickest round there is. With the default tries it missed it in 1 of
+5,000 workshop jobs, by 1%. It misses more often where legs take far longer one way than the other.
 
 ## Speed
 These are averages for a whole run, on one core of an AMD EPYC with AVX-512. About 0.2 ms of each goes
@@ -72,7 +72,7 @@ jobs.
 | The same with times in microseconds, so that every try is made | 3 ms |
 | examples/morning.json | 0.2 ms |
 
-A job with a great many rounds that are nearly the quickest can take 2 ms, and 1.5 MB more memory.
+A job with a great many rounds that are nearly the quickest can take 20 ms, and 2 MB more memory.
 
 ## What's proved and tested
 `stet prove` proves these for every job, starting round, seed and number of tries. The rules are
@@ -84,29 +84,31 @@ written out in src/round.stet, and the main claims are at the top of `plan` in s
 - A job that has a valid round gets one, and a job is refused only if it has none. Planning always
   ends, and never panics, given the memory and the stack for a recursion that's 17 calls deep.
 - A valid starting round is kept, unless the new one is strictly quicker.
+- No single reversal or relocation turns the printed round into a quicker valid one.
 - The starting round's time is right, and a fault that's found in it is one that it has.
 - The same seed gives the same round with and without `--plain`. That covers the screen and the
   estimates, however loads and times are scaled, and stopping early, since no valid round is quicker
-  than the time that the search stops at. Each search is proved to give the round that
-  src/model.stet describes.
+  than the time that the search stops at. The search that was asked for is the one that runs, and
+  the round is the one that src/model.stet describes for that seed and number of tries.
 
 **Reading and printing**
 - Once the JSON has been parsed, a job is accepted exactly when its `stops`, `times` and `round` fit
   together as "The job" says. The job and the starting round are then the ones that are written
   (src/input.stet). Parsing it is only tested.
 - The command plans that job with the options that were given, and what it writes is that plan's
-  text (src/main.stet).
+  text, or the help (src/main.stet).
+- It exits with 0 just when that was written, and with 1, 2 or 3 just for the causes above.
+- Given the memory and the stack, it never panics, except perhaps as it lays out the ASCII table.
 - If the names are printable ASCII, each line of the table has the right stop, change and load,
-  whole and in its column. Otherwise the right cells are handed to a library, whose layout is only
-  tested. The two times follow the table (src/report.stet).
+  whole and in its column. Otherwise the right cells, with U+FFFD for any control character, are
+  handed to a library, whose layout is only tested. The two times follow the table (src/report.stet).
 
 **Only tested**
 - Parsing the JSON. A small reader takes ordinary jobs, and is compared with the json library, which
   takes the rest (src/document.stet). It's only proved never to panic, and to read a number's digits
   rightly.
-- That the ASCII table is laid out just as the library would lay it out.
-- The wording of faults and errors, the exit codes, and that reading and printing as a whole don't
-  panic.
+- That the ASCII table is laid out just as the library would lay it out, and with no panic.
+- The wording of faults, errors and the help, and which stops a fault's words name.
 - That the search does stop early, and how good the rounds are. A bound that's too low would only
   make it slower.
 - The machine code, with its vector instructions. The proofs are about the source, and take the
