@@ -48,7 +48,7 @@ test "exits with 1 if no round is valid" with scenarios {
   (given, changed, reason) = each(
     (`"capacity": 50`, `"capacity": 39`, `the bike is overloaded at "Ann"`),
     (`"capacity": 50`, `"capacity": 9`, "the bike is overloaded as it leaves the workshop"),
-    (`"delivery": 10`, `"delivery": 26`, `the bike carries too little for "Cy"`),
+    (`"delivery": 10`, `"delivery": 26, "after": ["Ann"]`, `the bike carries too little for "Cy"`),
   )
   stderr = "shuffler: no round is valid. In the starting one, {reason}\n"
   with_tool(() => {

@@ -76,7 +76,11 @@ def barely_fits(rng):
         ]
         job = job_of(rng.randint(100, 115), rng.randint(0, 100), stops, street_times(rng))
         if 0 <= job["start_load"] + sum(map(change, stops)) <= job["capacity"]:
-            return job
+            break
+    # What the start load doesn't cover is handed on from a pickup.
+    while sum(map(return_size, stops)) > job["start_load"]:
+        max(stops, key=return_size)["after"] = [f"p{rng.randrange(8)}"]
+    return job
 
 
 def tangled_pairs(rng):
@@ -90,6 +94,10 @@ def tangled_pairs(rng):
 
 def change(stop):
     return stop.get("pickup", 0) - stop.get("delivery", 0)
+
+
+def return_size(stop):
+    return 0 if stop.get("after") else stop.get("delivery", 0)
 
 
 def ride(job, order):
