@@ -3,6 +3,7 @@ import json
 import unicode
 import ./document { Document, StopEntry }
 import ./job { Job, Stop, StopId, max_stops }
+import ./returns { total_returns }
 
 // The starting round may break any rule, but it only names the job's stops.
 pub data Request { job: Job, start: List<StopId> } where job.has_stops(start)
@@ -159,7 +160,24 @@ fn request_for(document: Document) -> Request {
 
 pub fn read(source: [u8]) -> Request {
   claim if document.decode(source) returns written {
-    succeeds == is_well_formed(written) and (fails or is_request_for(written, result))
+    if succeeds { is_well_formed(written) and is_request_for(written, result) }
+  }
+
+  // A well-formed job is refused just when its returns add up to more than its start load.
+  claim if document.decode(source) returns written and request_for(written) returns request {
+    (start_load, total) = (written.start_load, total_returns(request.job))
+    if total <= start_load {
+      succeeds and result == request
+    } else {
+      fails refusal
+        and refusal.message
+          == "`start_load` is {start_load}, but the deliveries with no `after` add up to {total}"
+    }
+  }
+
+  // Any other mistake is reported first.
+  claim if document.decode(source) returns written and request_for(written) fails mistake {
+    fails mistake
   }
 
   claim if succeeds { document.decode(source) succeeds }

@@ -90,3 +90,45 @@ test "damaged input is read or refused, with no panic" (position: u16, new_byte:
   if new_byte is some(byte) { source[at] = byte } else { source.truncate(at) }
   _ = read(source) catch _ { return }
 }
+
+type Errand = collection | workshop_return | handover
+type Errands = List<(Errand, job.Amount)> where it.size <= max_stops
+
+// A handover waits for the latest collection, and is left out if there's been none.
+test "a job is refused just if its returns exceed its start load" (
+  errands: Errands,
+  capacity: job.Amount,
+  has_round: Bool,
+) {
+  var stops = List<StopEntry>(), collected: Text? = none, total = 0
+  for id, (errand, size) in errands {
+    name = "stop {id}"
+    match errand {
+      :collection => {
+        stops.push(StopEntry { name, pickup: size, delivery: none })
+        collected = name
+      }
+      :workshop_return => {
+        stops.push(StopEntry { name, pickup: none, delivery: size })
+        total += size
+      }
+      :handover => if collected is some(pickup) {
+        stops.push(StopEntry { name, pickup: none, delivery: size, after: [pickup] })
+      }
+    }
+  }
+
+  places = stops.size + 1
+  times: List<List<job.Amount>> = List.filled_by(places, _ => List.filled_by(places, _ => 1))
+  round: List<Text>? = if has_round { stops.map(entry => entry.name).reversed() } else { none }
+  for load in [0, total - 1, total, total + 1, job.max_amount] {
+    start_load = job.Amount.of(load) else continue
+    source = json.encode(Document { capacity, start_load, stops, times, round })
+    expect refusal(source)
+      == if start_load < total {
+        "`start_load` is {start_load}, but the deliveries with no `after` add up to {total}"
+      } else {
+        "accepted"
+      }
+  }
+}

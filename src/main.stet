@@ -6,6 +6,7 @@ import ./effort
 import ./input
 import ./planner
 import ./report
+import ./returns
 
 // Improves a round of up to sixteen pickups and deliveries, and prints the load after every stop.
 data Options {
@@ -43,6 +44,17 @@ fn main() -> u8 {
         job == request.job and start == request.start and text == report.plan_text(job, plan)
       }
     }
+  }
+
+  // No job is planned if its returns add up to more than its start load.
+  claim before planner.plan(job, _, _) { returns.total_returns(job) <= job.start_load }
+
+  // The printed round doesn't overload the bike, counting each return that's still on it.
+  claim before report.plan_text(job, plan) { returns.goods_always_fit(job, plan.best.order) }
+
+  // If the job is refused, the reason that's given is the reader's.
+  claim after input.read(_) failed refusal {
+    any report_error(_, message) returned _ { message == refusal.message }
   }
 
   // Nothing else is printed there.
@@ -101,5 +113,6 @@ fn main() -> u8 {
     return report_error(exit_no_round, "no round is valid. In the starting one, {reason}")
   }
 
+  proof returns.covered_returns_fit(job, plan.best.order)
   print(report.plan_text(job, plan))
 }

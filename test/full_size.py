@@ -146,6 +146,17 @@ def run(job, *arguments):
     return subprocess.check_output(command, input=json.dumps(job), text=True, timeout=60)
 
 
+def refusals(job, exit_code):
+    """Checks that each search exits with this code and prints no round, and yields its error."""
+    for arguments in ([], ["--plain"]):
+        command = [os.environ["PROGRAM"], *arguments]
+        done = subprocess.run(
+            command, input=json.dumps(job), capture_output=True, text=True, timeout=60
+        )
+        assert (done.returncode, done.stdout) == (exit_code, ""), (job, done)
+        yield done.stderr
+
+
 def read_round(job, output):
     """Checks the printed round, and returns its names and its time."""
     lines = output.splitlines()
@@ -186,14 +197,19 @@ def is_refused(job):
         read_round(job, output)
         assert output == run(job, "--tries", "40", "--plain"), job
         return False
-    for arguments in ([], ["--plain"]):
-        command = [os.environ["PROGRAM"], *arguments]
-        done = subprocess.run(
-            command, input=json.dumps(job), capture_output=True, text=True, timeout=60
-        )
-        assert (done.returncode, done.stdout) == (1, ""), (job, done)
-        assert done.stderr.startswith("shuffler: no round is valid."), (job, done)
+    for error in refusals(job, 1):
+        assert error.startswith("shuffler: no round is valid."), (job, error)
     return True
+
+
+def check_uncovered(job):
+    total = sum(map(return_size, job["stops"]))
+    expected = (
+        f"shuffler: `start_load` is {job['start_load']}, "
+        f"but the deliveries with no `after` add up to {total}\n"
+    )
+    for error in refusals(job, 2):
+        assert error == expected, (job, error)
 
 
 count = int(sys.argv[1]) if len(sys.argv) > 1 else 3
@@ -211,3 +227,12 @@ for kind in (
 for kind in (barely_fits, tangled_pairs):
     outcomes = {is_refused(kind(random.Random(seed))) for seed in range(10 * count)}
     assert outcomes == {True, False}, f"{kind.__name__} should give jobs with and without a round"
+
+# The dispatcher forgets one return.
+for seed in range(10 * count):
+    day = workshop.full_round(random.Random(seed))
+    for size in filter(None, map(return_size, day["stops"])):
+        check_uncovered({**day, "start_load": day["start_load"] - size})
+
+largest_returns = [{"name": f"r{n}", "delivery": LARGEST} for n in range(STOPS)]
+check_uncovered(job_of(LARGEST, LARGEST, largest_returns, random_times(random.Random(0), LARGEST)))
