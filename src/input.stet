@@ -70,6 +70,16 @@ proof fn only_one_named(entries: [StopEntry], at: Int) {
   }
 }
 
+proof fn returns_are_as_written(document: Document, request: Request) {
+  require is_well_formed(document), is_request_for(document, request)
+  claim total_returns(request.job)
+    == document.stops.sum(entry => if entry.after.is_empty() { entry.delivery else 0 } else { 0 })
+
+  prove every id, entry in document.stops {
+    request.job.stops[id].after.is_empty() == entry.after.is_empty()
+  }
+}
+
 fn invalid(message: Str) -> Invalid { Invalid { message } }
 
 fn find_stop(entries: [StopEntry], name: Str) -> StopId? {
@@ -158,6 +168,20 @@ fn request_for(document: Document) -> Request {
   Request { job, start }
 }
 
+// A delivery that waits for no pickup rides out from the workshop, so it's part of the start load.
+fn check_start_load(document: Document) {
+  require document.stops.size <= max_stops
+
+  start_load = document.start_load
+  total =
+    document.stops.sum(entry => if entry.after.is_empty() { entry.delivery else 0 } else { 0 })
+  if total > start_load {
+    fail invalid(
+      "`start_load` is {start_load}, but the deliveries with no `after` add up to {total}"
+    )
+  }
+}
+
 pub fn read(source: [u8]) -> Request {
   claim if document.decode(source) returns written {
     if succeeds { is_well_formed(written) and is_request_for(written, result) }
@@ -184,5 +208,8 @@ pub fn read(source: [u8]) -> Request {
   claim never panics
 
   written = document.decode(source) catch e { fail invalid("{e}") }
-  request_for(written)
+  request = request_for(written)
+  proof returns_are_as_written(written, request)
+  check_start_load(written)
+  request
 }

@@ -86,7 +86,7 @@ fn main() -> u8 {
   claim (result == 0) == (io.write_stdout returned _)
   claim (result == exit_output_lost) == (io.write_stdout failed _)
 
-  // It gives 1 just when there's no valid round, and 2 just when something couldn't be read.
+  // It gives 1 just when there's no valid round, and 2 just for bad options or bad input.
   claim (result == exit_no_round) == (planner.plan failed _)
   claim (result == exit_bad_input)
     == ((any cli.read<Options>(_, _, _, _, _) failed e { e.reason is not :help })
