@@ -23,8 +23,8 @@ With no file, it reads standard input.
 | `--tries N` | How many times to shake the round and improve it again, at most. 2000 by default. |
 | `--plain` | Use the plain search, which is slower and finds the same round. |
 
-It exits with 1 if the job has no valid round, 2 if the job or an option can't be read, and 3 if the
-output can't be written.
+It exits with 1 if the job has no valid round, 2 if the job or an option can't be read or the start
+load doesn't cover the returns, and 3 if the output can't be written.
 
 ## The job
 A job is a JSON object, such as [examples/morning.json](examples/morning.json). Sizes and times are
@@ -33,12 +33,22 @@ whole numbers in any unit, from 0 to 10^17, so that their sums fit in 64 bits.
 | Field | |
 |-|-|
 | `capacity` | The most that the bike can carry. |
-| `start_load` | What it carries out of the workshop, such as the repairs that it's returning. |
+| `start_load` | What it carries out of the workshop: all the returns, and anything else, such as a toolbox. |
 | `stops` | Each has a `name` of its own, and a size as either `pickup` or `delivery`. A delivery's `after` lists the names of the pickups that must precede it. |
 | `times` | A row for each place that a leg starts from, with a column for each place that it goes to: the workshop, and then the stops as listed. The two directions may differ. |
 | `round` | Optional: the starting round, as a list of names. By default, the stops as listed. |
 
 A starting round that isn't valid is replaced, and the last line says what was wrong with it.
+
+A delivery whose `after` is left out or empty is a *return*, which rides out from the workshop. If the
+returns add up to more than `start_load`, the job is bad input, and the command exits with 2:
+
+    shuffler: `start_load` is 0, but the deliveries with no `after` add up to 40
+
+A delivery that has pickups in its `after` doesn't count, whatever its size, so to hand on goods that
+are all alike, name a pickup there. The command can't tell whether such a delivery also needs
+something from the workshop, or whether `start_load` leaves out anything else. If `start_load` is too
+low for either reason, the bike can carry more than is printed.
 
 ## How it works
 The round is one 16-byte vector. Each reversal or relocation of a run of stops is a 16-byte shuffle,
@@ -81,8 +91,9 @@ written out in src/round.stet, and the main claims are at the top of `plan` in s
 **The round**
 - Every stop appears once, pickups precede their deliveries, and the load stays between zero and the
   capacity. The loads and the travel time are those of that round.
-- A job that has a valid round gets one, and a job is refused only if it has none. Planning always
-  ends, and never panics, given the memory and the stack for a recursion that's 17 calls deep.
+- The planner gives a round for any job that has a valid one, and refuses a job only if it has none.
+  It always ends, and never panics, given the memory and the stack for a recursion that's 17 calls
+  deep.
 - A valid starting round is kept, unless the new one is strictly quicker.
 - No single reversal or relocation turns the printed round into a quicker valid one.
 - The starting round's time is right, and a fault that's found in it is one that it has.
@@ -93,8 +104,13 @@ written out in src/round.stet, and the main claims are at the top of `plan` in s
 
 **Reading and printing**
 - Once the JSON has been parsed, a job is accepted exactly when its `stops`, `times` and `round` fit
-  together as "The job" says. The job and the starting round are then the ones that are written
-  (src/input.stet). Parsing it is only tested.
+  together as "The job" says, and its returns add up to no more than `start_load`. The job and the
+  starting round are then the ones that are written (src/input.stet). Parsing it is only tested.
+- If the returns are all that's wrong, the message is the one above, with the job's own two numbers.
+  Any other mistake is reported in its place.
+- No round is printed for a job whose returns exceed `start_load`. At each point of a printed round,
+  the returns that are still on the bike, plus the pickups so far, less the other deliveries so far,
+  are within the capacity (src/returns.stet).
 - The command plans that job with the options that were given, and what it writes is that plan's
   text, or the help (src/main.stet).
 - It exits with 0 just when that was written, and with 1, 2 or 3 just for the causes above.
@@ -108,7 +124,8 @@ written out in src/round.stet, and the main claims are at the top of `plan` in s
   takes the rest (src/document.stet). It's only proved never to panic, and to read a number's digits
   rightly.
 - That the ASCII table is laid out just as the library would lay it out, and with no panic.
-- The wording of faults, errors and the help, and which stops a fault's words name.
+- The wording of faults, the other errors and the help, which stops a fault's words name, and how an
+  error's message is put on standard error.
 - That the search does stop early, and how good the rounds are. A bound that's too low would only
   make it slower.
 - The machine code, with its vector instructions. The proofs are about the source, and take the
