@@ -12,7 +12,7 @@ import ./move_times { time_before }
 import ./moves { Row }
 import ./prices { Cost, Costs, Fee, Prices, max_cost }
 import ./progress { all_stops, awaited_by, change_at, load_with }
-import ./round { is_valid, load_after, round_trip_time }
+import ./round { is_rideable, load_after, round_trip_time }
 import ./row_rules { is_row }
 import ./sets { stops_in, total_of, with_stop }
 import ./steps { Steps, depot, has, stop_bits }

@@ -7,7 +7,7 @@ import ./progress {
   all_stops, choices_after, drawn_order, has_round, is_begun, is_open, leads_on, load_fits,
   load_with,
 }
-import ./round { is_valid }
+import ./round { is_rideable }
 import ./sets { stops_in, with_stop }
 
 // A set of stops has a bit for each.
@@ -112,7 +112,7 @@ pub fn Builder.random_order(self, edit rng: Rng) -> List<StopId> {
   proved require @is_for(@job)
   spec drawn = drawn_order(@job, old rng, @job.stops.size)
   claim result == drawn.order and rng == drawn.rng
-  claim is_valid(@job, result)
+  claim is_rideable(@job, result)
   claim never panics
   claim terminates
 

@@ -9,7 +9,7 @@ import ./progress {
   all_stops, awaited_by, can_step, change_at, changes_of, choices_after, drawn_order, has_round,
   is_begun, is_open, leads_on, load_fits, load_with,
 }
-import ./round { is_valid }
+import ./round { is_rideable }
 import ./sets { is_within, stops_in, total_of, with_stop }
 import ./steps { Steps, has }
 
@@ -153,7 +153,7 @@ pub simd fn LazyBuilder.random_order(edit self, edit rng: Rng) -> List<StopId> {
   spec drawn = drawn_order(job, old rng, job.stops.size)
   proved require has_round(job)
   claim result == drawn.order and rng == drawn.rng
-  claim is_valid(job, result)
+  claim is_rideable(job, result)
   claim @steps == old @steps
   claim never panics except ["deep recursion"]
   claim terminates

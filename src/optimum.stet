@@ -11,7 +11,7 @@ import ./job { Amount, Job, StopId, max_amount }
 import ./move_rules { visited_by }
 import ./moves { Row }
 import ./progress { all_stops, can_step, change_at, changes_of, load_fits, load_with }
-import ./round { is_at_most_quickest, is_valid, round_trip_time }
+import ./round { is_at_most_quickest, is_rideable, round_trip_time }
 import ./sets { total_of, with_stop }
 import ./steps { Steps, depot }
 

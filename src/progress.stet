@@ -4,7 +4,7 @@ part proofs/progress
 
 import random { Rng }
 import ./job { Job, StopId }
-import ./round { is_valid, load_after }
+import ./round { is_rideable, load_after }
 import ./sets { first_stops, is_within, stops_in, total_of, with_stop }
 
 pub spec fn all_stops(job: Job) -> u16 { first_stops(job.stops.size) }

@@ -1,7 +1,7 @@
 // What's really on the bike, for the proofs. A return is a delivery that waits for no pickup, so it
 // rides out from the workshop, whatever the start load says.
 import ./job { Job, Stop, StopId }
-import ./round { is_valid, load_after }
+import ./round { is_rideable, load_after }
 
 spec fn is_return(stop: Stop) -> Bool { stop.change < 0 and stop.after.is_empty() }
 
@@ -30,7 +30,7 @@ pub spec fn goods_always_fit(job: Job, order: [StopId]) -> Bool {
 
 // The goods differ from the printed load by just what the start load has to spare.
 proof fn goods_by_load(job: Job, order: [StopId], count: Int) {
-  require is_valid(job, order), 0 <= count <= order.size
+  require is_rideable(job, order), 0 <= count <= order.size
   claim goods_on_board(job, order[..count])
     == load_after(job, order[..count]) - job.start_load + total_returns(job)
 
@@ -48,7 +48,7 @@ proof fn goods_by_load(job: Job, order: [StopId], count: Int) {
 }
 
 pub proof fn covered_returns_fit(job: Job, order: [StopId]) {
-  require is_valid(job, order)
+  require is_rideable(job, order)
   claim if total_returns(job) <= job.start_load { goods_always_fit(job, order) }
 
   prove every count in 0..=order.size {

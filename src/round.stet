@@ -36,11 +36,14 @@ pub spec fn load_always_fits(job: Job, order: [StopId]) -> Bool {
   every count in 0..=order.size { 0 <= load_after(job, order[..count]) <= job.capacity }
 }
 
-pub spec fn is_valid(job: Job, order: [StopId]) -> Bool {
+// The rules that don't depend on the time of day.
+pub spec fn is_rideable(job: Job, order: [StopId]) -> Bool {
   visits_each_stop_once(job, order)
     and pickups_come_first(job, order)
     and load_always_fits(job, order)
 }
+
+pub spec fn is_valid(job: Job, order: [StopId]) -> Bool { is_rideable(job, order) }
 
 // The travel time from the workshop to the last of the first `count` stops.
 pub spec fn time_out(job: Job, order: [StopId], count: Int) -> Int {
@@ -59,10 +62,10 @@ pub spec fn round_trip_time(job: Job, order: [StopId]) -> Int {
     + if last < job.stops.size { job.times[Int(last) + 1][0] } else { 0 }
 }
 
-// No valid round is quicker than this.
+// No rideable round has less travel time than this.
 pub spec fn is_at_most_quickest(job: Job, time: Int) -> Bool {
   every order: List<StopId> {
-    if is_valid(job, order) { time <= round_trip_time(job, order) }
+    if is_rideable(job, order) { time <= round_trip_time(job, order) }
   }
 }
 

@@ -3,7 +3,7 @@
 import ./job { Job, StopId }
 import ./moves { Move, Row, is_move, moved, source }
 import ./progress { awaited_by, change_at }
-import ./round { is_valid, load_after }
+import ./round { is_rideable, load_after }
 import ./sets { stops_in, total_of }
 
 // The row has each of `size` stops once, and its other lanes hold their own numbers.
@@ -57,7 +57,7 @@ pub spec fn are_changes_of(job: Job, changes: [Int]) -> Bool {
 }
 
 pub proof fn valid_is_distinct(job: Job, order: [StopId]) {
-  require is_valid(job, order)
+  require is_rideable(job, order)
   claim order.size == job.stops.size and every stop in order { stop < job.stops.size }
   claim every j in 0..order.size {
     every i in 0..j { order[i] != order[j] }
@@ -68,7 +68,7 @@ pub proof fn valid_is_distinct(job: Job, order: [StopId]) {
 }
 
 pub proof fn valid_is_plausible(job: Job, order: [StopId]) {
-  require is_valid(job, order)
+  require is_rideable(job, order)
   claim is_plausible(job)
 
   prove load_after(job, order[..0]) == job.start_load
@@ -99,7 +99,7 @@ pub proof fn valid_row(job: Job, changes: [Int], stops: [StopId]) {
   require is_row(stops, job.stops.size), are_changes_of(job, changes), is_plausible(job)
 
   spec order = stops[..job.stops.size]
-  claim is_valid(job, order)
+  claim is_rideable(job, order)
     == (loads_fit(job.start_load, changes, job.capacity, stops) and is_in_order(job, stops))
 
   row_has_every_stop(stops, job.stops.size)

@@ -1,7 +1,7 @@
 part of bound
 
 pub spec fn is_round(job: Job, stops: Row) -> Bool {
-  is_row(stops, job.stops.size) and is_valid(job, stops[..job.stops.size])
+  is_row(stops, job.stops.size) and is_rideable(job, stops[..job.stops.size])
 }
 
 // What a valid round asks of its first stop, of two stops in a row, and of its last.

@@ -321,7 +321,7 @@ proof fn least_excess(job: Job, bound: Bound, known: Int, least: Int) {
   claim is_at_most_quickest(job, known - (bound.budget - least))
 
   prove every order: List<StopId> {
-    if is_valid(job, order) {
+    if is_rideable(job, order) {
       known - (bound.budget - least) <= round_trip_time(job, order)
     }
   } by {

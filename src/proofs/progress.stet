@@ -61,7 +61,7 @@ proof fn rules_by_steps(job: Job, order: [StopId]) {
 }
 
 pub proof fn valid_by_steps(job: Job, order: [StopId]) {
-  claim is_valid(job, order) == (is_begun(job, order) and stops_in(order) == all_stops(job))
+  claim is_rideable(job, order) == (is_begun(job, order) and stops_in(order) == all_stops(job))
 
   rules_by_steps(job, order)
   prove every stop in 0..job.stops.size {
@@ -93,7 +93,7 @@ proof fn open_from_start(job: Job, order: [StopId]) {
 
 pub proof fn valid_order_is_found(job: Job) {
   claim every order: List<StopId> {
-    if is_valid(job, order) { has_round(job) }
+    if is_rideable(job, order) { has_round(job) }
   } by {
     valid_by_steps(job, order)
     open_from_start(job, order)
@@ -123,7 +123,7 @@ pub proof fn no_choices_between(job: Job, visited: u16, from: Int, to: Int) {
 }
 
 pub proof fn valid_has_size(job: Job, order: [StopId]) {
-  require is_valid(job, order)
+  require is_rideable(job, order)
   claim order.size == job.stops.size
 
   valid_by_steps(job, order)
@@ -131,7 +131,7 @@ pub proof fn valid_has_size(job: Job, order: [StopId]) {
 }
 
 pub proof fn valid_end_load(job: Job, order: [StopId]) {
-  require is_valid(job, order)
+  require is_rideable(job, order)
   claim load_after(job, order) == load_with(job, all_stops(job))
 
   valid_by_steps(job, order)
@@ -162,7 +162,7 @@ pub proof fn drawn_is_valid(job: Job, rng: Rng) {
   require has_round(job)
 
   spec order = drawn_order(job, rng, job.stops.size).order
-  claim is_valid(job, order)
+  claim is_rideable(job, order)
 
   drawn_so_far(job, rng, job.stops.size)
   begun_has_size(job, order)
