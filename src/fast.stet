@@ -15,7 +15,7 @@ import ./moves { Cut, Move, Row, is_move, moved, moves_for, row_of, shuffled }
 import ./optimum
 import ./plain
 import ./progress { has_round }
-import ./round { is_at_most_quickest, is_valid, round_trip_time }
+import ./round { is_at_most_quickest, is_rideable, is_valid, round_trip_time }
 import ./row_rules { is_plausible, is_row, load_at, loads_fit }
 import ./screen { Clearances, Screen, scaling_is_safe }
 import ./sets
@@ -340,10 +340,10 @@ simd fn Searcher.shake(self, start: Row, edit rng: Rng) -> Row {
   stops
 }
 
-// Returns a valid order to start from, or none if the job has none.
+// Returns a rideable order to start from, or none if the job has none.
 pub fn first_order(job: Job, seed: u64) -> List<StopId>? {
   claim same as plain.first_order except ["deep recursion"]
-  claim if result is some(order) { is_valid(job, order) } else { not has_round(job) }
+  claim if result is some(order) { is_rideable(job, order) } else { not has_round(job) }
   claim never panics except ["deep recursion"]
   claim terminates
 

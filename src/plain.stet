@@ -6,7 +6,7 @@ import ./job { Job, StopId }
 import ./model { after_tries, best_of, descent, searched, shaken }
 import ./moves as shuffles { is_listed_below, moves_for, rank_limit, rank_of }
 import ./progress { has_round }
-import ./round { is_round_of, is_valid }
+import ./round { is_rideable, is_round_of, is_valid }
 
 // A reversal turns the stops in first..end around. A relocation takes those in first..middle, and
 // puts them after those in middle..end.
@@ -143,9 +143,9 @@ fn shake(job: Job, moves: [Move], start: [StopId], edit rng: Rng) -> List<StopId
   order
 }
 
-// Returns a valid order to start from, or none if the job has none.
+// Returns a rideable order to start from, or none if the job has none.
 pub fn first_order(job: Job, seed: u64) -> List<StopId>? {
-  claim if result is some(order) { is_valid(job, order) } else { not has_round(job) }
+  claim if result is some(order) { is_rideable(job, order) } else { not has_round(job) }
   claim never panics
   claim terminates
 

@@ -18,6 +18,9 @@ spec fn with_sign(change: Int) -> [u8] {
   if change > 0 { ['+'] + signed_decimal(change) } else { signed_decimal(change) }
 }
 
+// The hours count on past midnight.
+fn clock_time(minutes: Int) -> Text { "{(minutes / 60).zero_pad(2)}:{(minutes % 60).zero_pad(2)}" }
+
 // The table library would leave some direction marks out, and then two stops could print as one.
 fn shown_name(stop: Stop) -> Text { printf.replace_control_chars(stop.name) }
 
@@ -249,10 +252,13 @@ fn name(job: Job, stop: StopId) -> Text { json.quote(shown_name(job.stops[stop])
 
 pub spec fn can_describe(job: Job, fault: Fault) -> Bool {
   match fault {
-    :missing(stop) | :repeated(stop) | :overloaded(stop) | :runs_short(stop) =>
-      stop < job.stops.size
+    :missing(stop)
+      | :repeated(stop)
+      | :overloaded(stop)
+      | :runs_short(stop)
+      | :ends_late(stop, _, _) => stop < job.stops.size
     :too_early(delivery, pickup) => delivery < job.stops.size and pickup < job.stops.size
-    :leaves_overloaded => true
+    :leaves_overloaded | :back_late(_, _) => true
   }
 }
 
@@ -267,6 +273,9 @@ pub fn describe(job: Job, fault: Fault) -> Text {
     :leaves_overloaded => "the bike is overloaded as it leaves the workshop"
     :overloaded(stop) => "the bike is overloaded at {name(job, stop)}"
     :runs_short(stop) => "the bike carries too little for {name(job, stop)}"
+    :ends_late(stop, at, closes) =>
+      "the visit to {name(job, stop)} ends at {clock_time(at)}, after {clock_time(closes)}"
+    :back_late(at, back_by) => "the bike is back at {clock_time(at)}, after {clock_time(back_by)}"
   }
 }
 

@@ -58,3 +58,15 @@ test "the table and a fault show every character of a name, or U+FFFD if it's a 
   expect round_table(job, round.ride(job, [0])).contains("\n1  {shown} ")
   expect describe(job, :missing(0)) == "{json.quote(shown)} is missing"
 }
+
+test "hours have at least two digits, and count on past midnight" {
+  expect [0, 570, 1439, 1468, 6001].map(minutes => clock_time(minutes))
+    == ["00:00", "09:30", "23:59", "24:28", "100:01"]
+}
+
+test "lateness is given with both times" {
+  stops: List<job.Stop> = [job.Stop { name: "Bo", change: 1 }]
+  job = Job { capacity: 1, start_load: 0, stops, times: [[0, 1], [1, 0]] }
+  expect describe(job, :ends_late(0, 555, 554)) == `the visit to "Bo" ends at 09:15, after 09:14`
+  expect describe(job, :back_late(574, 573)) == "the bike is back at 09:34, after 09:33"
+}

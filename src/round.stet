@@ -1,11 +1,16 @@
 // The rules that a round has to keep, and what it costs to ride.
-import ./job { Job, StopId, max_amount, max_stops, place_of, workshop }
+import ./job { Job, StopId, TimeOfDay, max_amount, max_stops, place_of, workshop }
+
+// A round's times are in minutes from the midnight before it leaves.
+pub data Visit { arrive: Int, wait: Int, leave: Int }
 
 // Only `ride` makes one of these, so it has been checked against a job.
 pub type Round {
   pub readonly order: List<StopId>,
-  pub readonly loads: List<Int>,  // The load after each stop.
-  pub readonly time: Int,
+  pub readonly loads: List<Int>,     // The load after each stop.
+  pub readonly time: Int,            // The riding alone.
+  pub readonly visits: List<Visit>,  // Empty if the job has no clock.
+  pub readonly back_at: Int,         // 0 if the job has no clock.
 }
 
 pub type Fault =
@@ -15,6 +20,8 @@ pub type Fault =
   | leaves_overloaded
   | overloaded(StopId)
   | runs_short(StopId)
+  | ends_late(stop: StopId, at: Int, closes: TimeOfDay)
+  | back_late(at: Int, back_by: TimeOfDay)
 
 pub spec fn visits_each_stop_once(job: Job, order: [StopId]) -> Bool {
   order.all(stop => stop < job.stops.size)
@@ -43,7 +50,63 @@ pub spec fn is_rideable(job: Job, order: [StopId]) -> Bool {
     and load_always_fits(job, order)
 }
 
-pub spec fn is_valid(job: Job, order: [StopId]) -> Bool { is_rideable(job, order) }
+// The travel time between two places. That from a place to itself never counts.
+pub spec fn leg(job: Job, from: Int, to: Int) -> Int {
+  claim 0 <= result <= max_amount
+
+  are_places = 0 <= from <= job.stops.size and 0 <= to <= job.stops.size
+  if are_places and from != to { job.times[from][to] } else { 0 }
+}
+
+pub spec fn place_after(visited: [StopId]) -> Int {
+  if visited.last() is some(stop) { Int(stop) + 1 } else { 0 }
+}
+
+// The bike waits for the stop to open, and then stays.
+pub spec fn visit_end(job: Job, stop: Int, arrival: Int) -> Int {
+  if stop < 0 or stop >= job.stops.size { return arrival }
+  max(arrival, job.stops[stop].opens) + job.stops[stop].stay
+}
+
+// When the bike leaves the last of these stops, or the workshop if there are none.
+pub spec fn departure(job: Job, visited: [StopId]) -> Int {
+  claim 0 <= result < 24 * 60 + visited.size * 2 * max_amount
+
+  last = visited.last() else return job.leave_at else 0
+  earlier = visited[..visited.size - 1]
+  visit_end(job, last, departure(job, earlier) + leg(job, place_after(earlier), Int(last) + 1))
+}
+
+pub spec fn arrival(job: Job, visited: [StopId], place: Int) -> Int {
+  departure(job, visited) + leg(job, place_after(visited), place)
+}
+
+// Without a clock this is the same for every round, so it settles nothing.
+pub spec fn time_back(job: Job, order: [StopId]) -> Int {
+  claim result >= 0
+
+  if job.has_clock() { arrival(job, order, 0) } else { 0 }
+}
+
+pub spec fn is_by(time: Int, latest: TimeOfDay?) -> Bool {
+  if latest is some(limit) { time <= limit } else { true }
+}
+
+pub spec fn visits_end_in_time(job: Job, order: [StopId]) -> Bool {
+  every at in 0..order.size {
+    order[at] < job.stops.size
+      and is_by(departure(job, order[..at + 1]), job.stops[order[at]].closes)
+  }
+}
+
+pub spec fn keeps_hours(job: Job, order: [StopId]) -> Bool {
+  not job.has_clock()
+    or (visits_end_in_time(job, order) and is_by(time_back(job, order), job.back_by))
+}
+
+pub spec fn is_valid(job: Job, order: [StopId]) -> Bool {
+  is_rideable(job, order) and keeps_hours(job, order)
+}
 
 // The travel time from the workshop to the last of the first `count` stops.
 pub spec fn time_out(job: Job, order: [StopId], count: Int) -> Int {
@@ -69,15 +132,28 @@ pub spec fn is_at_most_quickest(job: Job, time: Int) -> Bool {
   }
 }
 
-// The round keeps every rule, and its loads and its time are right.
+// These are the times of the first visits, as many as there are.
+spec fn are_visits_of(job: Job, order: [StopId], visits: [Visit]) -> Bool {
+  visits.size <= order.size and every at, visit in visits {
+    order[at] < job.stops.size
+      and visit.arrive == arrival(job, order[..at], Int(order[at]) + 1)
+      and visit.wait == max(job.stops[order[at]].opens - visit.arrive, 0)
+      and visit.leave == departure(job, order[..at + 1])
+  }
+}
+
+// The round keeps every rule, and its loads and its times are right.
 pub spec fn is_round_of(job: Job, round: Round) -> Bool {
   is_valid(job, round.order)
     and round.time == round_trip_time(job, round.order)
+    and round.back_at == time_back(job, round.order)
+    and round.visits.size == (if job.has_clock() { round.order.size } else { 0 })
+    and are_visits_of(job, round.order, round.visits)
     and round.loads.size == round.order.size
     and every at, load in round.loads { load == load_after(job, round.order[..at + 1]) }
 }
 
-// The order really has this fault.
+// The order really has this fault. Lateness only counts if nothing else is wrong before it.
 pub spec fn has_fault(job: Job, order: [StopId], fault: Fault) -> Bool {
   match fault {
     :missing(stop) => stop < job.stops.size and not order.has(stop)
@@ -92,6 +168,21 @@ pub spec fn has_fault(job: Job, order: [StopId], fault: Fault) -> Bool {
     :runs_short(stop) => any at in 0..order.size {
       order[at] == stop and load_after(job, order[..at + 1]) < 0
     }
+    :ends_late(stop, time, closes) => job.has_clock()
+      and is_rideable(job, order)
+      and any at in 0..order.size {
+        order[at] == stop
+          and visits_end_in_time(job, order[..at])
+          and time == departure(job, order[..at + 1])
+          and job.stops[stop].closes == closes
+          and time > closes
+      }
+    :back_late(time, back_by) => job.has_clock()
+      and is_rideable(job, order)
+      and visits_end_in_time(job, order)
+      and time == time_back(job, order)
+      and job.back_by == back_by
+      and time > back_by
   }
 }
 
@@ -171,6 +262,36 @@ fn travel_time(job: Job, order: [StopId]) -> Int {
   time + job.times[place][workshop]
 }
 
+data Timetable { visits: List<Visit>, back_at: Int }
+
+fn checked_timetable(job: Job, order: [StopId]) -> Timetable {
+  require job.has_stops(order)
+  proved require is_rideable(job, order)
+  claim succeeds == keeps_hours(job, order)
+  claim if fails fault { has_fault(job, order, fault) }
+  claim if succeeds {
+    result.back_at == time_back(job, order)
+      and result.visits.size == (if job.has_clock() { order.size } else { 0 })
+      and are_visits_of(job, order, result.visits)
+  }
+
+  leave_at = job.leave_at else return Timetable { visits: [], back_at: 0 }
+  var visits = List<Visit>(), now: Int = leave_at, place = workshop
+  for id in order {
+    stop = job.stops[id]
+    arrive = now + job.times[place][place_of(id)]
+    wait = max(stop.opens - arrive, 0)
+    now = arrive + wait + stop.stay
+    if stop.closes is some(closes) and now > closes { fail Fault.ends_late(id, now, closes) }
+    visits.push(Visit { arrive, wait, leave: now })
+    place = place_of(id)
+  }
+
+  back_at = if order.is_empty() { now } else { now + job.times[place][workshop] }
+  if job.back_by is some(back_by) and back_at > back_by { fail Fault.back_late(back_at, back_by) }
+  Timetable { visits, back_at }
+}
+
 // Visits the stops in this order, and fails with a Fault if that breaks a rule.
 pub fn ride(job: Job, order: [StopId]) -> Round {
   require job.has_stops(order)
@@ -183,7 +304,9 @@ pub fn ride(job: Job, order: [StopId]) -> Round {
   check_visits(job, order)
   proof visits_are_limited(job, order)
   check_pickups(job, order)
-  Round { order, loads: checked_loads(job, order), time: travel_time(job, order) }
+  loads = checked_loads(job, order)
+  Timetable { visits, back_at } = checked_timetable(job, order)
+  Round { order, loads, time: travel_time(job, order), visits, back_at }
 }
 
 pub fn keeps_rules(job: Job, order: [StopId]) -> Bool {

@@ -23,7 +23,7 @@ fn errands(capacity: job.Amount = 50, start_load: job.Amount = 10) -> Job {
 
 test "a round has the load after each stop, and the time there and back" {
   expect ride(errands(), [0, 1, 2, 3])
-    == Round { order: [0, 1, 2, 3], loads: [50, 10, 0, 15], time: 14_321 }
+    == Round { order: [0, 1, 2, 3], loads: [50, 10, 0, 15], time: 14_321, visits: [], back_at: 0 }
   expect ride(errands(), [2, 0, 1, 3]).time == 12_423
 }
 
@@ -45,4 +45,50 @@ test "the load stays between nothing and the capacity" {
 
 test "a round with no stops takes no time" {
   expect ride(Job { capacity: 0, start_load: 0, stops: [], times: [[7]] }, []).time == 0
+}
+
+// The bike leaves at 9:00. Ann opens at 10:00, and Bo is in all day.
+fn appointments(closes: TimeOfDay? = none, back_by: TimeOfDay? = none) -> Job {
+  Job {
+    capacity: 50,
+    start_load: 0,
+    stops: [
+      Stop { name: "Ann", change: 10, opens: 600, closes, stay: 5 },
+      Stop { name: "Bo", change: 20, closes, stay: 10 },
+    ],
+    times: [[0, 5, 12], [12, 0, 5], [5, 12, 0]],
+    leave_at: 540,
+    back_by,
+  }
+}
+
+test "the bike waits if it's early, stays, and rides on" {
+  expect ride(appointments(), [1, 0]) == Round {
+    order: [1, 0],
+    loads: [20, 30],
+    time: 36,
+    visits: [
+      Visit { arrive: 552, wait: 0, leave: 562 },
+      Visit { arrive: 574, wait: 26, leave: 605 },
+    ],
+    back_at: 617,
+  }
+}
+
+test "exactly on time is fine, and a minute more isn't" {
+  expect ride(appointments(closes: 605, back_by: 617), [1, 0]).back_at == 617
+  expect ride(appointments(closes: 604), [1, 0]) fails :ends_late(0, 605, 604)
+  expect ride(appointments(back_by: 616), [1, 0]) fails :back_late(617, 616)
+}
+
+test "an old fault is named before the first late visit, and that before a late return" {
+  late = appointments(closes: 600, back_by: 600)
+  expect ride(late, [0, 1]) fails :ends_late(0, 605, 600)
+  expect ride(late, [0]) fails :missing(1)
+  expect ride(Job { ..late, capacity: 29 }, [0, 1]) fails :overloaded(1)
+}
+
+test "with no stops, the bike is back as it leaves" {
+  job = Job { capacity: 0, start_load: 0, stops: [], times: [[7]], leave_at: 540, back_by: 540 }
+  expect ride(job, []).back_at == 540
 }
