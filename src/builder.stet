@@ -44,7 +44,7 @@ pub spec fn Builder.is_for(self, job: Job) -> Bool {
   @job == job and @is_filled_from(0) and has_round(job)
 }
 
-fn load_of_each_set(job: Job) -> List<Int> {
+pub fn load_of_each_set(job: Job) -> List<Int> {
   claim result.size == all_stops(job) + 1
   claim every set in 0..result.size { result[set] == load_with(job, u16(set)) }
 

@@ -1,7 +1,5 @@
 import ./builder
-import ./samples { Scale }
-
-data Case { job: Job, start: List<StopId> }
+import ./samples { Case, Scale }
 
 fn random_case(seed: u32, size: Size, scale: Scale) -> Case {
   var rng = random.new(seed)

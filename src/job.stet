@@ -12,6 +12,9 @@ pub type Change = Int where -max_amount <= it <= max_amount
 // In minutes from midnight.
 pub type TimeOfDay = Int where 0 <= it < 24 * 60
 
+// Stands for the time of something that can't be done. It's later than any round could be back.
+pub const no_way = 40 * max_amount
+
 // A stop's position in the job's list.
 pub type StopId = u8 where it < max_stops
 

@@ -1,6 +1,7 @@
 // Generated jobs, and a slow way to list their valid rounds, for the other tests.
 import random { Rng }
-import ./job { Amount, Job, Stop, StopId }
+import ./builder
+import ./job { Amount, Job, Stop, StopId, TimeOfDay }
 import ./round
 
 pub table Scale | largest: Amount {
@@ -80,6 +81,45 @@ pub fn workshop_job(edit rng: Rng, size: Size, kilogram: Int = 1, second: Int = 
 
   capacity = max(max(start_load, end_load), largest) + rng.between(0, 20 * kilogram)
   Job { capacity, start_load, stops, times }
+}
+
+pub data Case { job: Job, start: List<StopId> }
+
+// Returns a job with a clock, and one of its valid rounds. The hours are set around that round's
+// visits, often to the minute. Some rounds are far too long for a day, and have few hours.
+pub fn timed_case(edit rng: Rng, size: Size, scale: Scale) -> Case {
+  var job = feasible_job(edit rng, size, scale)
+  start = (builder.for_job(job) else panic("the job has a valid round")).random_order(edit rng)
+  longest = [3, 3, 30, 30, Scale.huge.largest][rng.below(5)]
+  times: List<List<Amount>> =
+    List.filled_by(size + 1, _ => List.filled_by(size + 1, _ => rng.between(0, longest)))
+  job = Job { ..job, times, leave_at: rng.below(720) }
+
+  (hours_chance, slack) = ([0.1, 0.4, 1.0][rng.below(3)], [0, 5, 120][rng.below(3)])
+  var stops = job.stops
+  for at, id in start {
+    arrive = round.ride(Job { ..job, stops }, start).visits[at].arrive
+    if rng.chance(0.5) { stops[id].stay = rng.between(0, longest) }
+    if rng.chance(hours_chance) {
+      stops[id].opens = TimeOfDay.of(arrive + rng.between(-slack, 40)) else 0
+    }
+
+    if rng.chance(hours_chance) {
+      leave = max(arrive, stops[id].opens) + stops[id].stay
+      stops[id].closes = TimeOfDay.of(leave + rng.between(0, slack))
+    }
+  }
+
+  back_at = round.ride(Job { ..job, stops }, start).back_at
+  back_by = if rng.chance(0.5) { TimeOfDay.of(back_at + rng.between(0, slack)) } else { none }
+  Case { job: Job { ..job, stops, back_by }, start }
+}
+
+// Returns a job with a clock, whose hours or capacity may leave it no valid round.
+pub fn any_timed_job(edit rng: Rng, size: Size, scale: Scale) -> Job {
+  job = timed_case(edit rng, size, scale).job
+  capacity = if rng.chance(0.7) { job.capacity } else { job.capacity * 3 / 4 }
+  Job { ..job, capacity, leave_at: (job.leave_at else 0) + [0, 1, 10, 60][rng.below(4)] }
 }
 
 // Tries every order, so the job has to be small.

@@ -16,6 +16,20 @@ pub spec fn with_stop(set: u16, stop: Int) -> u16 {
   set | (u16(1) << stop)
 }
 
+pub spec fn without_stop(set: u16, stop: Int) -> u16 {
+  opaque
+
+  require 0 <= stop < 16
+  claim every k in 0..16 { has_bit(result, k) == (has_bit(set, k) and k != stop) }
+  claim if has_bit(set, stop) {
+    result < set and with_stop(result, stop) == set
+  } else {
+    result == set
+  }
+
+  set & ~(u16(1) << stop)
+}
+
 pub spec fn stops_in(order: [StopId]) -> u16 {
   claim every k in 0..16 { has_bit(result, k) == order.has(u8(k)) }
 
