@@ -7,30 +7,34 @@ import ./effort { draws_per_shake, moves_per_shake, tries_per_restart }
 import ./job { Job, StopId }
 import ./moves { Move, is_move, moved, moves_for, rank }
 import ./progress { Drawn, drawn_order }
-import ./round { is_valid, round_trip_time }
+import ./round { is_quicker, is_valid, round_trip_time, time_back }
+import ./soonest { drawn_soonest }
 
-// The time after a move. One that would break a rule isn't made.
-pub spec fn time_with(job: Job, order: [StopId], move: Move) -> Int {
+// The order after a move. One that would break a rule isn't made.
+pub spec fn order_with(job: Job, order: [StopId], move: Move) -> [StopId] {
   candidate = moved(order, move)
-  round_trip_time(job, if is_valid(job, candidate) { candidate } else { order })
+  if is_valid(job, candidate) { candidate } else { order }
+}
+
+pub spec fn time_with(job: Job, order: [StopId], move: Move) -> Int {
+  round_trip_time(job, order_with(job, order, move))
 }
 
 // No single reversal or relocation gives a valid round that's quicker.
 pub spec fn is_settled(job: Job, order: [StopId]) -> Bool {
   every move: Move {
-    if is_move(move, job.stops.size) { time_with(job, order, move) >= round_trip_time(job, order) }
+    if is_move(move, job.stops.size) { not is_quicker(job, order_with(job, order, move), order) }
   }
 }
 
 // The quickest valid order that one of these moves gives, if it's quicker. The first of equals
 // wins.
 pub spec fn best_of(job: Job, order: [StopId], moves: [Move]) -> [StopId] {
-  claim result == order
-    or (is_valid(job, result) and round_trip_time(job, result) < round_trip_time(job, order))
+  claim result == order or (is_valid(job, result) and is_quicker(job, result, order))
 
   last = moves.last() else return order
   best = best_of(job, order, moves[..moves.size - 1])
-  if time_with(job, order, last) < round_trip_time(job, best) { moved(order, last) } else { best }
+  if is_quicker(job, order_with(job, order, last), best) { moved(order, last) } else { best }
 }
 
 pub spec fn improved(job: Job, order: [StopId]) -> [StopId] {
@@ -39,8 +43,8 @@ pub spec fn improved(job: Job, order: [StopId]) -> [StopId] {
 
 pub spec fn descent(job: Job, order: [StopId]) -> [StopId] {
   claim if is_valid(job, order) { is_valid(job, result) }
-  claim round_trip_time(job, result) <= round_trip_time(job, order)
-  decreases round_trip_time(job, order)
+  claim result == order or is_quicker(job, result, order)
+  decreases (time_back(job, order), round_trip_time(job, order))
 
   next = improved(job, order)
   if next == order { order } else { descent(job, next) }
@@ -63,6 +67,11 @@ pub spec fn shaken(job: Job, order: [StopId], start: Rng, draws: Int, wanted: In
   }
 }
 
+// A valid round that's made from nothing.
+pub spec fn drawn_round(job: Job, rng: Rng) -> Drawn {
+  if job.has_clock() { drawn_soonest(job, rng) } else { drawn_order(job, rng, job.stops.size) }
+}
+
 pub spec data Search { current: List<StopId>, best: List<StopId>, rng: Rng }
 
 pub spec fn after_tries(job: Job, start: [StopId], seed: u64, tries: Int) -> Search {
@@ -72,14 +81,14 @@ pub spec fn after_tries(job: Job, start: [StopId], seed: u64, tries: Int) -> Sea
 
   before = after_tries(job, start, seed, tries - 1)
   drawn = if tries % tries_per_restart == 0 {
-    drawn_order(job, before.rng, job.stops.size)
+    drawn_round(job, before.rng)
   } else {
     shaken(job, before.current, before.rng, draws_per_shake, moves_per_shake)
   }
 
   current = descent(job, drawn.order)
-  is_quicker = round_trip_time(job, current) < round_trip_time(job, before.best)
-  Search { current, best: if is_quicker { current } else { before.best }, rng: drawn.rng }
+  best = if is_quicker(job, current, before.best) { current } else { before.best }
+  Search { current, best, rng: drawn.rng }
 }
 
 pub spec fn searched(job: Job, start: [StopId], seed: u64, tries: Int) -> [StopId] {

@@ -7,6 +7,7 @@ import ./model { after_tries, best_of, descent, searched, shaken }
 import ./moves as shuffles { is_listed_below, moves_for, rank_limit, rank_of }
 import ./progress { has_round }
 import ./round { is_rideable, is_round_of, is_valid }
+import ./timed_builder
 
 // A reversal turns the stops in first..end around. A relocation takes those in first..middle, and
 // puts them after those in middle..end.
@@ -92,7 +93,7 @@ fn try_ride(job: Job, order: [StopId]) -> round.Round? {
   round.ride(job, order) catch _ { none }
 }
 
-// Makes the valid move that saves the most time, until none saves any. The first of equals wins.
+// Makes the valid move that gives the quickest round, until none helps. The first of equals wins.
 fn descend(job: Job, moves: [Move], start: [StopId]) -> round.Round {
   proved require is_valid(job, start) and all_modeled(moves) == moves_for(job.stops.size)
   claim result.order == descent(job, start) and is_round_of(job, result)
@@ -102,7 +103,7 @@ fn descend(job: Job, moves: [Move], start: [StopId]) -> round.Round {
   var best = try_ride(job, start) else panic("a descent starts from a valid round")
   loop {
     invariant is_round_of(job, best) and descent(job, best.order) == descent(job, start)
-    decreases best.time
+    decreases (best.back_at, best.time)
 
     current = copy best
     proof progress.valid_has_size(job, current.order)
@@ -112,10 +113,10 @@ fn descend(job: Job, moves: [Move], start: [StopId]) -> round.Round {
 
       prove modeled(move) == moves_for(job.stops.size)[at]
       candidate = try_ride(job, moved(current.order, move)) else continue
-      if candidate.time < best.time { best = candidate }
+      if candidate.is_quicker_than(best) { best = candidate }
     }
 
-    if best.time == current.time { return best }
+    if not best.is_quicker_than(current) { return best }
   }
 }
 
@@ -168,6 +169,7 @@ pub fn search(job: Job, start: [StopId], seed: u64, tries: Size) -> List<StopId>
   if moves.is_empty() { return start }
 
   builder = builder.for_job(job) else panic("the starting round is valid")
+  timed = timed_builder.for_job(job)
   var rng = random.new(seed), current = descend(job, moves, start)
   var best = current
   for number in 1..tries + 1 {
@@ -177,13 +179,17 @@ pub fn search(job: Job, start: [StopId], seed: u64, tries: Size) -> List<StopId>
     invariant is_round_of(job, current) and is_round_of(job, best)
 
     order = if number % tries_per_restart == 0 {
-      builder.random_order(edit rng)
+      if timed is some(hours) {
+        hours.random_order(edit rng)
+      } else {
+        builder.random_order(edit rng)
+      }
     } else {
       shake(job, moves, current.order, edit rng)
     }
 
     current = descend(job, moves, order)
-    if current.time < best.time { best = current }
+    if current.is_quicker_than(best) { best = current }
   }
 
   best.order

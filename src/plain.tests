@@ -16,3 +16,11 @@ test "finds the quickest round of a small job" (seed: u32, size: u8, scale: Scal
   found = search(job, builder.random_order(edit rng), seed, tries: 400)
   expect time_of(job, found) == samples.valid_orders(job).map(order => time_of(job, order)).min()
 }
+
+test "finds the quickest round of a small job with a clock" (seed: u32, size: u8, scale: Scale) {
+  var rng = random.new(seed)
+  samples.Case { job, start, .. } = samples.timed_case(edit rng, size % 6, scale)
+  found = round.ride(job, search(job, start, seed, tries: 400))
+  rounds = samples.valid_orders(job).map(order => round.ride(job, order))
+  expect (found.back_at, found.time) == rounds.map(other => (other.back_at, other.time)).min()
+}

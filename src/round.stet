@@ -125,6 +125,13 @@ pub spec fn round_trip_time(job: Job, order: [StopId]) -> Int {
     + if last < job.stops.size { job.times[Int(last) + 1][0] } else { 0 }
 }
 
+// The quicker round is back sooner, or else as soon and with less travel time.
+pub spec fn is_quicker(job: Job, order: [StopId], other: [StopId]) -> Bool {
+  time_back(job, order) < time_back(job, other)
+    or (time_back(job, order) == time_back(job, other)
+      and round_trip_time(job, order) < round_trip_time(job, other))
+}
+
 // No rideable round has less travel time than this.
 pub spec fn is_at_most_quickest(job: Job, time: Int) -> Bool {
   every order: List<StopId> {
@@ -307,6 +314,10 @@ pub fn ride(job: Job, order: [StopId]) -> Round {
   loads = checked_loads(job, order)
   Timetable { visits, back_at } = checked_timetable(job, order)
   Round { order, loads, time: travel_time(job, order), visits, back_at }
+}
+
+pub fn Round.is_quicker_than(self, other: Round) -> Bool {
+  @back_at < other.back_at or (@back_at == other.back_at and @time < other.time)
 }
 
 pub fn keeps_rules(job: Job, order: [StopId]) -> Bool {

@@ -92,3 +92,13 @@ test "with no stops, the bike is back as it leaves" {
   job = Job { capacity: 0, start_load: 0, stops: [], times: [[7]], leave_at: 540, back_by: 540 }
   expect ride(job, []).back_at == 540
 }
+
+test "the quicker round is back sooner, or else as soon with less travel time" {
+  (short, early) = (ride(appointments(), [0, 1]), ride(appointments(), [1, 0]))
+  expect short.time < early.time and early.is_quicker_than(short)
+  expect not short.is_quicker_than(early) and not early.is_quicker_than(early)
+
+  tied = Job { ..appointments(), times: [[0, 5, 12], [20, 0, 5], [5, 12, 0]] }
+  (near, far) = (ride(tied, [0, 1]), ride(tied, [1, 0]))
+  expect near.back_at == far.back_at and near.is_quicker_than(far) and not far.is_quicker_than(near)
+}

@@ -41,11 +41,9 @@ fn TimedBuilder.departure(self, visited: u16, last: StopId, pickups: u16) -> Tim
 
 fn TimedBuilder.all_stops(self) -> u16 { u16(@departures.size - 1) }
 
-// Returns none if the job has no valid round.
+// Returns none if the job has no clock, or no valid round.
 pub fn for_job(job: Job) -> TimedBuilder? {
-  require job.has_clock()
-
-  if job.start_load > job.capacity { return none }
+  if not job.has_clock() or job.start_load > job.capacity { return none }
   loads = load_of_each_set(job)
   pickups = job.stops.map(stop => set_of(stop.after))
   var builder = TimedBuilder { job, departures: [] }
