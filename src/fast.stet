@@ -7,6 +7,7 @@ import cpu/simd512
 import ./batches { batch_size, lane_count, move_in }
 import ./effort { draws_per_shake, moves_per_shake, tries_per_restart }
 import ./estimates { Estimates, Estimator, first_lane_with, highest_estimate, ruled_out }
+import ./hours { Hours }
 import ./job { Amount, Job, StopId, max_amount, max_stops, place_of, workshop }
 import ./lazy_builder
 import ./model { after_tries, descent, improved, searched, shaken, time_with }
@@ -20,6 +21,7 @@ import ./row_rules { is_plausible, is_row, load_at, loads_fit }
 import ./screen { Clearances, Screen, scaling_is_safe }
 import ./sets
 import ./steps { Steps }
+import ./timed_builder
 
 // The quicker the best round so far, the less work it is to find the time of the quickest. Neither
 // of these changes the round that a seed gives.
@@ -37,6 +39,7 @@ type Searcher {
   times: [[Amount; 17]; 17],
   screen: Screen,
   estimator: Estimator,
+  hours: Hours?,
   moves: List<Move>,
 }
   claim @screen.job == @steps.job and @estimator.job == @steps.job
@@ -55,7 +58,12 @@ type Scratch {
   settled: [Row; settled_slots] = [[0; 16]; settled_slots],
 }
 
-data Candidate { stops: Row, time: Int }
+// Without a clock, `back_at` is 0.
+data Candidate { stops: Row, time: Int, back_at: Int = 0 }
+
+inline fn Candidate.is_quicker_than(self, other: Candidate) -> Bool {
+  @back_at < other.back_at or (@back_at == other.back_at and @time < other.time)
+}
 
 fn Searcher.new(job: Job) -> Searcher {
   require job.stops.size >= 2
@@ -74,6 +82,7 @@ fn Searcher.new(job: Job) -> Searcher {
     times,
     screen: Screen(job, steps),
     estimator: Estimator(job),
+    hours: hours.for_job(job),
     moves: moves.all_moves(size),
   }
 }
@@ -105,7 +114,8 @@ inline fn Searcher.is_valid(self, stops: Row) -> Bool {
   claim result == @is_round(stops)
 
   proof screened_row(self, stops)
-  @screen.passes(stops) and @fits(stops)
+  if not (@screen.passes(stops) and @fits(stops)) { return false }
+  if @hours is some(hours) { hours.back_at(@times, stops) is not none } else { true }
 }
 
 // A round's legs, indexed by the cut that each one crosses. A move replaces two or three of them,
@@ -263,7 +273,7 @@ simd fn Searcher.compare_closely(self, stops: Row, estimates: Estimates) -> Cand
 }
 
 // Makes the valid move that saves the most time, until none saves any.
-simd fn Searcher.descend(self, start: Row, edit scratch: Scratch) -> Candidate {
+simd fn Searcher.descend_by_legs(self, start: Row, edit scratch: Scratch) -> Candidate {
   proved require @is_round(start) and scratch.is_ready_for(self)
   claim @is_timed(result) and @order_of(result.stops) == descent(@job(), @order_of(start))
   claim scratch.is_ready_for(self)
@@ -311,6 +321,34 @@ simd fn Searcher.descend(self, start: Row, edit scratch: Scratch) -> Candidate {
 
   scratch.settled[current.time.floor_mod(settled_slots)] = current.stops
   current
+}
+
+// The same for a job with a clock. A move shifts every later visit, and a longer ride may save a
+// wait, so the legs that it changes don't settle whether it helps.
+simd fn Searcher.descend_by_clock(self, hours: Hours, start: Row) -> Candidate {
+  start_back_at = hours.back_at(@times, start) else panic("a descent starts from a valid round")
+  var best = Candidate { stops: start, time: @time_of(start), back_at: start_back_at }
+  loop {
+    current = best
+    for move in @moves {
+      stops = shuffled(current.stops, move.shuffle())
+      if not @screen.passes(stops) { continue }
+      back_at = hours.back_at(@times, stops) else continue
+      if back_at > best.back_at { continue }
+      candidate = Candidate { stops, time: @time_of(stops), back_at }
+      if candidate.is_quicker_than(best) and @fits(stops) { best = candidate }
+    }
+
+    if not best.is_quicker_than(current) { return best }
+  }
+}
+
+inline fn Searcher.descend(self, start: Row, edit scratch: Scratch) -> Candidate {
+  if @hours is some(hours) {
+    @descend_by_clock(hours, start)
+  } else {
+    @descend_by_legs(start, edit scratch)
+  }
 }
 
 simd fn Searcher.shake(self, start: Row, edit rng: Rng) -> Row {
@@ -367,6 +405,7 @@ pub fn search(job: Job, start: [StopId], seed: u64, tries: Size) -> List<StopId>
   proof progress.valid_order_is_found(job)
   searcher = Searcher(job)
   var builder = lazy_builder.for_job(job) else panic("the starting round is valid")
+  timed = timed_builder.for_job(job)
   var scratch = Scratch {}
   var rng = random.new(seed), current = searcher.descend(row_of(start), edit scratch)
   var best = current, quickest: Int? = none
@@ -381,7 +420,10 @@ pub fn search(job: Job, start: [StopId], seed: u64, tries: Size) -> List<StopId>
       and builder.steps.job == job
 
     // Only a quicker round replaces the best, so once there's none the other tries change nothing.
-    if number == tries_before_optimum + 1 and tries >= tries_worth_an_optimum {
+    // The least travel time doesn't say which round is quickest by the clock.
+    if number == tries_before_optimum + 1
+        and tries >= tries_worth_an_optimum
+        and not job.has_clock() {
       quickest = optimum.quickest_time(job, best.time)
     }
 
@@ -391,7 +433,12 @@ pub fn search(job: Job, start: [StopId], seed: u64, tries: Size) -> List<StopId>
     }
 
     stops = if number % tries_per_restart == 0 {
-      order = builder.random_order(edit rng)
+      order = if timed is some(by_clock) {
+        by_clock.random_order(edit rng)
+      } else {
+        builder.random_order(edit rng)
+      }
+
       proof row_rules.valid_is_distinct(job, order)
       row_of(order)
     } else {
@@ -399,7 +446,7 @@ pub fn search(job: Job, start: [StopId], seed: u64, tries: Size) -> List<StopId>
     }
 
     current = searcher.descend(stops, edit scratch)
-    if current.time < best.time { best = current }
+    if current.is_quicker_than(best) { best = current }
   }
 
   copy best.stops[..start.size]

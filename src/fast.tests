@@ -86,3 +86,32 @@ test "a restart reaches a round that no valid move can" {
   expect search(job, case.start, seed, effort.default_tries) == [4, 1, 2, 3, 0]
   expect_same_round(case, seed, tries_per_restart)
 }
+
+test "with a clock, a move is valid just if its round is" (seed: u32, size: u8, scale: Scale) {
+  var rng = random.new(seed)
+  Case { job, start, .. } = samples.timed_case(edit rng, 2 + size % 11, scale)
+  searcher = Searcher(job)
+  for move in searcher.moves {
+    candidate = shuffled(row_of(start), move.shuffle())
+    expect searcher.is_valid(candidate) == round.keeps_rules(job, candidate[..start.size])
+  }
+}
+
+test "with a clock, a seed gives the plain search's round" (
+  seed: u32,
+  size: u8,
+  scale: Scale,
+  tries: u8,
+) {
+  var rng = random.new(seed)
+  expect_same_round(samples.timed_case(edit rng, size % 13, scale), seed, tries % 4)
+}
+
+test "with a clock, a seed gives the plain search's round, past a restart" (
+  seed: u32,
+  size: u8,
+  scale: Scale,
+) {
+  var rng = random.new(seed)
+  expect_same_round(samples.timed_case(edit rng, size % 8, scale), seed, tries_per_restart + 8)
+}

@@ -179,8 +179,8 @@ pub fn search(job: Job, start: [StopId], seed: u64, tries: Size) -> List<StopId>
     invariant is_round_of(job, current) and is_round_of(job, best)
 
     order = if number % tries_per_restart == 0 {
-      if timed is some(hours) {
-        hours.random_order(edit rng)
+      if timed is some(by_clock) {
+        by_clock.random_order(edit rng)
       } else {
         builder.random_order(edit rng)
       }
