@@ -109,8 +109,9 @@ fn main() -> u8 {
   job = request.job
   settings = planner.Settings { seed: options.seed, tries: options.tries, is_plain: options.plain }
   plan = planner.plan(job, request.start, settings) catch e {
+    verdict = if e.is_due_to_hours { "no round keeps the hours" } else { "no round is valid" }
     reason = report.describe(job, e.fault)
-    return report_error(exit_no_round, "no round is valid. In the starting one, {reason}")
+    return report_error(exit_no_round, "{verdict}. In the starting one, {reason}")
   }
 
   proof returns.covered_returns_fit(job, plan.best.order)

@@ -2,20 +2,25 @@
 import random
 import ./fast
 import ./job { Job, StopId }
-import ./model { is_settled, searched }
+import ./model { drawn_round, is_settled, searched }
 import ./plain
 import ./progress { drawn_order }
-import ./round { Fault, Round, has_fault, is_round_of, is_valid, ride, round_trip_time }
+import ./round {
+  Fault, Round, has_fault, is_quicker, is_rideable, is_round_of, is_valid, ride, round_trip_time,
+  time_back,
+}
+import ./timed_builder
 
 pub data Settings { seed: u64, tries: Size, is_plain: Bool = false }
 
 // What the dispatcher's own round came to.
-pub type Start = took(Int) | broke(Fault)
+pub type Start = took(time: Int, back_at: Int) | broke(Fault)
 
 pub data Plan { best: Round, start: Start }
 
-// Says what's wrong with the starting round too.
-pub data NoValidRound { fault: Fault }
+// Says what's wrong with the starting round too, and whether the job would have a round without its
+// hours.
+pub data NoValidRound { fault: Fault, is_due_to_hours: Bool }
 
 // Works out the loads and the time of an order that a search has given.
 fn checked(job: Job, order: [StopId]) -> Round {
@@ -26,15 +31,14 @@ fn checked(job: Job, order: [StopId]) -> Round {
 }
 
 // What the search starts from, if the dispatcher's round isn't valid.
-spec fn drawn_start(job: Job, seed: u64) -> [StopId] {
-  drawn_order(job, random.new(seed), job.stops.size).order
-}
+spec fn drawn_start(job: Job, seed: u64) -> [StopId] { drawn_round(job, random.new(seed)).order }
 
-fn first_order(job: Job, settings: Settings) -> List<StopId>? {
+fn rideable_order(job: Job, settings: Settings) -> List<StopId>? {
   claim if result is some(order) {
-    is_valid(job, order) and order == drawn_start(job, settings.seed)
+    is_rideable(job, order)
+      and order == drawn_order(job, random.new(settings.seed), job.stops.size).order
   } else {
-    every order: List<StopId> { not is_valid(job, order) }
+    every order: List<StopId> { not is_rideable(job, order) }
   }
 
   proof progress.valid_order_is_found(job)
@@ -43,6 +47,25 @@ fn first_order(job: Job, settings: Settings) -> List<StopId>? {
   } else {
     fast.first_order(job, settings.seed)
   }
+}
+
+// Returns a valid order to take the place of a starting round that has this fault.
+fn first_order(job: Job, settings: Settings, fault: Fault) -> List<StopId> {
+  claim if succeeds {
+    is_valid(job, result) and result == drawn_start(job, settings.seed)
+  }
+
+  claim if fails refusal {
+    refusal.fault == fault
+      and (every order: List<StopId> { not is_valid(job, order) })
+      and refusal.is_due_to_hours == any order: List<StopId> { is_rideable(job, order) }
+  }
+
+  rideable = rideable_order(job, settings) else fail NoValidRound { fault, is_due_to_hours: false }
+  if not job.has_clock() { return rideable }
+  builder = timed_builder.for_job(job) else fail NoValidRound { fault, is_due_to_hours: true }
+  var rng = random.new(settings.seed)
+  builder.random_order(edit rng)
 }
 
 fn search(job: Job, start: [StopId], settings: Settings) -> Round {
@@ -64,14 +87,24 @@ fn search(job: Job, start: [StopId], settings: Settings) -> Round {
 pub fn plan(job: Job, start: [StopId], settings: Settings) -> Plan {
   require job.has_stops(start)
   claim if succeeds { is_round_of(job, result.best) }
-  claim if is_valid(job, start) {
-    succeeds and round_trip_time(job, result.best.order) <= round_trip_time(job, start)
+  claim if is_valid(job, start) { succeeds and not is_quicker(job, start, result.best.order) }
+
+  // The rider never gets a later return, or with no clock a longer ride, than the dispatcher
+  // planned.
+  claim if is_valid(job, start) and succeeds {
+    if job.has_clock() {
+      result.best.back_at <= time_back(job, start)
+    } else {
+      result.best.time <= round_trip_time(job, start)
+    }
   }
 
   // What's said of the starting round is true.
   claim if succeeds {
     match result.start {
-      :took(time) => is_valid(job, start) and time == round_trip_time(job, start)
+      :took(time, back_at) => is_valid(job, start)
+        and time == round_trip_time(job, start)
+        and back_at == time_back(job, start)
       :broke(fault) => not is_valid(job, start) and has_fault(job, start, fault)
     }
   }
@@ -83,9 +116,14 @@ pub fn plan(job: Job, start: [StopId], settings: Settings) -> Plan {
 
   claim if fails refusal { has_fault(job, start, refusal.fault) }
 
+  // The hours are blamed just if there's a round without them.
+  claim if fails refusal {
+    refusal.is_due_to_hours == any order: List<StopId> { is_rideable(job, order) }
+  }
+
   // A valid starting round is kept unless the new one is quicker.
   claim if is_valid(job, start) and succeeds and result.best.order != start {
-    result.best.time < round_trip_time(job, start)
+    is_quicker(job, result.best.order, start)
   }
 
   // The dispatcher can't do better by reversing or relocating one run of stops.
@@ -108,13 +146,16 @@ pub fn plan(job: Job, start: [StopId], settings: Settings) -> Plan {
   claim terminates
 
   given = ride(job, start) catch fault {
-    first = first_order(job, settings) else fail NoValidRound { fault }
+    first = first_order(job, settings, fault)
     return Plan { best: search(job, first, settings), start: :broke(fault) }
   }
 
   found = search(job, start, settings)
   proof model.start_is_kept_or_beaten(job, start, settings.seed, settings.tries)
-  Plan { best: if found.time < given.time { found } else { given }, start: :took(given.time) }
+  Plan {
+    best: if found.is_quicker_than(given) { found } else { given },
+    start: :took(given.time, given.back_at),
+  }
 }
 
 // The same seed gives the same plan, or the same refusal, from either search.

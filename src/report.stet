@@ -289,7 +289,7 @@ pub fn plan_text(job: Job, plan: Plan) -> Text {
     + signed_decimal(plan.best.time)
     + "\nStarting round: ".bytes
   claim match plan.start {
-    :took(time) => result == top + signed_decimal(time) + ['\n']
+    :took(time, _) => result == top + signed_decimal(time) + ['\n']
     :broke(fault) => result == top + "not valid, as ".bytes + describe(job, fault).bytes + ['\n']
   }
 
@@ -297,7 +297,7 @@ pub fn plan_text(job: Job, plan: Plan) -> Text {
   claim never panics except [round_table]
 
   start = match plan.start {
-    :took(time) => "{time}"
+    :took(time, _) => "{time}"
     :broke(fault) => "not valid, as {describe(job, fault)}"
   }
 
