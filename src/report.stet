@@ -19,7 +19,15 @@ spec fn with_sign(change: Int) -> [u8] {
 }
 
 // The hours count on past midnight.
-fn clock_time(minutes: Int) -> Text { "{(minutes / 60).zero_pad(2)}:{(minutes % 60).zero_pad(2)}" }
+fn clock_time(minutes: Int) -> Text {
+  claim result == on_clock(minutes)
+
+  "{(minutes / 60).zero_pad(2)}:{(minutes % 60).zero_pad(2)}"
+}
+
+spec fn on_clock(minutes: Int) -> [u8] {
+  zero_padded(minutes / 60, 2) + [':'] + zero_padded(minutes % 60, 2)
+}
 
 // The table library would leave some direction marks out, and then two stops could print as one.
 fn shown_name(stop: Stop) -> Text { printf.replace_control_chars(stop.name) }
@@ -27,7 +35,9 @@ fn shown_name(stop: Stop) -> Text { printf.replace_control_chars(stop.name) }
 spec data Cells { number: List<u8>, stop: List<u8>, change: List<u8>, load: List<u8> }
 
 spec fn can_show(job: Job, round: Round) -> Bool {
-  round.loads.size == round.order.size and every stop in round.order { stop < job.stops.size }
+  round.loads.size == round.order.size
+    and (not job.has_clock() or round.visits.size == round.order.size)
+    and every stop in round.order { stop < job.stops.size }
 }
 
 // What each line of the table says: the headings, the workshop, and then each stop in turn.
@@ -68,7 +78,7 @@ spec fn shows_name(cell: Str, name: Str) -> Bool {
 }
 
 spec fn is_row_of(row: [Text], cells: Cells) -> Bool {
-  row.size == 4
+  row.size >= 4
     and row[0] == cells.number
     and cells.stop.utf8() is some(name)
     and shows_name(row[1], name)
@@ -76,11 +86,32 @@ spec fn is_row_of(row: [Text], cells: Cells) -> Bool {
     and row[3] == cells.load
 }
 
+// With a clock, a line of the table ends with three more cells.
+spec fn has_times(row: [Text], job: Job, round: Round, line: Int) -> Bool {
+  require can_show(job, round), 0 <= line < round.order.size + 2
+
+  leave_at = job.leave_at else return row.size == 4
+  if row.size != 7 { return false }
+  if line == 0 {
+    return row[4] == "Arrive" and row[5] == "Wait" and row[6] == "Leave"
+  }
+
+  if line == 1 {
+    return row[4] == "" and row[5] == "" and row[6] == on_clock(leave_at)
+  }
+
+  visit = round.visits[line - 2]
+  row[4] == on_clock(visit.arrive)
+    and row[5] == signed_decimal(visit.wait)
+    and row[6] == on_clock(visit.leave)
+}
+
 // Has a line for each stop, with the load that the bike leaves it with.
 fn table_rows(job: Job, round: Round) -> List<List<Text>> {
   proved require can_show(job, round)
   claim result.size == round.order.size + 2
   claim every line, row in result { is_row_of(row, cells_of(job, round, line)) }
+  claim every line, row in result { has_times(row, job, round, line) }
 
   var rows: List<List<Text>> = [
     ["#", "Stop", "Change", "Load"],
@@ -91,14 +122,24 @@ fn table_rows(job: Job, round: Round) -> List<List<Text>> {
     rows.push(["{at + 1}", shown_name(stop), signed(stop.change), "{round.loads[at]}"])
   }
 
+  if job.leave_at is some(leave_at) {
+    rows[0].append(["Arrive", "Wait", "Leave"])
+    rows[1].append(["", "", clock_time(leave_at)])
+    for at, visit in round.visits {
+      rows[at + 2].append([clock_time(visit.arrive), "{visit.wait}", clock_time(visit.leave)])
+    }
+  }
+
   rows
 }
 
+const alignments: [unicode.Align; 7] = [:right, :left, :right, :right, :right, :right, :right]
+
 fn plain_round_table(job: Job, round: Round) -> Text {
   proved require can_show(job, round)
-  claim result == unicode.format_table(table_rows(job, round), [:right, :left, :right, :right])
+  claim result == unicode.format_table(table_rows(job, round), alignments)
 
-  unicode.format_table(table_rows(job, round), [:right, :left, :right, :right])
+  unicode.format_table(table_rows(job, round), alignments)
 }
 
 const printable_ascii = ascii_set_where(byte => byte is ' '..='~')
@@ -191,16 +232,17 @@ spec fn has_ascii_names(job: Job, round: Round) -> Bool {
 }
 
 // Where each character of the names takes one column, as it usually does, the table can be written
-// straight out.
+// straight out. A job with a clock takes too long to plan for that to matter.
 fn round_table(job: Job, round: Round) -> Text {
   proved require can_show(job, round)
   tested claim same as plain_round_table
-  claim if has_ascii_names(job, round) {
+  claim if has_ascii_names(job, round) and not job.has_clock() {
     any columns: Columns { columns.lay_out(job, round, result) }
   } else {
     result == plain_round_table(job, round)
   }
 
+  if job.has_clock() { return plain_round_table(job, round) }
   var name_width = "(workshop)".size, change_width = "Change".size
   var load_width = max("Load".size, width_of(job.start_load))
   for at, id in round.order {
@@ -279,17 +321,23 @@ pub fn describe(job: Job, fault: Fault) -> Text {
   }
 }
 
+spec fn with_clock(job: Job, words: Str, minutes: Int) -> [u8] {
+  if job.has_clock() { words.bytes + on_clock(minutes) } else { [] }
+}
+
 pub fn plan_text(job: Job, plan: Plan) -> Text {
   proved require is_round_of(job, plan.best)
   proved require if plan.start is :broke(fault) { can_describe(job, fault) }
 
-  // Both times are the plan's own, and follow its table.
+  // The times are the plan's own, and follow its table.
   spec top = round_table(job, plan.best).bytes
     + "\nTravel time: ".bytes
     + signed_decimal(plan.best.time)
+    + with_clock(job, "\nBack at: ", plan.best.back_at)
     + "\nStarting round: ".bytes
   claim match plan.start {
-    :took(time, _) => result == top + signed_decimal(time) + ['\n']
+    :took(time, back_at) =>
+      result == top + signed_decimal(time) + with_clock(job, ", back at ", back_at) + ['\n']
     :broke(fault) => result == top + "not valid, as ".bytes + describe(job, fault).bytes + ['\n']
   }
 
@@ -297,9 +345,14 @@ pub fn plan_text(job: Job, plan: Plan) -> Text {
   claim never panics except [round_table]
 
   start = match plan.start {
-    :took(time, _) => "{time}"
+    :took(time, back_at) => if job.has_clock() {
+      "{time}, back at {clock_time(back_at)}"
+    } else {
+      "{time}"
+    }
     :broke(fault) => "not valid, as {describe(job, fault)}"
   }
 
-  round_table(job, plan.best) + "\nTravel time: {plan.best.time}\nStarting round: {start}\n"
+  back = if job.has_clock() { "\nBack at: {clock_time(plan.best.back_at)}" } else { "" }
+  round_table(job, plan.best) + "\nTravel time: {plan.best.time}{back}\nStarting round: {start}\n"
 }

@@ -70,3 +70,24 @@ test "lateness is given with both times" {
   expect describe(job, :ends_late(0, 555, 554)) == `the visit to "Bo" ends at 09:15, after 09:14`
   expect describe(job, :back_late(574, 573)) == "the bike is back at 09:34, after 09:33"
 }
+
+test "with a clock, the columns of times grow with their widest cells" {
+  stops: List<job.Stop> = [
+    job.Stop { name: "Zoë", change: 1, opens: 1439 },
+    job.Stop { name: "B", change: 1, stay: 600_000 },
+  ]
+  times: List<List<job.Amount>> = [[0, 1, 9], [9, 0, 60_000], [2, 9, 0]]
+  job = Job { capacity: 2, start_load: 0, stops, times, leave_at: 0 }
+  expect plan_text(job, Plan { best: round.ride(job, [0, 1]), start: :took(70_000, 670_000) })
+    == """
+      #  Stop        Change  Load   Arrive  Wait     Leave
+      0  (workshop)             0                    00:00
+      1  Zoë             +1     1    00:01  1438     23:59
+      2  B               +1     2  1023:59     0  11023:59
+
+      Travel time: 60003
+      Back at: 11024:01
+      Starting round: 70000, back at 11166:40
+
+      """
+}
