@@ -5,7 +5,16 @@
 import json { Json }
 import ./job { Amount, max_stops }
 
-pub data StopEntry { name: Text, pickup: Amount?, delivery: Amount?, after: List<Text> = [] }
+// The hours may be any JSON here, so that input.stet can name the stop that has a mistake in them.
+pub data StopEntry {
+  name: Text,
+  pickup: Amount?,
+  delivery: Amount?,
+  after: List<Text> = [],
+  opens: json.Tree = :null,
+  closes: json.Tree = :null,
+  stay: json.Tree = :null,
+}
 
 pub data Document {
   capacity: Amount,
@@ -13,12 +22,15 @@ pub data Document {
   stops: List<StopEntry>,
   times: List<List<Amount>>,
   round: List<Text>?,
+  leave_at: json.Tree = :null,
+  back_by: json.Tree = :null,
 }
 
 StopEntry is Json
 Document is Json
 
-// Something that's left to the library: a mistake, an escape, a null or another kind of number.
+// Something that's left to the library: a mistake, an escape, a null, another kind of number or a
+// clock.
 data Unusual {}
 
 type Reader { source: [u8], at: Size = 0 }

@@ -41,6 +41,8 @@ test "anything unusual is left to the library" {
     (`9}`, `9,"stops":[]}`),
     (`9}`, `9,"times":[]}`),
     (`9}`, `9,"round":[]}`),
+    (`9}`, `9,"leave_at":"9:00"}`),
+    (`"pickup":7`, `"pickup":7,"stay":5`),
     (`9}`, "9}\u{0}"),
     (`{"round"`, "\u{feff}\{\"round\""),
   )
@@ -70,6 +72,14 @@ test "a file with any one byte changed, added or removed is read as the library 
 
 test "any document that's written out is read as the library reads it" (document: Document) {
   expect_same_document(json.encode(document))
+
+  // The small reader leaves hours to the library, even if they're null.
+  stops =
+    document.stops.map(entry => StopEntry { ..entry, opens: :null, closes: :null, stay: :null })
+  source = json.encode(Document { ..document, stops, leave_at: :null, back_by: :null })
+    .replace(`,"opens":null,"closes":null,"stay":null`, "")
+    .replace(`,"leave_at":null,"back_by":null`, "")
+  expect_same_document(source)
 }
 
 // A full job, as a person or another program might lay it out.

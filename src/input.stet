@@ -2,8 +2,9 @@
 import json
 import unicode
 import ./document { Document, StopEntry }
-import ./job { Job, Stop, StopId, max_stops }
+import ./job { Amount, Job, Stop, StopId, TimeOfDay, max_amount, max_stops }
 import ./returns { total_returns }
+import ./written_time { minutes_in }
 
 // The starting round may break any rule, but it only names the job's stops.
 pub data Request { job: Job, start: List<StopId> } where job.has_stops(start)
@@ -14,6 +15,37 @@ spec fn is_pickup_named(entries: [StopEntry], name: Str) -> Bool {
   any entry in entries { entry.name == name and entry.pickup is not none }
 }
 
+spec fn time_in(value: json.Tree) -> Int? {
+  if value is :text(text) { minutes_in(text) } else { none }
+}
+
+// Each is a time or is left out, and they're in order.
+spec fn is_good_span(first: json.Tree, last: json.Tree) -> Bool {
+  (first is :null or time_in(first) is not none)
+    and (last is :null or time_in(last) is not none)
+    and (time_in(first) else 0) <= (time_in(last) else (24 * 60))
+}
+
+spec fn stay_in(value: json.Tree) -> Int? {
+  match value {
+    :null => 0
+    :number(_) => value.as_int()
+    else => none
+  }
+}
+
+spec fn has_good_hours(entry: StopEntry) -> Bool {
+  is_good_span(entry.opens, entry.closes)
+    and stay_in(entry.stay) is some(stay)
+    and 0 <= stay <= max_amount
+}
+
+spec fn has_no_hours(document: Document) -> Bool {
+  document.back_by is :null and every entry in document.stops {
+    entry.opens is :null and entry.closes is :null and entry.stay is :null
+  }
+}
+
 spec fn is_good_entry(entries: [StopEntry], entry: StopEntry) -> Bool {
   (any char in entry.name.chars.remaining() {
     not char.is_space() and not unicode.is_default_ignorable(char)
@@ -21,6 +53,7 @@ spec fn is_good_entry(entries: [StopEntry], entry: StopEntry) -> Bool {
     and entries.count(other => other.name == entry.name) <= 1
     and (entry.pickup is none) != (entry.delivery is none)
     and (entry.pickup is none or entry.after.is_empty())
+    and has_good_hours(entry)
     and every name in entry.after { is_pickup_named(entries, name) }
 }
 
@@ -29,6 +62,8 @@ spec fn is_well_formed(document: Document) -> Bool {
   entries = document.stops
   entries.size <= 16
     and (every entry in entries { is_good_entry(entries, entry) })
+    and is_good_span(document.leave_at, document.back_by)
+    and (document.leave_at is not :null or has_no_hours(document))
     and document.times.size == entries.size + 1
     and (every row in document.times { row.size == entries.size + 1 })
     and every name in document.round else [] {
@@ -36,10 +71,13 @@ spec fn is_well_formed(document: Document) -> Bool {
     }
 }
 
-// The stop has the entry's name and size, and waits for just the stops that the entry names.
+// The stop has the entry's name, size and hours, and waits for just the stops that the entry names.
 spec fn is_stop_for(entries: [StopEntry], entry: StopEntry, stop: Stop) -> Bool {
   stop.name == entry.name
     and stop.change == (entry.pickup else 0) - (entry.delivery else 0)
+    and stop.opens == (time_in(entry.opens) else 0)
+    and stop.closes == time_in(entry.closes)
+    and stop.stay == stay_in(entry.stay)
     and (every id in stop.after { id < entries.size and entry.after.has(entries[id].name) })
     and every name in entry.after {
       any id in stop.after { id < entries.size and entries[id].name == name }
@@ -52,6 +90,8 @@ pub spec fn is_request_for(document: Document, request: Request) -> Bool {
   job.capacity == document.capacity
     and job.start_load == document.start_load
     and job.times == document.times
+    and job.leave_at == time_in(document.leave_at)
+    and job.back_by == time_in(document.back_by)
     and job.stops.size == entries.size
     and (every id, stop in job.stops { is_stop_for(entries, entries[id], stop) })
     and match document.round {
@@ -98,6 +138,48 @@ fn is_invisible(name: Str) -> Bool {
   name.chars.all(char => char.is_space() or unicode.is_default_ignorable(char))
 }
 
+// Names a field of the job, or of one of its stops.
+fn field_name(field: Str, entry: read StopEntry?) -> Text {
+  if entry is some(stop) { "`{field}` in {quoted(stop)}" } else { "`{field}`" }
+}
+
+fn read_time(value: json.Tree, field: Str, entry: read StopEntry? = none) -> TimeOfDay? {
+  claim succeeds == (value is :null or time_in(value) is not none)
+  claim if succeeds { result == time_in(value) }
+
+  if value is :null { return none }
+  if value is :text(text) and written_time.parse(text) is some(time) { return time }
+  fail invalid("{field_name(field, entry)} has to be a time from \"0:00\" to \"23:59\"")
+}
+
+fn read_stay(entry: StopEntry) -> Amount {
+  if entry.stay is :null { return 0 }
+  if entry.stay is :number(_)
+      and entry.stay.as_int() is some(minutes)
+      and Amount.of(minutes) is some(stay) {
+    return stay
+  }
+
+  fail invalid("`stay` in {quoted(entry)} has to be a whole number from 0 to {max_amount}")
+}
+
+fn check_left_out(value: json.Tree, field: Str, entry: read StopEntry? = none) {
+  if value is not :null {
+    fail invalid("{field_name(field, entry)} needs the job's `leave_at`")
+  }
+}
+
+fn check_no_hours(document: Document) {
+  claim succeeds == has_no_hours(document)
+
+  check_left_out(document.back_by, "back_by")
+  for entry in document.stops {
+    check_left_out(entry.opens, "opens", entry)
+    check_left_out(entry.closes, "closes", entry)
+    check_left_out(entry.stay, "stay", entry)
+  }
+}
+
 fn read_stop(entries: [StopEntry], entry: StopEntry) -> Stop {
   require entries.size <= max_stops
   claim if succeeds {
@@ -136,7 +218,13 @@ fn read_stop(entries: [StopEntry], entry: StopEntry) -> Stop {
     after.push_unique(pickup)
   }
 
-  Stop { name: entry.name, change, after }
+  opens = read_time(entry.opens, "opens", entry) else 0
+  closes = read_time(entry.closes, "closes", entry)
+  if closes is some(latest) and opens > latest {
+    fail invalid("`opens` in {quoted(entry)} is after its `closes`")
+  }
+
+  Stop { name: entry.name, change, after, opens, closes, stay: read_stay(entry) }
 }
 
 fn request_for(document: Document) -> Request {
@@ -153,11 +241,20 @@ fn request_for(document: Document) -> Request {
     fail invalid("`times` has to be {places} by {places}: the workshop, and then each stop")
   }
 
+  leave_at = read_time(document.leave_at, "leave_at")
+  if leave_at is none { check_no_hours(document) }
+  back_by = read_time(document.back_by, "back_by")
+  if leave_at is some(earliest) and back_by is some(latest) and earliest > latest {
+    fail invalid("`leave_at` is after `back_by`")
+  }
+
   job = Job {
     capacity: document.capacity,
     start_load: document.start_load,
     stops: entries.map(entry => read_stop(entries, entry)),
     times: document.times,
+    leave_at,
+    back_by,
   }
 
   start = match document.round {

@@ -132,3 +132,63 @@ test "a job is refused just if its returns exceed its start load" (
       }
   }
 }
+
+const at_nine = `, "leave_at": "9:00"`
+
+fn ann_with(hours: Str) -> Text { ann.replace("7", "7, {hours}") }
+
+test "hours are read as minutes from midnight" {
+  first = ann_with(`"opens": "09:30", "closes": "23:59", "stay": 100000000000000000`)
+  job = read(document(first, more: at_nine + `, "back_by": "17:05"`)).job
+  expect job.leave_at == 540 and job.back_by == 1025
+  expect job.stops == [
+    Stop { name: "Ann", change: 7, opens: 570, closes: 1439, stay: max_amount },
+    Stop { name: "Bo", change: -5, after: [0] },
+  ]
+}
+
+test "hours that are null are left out" {
+  first = ann_with(`"opens": null, "closes": null, "stay": null`)
+  expect read(document(first, more: `, "leave_at": null, "back_by": null`)) == read(document())
+}
+
+test "a time in any other form is refused, with its field and its stop" {
+  time = each(`"24:00"`, `"9.30"`, `""`, "930", "true", `["9:30"]`, `{}`)
+  rule = `has to be a time from "0:00" to "23:59"`
+  for field in ["opens", "closes"] {
+    expect refusal(document(ann_with("\"{field}\": {time}"), more: at_nine))
+      == "`{field}` in \"Ann\" {rule}"
+  }
+
+  expect refusal(document(more: ", \"leave_at\": {time}")) == "`leave_at` {rule}"
+  expect refusal(document(more: "{at_nine}, \"back_by\": {time}")) == "`back_by` {rule}"
+}
+
+test "a stay is a whole number in range" {
+  stay =
+    each("-1", "1.5", "100000000000000001", "99999999999999999999", `"5"`, `"100000000000000000"`)
+  expect refusal(document(ann_with("\"stay\": {stay}"), more: at_nine))
+    == "`stay` in \"Ann\" has to be a whole number from 0 to 100000000000000000"
+}
+
+test "hours may end as they begin, but not before" {
+  expect refusal(document(ann_with(`"opens": "9:31", "closes": "09:30"`), more: at_nine))
+    == "`opens` in \"Ann\" is after its `closes`"
+  expect refusal(document(more: at_nine + `, "back_by": "8:59"`)) == "`leave_at` is after `back_by`"
+  first = ann_with(`"opens": "9:30", "closes": "09:30", "stay": 5`)
+  expect refusal(document(first, more: at_nine + `, "back_by": "9:00"`)) == "accepted"
+}
+
+test "hours need a clock" {
+  (field, value) = each(("opens", `"0:00"`), ("closes", `"12:00"`), ("stay", "0"))
+  expect refusal(document(ann_with("\"{field}\": {value}")))
+    == "`{field}` in \"Ann\" needs the job's `leave_at`"
+  expect refusal(document(more: `, "back_by": "17:00"`)) == "`back_by` needs the job's `leave_at`"
+}
+
+test "a mistake in the hours is reported before uncovered returns" {
+  uncovered = `{"name": "Bo", "delivery": 5}`
+  expect refusal(document(second: uncovered, more: at_nine)).starts_with("`start_load` is 1")
+  expect refusal(document(second: uncovered, more: at_nine + `, "back_by": "8:00"`))
+    == "`leave_at` is after `back_by`"
+}
