@@ -115,7 +115,7 @@ inline fn Searcher.is_valid(self, stops: Row) -> Bool {
 
   proof screened_row(self, stops)
   if not (@screen.passes(stops) and @fits(stops)) { return false }
-  if @hours is some(hours) { hours.back_at(@times, stops) is not none } else { true }
+  if @hours is some(hours) { hours.back_at(stops) is not none } else { true }
 }
 
 // A round's legs, indexed by the cut that each one crosses. A move replaces two or three of them,
@@ -326,17 +326,18 @@ simd fn Searcher.descend_by_legs(self, start: Row, edit scratch: Scratch) -> Can
 // The same for a job with a clock. A move shifts every later visit, and a longer ride may save a
 // wait, so the legs that it changes don't settle whether it helps.
 simd fn Searcher.descend_by_clock(self, hours: Hours, start: Row) -> Candidate {
-  start_back_at = hours.back_at(@times, start) else panic("a descent starts from a valid round")
+  start_back_at = hours.back_at(start) else panic("a descent starts from a valid round")
   var best = Candidate { stops: start, time: @time_of(start), back_at: start_back_at }
   loop {
     current = best
+    (runs, legs) = (hours.runs(current.stops), @legs(current.stops))
     for move in @moves {
+      back_at = hours.back_after(runs, move)
+      if back_at > best.back_at { continue }
       stops = shuffled(current.stops, move.shuffle())
       if not @screen.passes(stops) { continue }
-      back_at = hours.back_at(@times, stops) else continue
-      if back_at > best.back_at { continue }
-      candidate = Candidate { stops, time: @time_of(stops), back_at }
-      if candidate.is_quicker_than(best) and @fits(stops) { best = candidate }
+      candidate = Candidate { stops, time: @time_after(legs, move), back_at }
+      if candidate.is_quicker_than(best) and @is_valid(stops) { best = candidate }
     }
 
     if not best.is_quicker_than(current) { return best }
