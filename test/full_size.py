@@ -8,10 +8,12 @@ import json
 import math
 import os
 import random
+import resource
 import subprocess
 import sys
 
 import workshop
+from workshop import clock_time
 
 STOPS = 16
 LARGEST = 10**17
@@ -212,6 +214,147 @@ def check_uncovered(job):
         assert error == expected, (job, error)
 
 
+def four_slots(rng):
+    return workshop.with_slots(rng, workshop.full_round(rng))
+
+
+def a_slot_for_everyone(rng):
+    return {**workshop.with_slots(rng, no_constraints(rng), STOPS, (20, 45)), "back_by": "13:30"}
+
+
+def one_late_customer(rng):
+    """Nearly every round is back at the same time, so the travel time decides."""
+    job = workshop.with_clock(rng, no_constraints(rng))
+    rng.choice(job["stops"])["opens"] = "22:00"
+    return job
+
+
+def longest_stays(rng):
+    job = largest_numbers(rng)
+    stops = [{**stop, "opens": "23:59", "stay": LARGEST} for stop in job["stops"]]
+    return {**job, "leave_at": "23:59", "stops": stops}
+
+
+def minutes(fields, name, default=None):
+    if name not in fields:
+        return default
+    hour, minute = fields[name].split(":")
+    return 60 * int(hour) + int(minute)
+
+
+def timetable(job, order):
+    """Returns each visit's cells, the time back, and any first lateness in words."""
+    places = {stop["name"]: n + 1 for n, stop in enumerate(job["stops"])}
+    now, place, cells, late = minutes(job, "leave_at"), 0, [], []
+    for name in order:
+        stop = job["stops"][places[name] - 1]
+        arrive = now + job["times"][place][places[name]]
+        start = max(arrive, minutes(stop, "opens", 0))
+        now, place = start + stop.get("stay", 0), places[name]
+        cells.append([clock_time(arrive), str(start - arrive), clock_time(now)])
+        if now > minutes(stop, "closes", now):
+            late.append(f'the visit to "{name}" ends at {clock_time(now)}, after {stop["closes"]}')
+    now += job["times"][place][0]
+    if now > minutes(job, "back_by", now):
+        late.append(f"the bike is back at {clock_time(now)}, after {job['back_by']}")
+    return cells, now, late[0] if late else None
+
+
+def pace(job, order):
+    """Returns the time back and the travel time, or None if the round isn't valid."""
+    ridden = ride(job, order)
+    _, back_at, late = timetable(job, order)
+    return (back_at, ridden[1]) if ridden and not late else None
+
+
+def soonest_back(job):
+    """Solves a job with a clock exactly, as quickest_time does. Returns None if it has no round."""
+    stops, times = job["stops"], job["times"]
+    bits = {stop["name"]: 1 << n for n, stop in enumerate(stops)}
+    waits = [sum(bits[name] for name in stop.get("after", [])) for stop in stops]
+    changes = [change(stop) for stop in stops]
+    hours = [(minutes(s, "opens", 0), s["stay"], minutes(s, "closes", math.inf)) for s in stops]
+    layer = {(0, job["start_load"]): {0: minutes(job, "leave_at")}}
+    for _ in stops:
+        following = {}
+        for (visited, load), ends in layer.items():
+            for n, (opens, stay, closes) in enumerate(hours):
+                next_load = load + changes[n]
+                if visited >> n & 1 or waits[n] & ~visited or not 0 <= next_load <= job["capacity"]:
+                    continue
+                leave = max(min(now + times[end][n + 1] for end, now in ends.items()), opens) + stay
+                if leave <= closes:
+                    following.setdefault((visited | 1 << n, next_load), {})[n + 1] = leave
+        layer = following
+    totals = [now + times[end][0] for ends in layer.values() for end, now in ends.items()]
+    return min((now for now in totals if now <= minutes(job, "back_by", now)), default=None)
+
+
+def single_moves(order):
+    for first in range(STOPS):
+        for end in range(first + 2, STOPS + 1):
+            yield order[:first] + order[first:end][::-1] + order[end:]
+            for middle in range(first + 1, end):
+                yield order[:first] + order[middle:end] + order[first:middle] + order[end:]
+
+
+def read_timed_round(job, output):
+    """Checks the printed round of a job with a clock, and returns its names and its pace."""
+    lines = output.splitlines()
+    rows = [line.split() for line in lines[2 : STOPS + 2]]
+    order = [row[1] for row in rows]
+    best = pace(job, order)
+    assert best and [row[4:] for row in rows] == timetable(job, order)[0], (job, output)
+    assert [int(row[3]) for row in rows] == ride(job, order)[0][1:], (job, output)
+    assert lines[-3:-1] == [f"Travel time: {best[1]}", f"Back at: {clock_time(best[0])}"], output
+    assert all((pace(job, other) or best) >= best for other in single_moves(order)), (job, output)
+
+    start = job.get("round", [stop["name"] for stop in job["stops"]])
+    said = lines[-1].removeprefix("Starting round: ")
+    if given := pace(job, start):
+        assert said == f"{given[1]}, back at {clock_time(given[0])}", (job, output)
+        assert order == start or best < given, (job, output)
+    elif ride(job, start):
+        assert said == f"not valid, as {timetable(job, start)[2]}", (job, output)
+    else:
+        assert said.startswith("not valid, as ") and ", after " not in said, (job, output)
+    return order, best
+
+
+def check_timed(kind, seed):
+    """Returns whether the job has a round. Each of these would have one without its hours."""
+    job = kind(random.Random(seed))
+    soonest = soonest_back(job)
+    if soonest is None:
+        for error in refusals(job, 1):
+            assert error.startswith("shuffler: no round keeps the hours. "), (job, error)
+        return False
+
+    for tries in ("0", "3", "100"):
+        arguments = ("--seed", str(seed), "--tries", tries)
+        output = run(job, *arguments)
+        read_timed_round(job, output)
+        assert output == run(job, *arguments, "--plain"), (job, arguments)
+
+    # This is the processor's time, so that a busy machine doesn't count.
+    before = resource.getrusage(resource.RUSAGE_CHILDREN).ru_utime
+    output = run(job, "--seed", str(seed))
+    assert resource.getrusage(resource.RUSAGE_CHILDREN).ru_utime - before < 1, job
+    order, best = read_timed_round(job, output)
+    assert best[0] == soonest, (job, seed)
+
+    again = {**job, "round": order}
+    read_timed_round(again, run(again, "--seed", "99"))
+
+    # The tightest `back_by` that a round can keep is kept, and a minute less is refused.
+    if soonest < 24 * 60:
+        tightest = {**job, "back_by": clock_time(soonest)}
+        read_timed_round(tightest, run(tightest, "--tries", "0"))
+        for error in refusals({**job, "back_by": clock_time(soonest - 1)}, 1):
+            assert error.startswith("shuffler: no round keeps the hours. "), (job, error)
+    return True
+
+
 count = int(sys.argv[1]) if len(sys.argv) > 1 else 3
 for kind in (
     eight_pairs,
@@ -227,6 +370,14 @@ for kind in (
 for kind in (barely_fits, tangled_pairs):
     outcomes = {is_refused(kind(random.Random(seed))) for seed in range(10 * count)}
     assert outcomes == {True, False}, f"{kind.__name__} should give jobs with and without a round"
+
+assert sum(check_timed(four_slots, seed) for seed in range(3 * count)) > count
+outcomes = {check_timed(a_slot_for_everyone, seed) for seed in range(3 * count)}
+assert outcomes == {True, False}, "a_slot_for_everyone should give jobs with and without a round"
+
+for kind in (one_late_customer, longest_stays):
+    for seed in range(count):
+        assert check_timed(kind, seed)
 
 # The dispatcher forgets one return.
 for seed in range(10 * count):

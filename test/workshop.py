@@ -54,6 +54,26 @@ def full_round(rng):
     }
 
 
+def clock_time(minutes):
+    return f"{minutes // 60:02}:{minutes % 60:02}"
+
+
+def with_clock(rng, job):
+    """The bike leaves at eight, rides a town's streets, and stays a few minutes at each stop."""
+    times = [[round(seconds / 60) for seconds in row] for row in street_times(rng)]
+    stops = [{**stop, "stay": rng.randint(0, 10)} for stop in job["stops"]]
+    return {**job, "leave_at": "8:00", "stops": stops, "times": times}
+
+
+def with_slots(rng, job, count=4, lengths=(60, 120)):
+    """Some customers are only in for a while."""
+    job = with_clock(rng, job)
+    for stop in rng.sample(job["stops"], count):
+        opens = rng.randrange(8 * 60, 12 * 60)
+        stop.update(opens=clock_time(opens), closes=clock_time(opens + rng.choice(lengths)))
+    return job
+
+
 if __name__ == "__main__":
     folder = pathlib.Path(sys.argv[1])
     folder.mkdir(parents=True, exist_ok=True)
