@@ -5,15 +5,34 @@
 import json { Json }
 import ./job { Amount, max_stops }
 
-// The hours may be any JSON here, so that input.stet can name the stop that has a mistake in them.
+// A time or a stay. Any JSON will do here, so that input.stet can name the stop that has a mistake.
+pub type Scalar = null | text(Text) | amount(Amount) | other
+
+pub Scalar is StandIn {
+  fn stand_in(self) -> json.RawJson {
+    match self {
+      :null => json.encode_raw<Amount?>(none)
+      :text(text) => json.encode_raw(text)
+      :amount(amount) => json.encode_raw(amount)
+      :other => json.encode_raw(false)
+    }
+  }
+
+  fn from_stand_in(take raw: json.RawJson) -> Scalar? {
+    if raw.text() == "null" { return :null }
+    if json.try_decode<Text>(raw.text()) is some(text) { return :text(text) }
+    if json.try_decode<Amount>(raw.text()) is some(amount) { :amount(amount) } else { :other }
+  }
+}
+
 pub data StopEntry {
   name: Text,
   pickup: Amount?,
   delivery: Amount?,
   after: List<Text> = [],
-  opens: json.Tree = :null,
-  closes: json.Tree = :null,
-  stay: json.Tree = :null,
+  opens: Scalar = :null,
+  closes: Scalar = :null,
+  stay: Scalar = :null,
 }
 
 pub data Document {
@@ -22,8 +41,8 @@ pub data Document {
   stops: List<StopEntry>,
   times: List<List<Amount>>,
   round: List<Text>?,
-  leave_at: json.Tree = :null,
-  back_by: json.Tree = :null,
+  leave_at: Scalar = :null,
+  back_by: Scalar = :null,
 }
 
 StopEntry is Json

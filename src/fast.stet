@@ -10,16 +10,17 @@ import ./estimates { Estimates, Estimator, first_lane_with, highest_estimate, ru
 import ./hours { Hours }
 import ./job { Amount, Job, StopId, max_amount, max_stops, place_of, workshop }
 import ./lazy_builder
-import ./model { after_tries, descent, improved, searched, shaken, time_with }
+import ./model { after_tries, best_of, descent, improved, searched, shaken, time_with }
 import ./move_times { hop, place_at, row_time, time_added, time_before, turning_before }
 import ./moves { Cut, Move, Row, is_move, moved, moves_for, row_of, shuffled }
 import ./optimum
 import ./plain
 import ./progress { has_round }
-import ./round { is_at_most_quickest, is_rideable, is_valid, round_trip_time }
+import ./round { is_at_most_quickest, is_rideable, is_valid, round_trip_time, time_back }
 import ./row_rules { is_plausible, is_row, load_at, loads_fit }
 import ./screen { Clearances, Screen, scaling_is_safe }
 import ./sets
+import ./soonest
 import ./steps { Steps }
 import ./timed_builder
 
@@ -43,7 +44,8 @@ type Searcher {
   moves: List<Move>,
 }
   claim @screen.job == @steps.job and @estimator.job == @steps.job
-  claim @size == @steps.job.stops.size and @moves == moves_for(@size)
+  claim if @hours is some(hours) { hours.job == @steps.job } else { not @steps.job.has_clock() }
+  claim @size >= 2 and @size == @steps.job.stops.size and @moves == moves_for(@size)
   claim every from in 0..@size + 1 {
     every to in 0..@size + 1 { @times[from][to] == @steps.job.times[from][to] }
   }
@@ -87,10 +89,11 @@ fn Searcher.new(job: Job) -> Searcher {
   }
 }
 
-// The exact test of an order that has passed the screen, which may have scaled the loads.
+// The exact test of the loads of an order that has passed the screen, which may have scaled the
+// loads.
 inline fn Searcher.fits(self, stops: Row) -> Bool {
   proved require @screen.allows(stops)
-  claim result == @is_round(stops)
+  claim result == is_rideable(@job(), @order_of(stops))
 
   proof screened_row(self, stops)
   if @screen.is_exact { return true }
@@ -217,6 +220,7 @@ inline fn Searcher.time_of(self, stops: Row) -> Int {
 
 // Times each move whose estimate is close enough to the best so far, and returns the quickest.
 simd fn Searcher.compare_closely(self, stops: Row, estimates: Estimates) -> Candidate {
+  proved require not @job().has_clock()
   proved require @is_round(stops) and @has_estimates(stops, estimates)
   claim @is_timed(result) and @order_of(result.stops) == improved(@job(), @order_of(stops))
 
@@ -274,6 +278,7 @@ simd fn Searcher.compare_closely(self, stops: Row, estimates: Estimates) -> Cand
 
 // Makes the valid move that saves the most time, until none saves any.
 simd fn Searcher.descend_by_legs(self, start: Row, edit scratch: Scratch) -> Candidate {
+  proved require not @job().has_clock()
   proved require @is_round(start) and scratch.is_ready_for(self)
   claim @is_timed(result) and @order_of(result.stops) == descent(@job(), @order_of(start))
   claim scratch.is_ready_for(self)
@@ -315,6 +320,7 @@ simd fn Searcher.descend_by_legs(self, start: Row, edit scratch: Scratch) -> Can
     }
 
     best = @compare_closely(current.stops, scratch.estimates)
+    proof model.step_of_descent(@job(), @order_of(current.stops))
     if best.time == current.time { break }
     current = best
   }
@@ -323,28 +329,67 @@ simd fn Searcher.descend_by_legs(self, start: Row, edit scratch: Scratch) -> Can
   current
 }
 
-// The same for a job with a clock. A move shifts every later visit, and a longer ride may save a
-// wait, so the legs that it changes don't settle whether it helps.
-simd fn Searcher.descend_by_clock(self, hours: Hours, start: Row) -> Candidate {
-  start_back_at = hours.back_at(start) else panic("a descent starts from a valid round")
-  var best = Candidate { stops: start, time: @time_of(start), back_at: start_back_at }
-  loop {
-    current = best
-    (runs, legs) = (hours.runs(current.stops), @legs(current.stops))
-    for move in @moves {
-      back_at = hours.back_after(runs, move)
-      if back_at > best.back_at { continue }
-      stops = shuffled(current.stops, move.shuffle())
-      if not @screen.passes(stops) { continue }
-      candidate = Candidate { stops, time: @time_after(legs, move), back_at }
-      if candidate.is_quicker_than(best) and @is_valid(stops) { best = candidate }
-    }
+// Returns the quickest round that one valid move gives, or `current` if none is quicker. A move
+// shifts every later visit, and a longer ride may save a wait, so its legs don't settle whether it
+// helps.
+simd fn Searcher.improve_by_clock(self, hours: Hours, current: Candidate) -> Candidate {
+  spec order = @order_of(current.stops)
+  proved require hours.job == @job() and @is_timed(current)
+  claim @is_timed(result) and @order_of(result.stops) == improved(@job(), order)
+  claim never panics
+  claim terminates
 
-    if not best.is_quicker_than(current) { return best }
+  proof move_times.exact_time(@job(), current.stops)
+  (runs, legs) = (hours.runs(current.stops), @legs(current.stops))
+  var best = current
+  for at, move in @moves {
+    invariant @is_timed(best)
+    invariant @order_of(best.stops) == best_of(@job(), order, @moves[..at])
+
+    spec after = row_after(current.stops, move)
+    proof move_is_made(self, current.stops, move, after)
+    proof screened_row(self, after)
+    proof model.one_more_move(@job(), order, @moves, at)
+    back_at = hours.back_after(runs, move)
+    prove back_at == time_back(@job(), @order_of(after))
+    if back_at > best.back_at { continue }
+    stops = shuffled(current.stops, move.shuffle())
+    prove stops == after
+    if not @screen.passes(stops) { continue }
+    candidate = Candidate { stops, time: @time_after(legs, move), back_at }
+    prove candidate.time == @time_in(after)
+    if candidate.is_quicker_than(best) and @is_valid(stops) { best = candidate }
+  }
+
+  prove @moves[..@moves.size] == moves_for(@job().stops.size)
+  best
+}
+
+fn Searcher.descend_by_clock(self, hours: Hours, start: Row) -> Candidate {
+  proved require hours.job == @job() and @is_round(start)
+  claim @is_timed(result) and @order_of(result.stops) == descent(@job(), @order_of(start))
+  claim never panics
+  claim terminates
+
+  back_at = hours.back_at(start) else panic("a descent starts from a valid round")
+  var current = Candidate { stops: start, time: @time_of(start), back_at }
+  loop {
+    invariant @is_timed(current)
+    invariant descent(@job(), @order_of(current.stops)) == descent(@job(), @order_of(start))
+    decreases (current.back_at, current.time)
+
+    best = @improve_by_clock(hours, current)
+    proof model.step_of_descent(@job(), @order_of(current.stops))
+    if not best.is_quicker_than(current) { return current }
+    current = best
   }
 }
 
 inline fn Searcher.descend(self, start: Row, edit scratch: Scratch) -> Candidate {
+  proved require @is_round(start) and scratch.is_ready_for(self)
+  claim @is_timed(result) and @order_of(result.stops) == descent(@job(), @order_of(start))
+  claim scratch.is_ready_for(self)
+
   if @hours is some(hours) {
     @descend_by_clock(hours, start)
   } else {
@@ -404,6 +449,7 @@ pub fn search(job: Job, start: [StopId], seed: u64, tries: Size) -> List<StopId>
   proof row_rules.valid_is_plausible(job, start)
   proof row_rules.valid_is_distinct(job, start)
   proof progress.valid_order_is_found(job)
+  proof if job.has_clock() { soonest.valid_is_no_sooner(job, start) }
   searcher = Searcher(job)
   var builder = lazy_builder.for_job(job) else panic("the starting round is valid")
   timed = timed_builder.for_job(job)
@@ -415,7 +461,7 @@ pub fn search(job: Job, start: [StopId], seed: u64, tries: Size) -> List<StopId>
 
     invariant searcher.order_of(current.stops) == before.current and rng == before.rng
     invariant searcher.order_of(best.stops) == before.best and searcher.is_timed(best)
-    invariant if quickest is some(time) { is_at_most_quickest(job, time) }
+    invariant if quickest is some(time) { not job.has_clock() and is_at_most_quickest(job, time) }
     invariant searcher.is_timed(current)
       and scratch.is_ready_for(searcher)
       and builder.steps.job == job

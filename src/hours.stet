@@ -1,6 +1,12 @@
 // A job's hours in fixed arrays, with a lane for each stop, for timing a round that's in a vector.
-import ./job { Amount, Job, StopId, TimeOfDay, no_way, place_of, workshop }
-import ./moves { Cut, Move, Row }
+part proofs/hours
+
+import ./job { Amount, Job, StopId, TimeOfDay, max_amount, no_way, place_of, workshop }
+import ./moves { Cut, Move, Row, is_move, moved }
+import ./round {
+  arrival, departure, keeps_hours, leg, place_after, time_back, visit_end, visits_end_in_time,
+}
+import ./row_rules { is_row }
 
 // A limit that isn't given is `no_way`, which no round reaches.
 pub type Hours {
@@ -11,39 +17,67 @@ pub type Hours {
   closes: [Int; 16],
   stays: [Amount; 16],
   times: [[Amount; 17]; 17],
+  pub readonly job: ProofOnly<Job>,
 }
+  claim @size == @job.stops.size and @job.leave_at == @leave_at
+  claim @back_by == (@job.back_by else no_way)
+  claim every id in 0..@size {
+    stop = @job.stops[id]
+    @opens[id] == stop.opens
+      and @closes[id] == (stop.closes else no_way)
+      and @stays[id] == stop.stay
+  }
+  claim every from in 0..@size + 1 {
+    every to in 0..@size + 1 { @times[from][to] == @job.times[from][to] }
+  }
 
 // Returns none if the job has no clock.
 pub fn for_job(job: Job) -> Hours? {
-  var hours = Hours {
-    size: u8(job.stops.size),
-    leave_at: try job.leave_at,
-    back_by: job.back_by else no_way,
-    opens: [0; 16],
-    closes: [no_way; 16],
-    stays: [0; 16],
-    times: [[0; 17]; 17],
-  }
+  claim if result is some(hours) { hours.job == job } else { not job.has_clock() }
 
-  for from, row in job.times { hours.times[from][..row.size].copy_from(row) }
+  leave_at = try job.leave_at
+  var opens: [TimeOfDay; 16] = [0; 16], closes = [no_way; 16], stays: [Amount; 16] = [0; 16]
   for id, stop in job.stops {
-    hours.opens[id] = stop.opens
-    hours.closes[id] = stop.closes else no_way
-    hours.stays[id] = stop.stay
+    opens[id] = stop.opens
+    closes[id] = stop.closes else no_way
+    stays[id] = stop.stay
   }
 
-  hours
+  var times: [[Amount; 17]; 17] = [[0; 17]; 17]
+  for from, row in job.times { times[from][..row.size].copy_from(row) }
+  back_by = job.back_by else no_way
+  Hours {
+    size: u8(job.stops.size),
+    leave_at,
+    back_by,
+    opens,
+    closes,
+    stays,
+    times,
+    job: proof_only(job),
+  }
 }
 
-// Returns when the bike is back, or none if it's late anywhere. The round has to have a stop.
+// Returns when the bike is back, or none if it's late anywhere.
 pub inline fn Hours.back_at(self, stops: Row) -> Int? {
+  spec order = stops[..@job.stops.size]
+  proved require is_row(stops, @job.stops.size) and not order.is_empty()
+  claim (result is not none) == keeps_hours(@job, order)
+  claim if result is some(time) { time == time_back(@job, order) }
+
   var now: Int = @leave_at, place = workshop
-  for stop in stops[..@size] {
+  for at, stop in stops[..@size] {
+    invariant now == departure(@job, order[..at]) and place == place_after(order[..at])
+    invariant visits_end_in_time(@job, order[..at])
+
+    prove order[..at + 1] == order[..at] + [stop]
+    proof round.one_more_visit(@job, order[..at], stop)
     now = max(now + @times[place][place_of(stop)], @opens[stop]) + @stays[stop]
     if now > @closes[stop] { return none }
     place = place_of(stop)
   }
 
+  prove order[..@size] == order
   now += @times[place][workshop]
   if now <= @back_by { now } else { none }
 }
@@ -52,48 +86,104 @@ pub inline fn Hours.back_at(self, stops: Row) -> Int? {
 // last `duration` later, or at `earliest` if that's later still.
 data Run { duration: Int, earliest: Int }
 
-inline fn Hours.run_of_one(self, stop: StopId) -> Run {
+inline fn Hours.run_of_one(self, stops: Row, at: Int) -> Run {
+  proved require is_row(stops, @size) and 0 <= at < @size
+  claim is_run(@job, stops, at, at, result)
+
+  stop = stops[at]
   Run { duration: @stays[stop], earliest: @opens[stop] + @stays[stop] }
 }
 
-inline fn Hours.extended(self, run: Run, last: StopId, next: StopId) -> Run {
-  leg = @times[place_of(last)][place_of(next)]
+// Adds the stop at `next` to a run that ends at `to`.
+inline fn Hours.extended(
+  self,
+  run: Run,
+  stops: Row,
+  from: ProofOnly<Int>,
+  to: Int,
+  next: Int,
+) -> Run {
+  proved require is_row(stops, @size) and 0 <= from < @size and 0 <= next < @size
+  proved require (from <= to and next == to + 1) or (to <= from and next == to - 1)
+  proved require is_run(@job, stops, from, to, run)
+  claim is_run(@job, stops, from, next, result)
+
+  proof longer_run(stops, from, to, next)
+  stop = stops[next]
+  ride = @times[place_of(stops[to])][place_of(stop)]
   Run {
-    duration: run.duration + leg + @stays[next],
-    earliest: max(run.earliest + leg, @opens[next]) + @stays[next],
+    duration: run.duration + ride + @stays[stop],
+    earliest: max(run.earliest + ride, @opens[stop]) + @stays[stop],
   }
 }
 
 // A round's runs, by the positions of the stop that each begins with and the one that it ends with.
 // So half of them go backward.
-pub type Runs { between: [[Run; 16]; 16], stops: Row }
+pub type Runs { between: [[Run; 16]; 16], pub readonly stops: Row }
+
+pub spec fn Runs.are_for(self, job: Job, stops: Row) -> Bool {
+  @stops == stops and is_row(stops, job.stops.size) and every from in 0..job.stops.size {
+    every to in 0..job.stops.size { is_run(job, stops, from, to, @between[from][to]) }
+  }
+}
 
 pub inline fn Hours.runs(self, stops: Row) -> Runs {
+  proved require is_row(stops, @job.stops.size)
+  claim result.are_for(@job, stops)
+
   var between = [[Run { duration: 0, earliest: 0 }; 16]; 16]
   for from in 0..Int(@size) {
+    invariant every i in 0..from {
+      every k in 0..@size { is_run(@job, stops, i, k, between[i][k]) }
+    }
+
     edit row = between[from]
-    row[from] = @run_of_one(stops[from])
-    for to in from + 1..Int(@size) { row[to] = @extended(row[to - 1], stops[to - 1], stops[to]) }
-    for to in reverse 0..from { row[to] = @extended(row[to + 1], stops[to + 1], stops[to]) }
+    row[from] = @run_of_one(stops, from)
+    for to in from + 1..Int(@size) {
+      invariant every k in from..to { is_run(@job, stops, from, k, row[k]) }
+
+      row[to] = @extended(row[to - 1], stops, proof_only(from), to - 1, to)
+    }
+
+    for to in reverse 0..from {
+      invariant every k in to..@size { is_run(@job, stops, from, k, row[k]) }
+
+      row[to] = @extended(row[to + 1], stops, proof_only(from), to + 1, to)
+    }
   }
 
   Runs { between, stops }
 }
 
 // The bike is about to leave this place.
-data Departure { place: Int, time: Int }
+data Departure { place: Int, time: Int, visited: ProofOnly<List<StopId>> }
 
 inline fn Hours.ride_run(self, start: Departure, runs: Runs, from: Int, to: Int) -> Departure {
+  proved require runs.are_for(@job, runs.stops) and 0 <= from < @size and 0 <= to < @size
+  proved require start.follows(@job) and start.visited.size <= 16
+  proved require 0 <= start.place <= @size and start.place != Int(runs.stops[from]) + 1
+  claim result.follows(@job) and result.place == Int(runs.stops[to]) + 1
+  claim result.visited == start.visited + stops_between(runs.stops, from, to)
+
+  spec ridden = stops_between(runs.stops, from, to)
+  proof run_is_ridden(@job, start.visited, ridden)
   run = runs.between[from][to]
   arrive = start.time + @times[start.place][place_of(runs.stops[from])]
-  Departure { place: place_of(runs.stops[to]), time: max(arrive + run.duration, run.earliest) }
+  Departure {
+    place: place_of(runs.stops[to]),
+    time: max(arrive + run.duration, run.earliest),
+    visited: proof_only(start.visited + ridden),
+  }
 }
 
 // Returns when the bike would be back after a move, whether or not it would be late anywhere. A
 // move keeps each run whole, so that takes at most four steps.
 pub inline fn Hours.back_after(self, runs: Runs, move: Move) -> Int {
+  proved require runs.are_for(@job, runs.stops) and is_move(move, @job.stops.size)
+  claim result == time_back(@job, moved(runs.stops[..@job.stops.size], move))
+
   (first, middle, end) = (Int(move.first), Int(move.middle), Int(move.end))
-  var now = Departure { place: workshop, time: @leave_at }
+  var now = Departure { place: workshop, time: @leave_at, visited: proof_only([]) }
   if first > 0 { now = @ride_run(now, runs, 0, first - 1) }
   if move.is_reversal() {
     now = @ride_run(now, runs, end - 1, first)
@@ -103,5 +193,7 @@ pub inline fn Hours.back_after(self, runs: Runs, move: Move) -> Int {
   }
 
   if end < @size { now = @ride_run(now, runs, end, @size - 1) }
+  proof move_is_runs(runs.stops, @size, move)
+  prove now.visited == moved(runs.stops[..@size], move)
   now.time + @times[now.place][workshop]
 }

@@ -1,7 +1,7 @@
 // Reads the dispatcher's JSON file. README.md describes it.
 import json
 import unicode
-import ./document { Document, StopEntry }
+import ./document { Document, Scalar, StopEntry }
 import ./job { Amount, Job, Stop, StopId, TimeOfDay, max_amount, max_stops }
 import ./returns { total_returns }
 import ./written_time { minutes_in }
@@ -15,29 +15,19 @@ spec fn is_pickup_named(entries: [StopEntry], name: Str) -> Bool {
   any entry in entries { entry.name == name and entry.pickup is not none }
 }
 
-spec fn time_in(value: json.Tree) -> Int? {
+spec fn time_in(value: Scalar) -> Int? {
   if value is :text(text) { minutes_in(text) } else { none }
 }
 
 // Each is a time or is left out, and they're in order.
-spec fn is_good_span(first: json.Tree, last: json.Tree) -> Bool {
+spec fn is_good_span(first: Scalar, last: Scalar) -> Bool {
   (first is :null or time_in(first) is not none)
     and (last is :null or time_in(last) is not none)
     and (time_in(first) else 0) <= (time_in(last) else (24 * 60))
 }
 
-spec fn stay_in(value: json.Tree) -> Int? {
-  match value {
-    :null => 0
-    :number(_) => value.as_int()
-    else => none
-  }
-}
-
 spec fn has_good_hours(entry: StopEntry) -> Bool {
-  is_good_span(entry.opens, entry.closes)
-    and stay_in(entry.stay) is some(stay)
-    and 0 <= stay <= max_amount
+  is_good_span(entry.opens, entry.closes) and entry.stay is :null | :amount(_)
 }
 
 spec fn has_no_hours(document: Document) -> Bool {
@@ -77,7 +67,7 @@ spec fn is_stop_for(entries: [StopEntry], entry: StopEntry, stop: Stop) -> Bool 
     and stop.change == (entry.pickup else 0) - (entry.delivery else 0)
     and stop.opens == (time_in(entry.opens) else 0)
     and stop.closes == time_in(entry.closes)
-    and stop.stay == stay_in(entry.stay)
+    and stop.stay == (if entry.stay is :amount(minutes) { minutes } else { 0 })
     and (every id in stop.after { id < entries.size and entry.after.has(entries[id].name) })
     and every name in entry.after {
       any id in stop.after { id < entries.size and entries[id].name == name }
@@ -143,7 +133,7 @@ fn field_name(field: Str, entry: read StopEntry?) -> Text {
   if entry is some(stop) { "`{field}` in {quoted(stop)}" } else { "`{field}`" }
 }
 
-fn read_time(value: json.Tree, field: Str, entry: read StopEntry? = none) -> TimeOfDay? {
+fn read_time(value: Scalar, field: Str, entry: read StopEntry? = none) -> TimeOfDay? {
   claim succeeds == (value is :null or time_in(value) is not none)
   claim if succeeds { result == time_in(value) }
 
@@ -153,17 +143,15 @@ fn read_time(value: json.Tree, field: Str, entry: read StopEntry? = none) -> Tim
 }
 
 fn read_stay(entry: StopEntry) -> Amount {
-  if entry.stay is :null { return 0 }
-  if entry.stay is :number(_)
-      and entry.stay.as_int() is some(minutes)
-      and Amount.of(minutes) is some(stay) {
-    return stay
+  match entry.stay {
+    :null => 0
+    :amount(minutes) => minutes
+    else =>
+      fail invalid("`stay` in {quoted(entry)} has to be a whole number from 0 to {max_amount}")
   }
-
-  fail invalid("`stay` in {quoted(entry)} has to be a whole number from 0 to {max_amount}")
 }
 
-fn check_left_out(value: json.Tree, field: Str, entry: read StopEntry? = none) {
+fn check_left_out(value: Scalar, field: Str, entry: read StopEntry? = none) {
   if value is not :null {
     fail invalid("{field_name(field, entry)} needs the job's `leave_at`")
   }

@@ -7,6 +7,7 @@ import ./input
 import ./planner
 import ./report
 import ./returns
+import ./round
 
 // Improves a round of up to sixteen pickups and deliveries, and prints the load after every stop.
 data Options {
@@ -51,6 +52,9 @@ fn main() -> u8 {
 
   // The printed round doesn't overload the bike, counting each return that's still on it.
   claim before report.plan_text(job, plan) { returns.goods_always_fit(job, plan.best.order) }
+
+  // It calls on nobody outside their hours, is back in time, and its times of day add up.
+  claim before report.plan_text(job, plan) { round.customers_are_in(job, plan.best) }
 
   // If the job is refused, the reason that's given is the reader's.
   claim after input.read(_) failed refusal {
@@ -115,5 +119,6 @@ fn main() -> u8 {
   }
 
   proof returns.covered_returns_fit(job, plan.best.order)
+  proof round.hours_are_kept(job, plan.best)
   print(report.plan_text(job, plan))
 }

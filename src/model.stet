@@ -8,7 +8,7 @@ import ./job { Job, StopId }
 import ./moves { Move, is_move, moved, moves_for, rank }
 import ./progress { Drawn, drawn_order }
 import ./round { is_quicker, is_valid, round_trip_time, time_back }
-import ./soonest { drawn_soonest }
+import ./soonest { drawn_soonest, soonest_back }
 
 // The order after a move. One that would break a rule isn't made.
 pub spec fn order_with(job: Job, order: [StopId], move: Move) -> [StopId] {

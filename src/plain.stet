@@ -7,6 +7,7 @@ import ./model { after_tries, best_of, descent, searched, shaken }
 import ./moves as shuffles { is_listed_below, moves_for, rank_limit, rank_of }
 import ./progress { has_round }
 import ./round { is_rideable, is_round_of, is_valid }
+import ./soonest
 import ./timed_builder
 
 // A reversal turns the stops in first..end around. A relocation takes those in first..middle, and
@@ -164,6 +165,7 @@ pub fn search(job: Job, start: [StopId], seed: u64, tries: Size) -> List<StopId>
 
   proof progress.valid_has_size(job, start)
   proof progress.valid_order_is_found(job)
+  proof if job.has_clock() { soonest.valid_is_no_sooner(job, start) }
   proof shuffles.has_moves(start.size)
   moves = all_moves(start.size)
   if moves.is_empty() { return start }

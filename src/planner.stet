@@ -1,5 +1,6 @@
 // Turns the dispatcher's starting round into the round to ride.
 import random
+import ./effort
 import ./fast
 import ./job { Job, StopId }
 import ./model { drawn_round, is_settled, searched }
@@ -9,6 +10,7 @@ import ./round {
   Fault, Round, has_fault, is_quicker, is_rideable, is_round_of, is_valid, ride, round_trip_time,
   time_back,
 }
+import ./soonest
 import ./timed_builder
 
 pub data Settings { seed: u64, tries: Size, is_plain: Bool = false }
@@ -63,6 +65,7 @@ fn first_order(job: Job, settings: Settings, fault: Fault) -> List<StopId> {
 
   rideable = rideable_order(job, settings) else fail NoValidRound { fault, is_due_to_hours: false }
   if not job.has_clock() { return rideable }
+  proof soonest.valid_order_is_found(job)
   builder = timed_builder.for_job(job) else fail NoValidRound { fault, is_due_to_hours: true }
   var rng = random.new(settings.seed)
   builder.random_order(edit rng)
@@ -73,7 +76,11 @@ fn search(job: Job, start: [StopId], settings: Settings) -> Round {
   claim is_round_of(job, result)
   claim result.order == searched(job, start, settings.seed, settings.tries)
   claim is_settled(job, result.order)
+  claim if job.has_clock() and settings.tries >= effort.tries_per_restart {
+    result.back_at <= soonest.soonest_back(job)
+  }
 
+  proof model.search_is_soonest(job, start, settings.seed, settings.tries)
   proof model.search_settles(job, start, settings.seed, settings.tries)
   order = if settings.is_plain {
     plain.search(job, start, settings.seed, settings.tries)
@@ -129,6 +136,13 @@ pub fn plan(job: Job, start: [StopId], settings: Settings) -> Plan {
   // The dispatcher can't do better by reversing or relocating one run of stops.
   claim if succeeds { is_settled(job, result.best.order) }
 
+  // With a clock, and enough tries for one restart, no valid round is back sooner.
+  claim if succeeds and job.has_clock() and settings.tries >= effort.tries_per_restart {
+    every order: List<StopId> {
+      if is_valid(job, order) { result.best.back_at <= time_back(job, order) }
+    }
+  }
+
   // The round is the one that this seed and number of tries give, by the search that was asked for.
   spec origin = if is_valid(job, start) { start } else { drawn_start(job, settings.seed) }
   claim if succeeds {
@@ -145,6 +159,7 @@ pub fn plan(job: Job, start: [StopId], settings: Settings) -> Plan {
   claim never panics except ["deep recursion"]
   claim terminates
 
+  proof soonest.valid_order_is_found(job)
   given = ride(job, start) catch fault {
     first = first_order(job, settings, fault)
     return Plan { best: search(job, first, settings), start: :broke(fault) }

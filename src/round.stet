@@ -160,6 +160,30 @@ pub spec fn is_round_of(job: Job, round: Round) -> Bool {
     and every at, load in round.loads { load == load_after(job, round.order[..at + 1]) }
 }
 
+// The printed times follow one from another, and nobody is visited while they're out. This goes by
+// the job's own figures, and not by the functions above.
+pub spec fn customers_are_in(job: Job, round: Round) -> Bool {
+  leave_at = job.leave_at else return true
+  (order, visits) = (round.order, round.visits)
+  if visits.size != order.size or not order.all(stop => stop < job.stops.size) { return false }
+  back_at = if order.last() is some(last) {
+    visits[order.size - 1].leave + job.times[Int(last) + 1][0]
+  } else {
+    leave_at
+  }
+
+  round.back_at == back_at and back_at <= (job.back_by else back_at) and every at, visit in visits {
+    stop = job.stops[order[at]]
+    left = if at == 0 { leave_at } else { visits[at - 1].leave }
+    from = if at == 0 { 0 } else { Int(order[at - 1]) + 1 }
+    start = visit.arrive + visit.wait
+    visit.arrive == left + job.times[from][Int(order[at]) + 1]
+      and start == max(visit.arrive, stop.opens)
+      and visit.leave == start + stop.stay
+      and visit.leave <= (stop.closes else visit.leave)
+  }
+}
+
 // The order really has this fault. Lateness only counts if nothing else is wrong before it.
 pub spec fn has_fault(job: Job, order: [StopId], fault: Fault) -> Bool {
   match fault {
@@ -241,6 +265,9 @@ fn checked_loads(job: Job, order: [StopId]) -> List<Int> {
 proof fn visits_are_limited(job: Job, order: [StopId]) {
   require visits_each_stop_once(job, order)
   claim order.size <= job.stops.size
+  claim every j in 0..order.size {
+    every i in 0..j { order[i] != order[j] }
+  }
 
   prove every j in 0..order.size {
     every i in 0..j { order[i] != order[j] }
@@ -269,6 +296,28 @@ fn travel_time(job: Job, order: [StopId]) -> Int {
   time + job.times[place][workshop]
 }
 
+pub proof fn one_more_visit(job: Job, earlier: [StopId], last: StopId) {
+  require last < job.stops.size
+
+  spec order = earlier + [last]
+  claim departure(job, order) == visit_end(job, last, arrival(job, earlier, Int(last) + 1))
+  claim visits_end_in_time(job, order)
+    == (visits_end_in_time(job, earlier) and is_by(departure(job, order), job.stops[last].closes))
+
+  prove order[..order.size - 1] == earlier and order[..order.size] == order
+  prove every at in 0..earlier.size { order[..at + 1] == earlier[..at + 1] }
+}
+
+pub proof fn hours_are_kept(job: Job, round: Round) {
+  require is_round_of(job, round)
+  claim customers_are_in(job, round)
+
+  order = round.order
+  visits_are_limited(job, order)
+  prove order[..order.size] == order
+  prove every at in 0..order.size { order[..at + 1][..at] == order[..at] }
+}
+
 data Timetable { visits: List<Visit>, back_at: Int }
 
 fn checked_timetable(job: Job, order: [StopId]) -> Timetable {
@@ -283,8 +332,15 @@ fn checked_timetable(job: Job, order: [StopId]) -> Timetable {
   }
 
   leave_at = job.leave_at else return Timetable { visits: [], back_at: 0 }
+  proof visits_are_limited(job, order)
   var visits = List<Visit>(), now: Int = leave_at, place = workshop
-  for id in order {
+  for at, id in order {
+    invariant now == departure(job, order[..at]) and place == place_after(order[..at])
+    invariant visits_end_in_time(job, order[..at])
+    invariant visits.size == at and are_visits_of(job, order, visits)
+
+    prove order[..at + 1] == order[..at] + [id]
+    proof one_more_visit(job, order[..at], id)
     stop = job.stops[id]
     arrive = now + job.times[place][place_of(id)]
     wait = max(stop.opens - arrive, 0)
@@ -294,6 +350,7 @@ fn checked_timetable(job: Job, order: [StopId]) -> Timetable {
     place = place_of(id)
   }
 
+  prove order[..order.size] == order
   back_at = if order.is_empty() { now } else { now + job.times[place][workshop] }
   if job.back_by is some(back_by) and back_at > back_by { fail Fault.back_late(back_at, back_by) }
   Timetable { visits, back_at }

@@ -1,9 +1,13 @@
 // How soon the bike can be somewhere, and the rounds that are back soonest. Only proofs use this.
+part proofs/soonest
+
 import random { Rng }
 import ./job { Job, StopId, no_way, workshop }
-import ./progress { Drawn, all_stops, can_step }
-import ./round { is_by, leg, visit_end }
-import ./sets { without_stop }
+import ./progress { Drawn, all_stops, can_step, is_begun }
+import ./round {
+  arrival, departure, is_by, is_valid, leg, time_back, visit_end, visits_end_in_time,
+}
+import ./sets { stops_in, without_stop }
 
 // The soonest that the bike can leave `last`, after a start to a round that ends there, visits just
 // these stops and breaks no rule.
@@ -44,6 +48,10 @@ pub spec fn has_timely_round(job: Job) -> Bool {
 // The stops below `count` that can be the last of `visited`, if the bike is due at a place next.
 pub spec fn last_stops(job: Job, visited: u16, place: Int, due: Int, count: Int) -> [StopId] {
   require count <= 16
+  claim result.size <= max(count, 0)
+  claim every stop in result {
+    soonest_departure(job, visited, stop) + leg(job, Int(stop) + 1, place) <= due
+  }
 
   if count <= 0 { return [] }
   earlier = last_stops(job, visited, place, due, count - 1)
@@ -59,12 +67,18 @@ pub spec fn due_at(job: Job, stop: Int, place: Int, due: Int) -> Int {
   min(leave_by, job.stops[stop].closes else leave_by) - job.stops[stop].stay
 }
 
+// One of the choices, and the generator that's left once it has been drawn.
+spec fn pick(start: Rng, choices: [StopId]) -> (StopId?, Rng) {
+  var rng = start
+  stop = rng.choice(choices)
+  (stop, rng)
+}
+
 // Draws an order of these stops, from its last to its first, that gets to a place when it's due.
 pub spec fn drawn_before(job: Job, start: Rng, visited: u16, place: Int, due: Int) -> Drawn {
   decreases visited
 
-  var rng = start
-  stop = rng.choice(last_stops(job, visited, place, due, job.stops.size))
+  (stop, rng) = pick(start, last_stops(job, visited, place, due, job.stops.size))
   if stop is some(last) and last < job.stops.size and has_bit(visited, last) {
     rest = without_stop(visited, last)
     earlier = drawn_before(job, rng, rest, Int(last) + 1, due_at(job, last, place, due))

@@ -11,16 +11,19 @@ spec fn Searcher.is_round(self, stops: Row) -> Bool {
 spec fn Searcher.time_in(self, stops: Row) -> Int { round_trip_time(@job(), @order_of(stops)) }
 
 spec fn Searcher.is_timed(self, candidate: Candidate) -> Bool {
-  @is_round(candidate.stops) and candidate.time == @time_in(candidate.stops)
+  @is_round(candidate.stops)
+    and candidate.time == @time_in(candidate.stops)
+    and candidate.back_at == time_back(@job(), @order_of(candidate.stops))
 }
 
-// A valid row passes the screen, and one that passes is valid if its real loads fit.
+// A rideable row passes the screen, and one that passes is rideable if its real loads fit.
 proof fn screened_row(searcher: Searcher, stops: Row) {
   require is_row(stops, searcher.size)
 
   spec (job, screen) = (searcher.job(), searcher.screen)
   spec fits = loads_fit(job.start_load, searcher.steps.changes, job.capacity, stops)
-  claim searcher.is_round(stops) == (screen.allows(stops) and (screen.is_exact or fits))
+  claim is_rideable(job, searcher.order_of(stops))
+    == (screen.allows(stops) and (screen.is_exact or fits))
 
   row_rules.valid_row(job, searcher.steps.changes, stops)
   scaling_is_safe(screen, searcher.steps.changes, stops)
@@ -159,7 +162,7 @@ spec fn Searcher.is_chosen(self, stops: Row, chosen: Int, best: Candidate) -> Bo
 }
 
 proof fn chosen_is_best(searcher: Searcher, stops: Row, chosen: Int, best: Candidate) {
-  require searcher.is_chosen(stops, chosen, best)
+  require not searcher.job().has_clock(), searcher.is_chosen(stops, chosen, best)
   require every lane in 0..batches.batches_for(searcher.size) * batch_size {
     searcher.is_beaten(stops, lane, chosen, best.time)
   }
@@ -193,6 +196,7 @@ proof fn chosen_is_best(searcher: Searcher, stops: Row, chosen: Int, best: Candi
 }
 
 proof fn nothing_is_close(searcher: Searcher, stops: Row) {
+  require not searcher.job().has_clock()
   require searcher.is_round(stops), searcher.time_in(stops) <= Int.max_value()
   require every lane in 0..lane_count {
     searcher.estimate_in(stops, lane) > highest_estimate(searcher.estimator.unit, 0)
@@ -220,6 +224,7 @@ proof fn least_is_best(
   require searcher.is_round(stops),
     searcher.has_estimates(stops, estimates),
     searcher.estimator.unit == 1
+  require not searcher.job().has_clock()
   require least < 0, every lane in 0..lane_count { least <= estimates.added[lane] }
 
   spec chosen = first_lane_with(estimates.added, least, 0)

@@ -2,9 +2,10 @@ part of model
 
 import ../row_rules
 
-// The move is the quickest, and the first of those that are.
+// With no clock, the move is the quickest, and the first of those that are.
 pub spec fn is_best_move(job: Job, order: [StopId], best: Move) -> Bool {
-  is_move(best, job.stops.size)
+  not job.has_clock()
+    and is_move(best, job.stops.size)
     and time_with(job, order, best) < round_trip_time(job, order)
     and every move: Move {
       if is_move(move, job.stops.size) {
@@ -14,7 +15,8 @@ pub spec fn is_best_move(job: Job, order: [StopId], best: Move) -> Bool {
 }
 
 proof fn no_better_than(job: Job, order: [StopId], listed: [Move], time: Int) {
-  require time <= round_trip_time(job, order),
+  require not job.has_clock(),
+    time <= round_trip_time(job, order),
     every move in listed { time <= time_with(job, order, move) }
   claim time <= round_trip_time(job, best_of(job, order, listed))
 
@@ -22,14 +24,14 @@ proof fn no_better_than(job: Job, order: [StopId], listed: [Move], time: Int) {
 }
 
 pub proof fn no_move_helps(job: Job, order: [StopId]) {
-  require is_settled(job, order)
+  require not job.has_clock(), is_settled(job, order)
   claim improved(job, order) == order
 
   no_better_than(job, order, moves_for(job.stops.size), round_trip_time(job, order))
 }
 
 proof fn best_stays(job: Job, order: [StopId], listed: [Move], at: Int) {
-  require 0 <= at < listed.size
+  require not job.has_clock(), 0 <= at < listed.size
 
   spec time = time_with(job, order, listed[at])
 
@@ -55,13 +57,27 @@ pub proof fn best_move_is_made(job: Job, order: [StopId], best: Move) {
   if listed.find(best) is some(at) { best_stays(job, order, listed, at) }
 }
 
+proof fn drawn_is_valid(job: Job, start: [StopId], rng: Rng) {
+  require is_valid(job, start), progress.has_round(job)
+
+  spec order = drawn_round(job, rng).order
+  claim is_valid(job, order) and (not job.has_clock() or time_back(job, order) <= soonest_back(job))
+
+  if job.has_clock() {
+    soonest.valid_is_no_sooner(job, start)
+    soonest.drawn_is_valid(job, rng)
+  } else {
+    progress.drawn_is_valid(job, rng)
+  }
+}
+
 proof fn tries_are_valid(job: Job, start: [StopId], seed: u64, tries: Int) {
   require is_valid(job, start), progress.has_round(job)
   claim is_valid(job, after_tries(job, start, seed, tries).current)
 
   if tries > 0 {
     tries_are_valid(job, start, seed, tries - 1)
-    progress.drawn_is_valid(job, after_tries(job, start, seed, tries - 1).rng)
+    drawn_is_valid(job, start, after_tries(job, start, seed, tries - 1).rng)
   }
 }
 
@@ -70,7 +86,7 @@ pub proof fn best_is_final(job: Job, start: [StopId], seed: u64, made: Int, trie
   spec best = after_tries(job, start, seed, made).best
 
   require is_valid(job, start), progress.has_round(job), 0 <= made <= tries
-  require round.is_at_most_quickest(job, round_trip_time(job, best))
+  require not job.has_clock(), round.is_at_most_quickest(job, round_trip_time(job, best))
 
   claim after_tries(job, start, seed, tries).best == best
 
@@ -83,14 +99,33 @@ pub proof fn best_is_final(job: Job, start: [StopId], seed: u64, made: Int, trie
 
 pub proof fn start_is_kept_or_beaten(job: Job, start: [StopId], seed: u64, tries: Int) {
   spec best = searched(job, start, seed, tries)
-  claim best == start or round_trip_time(job, best) < round_trip_time(job, start)
+  claim best == start or is_quicker(job, best, start)
 
   if tries > 0 { start_is_kept_or_beaten(job, start, seed, tries - 1) }
 }
 
+pub proof fn one_more_move(job: Job, order: [StopId], moves: [Move], at: Int) {
+  require 0 <= at < moves.size
+
+  spec (best, candidate) = (best_of(job, order, moves[..at]), moved(order, moves[at]))
+  claim best_of(job, order, moves[..at + 1])
+    == if is_valid(job, candidate) and is_quicker(job, candidate, best) { candidate } else { best }
+
+  prove moves[..at + 1][..at] == moves[..at]
+}
+
+pub proof fn step_of_descent(job: Job, order: [StopId]) {
+  spec next = improved(job, order)
+  claim if is_quicker(job, next, order) {
+    descent(job, next) == descent(job, order)
+  } else {
+    next == order and descent(job, order) == order
+  }
+}
+
 proof fn best_is_quickest(job: Job, order: [StopId], listed: [Move]) {
   claim every move in listed {
-    round_trip_time(job, best_of(job, order, listed)) <= time_with(job, order, move)
+    not is_quicker(job, order_with(job, order, move), best_of(job, order, listed))
   }
 
   if not listed.is_empty() { best_is_quickest(job, order, listed[..listed.size - 1]) }
@@ -98,7 +133,7 @@ proof fn best_is_quickest(job: Job, order: [StopId], listed: [Move]) {
 
 proof fn descent_settles(job: Job, order: [StopId]) {
   claim is_settled(job, descent(job, order))
-  decreases round_trip_time(job, order)
+  decreases (time_back(job, order), round_trip_time(job, order))
 
   if improved(job, order) == order {
     moves.moves_are_listed(job.stops.size, moves.rank_limit)
@@ -115,5 +150,37 @@ pub proof fn search_settles(job: Job, start: [StopId], seed: u64, tries: Int) {
   if tries > 0 { search_settles(job, start, seed, tries - 1) }
   prove every order: List<StopId> { is_settled(job, descent(job, order)) } by {
     descent_settles(job, order)
+  }
+}
+
+// The first restart is from a round that's back as soon as any.
+proof fn restart_is_soonest(job: Job, start: [StopId], seed: u64, tries: Int) {
+  require job.has_clock(), is_valid(job, start), progress.has_round(job), tries >= tries_per_restart
+  claim time_back(job, after_tries(job, start, seed, tries).best) <= soonest_back(job)
+
+  if tries > tries_per_restart {
+    restart_is_soonest(job, start, seed, tries - 1)
+  } else {
+    drawn_is_valid(job, start, after_tries(job, start, seed, tries - 1).rng)
+  }
+}
+
+pub proof fn search_is_soonest(job: Job, start: [StopId], seed: u64, tries: Int) {
+  require is_valid(job, start)
+  claim if job.has_clock() and tries >= tries_per_restart {
+    time_back(job, searched(job, start, seed, tries)) <= soonest_back(job)
+  }
+
+  if not job.has_clock() or tries < tries_per_restart { return }
+  progress.valid_by_steps(job, start)
+  progress.valid_order_is_found(job)
+  if start.size >= 2 {
+    restart_is_soonest(job, start, seed, tries)
+  } else {
+    only = drawn_round(job, random.new(seed)).order
+    drawn_is_valid(job, start, random.new(seed))
+    progress.valid_has_size(job, start)
+    progress.valid_has_size(job, only)
+    prove only == start
   }
 }
