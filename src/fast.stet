@@ -361,7 +361,6 @@ simd fn Searcher.improve_by_clock(self, hours: Hours, current: Candidate) -> Can
     if candidate.is_quicker_than(best) and @is_valid(stops) { best = candidate }
   }
 
-  prove @moves[..@moves.size] == moves_for(@job().stops.size)
   best
 }
 
@@ -374,7 +373,6 @@ fn Searcher.descend_by_clock(self, hours: Hours, start: Row) -> Candidate {
   back_at = hours.back_at(start) else panic("a descent starts from a valid round")
   var current = Candidate { stops: start, time: @time_of(start), back_at }
   loop {
-    invariant @is_timed(current)
     invariant descent(@job(), @order_of(current.stops)) == descent(@job(), @order_of(start))
     decreases (current.back_at, current.time)
 

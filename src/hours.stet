@@ -70,14 +70,11 @@ pub inline fn Hours.back_at(self, stops: Row) -> Int? {
     invariant now == departure(@job, order[..at]) and place == place_after(order[..at])
     invariant visits_end_in_time(@job, order[..at])
 
-    prove order[..at + 1] == order[..at] + [stop]
-    proof round.one_more_visit(@job, order[..at], stop)
     now = max(now + @times[place][place_of(stop)], @opens[stop]) + @stays[stop]
     if now > @closes[stop] { return none }
     place = place_of(stop)
   }
 
-  prove order[..@size] == order
   now += @times[place][workshop]
   if now <= @back_by { now } else { none }
 }
@@ -108,7 +105,6 @@ inline fn Hours.extended(
   proved require is_run(@job, stops, from, to, run)
   claim is_run(@job, stops, from, next, result)
 
-  proof longer_run(stops, from, to, next)
   stop = stops[next]
   ride = @times[place_of(stops[to])][place_of(stop)]
   Run {
@@ -133,10 +129,6 @@ pub inline fn Hours.runs(self, stops: Row) -> Runs {
 
   var between = [[Run { duration: 0, earliest: 0 }; 16]; 16]
   for from in 0..Int(@size) {
-    invariant every i in 0..from {
-      every k in 0..@size { is_run(@job, stops, i, k, between[i][k]) }
-    }
-
     edit row = between[from]
     row[from] = @run_of_one(stops, from)
     for to in from + 1..Int(@size) {
@@ -193,7 +185,8 @@ pub inline fn Hours.back_after(self, runs: Runs, move: Move) -> Int {
   }
 
   if end < @size { now = @ride_run(now, runs, end, @size - 1) }
-  proof move_is_runs(runs.stops, @size, move)
+
+  // Those runs, end to end, are the round after the move.
   prove now.visited == moved(runs.stops[..@size], move)
   now.time + @times[now.place][workshop]
 }

@@ -303,9 +303,6 @@ pub proof fn one_more_visit(job: Job, earlier: [StopId], last: StopId) {
   claim departure(job, order) == visit_end(job, last, arrival(job, earlier, Int(last) + 1))
   claim visits_end_in_time(job, order)
     == (visits_end_in_time(job, earlier) and is_by(departure(job, order), job.stops[last].closes))
-
-  prove order[..order.size - 1] == earlier and order[..order.size] == order
-  prove every at in 0..earlier.size { order[..at + 1] == earlier[..at + 1] }
 }
 
 pub proof fn hours_are_kept(job: Job, round: Round) {
@@ -314,8 +311,6 @@ pub proof fn hours_are_kept(job: Job, round: Round) {
 
   order = round.order
   visits_are_limited(job, order)
-  prove order[..order.size] == order
-  prove every at in 0..order.size { order[..at + 1][..at] == order[..at] }
 }
 
 data Timetable { visits: List<Visit>, back_at: Int }
@@ -339,7 +334,6 @@ fn checked_timetable(job: Job, order: [StopId]) -> Timetable {
     invariant visits_end_in_time(job, order[..at])
     invariant visits.size == at and are_visits_of(job, order, visits)
 
-    prove order[..at + 1] == order[..at] + [id]
     proof one_more_visit(job, order[..at], id)
     stop = job.stops[id]
     arrive = now + job.times[place][place_of(id)]
@@ -350,7 +344,6 @@ fn checked_timetable(job: Job, order: [StopId]) -> Timetable {
     place = place_of(id)
   }
 
-  prove order[..order.size] == order
   back_at = if order.is_empty() { now } else { now + job.times[place][workshop] }
   if job.back_by is some(back_by) and back_at > back_by { fail Fault.back_late(back_at, back_by) }
   Timetable { visits, back_at }

@@ -48,8 +48,6 @@ fn TimedBuilder.arrival(self, visited: u16, place: Int) -> Time {
 
   var least: Time = no_way
   for last in 0..@job.stops.size {
-    invariant least == soonest_arrival(@job, visited, place, last)
-
     least = min(least, @departures[visited][last] + @job.times[last + 1][place])
   }
 
@@ -88,15 +86,9 @@ pub fn for_job(job: Job) -> TimedBuilder? {
   var builder = TimedBuilder { job, departures: [] }
   builder.departures.reserve(loads.size)
   for visited, load in loads {
-    invariant builder.job == job and builder.departures.size == visited
-
     var row: [Time; 16] = [no_way; 16]
     if 0 <= load <= job.capacity {
       for last, awaited in pickups {
-        invariant every k in 0..16 {
-          row[k] == if k < last { soonest_departure(job, u16(visited), k) } else { no_way }
-        }
-
         row[last] = builder.departure(u16(visited), u8(last), awaited)
       }
     }

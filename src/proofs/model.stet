@@ -110,8 +110,6 @@ pub proof fn one_more_move(job: Job, order: [StopId], moves: [Move], at: Int) {
   spec (best, candidate) = (best_of(job, order, moves[..at]), moved(order, moves[at]))
   claim best_of(job, order, moves[..at + 1])
     == if is_valid(job, candidate) and is_quicker(job, candidate, best) { candidate } else { best }
-
-  prove moves[..at + 1][..at] == moves[..at]
 }
 
 pub proof fn step_of_descent(job: Job, order: [StopId]) {
@@ -181,6 +179,5 @@ pub proof fn search_is_soonest(job: Job, start: [StopId], seed: u64, tries: Int)
     drawn_is_valid(job, start, random.new(seed))
     progress.valid_has_size(job, start)
     progress.valid_has_size(job, only)
-    prove only == start
   }
 }

@@ -45,7 +45,6 @@ proof fn drawn_is_in_time(job: Job, start: Rng, visited: u16, place: Int, due: I
     (rest, sooner) = (without_stop(visited, last), due_at(job, last, place, due))
     drawn_is_in_time(job, rng, rest, Int(last) + 1, sooner)
     earlier = drawn_before(job, rng, rest, Int(last) + 1, sooner).order
-    prove order == earlier + [last] and order[..order.size - 1] == earlier
     round.one_more_visit(job, earlier, last)
   }
 }
@@ -66,10 +65,7 @@ proof fn begun_is_no_sooner(job: Job, order: [StopId], place: Int) {
 
   last = order.last() else return
   earlier = order[..order.size - 1]
-  prove order == earlier + [last]
-  round.one_more_visit(job, earlier, last)
   begun_is_no_sooner(job, earlier, Int(last) + 1)
-  sets.same_stops(without_stop(stops_in(order), last), stops_in(earlier))
   prove soonest_departure(job, stops_in(order), last) <= departure(job, order)
   arrival_is_least(job, stops_in(order), place, job.stops.size, last)
 }
