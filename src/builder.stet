@@ -1,4 +1,4 @@
-// Builds the plain search's valid rounds from nothing. The load and the pickups that are done
+// Builds the plain search's rideable rounds from nothing. The load and the pickups that are done
 // depend only on which stops have been visited, and not on their order. So a table of at most
 // 65,536 sets of stops says exactly which steps lead to a dead end.
 import random { Rng }
@@ -81,7 +81,7 @@ fn Builder.can_go_next(self, visited: u16, stop: StopId) -> Bool {
   (visited & bit) == 0 and (@pickups[stop] & ~visited) == 0 and @can_finish[visited | bit]
 }
 
-// Returns none if the job has no valid round.
+// Returns none if the job has no rideable round.
 pub fn for_job(job: Job) -> Builder? {
   claim if result is some(builder) { builder.is_for(job) } else { not has_round(job) }
   claim never panics
@@ -107,7 +107,7 @@ pub fn for_job(job: Job) -> Builder? {
   if builder.can_finish[0] { builder } else { none }
 }
 
-// Returns a valid order. Any of them can come up.
+// Returns a rideable order. Any of them can come up.
 pub fn Builder.random_order(self, edit rng: Rng) -> List<StopId> {
   proved require @is_for(@job)
   spec drawn = drawn_order(@job, old rng, @job.stops.size)

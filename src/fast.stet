@@ -387,6 +387,8 @@ inline fn Searcher.descend(self, start: Row, edit scratch: Scratch) -> Candidate
   proved require @is_round(start) and scratch.is_ready_for(self)
   claim @is_timed(result) and @order_of(result.stops) == descent(@job(), @order_of(start))
   claim scratch.is_ready_for(self)
+  claim never panics
+  claim terminates
 
   if @hours is some(hours) {
     @descend_by_clock(hours, start)

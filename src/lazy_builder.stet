@@ -124,7 +124,7 @@ fn never_runs_short(job: Job) -> Bool {
   spare >= 0
 }
 
-// Returns none if the job has no valid round.
+// Returns none if the job has no rideable round.
 pub fn for_job(job: Job) -> LazyBuilder? {
   claim (result is not none) == has_round(job)
   claim if result is some(builder) { builder.steps.job == job }
@@ -147,7 +147,7 @@ pub fn for_job(job: Job) -> LazyBuilder? {
   if builder.can_finish(0, job.start_load) { builder } else { none }
 }
 
-// Returns a valid order. Any of them can come up.
+// Returns a rideable order. Any of them can come up.
 pub simd fn LazyBuilder.random_order(edit self, edit rng: Rng) -> List<StopId> {
   spec job = (old self).steps.job
   spec drawn = drawn_order(job, old rng, job.stops.size)
