@@ -1,7 +1,7 @@
 # Cargo Bike Stop Shuffler
 
 Improves a round of up to sixteen pickups and deliveries, from the workshop and back, and prints the
-load after every stop.
+load after every stop. It can also plan the round around the customers' hours.
 
     $ stet build -o tmp/shuffler
     $ tmp/shuffler examples/morning.json
@@ -50,6 +50,37 @@ are all alike, name a pickup there. The command can't tell whether such a delive
 something from the workshop, or whether `start_load` leaves out anything else. If `start_load` is too
 low for either reason, the bike can carry more than is printed.
 
+## Hours
+These fields are optional. A job with `leave_at` *has a clock*, and its `times` are minutes. The other
+four are bad input without it.
+
+| Field | On | |
+|-|-|-|
+| `leave_at` | the job | When the bike leaves the workshop. |
+| `back_by` | the job | The latest that it may be back. It can't be before `leave_at`. |
+| `opens` | a stop | The earliest that the visit may start. |
+| `closes` | a stop | The latest that the visit may end. It can't be before `opens`. |
+| `stay` | a stop | The visit's minutes, from 0, which is the default, to 10^17. |
+
+The first four are text, such as "9:30" or "09:30", from "0:00" to "23:59".
+
+At each stop the bike waits for `opens` if it's early, stays, and rides on. A valid round is never past
+a `closes` or `back_by`. The quicker of two rounds is the one that's back sooner, or if they're back
+together, the one with less travel time, which counts only the riding.
+
+    $ tmp/shuffler examples/appointments.json
+    #  Stop        Change  Load  Arrive  Wait  Leave
+    0  (workshop)             0                09:00
+    1  Bo             +20    20   09:12     0  09:22
+    2  Ann            +10    30   09:34    26  10:05
+
+    Travel time: 36
+    Back at: 10:17
+    Starting round: 15, back at 10:25
+
+Printed hours count on past midnight, as in 24:28. If the job would have a round but for its hours, the
+command says "no round keeps the hours", and exits with 1.
+
 ## How it works
 The round is one 16-byte vector. Each reversal or relocation of a run of stops is a 16-byte shuffle,
 and a full round has 800 of them (src/moves.stet).
@@ -69,6 +100,16 @@ and a full round has 800 of them (src/moves.stet).
 The search doesn't promise the quickest round there is. With the default tries it missed it in 1 of
 5,000 workshop jobs, by 1%. It misses more often where legs take far longer one way than the other.
 
+With a clock, three of those steps differ:
+- Each move is first screened by when the bike would be back, which is worked out from the runs of
+  stops that it keeps whole (src/hours.stet). Those that pass are shuffled and screened one at a time.
+- A table over every set of stops says how soon the bike can be back, or that no round keeps the hours.
+  Each new round is drawn from those that are back that soon (src/timed_builder.stet).
+- Every try is made, so the time grows with `--tries`.
+
+So with 32 tries or more, no valid round is back sooner than the printed one. One that's back together
+with it may have less travel time. That happened on 1 of 280 days with four slots, by a minute.
+
 ## Speed
 These are averages for a whole run, on one core of an AMD EPYC with AVX-512. About 0.2 ms of each goes
 on starting the program and opening the job. `python3 test/workshop.py FOLDER` writes the workshop's
@@ -84,6 +125,9 @@ jobs.
 
 A job with a great many rounds that are nearly the quickest can take 20 ms, and 2 MB more memory.
 
+Sixteen stops with a clock take 0.06 to 0.2 s and 10 MB on a slower Intel Xeon, over jobs with no
+slots, a few, or one for every stop.
+
 ## What's proved and tested
 `stet prove` proves these for every job, starting round, seed and number of tries. The rules are
 written out in src/round.stet, and the main claims are at the top of `plan` in src/planner.stet.
@@ -91,20 +135,25 @@ written out in src/round.stet, and the main claims are at the top of `plan` in s
 **The round**
 - Every stop appears once, pickups precede their deliveries, and the load stays between zero and the
   capacity. The loads and the travel time are those of that round.
+- With a clock, no visit starts before `opens` or ends after `closes`, and the bike is back by
+  `back_by`. Each arrival, wait and departure, and the time back, follows from the one before it.
 - The planner gives a round for any job that has a valid one, and refuses a job only if it has none.
-  It always ends, and never panics, given the memory and the stack for a recursion that's 17 calls
-  deep.
-- A valid starting round is kept, unless the new one is strictly quicker.
+  It blames the hours just if there's a round without them. It always ends, and never panics, given
+  the memory and the stack for a recursion that's 17 calls deep.
+- A valid starting round is kept, unless the new one is strictly quicker. So it's never replaced by
+  one that's back later.
+- With a clock and at least 32 tries, no valid round is back sooner than the printed one.
 - No single reversal or relocation turns the printed round into a quicker valid one.
-- The starting round's time is right, and a fault that's found in it is one that it has.
+- The starting round's times are right, and a fault that's found in it is one that it has. If that's
+  lateness, it has no other fault, and no earlier visit is late.
 - The same seed gives the same round with and without `--plain`. That covers the screen and the
   estimates, however loads and times are scaled, and stopping early, since no valid round is quicker
   than the time that the search stops at. The search that was asked for is the one that runs, and
   the round is the one that src/model.stet describes for that seed and number of tries.
 
 **Reading and printing**
-- Once the JSON has been parsed, a job is accepted exactly when its `stops`, `times` and `round` fit
-  together as "The job" says, and its returns add up to no more than `start_load`. The job and the
+- Once the JSON has been parsed, a job is accepted exactly when its fields fit together as "The job"
+  and "Hours" say, and its returns add up to no more than `start_load`. The job, its hours and the
   starting round are then the ones that are written (src/input.stet). Parsing it is only tested.
 - If the returns are all that's wrong, the message is the one above, with the job's own two numbers.
   Any other mistake is reported in its place.
@@ -115,19 +164,21 @@ written out in src/round.stet, and the main claims are at the top of `plan` in s
   text, or the help (src/main.stet).
 - It exits with 0 just when that was written, and with 1, 2 or 3 just for the causes above.
 - Given the memory and the stack, it never panics, except perhaps as it lays out the ASCII table.
-- If the names are printable ASCII, each line of the table has the right stop, change and load,
-  whole and in its column. Otherwise the right cells, with U+FFFD for any control character, are
-  handed to a library, whose layout is only tested. The two times follow the table (src/report.stet).
+- If the job has no clock and the names are printable ASCII, each line of the table has the right
+  stop, change and load, whole and in its column. Otherwise the right cells, with the times of day and
+  with U+FFFD for any control character, are handed to a library, whose layout is only tested. The
+  round's times and the starting round's follow the table (src/report.stet).
 
 **Only tested**
 - Parsing the JSON. A small reader takes ordinary jobs, and is compared with the json library, which
   takes the rest (src/document.stet). It's only proved never to panic, and to read a number's digits
   rightly.
 - That the ASCII table is laid out just as the library would lay it out, and with no panic.
-- The wording of faults, the other errors and the help, which stops a fault's words name, and how an
-  error's message is put on standard error.
-- That the search does stop early, and how good the rounds are. A bound that's too low would only
-  make it slower.
+- The wording of faults, the other errors and the help, which stops, times and fields they name, that
+  "no round keeps the hours" is what's said when the planner blames them, and how an error's message
+  is put on standard error.
+- That the search does stop early, how long it takes, and how little travel time the rounds have. A
+  bound that's too low would only make it slower.
 - The machine code, with its vector instructions. The proofs are about the source, and take the
   standard libraries' claims as given, so test/full_size.py checks the built program against
   `--plain` and an exact solver.

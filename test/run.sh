@@ -22,6 +22,10 @@ cp "$(dirname "$0")/../examples/morning.json" .
 expect_exit 0 "$PROGRAM" morning.json
 expect_text out 'Travel time: 31'
 
+cp "$(dirname "$0")/../examples/appointments.json" .
+expect_exit 0 "$PROGRAM" appointments.json
+expect_text out 'Back at: 10:17'
+
 expect_exit 2 "$PROGRAM" missing
 expect_text err 'no such file or folder'
 
