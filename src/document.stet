@@ -21,7 +21,8 @@ pub Scalar is StandIn {
   fn from_stand_in(take raw: json.RawJson) -> Scalar? {
     if raw.text() == "null" { return :null }
     if json.try_decode<Text>(raw.text()) is some(text) { return :text(text) }
-    if json.try_decode<Amount>(raw.text()) is some(amount) { :amount(amount) } else { :other }
+    amount = json.decode_strict<Amount>(raw.text()) catch _ { return :other }
+    :amount(amount)
   }
 }
 

@@ -165,8 +165,15 @@ test "a time in any other form is refused, with its field and its stop" {
 }
 
 test "a stay is a whole number in range" {
-  stay =
-    each("-1", "1.5", "100000000000000001", "99999999999999999999", `"5"`, `"100000000000000000"`)
+  stay = each(
+    "-1",
+    "1.5",
+    "5.0",
+    "100000000000000001",
+    "99999999999999999999",
+    `"5"`,
+    `"100000000000000000"`,
+  )
   expect refusal(document(ann_with("\"stay\": {stay}"), more: at_nine))
     == "`stay` in \"Ann\" has to be a whole number from 0 to 100000000000000000"
 }
