@@ -1,7 +1,11 @@
 # Notes
 
 ## Open questions
-None.
+- What should `--leave-late` do when a customer who comes before the waiting closes too soon for it?
+  The ticket spends all the waiting at the workshop, but that can end their visit after its `closes`,
+  against rule 11. In README.md's appointments, if Bo closes at 09:30, setting off at 09:26 would end
+  his visit at 09:48. For now rule 11 wins: the bike sets off as late as the round allows, at 09:08,
+  and the other 18 minutes are still waited at Ann's. Only the Wait column shows that this happened.
 
 ## Rules that must always hold
 1. Every stop appears in the round exactly once.
@@ -9,7 +13,8 @@ None.
 3. The bike is never overloaded, and never hands over more than it carries.
 4. A valid starting round is never replaced by a slower one. With a clock, the slower round is the
    one that's back later, or if they're back together, the one with more travel time.
-5. The printed loads, travel times and times of day are those of the printed round.
+5. The printed loads, travel times and times of day are those of the printed round, for the time that
+   the workshop's row says it sets off. The starting round's are for `leave_at`.
 6. The same seed gives the same round, from the vector search and from the plain one.
 7. The dispatcher is told that there's no valid round only if there's none. A job that has one
    always gets one, however tight its hours, unless it's bad input, as in rule 9.
@@ -20,6 +25,10 @@ None.
 11. No visit starts before its `opens` or ends after its `closes`, and the bike is never back after
     `back_by`. Exactly on time is fine.
 12. "No round keeps the hours" is said just when the job would have a round without its hours.
+13. The order, the loads, the travel time and the time back are the same with `--leave-late` as
+    without it, and so are the last line and any refusal.
+14. The bike never sets off before `leave_at`. With `--leave-late` it sets off later by all the minutes
+    that the rider would have waited, or by as many of them as rule 11 allows.
 
 ## Other rules
 - The round leaves the workshop and comes back to it, and both legs count. The workshop isn't one of
