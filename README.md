@@ -22,6 +22,7 @@ With no file, it reads standard input.
 | `--seed N` | The same job, seed and tries give the same round. 1 by default. |
 | `--tries N` | How many times to shake the round and improve it again, at most. 2000 by default. |
 | `--plain` | Use the plain search, which is slower and finds the same round. |
+| `--leave-late` | Set off later, so that the rider waits at the workshop and not along the round. |
 
 It exits with 1 if the job has no valid round, 2 if the job or an option can't be read or the start
 load doesn't cover the returns, and 3 if the output can't be written.
@@ -56,7 +57,7 @@ four are bad input without it.
 
 | Field | On | |
 |-|-|-|
-| `leave_at` | the job | When the bike leaves the workshop. |
+| `leave_at` | the job | When the bike leaves the workshop, or with `--leave-late`, the earliest that it may. |
 | `back_by` | the job | The latest that it may be back. It can't be before `leave_at`. |
 | `opens` | a stop | The earliest that the visit may start. |
 | `closes` | a stop | The latest that the visit may end. It can't be before `opens`. |
@@ -80,6 +81,24 @@ together, the one with less travel time, which counts only the riding.
 
 Printed hours count on past midnight, as in 24:28. If the job would have a round but for its hours, the
 command says "no round keeps the hours", and exits with 1.
+
+### Leaving late
+With `--leave-late`, the round is chosen in the same way. The bike then sets off later, by the minutes
+that the rider would have waited along it, and is back at the same time. The last line still speaks of
+the starting round, leaving at `leave_at`.
+
+    $ tmp/shuffler --leave-late examples/appointments.json
+    #  Stop        Change  Load  Arrive  Wait  Leave
+    0  (workshop)             0                09:26
+    1  Bo             +20    20   09:38     0  09:48
+    2  Ann            +10    30   10:00     0  10:05
+
+    Travel time: 36
+    Back at: 10:17
+    Starting round: 15, back at 10:25
+
+It never sets off so late that a visit ends after its `closes`, so some waiting may be left. If Bo
+closed at 09:30, the bike would set off at 09:08, and wait 18 minutes for Ann.
 
 ## How it works
 The round is one 16-byte vector. Each reversal or relocation of a run of stops is a 16-byte shuffle,

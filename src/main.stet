@@ -4,6 +4,7 @@ import system
 import tasks { Exit }
 import ./effort
 import ./input
+import ./late_start { Schedule }
 import ./planner
 import ./report
 import ./returns
@@ -15,6 +16,7 @@ data Options {
   seed: u64 = 1,  // the same seed gives the same round
   tries: Size = effort.default_tries,  // how many times to shake the round and improve it again
   plain: Bool,  // use the plain search, which is slower and finds the same round
+  leave_late: Bool,  // set off later, to wait at the workshop and not along the round
 }
 
 Options is cli.Cli { file as "FILE" }
@@ -38,11 +40,20 @@ fn print(text: Str) -> u8 {
 
 fn main() -> u8 {
   // Unless it's the help, what's printed is the plan for the job and the starting round that were
-  // read.
+  // read. It's postponed just if that was asked for.
   claim before io.write_stdout(text) {
     cli.read<Options> failed cli.Error { reason: :help, .. } or any input.read(_) returned request {
       any planner.plan(job, start, _) returned plan {
-        job == request.job and start == request.start and text == report.plan_text(job, plan)
+        any cli.read<Options>(_, _, _, _, _) returned options {
+          job == request.job
+            and start == request.start
+            and if options.leave_late {
+              late = late_start.postpone(job, plan)
+              text == report.plan_text(late.job, late.plan)
+            } else {
+              text == report.plan_text(job, plan)
+            }
+        }
       }
     }
   }
@@ -118,7 +129,8 @@ fn main() -> u8 {
     return report_error(exit_no_round, "{verdict}. In the starting one, {reason}")
   }
 
-  proof returns.covered_returns_fit(job, plan.best.order)
-  proof round.hours_are_kept(job, plan.best)
-  print(report.plan_text(job, plan))
+  shown = if options.leave_late { late_start.postpone(job, plan) } else { Schedule { job, plan } }
+  proof returns.covered_returns_fit(shown.job, shown.plan.best.order)
+  proof round.hours_are_kept(shown.job, shown.plan.best)
+  print(report.plan_text(shown.job, shown.plan))
 }
