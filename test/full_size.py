@@ -321,6 +321,20 @@ def read_timed_round(job, output):
     return order, best
 
 
+def check_late_start(job, order, output, *arguments):
+    """Checks --leave-late against the output without it, by trying each later start in turn."""
+    waiting = sum(int(wait) for _, wait, _ in timetable(job, order)[0])
+    starts = [clock_time(minutes(job, "leave_at") + delay) for delay in range(waiting + 1)]
+    latest = [start for start in starts if pace({**job, "leave_at": start}, order)][-1]
+
+    late_output = run(job, *arguments, "--leave-late")
+    early, late = ([line.split() for line in text.splitlines()] for text in (output, late_output))
+    cells = timetable({**job, "leave_at": latest}, order)[0]
+    rows = [row[:4] + times for row, times in zip(early[2:], cells)]
+    expected = [early[0], early[1][:-1] + [latest], *rows, *early[STOPS + 2 :]]
+    assert late == expected, (job, late_output)
+
+
 def check_timed(kind, seed):
     """Returns whether the job has a round. Each of these would have one without its hours."""
     job = kind(random.Random(seed))
@@ -333,8 +347,9 @@ def check_timed(kind, seed):
     for tries in ("0", "3", "100"):
         arguments = ("--seed", str(seed), "--tries", tries)
         output = run(job, *arguments)
-        read_timed_round(job, output)
+        order, _ = read_timed_round(job, output)
         assert output == run(job, *arguments, "--plain"), (job, arguments)
+        check_late_start(job, order, output, *arguments)
 
     # This is the processor's time, so that a busy machine doesn't count.
     before = resource.getrusage(resource.RUSAGE_CHILDREN).ru_utime
@@ -342,6 +357,7 @@ def check_timed(kind, seed):
     assert resource.getrusage(resource.RUSAGE_CHILDREN).ru_utime - before < 1, job
     order, best = read_timed_round(job, output)
     assert best[0] == soonest, (job, seed)
+    check_late_start(job, order, output, "--seed", str(seed))
 
     again = {**job, "round": order}
     read_timed_round(again, run(again, "--seed", "99"))
