@@ -47,8 +47,6 @@ proof fn short_delay_is_harmless(job: Job, round: Round, later: Job, delay: Int)
   waits_take_up_delay(job, round, later, delay, order.size)
   prove every at in 0..order.size {
     is_by(departure(later, order[..at + 1]), job.stops[order[at]].closes)
-  } by {
-    waits_take_up_delay(job, round, later, delay, at + 1)
   }
 }
 
