@@ -150,6 +150,7 @@ slots, a few, or one for every stop.
 ## What's proved and tested
 `stet prove` proves these for every job, starting round, seed and number of tries. The rules are
 written out in src/round.stet, and the main claims are at the top of `plan` in src/planner.stet.
+Rounds are compared as if they all left at `leave_at`, even with `--leave-late`.
 
 **The round**
 - Every stop appears once, pickups precede their deliveries, and the load stays between zero and the
@@ -170,6 +171,13 @@ written out in src/round.stet, and the main claims are at the top of `plan` in s
   than the time that the search stops at. The search that was asked for is the one that runs, and
   the round is the one that src/model.stet describes for that seed and number of tries.
 
+**Leaving late** (`postpone` in src/late_start.stet)
+- The order, the loads, the travel time, the time back and what's said of the starting round are the
+  same with `--leave-late` as without it. The round still keeps every rule, including the hours.
+- The bike never sets off before `leave_at`, and the visits' times are right for when it does.
+- It sets off later by just the waiting that's saved. If the rider still waits anywhere, any later
+  start would end a visit after its `closes`. With no waiting, nothing changes.
+
 **Reading and printing**
 - Once the JSON has been parsed, a job is accepted exactly when its fields fit together as "The job"
   and "Hours" say, and its returns add up to no more than `start_load`. The job, its hours and the
@@ -180,7 +188,7 @@ written out in src/round.stet, and the main claims are at the top of `plan` in s
   the returns that are still on the bike, plus the pickups so far, less the other deliveries so far,
   are within the capacity (src/returns.stet).
 - The command plans that job with the options that were given, and what it writes is that plan's
-  text, or the help (src/main.stet).
+  text, or the help (src/main.stet). The start is put off only with `--leave-late`.
 - It exits with 0 just when that was written, and with 1, 2 or 3 just for the causes above.
 - Given the memory and the stack, it never panics, except perhaps as it lays out the ASCII table.
 - If the job has no clock and the names are printable ASCII, each line of the table has the right
