@@ -150,62 +150,68 @@ slots, a few, or one for every stop.
 ## What's proved and tested
 `stet prove` proves these for every job, starting round, seed and number of tries. The rules are
 written out in src/round.stet, and the main claims are at the top of `plan` in src/planner.stet.
-Rounds are compared as if they all left at `leave_at`, even with `--leave-late`.
+
+Three things limit what they mean:
+- The load is `start_load`, plus the pickups so far, less the deliveries so far. If `start_load` leaves
+  something out, such as goods for a delivery that has an `after`, the real bike can be overloaded.
+- Every time in a job is on the day that the bike leaves. If it leaves at 23:30, a stop that opens at
+  0:30 counts as open already, and one that closes at 0:30 has closed.
+- Rounds are compared as if they all left at `leave_at`, even with `--leave-late`.
 
 **The round**
 - Every stop appears once, pickups precede their deliveries, and the load stays between zero and the
   capacity. The loads and the travel time are those of that round.
 - With a clock, no visit starts before `opens` or ends after `closes`, and the bike is back by
   `back_by`. Each arrival, wait and departure, and the time back, follows from the one before it.
-- The planner gives a round for any job that has a valid one, and refuses a job only if it has none.
-  It blames the hours just if there's a round without them. It always ends, and never panics, given
-  the memory and the stack for a recursion that's 17 calls deep.
+- A job that has a valid round always gets one. If it has none, the hours are blamed exactly when it
+  would have one without them.
+- Planning always ends, and never panics unless it runs out of memory or stack.
 - A valid starting round is kept, unless the new one is strictly quicker. So it's never replaced by
   one that's back later.
 - With a clock and at least 32 tries, no valid round is back sooner than the printed one.
 - No single reversal or relocation turns the printed round into a quicker valid one.
-- The starting round's times are right, and a fault that's found in it is one that it has. If that's
-  lateness, it has no other fault, and no earlier visit is late.
-- The same seed gives the same round with and without `--plain`. That covers the screen and the
-  estimates, however loads and times are scaled, and stopping early, since no valid round is quicker
-  than the time that the search stops at. The search that was asked for is the one that runs, and
-  the round is the one that src/model.stet describes for that seed and number of tries.
+- The starting round's times are right, and any fault that's found in it is real. Lateness is reported
+  only if the round keeps the other rules, and then for the first place where the bike is late.
+- The same seed and tries give the same round with and without `--plain`, even if the vector search
+  scales large numbers or stops early. The search that was asked for is the one that runs, and
+  src/model.stet describes the round that both give.
 
 **Leaving late** (`postpone` in src/late_start.stet)
 - The order, the loads, the travel time, the time back and what's said of the starting round are the
   same with `--leave-late` as without it. The round still keeps every rule, including the hours.
 - The bike never sets off before `leave_at`, and the visits' times are right for when it does.
-- It sets off later by just the waiting that's saved. If the rider still waits anywhere, any later
-  start would end a visit after its `closes`. With no waiting, nothing changes.
+- Each minute that it sets off later is a minute less of waiting along the round. Waiting is left only
+  if any later start on this round would end a visit after its `closes`. With no waiting, nothing
+  changes.
 
 **Reading and printing**
 - Once the JSON has been parsed, a job is accepted exactly when its fields fit together as "The job"
   and "Hours" say, and its returns add up to no more than `start_load`. The job, its hours and the
-  starting round are then the ones that are written (src/input.stet). Parsing it is only tested.
-- If the returns are all that's wrong, the message is the one above, with the job's own two numbers.
-  Any other mistake is reported in its place.
-- No round is printed for a job whose returns exceed `start_load`. At each point of a printed round,
-  the returns that are still on the bike, plus the pickups so far, less the other deliveries so far,
-  are within the capacity (src/returns.stet).
-- The command plans that job with the options that were given, and what it writes is that plan's
-  text, or the help (src/main.stet). The start is put off only with `--leave-late`.
-- It exits with 0 just when that was written, and with 1, 2 or 3 just for the causes above.
-- Given the memory and the stack, it never panics, except perhaps as it lays out the ASCII table.
-- If the job has no clock and the names are printable ASCII, each line of the table has the right
-  stop, change and load, whole and in its column. Otherwise the right cells, with the times of day and
-  with U+FFFD for any control character, are handed to a library, whose layout is only tested. The
-  round's times and the starting round's follow the table (src/report.stet).
+  starting round are then the ones that are written (src/input.stet).
+- If the returns exceed `start_load`, no round is printed. The error gives the job's own two numbers,
+  unless the job has another mistake, which is reported instead.
+- At every point of a printed round, there's room for the returns that are still on the bike
+  (src/returns.stet).
+- The command prints only the help, or the plan for that job with the options that were given
+  (src/main.stet). The bike sets off later only with `--leave-late`.
+- It exits with 0 exactly when its output was written, and with 1, 2 or 3 only for the causes given at
+  the top of this page.
+- Every cell of the table is right, with U+FFFD for any control character, and so are the times below
+  it (src/report.stet). If the job has no clock and the names are printable ASCII, the command lays out
+  this *ASCII table* itself, and each cell is whole and in its column. A library lays out any other.
+- The command never panics, unless it runs out of memory or stack. That isn't proved of laying out the
+  ASCII table.
 
 **Only tested**
-- Parsing the JSON. A small reader takes ordinary jobs, and is compared with the json library, which
-  takes the rest (src/document.stet). It's only proved never to panic, and to read a number's digits
-  rightly.
-- That the ASCII table is laid out just as the library would lay it out, and with no panic.
-- The wording of faults, the other errors and the help, which stops, times and fields they name, that
-  "no round keeps the hours" is what's said when the planner blames them, and how an error's message
-  is put on standard error.
-- That the search does stop early, how long it takes, and how little travel time the rounds have. A
-  bound that's too low would only make it slower.
+- Parsing the options and the JSON. That includes what `null` means, and refusing a missing, repeated or
+  misspelled field, or a number that's out of range. A small reader takes ordinary jobs, and is compared
+  with the json library, which takes the rest (src/document.stet). That reader is proved only to read a
+  number's digits correctly, and never to panic.
+- The library's layout of a table, and that the ASCII table matches it, with no panic.
+- The words of the help, the faults and the other errors, such as "no round keeps the hours", and which
+  stops, times and fields they name. Also that errors reach standard error.
+- How close the travel time is to the least that's possible, how long the search takes, and that it
+  does stop early.
 - The machine code, with its vector instructions. The proofs are about the source, and take the
   standard libraries' claims as given, so test/full_size.py checks the built program against
   `--plain` and an exact solver.
