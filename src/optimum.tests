@@ -1,35 +1,7 @@
 import random { Rng }
 import ./builder
-import ./job { place_of, workshop }
 import ./round
-import ./samples { Scale }
-
-// Keeps the quickest way to end at each place of each set of stops, and drops nothing.
-fn plain_quickest_time(job: Job) -> Int {
-  var layer = Map.of_pairs([((u16(0), workshop), (Int(job.start_load), 0))])
-  for _ in job.stops {
-    var next = Map<(u16, Int), (Int, Int)>()
-    for (visited, place), (load, time) in layer {
-      for id, stop in job.stops {
-        is_ready = stop.after.all(pickup => ((visited >> pickup) & 1) == 1)
-        next_load = load + stop.change
-        if ((visited >> id) & 1) == 1 or not is_ready or not (0 <= next_load <= job.capacity) {
-          continue
-        }
-
-        next_place = place_of(u8(id))
-        arrival = (next_load, time + job.times[place][next_place])
-        edit best = next.get_or_insert((visited | (u16(1) << id), next_place), arrival)
-        best = min(best, arrival)
-      }
-    }
-
-    layer = next
-  }
-
-  layer.map((end, arrival) => arrival.1 + job.times[end.1][workshop]).min()
-    else panic("a round is valid")
-}
+import ./samples { Scale, plain_quickest_time }
 
 // The known round may be the quickest, or nearly so, or any other.
 fn expect_quickest_time(job: Job, edit rng: Rng) {

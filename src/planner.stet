@@ -143,6 +143,13 @@ pub fn plan(job: Job, start: [StopId], settings: Settings) -> Plan {
     }
   }
 
+  // With no clock, and 32 tries or more, no valid round has less travel time.
+  claim if succeeds and not job.has_clock() and settings.tries >= 32 {
+    every order: List<StopId> {
+      if is_valid(job, order) { result.best.time <= round_trip_time(job, order) }
+    }
+  }
+
   // The round is the one that this seed and number of tries give, by the search that was asked for.
   spec origin = if is_valid(job, start) { start } else { drawn_start(job, settings.seed) }
   claim if succeeds {

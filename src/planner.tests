@@ -55,3 +55,11 @@ test "with a clock, a plan fails only if no order is valid, and says why" (
     expect plan(job, job.listed_order(), settings) fails NoValidRound { is_due_to_hours: true, .. }
   }
 }
+
+test "32 tries give the quickest round, however long a closed road takes" (seed: u32) {
+  var rng = random.new(seed)
+  open = samples.workshop_job(edit rng, 10)
+  job = samples.with_closed_roads(edit rng, open, each(99_999, Scale.huge.largest))
+  expect plan(job, job.listed_order(), Settings { seed, tries: 32 }).best.time
+    == samples.plain_quickest_time(job)
+}

@@ -1,7 +1,7 @@
-// Generated jobs, and a slow way to list their valid rounds, for the other tests.
+// Generated jobs, and slow ways to solve them, for the other tests.
 import random { Rng }
 import ./builder
-import ./job { Amount, Job, Stop, StopId, TimeOfDay }
+import ./job { Amount, Job, Stop, StopId, TimeOfDay, place_of, workshop }
 import ./round
 
 pub table Scale | largest: Amount {
@@ -83,6 +83,18 @@ pub fn workshop_job(edit rng: Rng, size: Size, kilogram: Int = 1, second: Int = 
   Job { capacity, start_load, stops, times }
 }
 
+// Closes about half of the roads, both ways, by giving them this time.
+pub fn with_closed_roads(edit rng: Rng, job: Job, time: Amount) -> Job {
+  var times = job.times
+  for from in 0..times.size {
+    for to in 0..from {
+      if rng.chance(0.5) { (times[from][to], times[to][from]) = (time, time) }
+    }
+  }
+
+  Job { ..job, times }
+}
+
 pub data Case { job: Job, start: List<StopId> }
 
 // Returns a job with a clock, and one of its valid rounds. The hours are set around that round's
@@ -132,4 +144,31 @@ pub fn valid_orders(job: Job) -> List<List<StopId>> {
   }
 
   orders.filter(order => round.keeps_rules(job, order))
+}
+
+// Keeps the quickest way to end at each place of each set of stops, and drops nothing.
+pub fn plain_quickest_time(job: Job) -> Int {
+  var layer = Map.of_pairs([((u16(0), workshop), (Int(job.start_load), 0))])
+  for _ in job.stops {
+    var next = Map<(u16, Int), (Int, Int)>()
+    for (visited, place), (load, time) in layer {
+      for id, stop in job.stops {
+        is_ready = stop.after.all(pickup => ((visited >> pickup) & 1) == 1)
+        next_load = load + stop.change
+        if ((visited >> id) & 1) == 1 or not is_ready or not (0 <= next_load <= job.capacity) {
+          continue
+        }
+
+        next_place = place_of(u8(id))
+        arrival = (next_load, time + job.times[place][next_place])
+        edit best = next.get_or_insert((visited | (u16(1) << id), next_place), arrival)
+        best = min(best, arrival)
+      }
+    }
+
+    layer = next
+  }
+
+  layer.map((end, arrival) => arrival.1 + job.times[end.1][workshop]).min()
+    else panic("a round is valid")
 }
