@@ -29,6 +29,8 @@
     without it, and so are the last line and any refusal.
 14. The bike never sets off before `leave_at`. With `--leave-late` it sets off later by all the minutes
     that the rider would have waited, or by as many of them as rule 11 allows.
+15. With no clock and 32 tries or more, no valid round has less travel time than the printed one, for
+    any seed and times of any size.
 
 ## Other rules
 - The round leaves the workshop and comes back to it, and both legs count. The workshop isn't one of
@@ -49,6 +51,8 @@
 - Control characters and direction marks in a name print as U+FFFD, or as escapes in an error about
   the file, so that they can be found there.
 - A field that the job format doesn't have is an error, so that a misspelled `after` can't be missed.
+- Where several rounds are the quickest, the first that the tries reach is the one that's printed. If
+  they reach none, the seed picks one.
 - With `--tries 0`, the starting round is still improved until no single move helps.
 - A starting round's lateness is named only if it has no other fault: its first late visit, or else
   its late return.

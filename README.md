@@ -20,7 +20,7 @@ With no file, it reads standard input.
 | Option | |
 |-|-|
 | `--seed N` | The same job, seed and tries give the same round. 1 by default. |
-| `--tries N` | How many times to shake the round and improve it again, at most. 2000 by default. |
+| `--tries N` | How many times to shake the round and improve it again, at most. 2000 by default. With no clock, 32 or more give the quickest round. |
 | `--plain` | Use the plain search, which is slower and finds the same round. |
 | `--leave-late` | Set off later, so that the rider waits at the workshop and not along the round. |
 
@@ -115,11 +115,14 @@ and a full round has 800 of them (src/moves.stet).
 4. After twelve tries, the command works out how quick the quickest valid round is (src/optimum.stet).
    It stops as soon as the search has reached that time, since the other tries couldn't change what's
    printed. If the round takes millions of units, it may not work that out, and then makes every try.
+5. If 32 tries or more end without a round that's known to be the quickest, a table over every set of
+   stops gives one that is (src/quickest.stet). It replaces the search's round only if it's quicker.
 
-The search doesn't promise the quickest round there is. With the default tries it missed it in 1 of
-5,000 workshop jobs, by 1%. It misses more often where legs take far longer one way than the other.
+So with 32 tries or more, no valid round has less travel time than the printed one. With fewer, there
+may be one. If a closed road is given a time that's longer than any round on open roads, the quickest
+round rides it only when every valid round has a closed road.
 
-With a clock, three of those steps differ:
+With a clock, there's no fifth step, and three of the others differ:
 - Each move is first screened by when the bike would be back, which is worked out from the runs of
   stops that it keeps whole (src/hours.stet). Those that pass are shuffled and screened one at a time.
 - A table over every set of stops says how soon the bike can be back, or that no round keeps the hours.
@@ -143,6 +146,10 @@ jobs.
 | examples/morning.json | 0.2 ms |
 
 A job with a great many rounds that are nearly the quickest can take 20 ms, and 2 MB more memory.
+
+The table in step 5 isn't counted above. For sixteen stops it adds 10 to 30 ms on a slower Intel Xeon,
+and 9 MB. A workshop's job needs it only if the tries miss the quickest round, which happened to 1 of
+2,000 with the default tries, and to 1 in 7 with `--tries 32`. The job in microseconds always needs it.
 
 Sixteen stops with a clock take 0.06 to 0.2 s and 10 MB on a slower Intel Xeon, over jobs with no
 slots, a few, or one for every stop.
@@ -168,6 +175,7 @@ Three things limit what they mean:
 - Planning always ends, and never panics unless it runs out of memory or stack.
 - A valid starting round is kept, unless the new one is strictly quicker. So it's never replaced by
   one that's back later.
+- With no clock and at least 32 tries, no valid round has less travel time than the printed one.
 - With a clock and at least 32 tries, no valid round is back sooner than the printed one.
 - No single reversal or relocation turns the printed round into a quicker valid one.
 - The starting round's times are right, and any fault that's found in it is real. Lateness is reported
@@ -210,8 +218,8 @@ Three things limit what they mean:
 - The library's layout of a table, and that the ASCII table matches it, with no panic.
 - The words of the help, the faults and the other errors, such as "no round keeps the hours", and which
   stops, times and fields they name. Also that errors reach standard error.
-- How close the travel time is to the least that's possible, how long the search takes, and that it
-  does stop early.
+- How close the travel time is to the least that's possible, with a clock or with fewer than 32 tries.
+  Also how long the search takes, and that it does stop early.
 - The machine code, with its vector instructions. The proofs are about the source, and take the
   standard libraries' claims as given, so test/full_size.py checks the built program against
   `--plain` and an exact solver.

@@ -10,3 +10,6 @@ pub const draws_per_shake = 100
 
 // Valid moves can't always reach every valid round, so now and then a try begins with a new one.
 pub const tries_per_restart = 32
+
+// With no clock, a search of this many tries or more ends on a round that's as quick as any.
+pub const tries_for_quickest = 32

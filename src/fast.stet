@@ -5,7 +5,7 @@ import masks
 import random { Rng }
 import cpu/simd512
 import ./batches { batch_size, lane_count, move_in }
-import ./effort { draws_per_shake, moves_per_shake, tries_per_restart }
+import ./effort { draws_per_shake, moves_per_shake, tries_for_quickest, tries_per_restart }
 import ./estimates { Estimates, Estimator, first_lane_with, highest_estimate, ruled_out }
 import ./hours { Hours }
 import ./job { Amount, Job, StopId, max_amount, max_stops, place_of, workshop }
@@ -16,6 +16,7 @@ import ./moves { Cut, Move, Row, is_move, moved, moves_for, row_of, shuffled }
 import ./optimum
 import ./plain
 import ./progress { has_round }
+import ./quickest
 import ./round { is_at_most_quickest, is_rideable, is_valid, round_trip_time, time_back }
 import ./row_rules { is_plausible, is_row, load_at, loads_fit }
 import ./screen { Clearances, Screen, scaling_is_safe }
@@ -455,13 +456,13 @@ pub fn search(job: Job, start: [StopId], seed: u64, tries: Size) -> List<StopId>
   timed = timed_builder.for_job(job)
   var scratch = Scratch {}
   var rng = random.new(seed), current = searcher.descend(row_of(start), edit scratch)
-  var best = current, quickest: Int? = none
+  var best = current, least_time: Int? = none
   for number in 1..tries + 1 {
     spec before = after_tries(job, start, seed, number - 1)
 
     invariant searcher.order_of(current.stops) == before.current and rng == before.rng
     invariant searcher.order_of(best.stops) == before.best and searcher.is_timed(best)
-    invariant if quickest is some(time) { not job.has_clock() and is_at_most_quickest(job, time) }
+    invariant if least_time is some(time) { not job.has_clock() and is_at_most_quickest(job, time) }
     invariant searcher.is_timed(current)
       and scratch.is_ready_for(searcher)
       and builder.steps.job == job
@@ -471,10 +472,10 @@ pub fn search(job: Job, start: [StopId], seed: u64, tries: Size) -> List<StopId>
     if number == tries_before_optimum + 1
         and tries >= tries_worth_an_optimum
         and not job.has_clock() {
-      quickest = optimum.quickest_time(job, best.time)
+      least_time = optimum.quickest_time(job, best.time)
     }
 
-    if best.time == quickest {
+    if best.time == least_time {
       proof model.best_is_final(job, start, seed, number - 1, tries)
       break
     }
@@ -496,5 +497,17 @@ pub fn search(job: Job, start: [StopId], seed: u64, tries: Size) -> List<StopId>
     if current.is_quicker_than(best) { best = current }
   }
 
+  prove searcher.order_of(best.stops) == after_tries(job, start, seed, tries).best
+
+  // The tries may have missed the quickest round. Building one takes far longer than a workshop's
+  // whole search, so that's skipped if the best is known to be as quick.
+  if tries >= tries_for_quickest and not job.has_clock() and best.time != least_time {
+    order = quickest.random_order(job, seed)
+    proof row_rules.valid_is_distinct(job, order)
+    if searcher.time_of(row_of(order)) < best.time { return order }
+  }
+
+  proof quickest.drawn_is_quickest(job, seed)
+  proof row_rules.valid_is_distinct(job, quickest.drawn_quickest(job, seed))
   copy best.stops[..start.size]
 }

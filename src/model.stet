@@ -3,10 +3,11 @@
 part proofs/model
 
 import random { Rng }
-import ./effort { draws_per_shake, moves_per_shake, tries_per_restart }
+import ./effort { draws_per_shake, moves_per_shake, tries_for_quickest, tries_per_restart }
 import ./job { Job, StopId }
 import ./moves { Move, is_move, moved, moves_for, rank }
 import ./progress { Drawn, drawn_order }
+import ./quickest { drawn_quickest }
 import ./round { is_quicker, is_valid, round_trip_time, time_back }
 import ./soonest { drawn_soonest, soonest_back }
 
@@ -92,5 +93,9 @@ pub spec fn after_tries(job: Job, start: [StopId], seed: u64, tries: Int) -> Sea
 }
 
 pub spec fn searched(job: Job, start: [StopId], seed: u64, tries: Int) -> [StopId] {
-  if start.size < 2 { start } else { after_tries(job, start, seed, tries).best }
+  if start.size < 2 { return start }
+  best = after_tries(job, start, seed, tries).best
+  if job.has_clock() or tries < tries_for_quickest { return best }
+  exact = drawn_quickest(job, seed)
+  if is_quicker(job, exact, best) { exact } else { best }
 }

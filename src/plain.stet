@@ -1,11 +1,12 @@
 // The search, written the slow and obvious way. It defines the round that each seed gives.
 import random { Rng }
 import ./builder
-import ./effort { draws_per_shake, moves_per_shake, tries_per_restart }
+import ./effort { draws_per_shake, moves_per_shake, tries_for_quickest, tries_per_restart }
 import ./job { Job, StopId }
 import ./model { after_tries, best_of, descent, searched, shaken }
 import ./moves as shuffles { is_listed_below, moves_for, rank_limit, rank_of }
 import ./progress { has_round }
+import ./quickest
 import ./round { is_rideable, is_round_of, is_valid }
 import ./soonest
 import ./timed_builder
@@ -192,6 +193,12 @@ pub fn search(job: Job, start: [StopId], seed: u64, tries: Size) -> List<StopId>
 
     current = descend(job, moves, order)
     if current.is_quicker_than(best) { best = current }
+  }
+
+  // The tries may have missed the quickest round.
+  if tries >= tries_for_quickest and not job.has_clock() {
+    exact = try_ride(job, quickest.random_order(job, seed)) else panic("a built round is valid")
+    if exact.is_quicker_than(best) { best = exact }
   }
 
   best.order

@@ -80,6 +80,11 @@ fn search(job: Job, start: [StopId], settings: Settings) -> Round {
     result.back_at <= soonest.soonest_back(job)
   }
 
+  claim if not job.has_clock() and settings.tries >= effort.tries_for_quickest {
+    round.is_at_most_quickest(job, result.time)
+  }
+
+  proof model.search_is_quickest(job, start, settings.seed, settings.tries)
   proof model.search_is_soonest(job, start, settings.seed, settings.tries)
   proof model.search_settles(job, start, settings.seed, settings.tries)
   order = if settings.is_plain {

@@ -67,6 +67,17 @@ def no_constraints(rng):
     return job_of(STOPS, 0, stops, random_times(rng, 500))
 
 
+def closed_roads(rng):
+    """About half of a workshop's roads are closed, by a time that may be of any size."""
+    job = workshop.full_round(rng)
+    closed = rng.choice([99_999, 10**9, LARGEST])
+    for a in range(STOPS + 1):
+        for b in range(a):
+            if rng.random() < 0.5:
+                job["times"][a][b] = job["times"][b][a] = closed
+    return job
+
+
 def barely_fits(rng):
     """The loads at both ends fit, so only a search can tell whether any round does."""
     while True:
@@ -190,6 +201,22 @@ def check(kind, seed):
         assert read_round(job, run(job, "--seed", str(seed), "--tries", str(10**12))) == (order, time)
     again = {**job, "round": order}
     assert read_round(again, run(again, "--seed", "99")) == (order, time), job
+
+
+def check_quickest(kind, seed):
+    """Checks 32 tries, and returns whether they beat 31. If they don't, the round is the same."""
+    job = kind(random.Random(seed))
+    arguments = ("--seed", str(seed), "--tries")
+    fewer, output = run(job, *arguments, "31"), run(job, *arguments, "32")
+    assert output == run(job, *arguments, "32", "--plain"), (job, seed)
+    time = read_round(job, output)[1]
+    assert time == quickest_time(job), (job, seed)
+    assert output == fewer or time < read_round(job, fewer)[1], (job, seed)
+
+    before = resource.getrusage(resource.RUSAGE_CHILDREN).ru_utime
+    assert read_round(job, run(job, "--seed", str(seed)))[1] == time, (job, seed)
+    assert resource.getrusage(resource.RUSAGE_CHILDREN).ru_utime - before < 1, job
+    return output != fewer
 
 
 def is_refused(job):
@@ -382,6 +409,11 @@ for kind in (
 ):
     for seed in range(count):
         check(kind, seed)
+
+outcomes = {check_quickest(closed_roads, seed) for seed in range(5 * count)}
+assert outcomes == {True, False}, "closed_roads should give jobs that 31 tries miss, and others"
+for seed in range(count):
+    check_quickest(largest_numbers, seed)
 
 for kind in (barely_fits, tangled_pairs):
     outcomes = {is_refused(kind(random.Random(seed))) for seed in range(10 * count)}

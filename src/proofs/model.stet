@@ -97,11 +97,18 @@ pub proof fn best_is_final(job: Job, start: [StopId], seed: u64, made: Int, trie
   }
 }
 
+proof fn tries_keep_or_beat_start(job: Job, start: [StopId], seed: u64, tries: Int) {
+  spec best = after_tries(job, start, seed, tries).best
+  claim best == start or is_quicker(job, best, start)
+
+  if tries > 0 { tries_keep_or_beat_start(job, start, seed, tries - 1) }
+}
+
 pub proof fn start_is_kept_or_beaten(job: Job, start: [StopId], seed: u64, tries: Int) {
   spec best = searched(job, start, seed, tries)
   claim best == start or is_quicker(job, best, start)
 
-  if tries > 0 { start_is_kept_or_beaten(job, start, seed, tries - 1) }
+  tries_keep_or_beat_start(job, start, seed, tries)
 }
 
 pub proof fn one_more_move(job: Job, order: [StopId], moves: [Move], at: Int) {
@@ -141,14 +148,33 @@ proof fn descent_settles(job: Job, order: [StopId]) {
   }
 }
 
+proof fn tries_settle(job: Job, start: [StopId], seed: u64, tries: Int) {
+  claim is_settled(job, after_tries(job, start, seed, tries).best)
+
+  if tries > 0 { tries_settle(job, start, seed, tries - 1) }
+  prove every order: List<StopId> { is_settled(job, descent(job, order)) } by {
+    descent_settles(job, order)
+  }
+}
+
+proof fn quickest_is_settled(job: Job, order: [StopId]) {
+  require not job.has_clock(), round.is_at_most_quickest(job, round_trip_time(job, order))
+  claim is_settled(job, order)
+
+  prove every move: Move { round_trip_time(job, order) <= time_with(job, order, move) } by {
+    if is_valid(job, moved(order, move)) { row_rules.valid_is_distinct(job, moved(order, move)) }
+  }
+}
+
 pub proof fn search_settles(job: Job, start: [StopId], seed: u64, tries: Int) {
   require is_valid(job, start)
   claim is_settled(job, searched(job, start, seed, tries))
 
-  if tries > 0 { search_settles(job, start, seed, tries - 1) }
-  prove every order: List<StopId> { is_settled(job, descent(job, order)) } by {
-    descent_settles(job, order)
-  }
+  progress.valid_has_size(job, start)
+  progress.valid_order_is_found(job)
+  tries_settle(job, start, seed, tries)
+  quickest.drawn_is_quickest(job, seed)
+  if not job.has_clock() { quickest_is_settled(job, drawn_quickest(job, seed)) }
 }
 
 // The first restart is from a round that's back as soon as any.
@@ -180,4 +206,17 @@ pub proof fn search_is_soonest(job: Job, start: [StopId], seed: u64, tries: Int)
     progress.valid_has_size(job, start)
     progress.valid_has_size(job, only)
   }
+}
+
+pub proof fn search_is_quickest(job: Job, start: [StopId], seed: u64, tries: Int) {
+  require is_valid(job, start)
+  claim if not job.has_clock() and tries >= tries_for_quickest {
+    round.is_at_most_quickest(job, round_trip_time(job, searched(job, start, seed, tries)))
+  }
+
+  progress.valid_order_is_found(job)
+  quickest.drawn_is_quickest(job, seed)
+  progress.valid_has_size(job, start)
+  progress.valid_has_size(job, drawn_quickest(job, seed))
+  if start.size < 2 { prove start == drawn_quickest(job, seed) }
 }

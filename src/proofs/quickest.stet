@@ -1,0 +1,53 @@
+part of quickest
+
+import ../round { departure, is_valid, load_after, time_back, time_out }
+
+proof fn same_rules(job: Job, order: [StopId]) {
+  spec timed = nonstop_from_midnight(job)
+  claim is_rideable(timed, order) == is_rideable(job, order)
+
+  prove every count in 0..=order.size {
+    load_after(timed, order[..count]) == load_after(job, order[..count])
+  }
+}
+
+proof fn never_waits(job: Job, order: [StopId], count: Int) {
+  require job.has_stops(order), order.all_distinct(stop => Int(stop)), 0 <= count <= order.size
+  claim departure(nonstop_from_midnight(job), order[..count]) == time_out(job, order, count)
+
+  if count > 0 { never_waits(job, order, count - 1) }
+}
+
+proof fn is_back_after_travel(job: Job, order: [StopId]) {
+  require is_rideable(job, order)
+
+  spec timed = nonstop_from_midnight(job)
+  claim is_valid(timed, order) and time_back(timed, order) == round_trip_time(job, order)
+
+  same_rules(job, order)
+  progress.valid_by_steps(job, order)
+  progress.begun_has_size(job, order)
+  never_waits(job, order, order.size)
+}
+
+pub proof fn drawn_is_quickest(job: Job, seed: u64) {
+  require progress.has_round(job)
+
+  spec (timed, drawn) = (nonstop_from_midnight(job), drawn_quickest(job, seed))
+  claim soonest.has_timely_round(timed)
+  claim is_rideable(job, drawn) and is_at_most_quickest(job, round_trip_time(job, drawn))
+
+  prove every order: List<StopId> {
+    if is_rideable(job, order) {
+      soonest.has_timely_round(timed) and soonest.soonest_back(timed) <= round_trip_time(job, order)
+    }
+  } by {
+    is_back_after_travel(job, order)
+    soonest.valid_is_no_sooner(timed, order)
+  }
+
+  progress.drawn_is_valid(job, random.new(seed))
+  soonest.drawn_is_valid(timed, random.new(seed))
+  same_rules(job, drawn)
+  is_back_after_travel(job, drawn)
+}
