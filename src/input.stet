@@ -36,6 +36,15 @@ spec fn has_no_hours(document: Document) -> Bool {
   }
 }
 
+// It's written with a one-digit hour from 1 to 6, and is earlier than `leave_at`.
+spec fn is_unclear(opens: Scalar, leave_at: Scalar) -> Bool {
+  opens is :text(text)
+    and text.size == "1:00".size
+    and minutes_in(text) is some(time)
+    and 1 * 60 <= time < 7 * 60
+    and time < (time_in(leave_at) else 0)
+}
+
 spec fn is_good_entry(entries: [StopEntry], entry: StopEntry) -> Bool {
   (any char in entry.name.chars.remaining() {
     not char.is_space() and not unicode.is_default_ignorable(char)
@@ -54,6 +63,7 @@ spec fn is_well_formed(document: Document) -> Bool {
     and (every entry in entries { is_good_entry(entries, entry) })
     and is_good_span(document.leave_at, document.back_by)
     and (document.leave_at is not :null or has_no_hours(document))
+    and (every entry in entries { not is_unclear(entry.opens, document.leave_at) })
     and document.times.size == entries.size + 1
     and (every row in document.times { row.size == entries.size + 1 })
     and every name in document.round else [] {

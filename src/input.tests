@@ -199,3 +199,39 @@ test "a mistake in the hours is reported before uncovered returns" {
   expect refusal(document(second: uncovered, more: at_nine + `, "back_by": "8:00"`))
     == "`leave_at` is after `back_by`"
 }
+
+fn clock_time(minutes: Int, hour_digits: Size = 1) -> Text {
+  "{(minutes / 60).zero_pad(hour_digits)}:{(minutes % 60).zero_pad(2)}"
+}
+
+test "an `opens` is unclear just if its hour is one digit from 1 to 6, and before `leave_at`" {
+  (hour, minute, hour_digits) = (each(0..24), each(0, 7, 59), each(1, 2))
+  opens = 60 * hour + minute
+  written = clock_time(opens, hour_digits)
+  second = bo.replace("5", "5, \"opens\": \"{written}\"")
+  for minutes in [0, opens - 1, opens, opens + 1, 9 * 60, 24 * 60 - 1] {
+    leave_at = TimeOfDay.of(minutes) else continue
+    expect refusal(document(ann, second, ", \"leave_at\": \"{clock_time(leave_at)}\""))
+      == if hour_digits == 1 and 1 <= hour <= 6 and opens < leave_at {
+        "`opens` in \"Bo\" is \"{written}\", "
+          + "so write \"{clock_time(opens, 2)}\" or \"{clock_time(opens + 12 * 60)}\""
+      } else {
+        "accepted"
+      }
+  }
+}
+
+test "no other time is unclear" {
+  expect read(document(ann_with(`"closes": "2:00"`), more: at_nine)).job.stops[0].closes == 120
+  job = read(document(more: `, "leave_at": "1:00", "back_by": "2:00"`)).job
+  expect job.leave_at == 60 and job.back_by == 120
+}
+
+test "an unclear `opens` is reported after any other mistake, but before uncovered returns" {
+  first = ann_with(`"opens": "2:00"`)
+  expect refusal(document(first, `{"name": "Bo", "delivery": 5}`, at_nine))
+    == "`opens` in \"Ann\" is \"2:00\", so write \"02:00\" or \"14:00\""
+  expect refusal(document(first)) == "`opens` in \"Ann\" needs the job's `leave_at`"
+  expect refusal(document(first, more: at_nine + `, "round": ["Cy"]`))
+    == "`round` names \"Cy\", which isn't a stop"
+}
