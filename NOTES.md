@@ -31,6 +31,8 @@
     that the rider would have waited, or by as many of them as rule 11 allows.
 15. With no clock and 32 tries or more, no valid round has less travel time than the printed one, for
     any seed and times of any size.
+16. An `opens` is refused as unclear just when it's written with a one-digit hour from 1 to 6, and is
+    earlier than `leave_at`.
 
 ## Other rules
 - The round leaves the workshop and comes back to it, and both legs count. The workshop isn't one of
@@ -38,6 +40,8 @@
 - `start_load` has to be given, and is never guessed or raised.
 - Returns that `start_load` doesn't cover are reported only if nothing else makes the job bad input,
   and whatever the options, the capacity and the starting round, even if no round is valid.
+- An unclear `opens` is reported after any other mistake, but before uncovered returns. If there are
+  several, the first that's listed is named.
 - A valid starting round is kept as it is, unless a round is strictly quicker.
 - A starting round that isn't valid is reported, and replaced by a valid one, which may be slower.
 - A starting round that leaves out or repeats a stop is replaced like any other invalid one, but a

@@ -63,7 +63,16 @@ four are bad input without it.
 | `closes` | a stop | The latest that the visit may end. It can't be before `opens`. |
 | `stay` | a stop | The visit's minutes, from 0, which is the default, to 10^17. |
 
-The first four are text, such as "9:30" or "09:30", from "0:00" to "23:59".
+The first four are text, such as "9:30" or "09:30", from "0:00" to "23:59". The clock has 24 hours, so
+two in the afternoon is "14:00".
+
+An `opens` is bad input if it's written with a one-digit hour from 1 to 6, and is earlier than
+`leave_at`, since it may mean the afternoon:
+
+    shuffler: `opens` in "Ann" is "2:00", so write "02:00" or "14:00"
+
+No other time is questioned. An evening "7:00" still counts as the morning, so for a bike that leaves at
+9:00, that stop is already open.
 
 At each stop the bike waits for `opens` if it's early, stays, and rides on. A valid round is never past
 a `closes` or `back_by`. The quicker of two rounds is the one that's back sooner, or if they're back
@@ -196,6 +205,8 @@ Three things limit what they mean:
 - Once the JSON has been parsed, a job is accepted exactly when its fields fit together as "The job"
   and "Hours" say, and its returns add up to no more than `start_load`. The job, its hours and the
   starting round are then the ones that are written (src/input.stet).
+- So an `opens` with a one-digit hour from 1 to 6 that's earlier than `leave_at` is always refused, and
+  that rule turns away no other job.
 - If the returns exceed `start_load`, no round is printed. The error gives the job's own two numbers,
   unless the job has another mistake, which is reported instead.
 - At every point of a printed round, there's room for the returns that are still on the bike

@@ -37,12 +37,12 @@ spec fn has_no_hours(document: Document) -> Bool {
 }
 
 // It's written with a one-digit hour from 1 to 6, and is earlier than `leave_at`.
-spec fn is_unclear(opens: Scalar, leave_at: Scalar) -> Bool {
+spec fn is_unclear(opens: Scalar, leave_at: Int) -> Bool {
   opens is :text(text)
     and text.size == "1:00".size
     and minutes_in(text) is some(time)
     and 1 * 60 <= time < 7 * 60
-    and time < (time_in(leave_at) else 0)
+    and time < leave_at
 }
 
 spec fn is_good_entry(entries: [StopEntry], entry: StopEntry) -> Bool {
@@ -63,7 +63,9 @@ spec fn is_well_formed(document: Document) -> Bool {
     and (every entry in entries { is_good_entry(entries, entry) })
     and is_good_span(document.leave_at, document.back_by)
     and (document.leave_at is not :null or has_no_hours(document))
-    and (every entry in entries { not is_unclear(entry.opens, document.leave_at) })
+    and (every entry in entries {
+      not is_unclear(entry.opens, time_in(document.leave_at) else 0)
+    })
     and document.times.size == entries.size + 1
     and (every row in document.times { row.size == entries.size + 1 })
     and every name in document.round else [] {
@@ -178,6 +180,18 @@ fn check_no_hours(document: Document) {
   }
 }
 
+// "2:00" may mean the afternoon, and if it's already past, the rider would call too early.
+fn check_opens_is_clear(entry: StopEntry, leave_at: TimeOfDay) {
+  claim succeeds == not is_unclear(entry.opens, leave_at)
+
+  :text(text) = entry.opens else return
+  opens = written_time.parse(text) else return
+  if text.bytes is ['1'..='6', ':', _, _] and opens < leave_at {
+    readings = "\"0{text}\" or \"{opens / 60 + 12}:{(opens % 60).zero_pad(2)}\""
+    fail invalid("`opens` in {quoted(entry)} is \"{text}\", so write {readings}")
+  }
+}
+
 fn read_stop(entries: [StopEntry], entry: StopEntry) -> Stop {
   require entries.size <= max_stops
   claim if succeeds {
@@ -258,6 +272,10 @@ fn request_for(document: Document) -> Request {
   start = match document.round {
     some(names) => names.map(name => find_stop(entries, name) else fail not_a_stop("`round`", name))
     none => job.listed_order()
+  }
+
+  if leave_at is some(earliest) {
+    for entry in entries { check_opens_is_clear(entry, earliest) }
   }
 
   Request { job, start }
