@@ -687,3 +687,20 @@ test "an early `opens` is clear if the bike leaves by then" with scenarios {
     """
   expect_result("", input, CommandResult { stdout })
 }
+
+test "an `after` that's null counts as left out" with scenarios {
+  stops = `[{"name": "Ann", "delivery": 40, "after": null}, `
+    + `{"name": "Bo", "pickup": 40, "after": null}]`
+  stdout = """
+    #  Stop        Change  Load
+    0  (workshop)            40
+    1  Ann            -40     0
+    2  Bo             +40    40
+
+    Travel time: 27
+    Starting round: 27
+
+    """
+  expect_result("", two_stop_job(stops, 40), CommandResult { stdout })
+  expect_result("", two_stop_job(stops, 39), uncovered(39, 40))
+}
