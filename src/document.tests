@@ -186,3 +186,26 @@ test "a job with a piece cut out or pasted in is read as the library reads it" (
     expect_same_document(concat([source[..at], source[from..end], source[at..]]))
   }
 }
+
+fn expect_null_is_left_out(whole: json.Tree, path: [Str]) {
+  var left_out = copy whole, blank = copy whole
+  expect left_out.remove_at(path) is not none and blank.put_at(path, :null)
+  expected = decode(left_out.json()) catch _ {
+    expect decode(blank.json()) fails json.Error { .. }
+    return
+  }
+
+  expect decode(blank.json()) == expected
+}
+
+// The fields come from the types, so one that's added later is covered too.
+test "a field may be null just if it may be left out, and means the same" (document: Document) {
+  whole = json.parse(json.encode(document)).tree()
+  for field in whole.root().entries() { expect_null_is_left_out(whole, [field.name]) }
+  for at in 0..document.stops.size {
+    position = "{at}"
+    for field in whole.at("stops").item(at).entries() {
+      expect_null_is_left_out(whole, ["stops", position, field.name])
+    }
+  }
+}
