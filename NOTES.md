@@ -20,7 +20,7 @@
    always gets one, however tight its hours, unless it's bad input, as in rule 9.
 8. What's said of the starting round is true: its times, or the fault that's named.
 9. No round is given for a job whose returns add up to more than `start_load`. A return is a
-   delivery whose `after` is left out or empty.
+   delivery whose `after` is left out, `null` or empty.
 10. No other job is refused for that reason, and the two numbers in the message are right.
 11. No visit starts before its `opens` or ends after its `closes`, and the bike is never back after
     `back_by`. Exactly on time is fine.
@@ -33,6 +33,7 @@
     any seed and times of any size.
 16. An `opens` is refused as unclear just when it's written with a one-digit hour from 1 to 6, and is
     earlier than `leave_at`.
+17. An optional field that's `null` gives the same answer as leaving it out.
 
 ## Other rules
 - The round leaves the workshop and comes back to it, and both legs count. The workshop isn't one of
@@ -64,4 +65,4 @@
   that opens at 0:30 is already open, and one that closes at 0:30 has closed.
 - Hours that are well formed but can't be kept, such as a `stay` that's longer than its slot or a
   `closes` before `leave_at`, aren't bad input. The job has no round, and exits with 1.
-- `"stay": 0` needs `leave_at`, as any other stay does. A field that's `null` counts as left out.
+- `"stay": 0` needs `leave_at`, as any other stay does.

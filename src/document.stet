@@ -30,10 +30,17 @@ pub data StopEntry {
   name: Text,
   pickup: Amount?,
   delivery: Amount?,
-  after: List<Text> = [],
+  after: List<Text>? = none,
   opens: Scalar = :null,
   closes: Scalar = :null,
   stay: Scalar = :null,
+}
+
+// The names in its `after`, which may be left out or null.
+pub fn StopEntry.awaited(self) -> [Text] {
+  claim if @after is some(names) { result == names } else { result.is_empty() }
+
+  @after else []
 }
 
 pub data Document {
@@ -163,7 +170,7 @@ fn Reader.stop(edit self) -> StopEntry {
     }
   })
 
-  StopEntry { name: name else fail Unusual {}, pickup, delivery, after: after else [] }
+  StopEntry { name: name else fail Unusual {}, pickup, delivery, after }
 }
 
 fn read_ordinary(source: [u8]) -> Document {

@@ -111,8 +111,8 @@ fn Layout.stop(edit self, entry: StopEntry) -> Text {
   var members: List<Text> = [@member("name", json.quote(entry.name))]
   if entry.pickup is some(size) { members.push(@member("pickup", "{size}")) }
   if entry.delivery is some(size) { members.push(@member("delivery", "{size}")) }
-  if not entry.after.is_empty() or @rng.chance(0.2) {
-    after = @names(entry.after)
+  if entry.after is some(names) {
+    after = @names(names)
     members.push(@member("after", after))
   }
 
@@ -145,11 +145,12 @@ fn random_document(edit rng: Rng, size: Size, scale: Scale) -> Document {
   names: List<Text> = List.filled_by(size, id => "{words[rng.below(words.size)]}{id}")
   var stops = List<StopEntry>()
   for id, stop in sample.stops {
+    after = stop.after.map(pickup => names[pickup])
     stops.push(StopEntry {
       name: names[id],
       pickup: Amount.of(stop.change),
       delivery: if stop.change < 0 { -stop.change } else { none },
-      after: stop.after.map(pickup => names[pickup]),
+      after: if not after.is_empty() or rng.chance(0.2) { after } else { none },
     })
   }
 

@@ -51,9 +51,9 @@ spec fn is_good_entry(entries: [StopEntry], entry: StopEntry) -> Bool {
   })
     and entries.count(other => other.name == entry.name) <= 1
     and (entry.pickup is none) != (entry.delivery is none)
-    and (entry.pickup is none or entry.after.is_empty())
+    and (entry.pickup is none or entry.awaited().is_empty())
     and has_good_hours(entry)
-    and every name in entry.after { is_pickup_named(entries, name) }
+    and every name in entry.awaited() { is_pickup_named(entries, name) }
 }
 
 // What README.md asks of a job.
@@ -80,8 +80,8 @@ spec fn is_stop_for(entries: [StopEntry], entry: StopEntry, stop: Stop) -> Bool 
     and stop.opens == (time_in(entry.opens) else 0)
     and stop.closes == time_in(entry.closes)
     and stop.stay == (if entry.stay is :amount(minutes) { minutes } else { 0 })
-    and (every id in stop.after { id < entries.size and entry.after.has(entries[id].name) })
-    and every name in entry.after {
+    and (every id in stop.after { id < entries.size and entry.awaited().has(entries[id].name) })
+    and every name in entry.awaited() {
       any id in stop.after { id < entries.size and entries[id].name == name }
     }
 }
@@ -114,11 +114,12 @@ proof fn only_one_named(entries: [StopEntry], at: Int) {
 
 proof fn returns_are_as_written(document: Document, request: Request) {
   require is_well_formed(document), is_request_for(document, request)
-  claim total_returns(request.job)
-    == document.stops.sum(entry => if entry.after.is_empty() { entry.delivery else 0 } else { 0 })
+  claim total_returns(request.job) == document.stops.sum(entry => {
+    if entry.awaited().is_empty() { entry.delivery else 0 } else { 0 }
+  })
 
   prove every id, entry in document.stops {
-    request.job.stops[id].after.is_empty() == entry.after.is_empty()
+    request.job.stops[id].after.is_empty() == entry.awaited().is_empty()
   }
 }
 
@@ -213,13 +214,13 @@ fn read_stop(entries: [StopEntry], entry: StopEntry) -> Stop {
     else => fail invalid("{quoted(entry)} needs either a pickup or a delivery")
   }
 
-  if entry.pickup is not none and not entry.after.is_empty() {
+  if entry.pickup is not none and not entry.awaited().is_empty() {
     fail invalid("{quoted(entry)} is a pickup, and only a delivery can have `after`")
   }
 
   var after = List<StopId>()
-  for earlier in entry.after {
-    invariant every id in after { id < entries.size and entry.after.has(entries[id].name) }
+  for earlier in entry.awaited() {
+    invariant every id in after { id < entries.size and entry.awaited().has(entries[id].name) }
 
     pickup = find_stop(entries, earlier) else fail not_a_stop("`after` in {quoted(entry)}", earlier)
     proof only_one_named(entries, pickup)
@@ -287,7 +288,7 @@ fn check_start_load(document: Document) {
 
   start_load = document.start_load
   total =
-    document.stops.sum(entry => if entry.after.is_empty() { entry.delivery else 0 } else { 0 })
+    document.stops.sum(entry => if entry.awaited().is_empty() { entry.delivery else 0 } else { 0 })
   if total > start_load {
     fail invalid(
       "`start_load` is {start_load}, but the deliveries with no `after` add up to {total}"
