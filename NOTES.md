@@ -1,11 +1,7 @@
 # Notes
 
 ## Open questions
-- What should `--leave-late` do when a customer who comes before the waiting closes too soon for it?
-  The ticket spends all the waiting at the workshop, but that can end their visit after its `closes`,
-  against rule 11. In README.md's appointments, if Bo closes at 09:30, setting off at 09:26 would end
-  his visit at 09:48. For now rule 11 wins: the bike sets off as late as the round allows, at 09:08,
-  and the other 18 minutes are still waited at Ann's. Only the Wait column shows that this happened.
+None.
 
 ## Rules that must always hold
 1. Every stop appears in the round exactly once.
@@ -28,7 +24,8 @@
 13. The order, the loads, the travel time and the time back are the same with `--leave-late` as
     without it, and so are the last line and any refusal.
 14. The bike never sets off before `leave_at`. With `--leave-late` it sets off later by all the minutes
-    that the rider would have waited, or by as many of them as rule 11 allows.
+    that the rider would have waited, or by as many of them as rule 11 allows. The rest stay in the Wait
+    column, with no message.
 15. With no clock and 32 tries or more, no valid round has less travel time than the printed one, for
     any seed and times of any size.
 16. An `opens` is refused as unclear just when it's written with a one-digit hour from 1 to 6, and is
