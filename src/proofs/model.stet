@@ -218,5 +218,4 @@ pub proof fn search_is_quickest(job: Job, start: [StopId], seed: u64, tries: Int
   quickest.drawn_is_quickest(job, seed)
   progress.valid_has_size(job, start)
   progress.valid_has_size(job, drawn_quickest(job, seed))
-  if start.size < 2 { prove start == drawn_quickest(job, seed) }
 }

@@ -1,14 +1,10 @@
 part of quickest
 
-import ../round { departure, is_valid, load_after, time_back, time_out }
+import ../round { departure, is_valid, time_back, time_out }
 
 proof fn same_rules(job: Job, order: [StopId]) {
   spec timed = nonstop_from_midnight(job)
   claim is_rideable(timed, order) == is_rideable(job, order)
-
-  prove every count in 0..=order.size {
-    load_after(timed, order[..count]) == load_after(job, order[..count])
-  }
 }
 
 proof fn never_waits(job: Job, order: [StopId], count: Int) {
@@ -46,8 +42,11 @@ pub proof fn drawn_is_quickest(job: Job, seed: u64) {
     soonest.valid_is_no_sooner(timed, order)
   }
 
+  // Some round is rideable, so the timed job has one to draw.
   progress.drawn_is_valid(job, random.new(seed))
   soonest.drawn_is_valid(timed, random.new(seed))
   same_rules(job, drawn)
+
+  // The drawn round is back soonest, and that's its travel time.
   is_back_after_travel(job, drawn)
 }
