@@ -54,7 +54,7 @@ None.
   the file, so that they can be found there.
 - A field that the job format doesn't have is an error, so that a misspelled `after` can't be missed.
 - Where several rounds are the quickest, the first that the tries reach is the one that's printed. If
-  they reach none, the seed picks one.
+  they reach none and rule 15 applies, the seed picks one.
 - With `--tries 0`, the starting round is still improved until no single move helps.
 - A starting round's lateness is named only if it has no other fault: its first late visit, or else
   its late return.
