@@ -39,9 +39,12 @@ whole numbers in any unit, from 0 to 10^17, so that their sums fit in 64 bits.
 | `times` | A row for each place that a leg starts from, with a column for each place that it goes to: the workshop, and then the stops as listed. The two directions may differ. |
 | `round` | Optional: the starting round, as a list of names. By default, the stops as listed. |
 
-An optional field that's `null`, as a spreadsheet may write a blank cell, counts as left out.
+An optional field that's `null`, as a spreadsheet may write a blank cell, counts as left out. A field
+that the format doesn't have is an error. A customer who both gets a repair back and hands one over is
+given as two stops, with no time between them.
 
-A starting round that isn't valid is replaced, and the last line says what was wrong with it.
+A starting round that isn't valid is replaced by a valid one, which may be slower, and the last line
+says what was wrong with it.
 
 A delivery whose `after` is left out, `null` or empty is a *return*, which rides out from the workshop.
 If the returns add up to more than `start_load`, the job is bad input, and the command exits with 2:
