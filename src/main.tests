@@ -704,3 +704,130 @@ test "an `after` that's null counts as left out" with scenarios {
   expect_result("", two_stop_job(stops, 40), CommandResult { stdout })
   expect_result("", two_stop_job(stops, 39), uncovered(39, 40))
 }
+
+test "names in any script line up, and are quoted as they're written" with scenarios {
+  input = """
+    \{"capacity": 30, "start_load": 12, "stops": [
+      \{"name": "自転車店", "pickup": 25},
+      \{"name": "Zoë", "delivery": 12}
+    ], "times": [[0, 3, 8], [4, 0, 6], [7, 5, 0]]}
+    """
+  stdout = """
+    #  Stop        Change  Load
+    0  (workshop)            12
+    1  Zoë            -12     0
+    2  自転車店       +25    25
+
+    Travel time: 17
+    Starting round: not valid, as the bike is overloaded at "自転車店"
+
+    """
+  with_tool(() => {
+    scenarios.write_file("today.json", input)
+    expect run_command("today.json") == CommandResult { stdout }
+  })
+}
+
+test "a starting round that repeats a stop is replaced by the quickest" with scenarios {
+  input = """
+    \{"capacity": 25, "start_load": 0, "round": ["Ann", "Bo", "Cy", "Ann"], "stops": [
+      \{"name": "Ann", "pickup": 10},
+      \{"name": "Bo", "pickup": 15},
+      \{"name": "Cy", "delivery": 25, "after": ["Ann", "Bo"]}
+    ], "times": [[0, 5, 6, 9], [2, 0, 9, 1], [1, 4, 0, 3], [8, 1, 1, 0]]}
+    """
+  stdout = """
+    #  Stop        Change  Load
+    0  (workshop)             0
+    1  Bo             +15    15
+    2  Ann            +10    25
+    3  Cy             -25     0
+
+    Travel time: 19
+    Starting round: not valid, as "Ann" appears more than once
+
+    """
+  expect_result("", input, CommandResult { stdout })
+}
+
+test "the starting round is kept if all are as quick, however long they take" with scenarios {
+  far = 100_000_000_000_000_000
+  input = """
+    \{"capacity": 6, "start_load": 0, "round": ["Cy", "Ann", "Bo"], "stops": [
+      \{"name": "Ann", "pickup": 1},
+      \{"name": "Bo", "pickup": 2},
+      \{"name": "Cy", "pickup": 3}
+    ], "times": [[0, {far}, {far}, {far}], [{far}, 0, {far}, {far}],
+      [{far}, {far}, 0, {far}], [{far}, {far}, {far}, 0]]}
+    """
+  stdout = """
+    #  Stop        Change  Load
+    0  (workshop)             0
+    1  Cy              +3     3
+    2  Ann             +1     4
+    3  Bo              +2     6
+
+    Travel time: 400000000000000000
+    Starting round: 400000000000000000
+
+    """
+  expect_result("--seed 5 --tries 32", input, CommandResult { stdout })
+}
+
+test "a job with no stops takes no time" with scenarios {
+  input = `{"capacity": 10, "start_load": 4, "stops": [], "times": [[7]]}`
+  stdout = """
+    #  Stop        Change  Load
+    0  (workshop)             4
+
+    Travel time: 0
+    Starting round: 0
+
+    """
+  expect_result("", input, CommandResult { stdout })
+}
+
+test "the first unclear `opens` is named, even if the returns aren't covered" with scenarios {
+  input = """
+    \{"capacity": 50, "start_load": 0, "leave_at": "9:00", "round": ["Bo", "Ann"], "stops": [
+      \{"name": "Ann", "delivery": 5, "opens": "6:59"},
+      \{"name": "Bo", "pickup": 5, "opens": "1:00"}
+    ], "times": [[0, 4, 9], [9, 0, 4], [4, 9, 0]]}
+    """
+  stderr = "shuffler: `opens` in \"Ann\" is \"6:59\", so write \"06:59\" or \"18:59\"\n"
+  expect_result("", input, CommandResult { exit_code: 2, stderr })
+}
+
+test "a later stop's mistake is reported before an unclear `opens`" with scenarios {
+  input = """
+    \{"capacity": 50, "start_load": 0, "leave_at": "9:00", "stops": [
+      \{"name": "Ann", "pickup": 5, "opens": "2:00"},
+      \{"name": "Bo", "pickup": 5, "opens": "11:00", "closes": "10:30"}
+    ], "times": [[0, 4, 9], [9, 0, 4], [4, 9, 0]]}
+    """
+  stderr = "shuffler: `opens` in \"Bo\" is after its `closes`\n"
+  expect_result("", input, CommandResult { exit_code: 2, stderr })
+}
+
+test "returns that are covered but don't fit on the bike exit with 1" with scenarios {
+  input = """
+    \{"capacity": 30, "start_load": 31, "stops": [
+      \{"name": "Ann", "delivery": 20},
+      \{"name": "Bo", "delivery": 11}
+    ], "times": [[0, 4, 9], [9, 0, 4], [4, 9, 0]]}
+    """
+  stderr = "shuffler: no round is valid. "
+    + "In the starting one, the bike is overloaded as it leaves the workshop\n"
+  expect_result("", input, CommandResult { exit_code: 1, stderr })
+}
+
+test "a stay that's longer than its slot exits with 1" with scenarios {
+  input = """
+    \{"capacity": 50, "start_load": 0, "leave_at": "9:00", "stops": [
+      \{"name": "Ann", "pickup": 5, "opens": "10:00", "closes": "10:15", "stay": 16}
+    ], "times": [[0, 10], [10, 0]]}
+    """
+  stderr = "shuffler: no round keeps the hours. "
+    + "In the starting one, the visit to \"Ann\" ends at 10:16, after 10:15\n"
+  expect_result("", input, CommandResult { exit_code: 1, stderr })
+}
