@@ -126,11 +126,11 @@ and a full round has 800 of them (src/moves.stet).
 3. The stops are shuffled by the best move that really fits, until none helps (src/fast.stet). Then a
    few random moves shake the round for the next try, and every 32nd try starts from a new valid
    round (src/lazy_builder.stet).
-4. After twelve tries, the command works out how quick the quickest valid round is (src/optimum.stet).
+4. After twelve tries, the command works out how quick the quickest valid round is (src/quickest_time.stet).
    It stops as soon as the search has reached that time, since the other tries couldn't change what's
    printed. If the round takes millions of units, it may not work that out, and then makes every try.
 5. If 32 tries or more end without a round that's known to be the quickest, a table over every set of
-   stops gives one that is (src/quickest.stet). It replaces the search's round only if it's quicker.
+   stops gives one that is (src/quickest_round.stet). It replaces the search's round only if it's quicker.
 
 So with 32 tries or more, no valid round has less travel time than the printed one. With fewer, there
 may be one. If a closed road is given a time that's longer than any round on open roads, the quickest

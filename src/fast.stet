@@ -13,10 +13,10 @@ import ./lazy_builder
 import ./model { after_tries, best_of, descent, improved, searched, shaken, time_with }
 import ./move_times { hop, place_at, row_time, time_added, time_before, turning_before }
 import ./moves { Cut, Move, Row, is_move, moved, moves_for, row_of, shuffled }
-import ./optimum
 import ./plain
 import ./progress { has_round }
-import ./quickest
+import ./quickest_round
+import ./quickest_time
 import ./round { is_at_most_quickest, is_rideable, is_valid, round_trip_time, time_back }
 import ./row_rules { is_plausible, is_row, load_at, loads_fit }
 import ./screen { Clearances, Screen, scaling_is_safe }
@@ -472,7 +472,7 @@ pub fn search(job: Job, start: [StopId], seed: u64, tries: Size) -> List<StopId>
     if number == tries_before_optimum + 1
         and tries >= tries_worth_an_optimum
         and not job.has_clock() {
-      least_time = optimum.quickest_time(job, best.time)
+      least_time = quickest_time.find(job, best.time)
     }
 
     if best.time == least_time {
@@ -502,12 +502,12 @@ pub fn search(job: Job, start: [StopId], seed: u64, tries: Size) -> List<StopId>
   // The tries may have missed the quickest round. Building one takes far longer than a workshop's
   // whole search, so that's skipped if the best is known to be as quick.
   if tries >= tries_for_quickest and not job.has_clock() and best.time != least_time {
-    order = quickest.random_order(job, seed)
+    order = quickest_round.draw(job, seed)
     proof row_rules.valid_is_distinct(job, order)
     if searcher.time_of(row_of(order)) < best.time { return order }
   }
 
-  proof quickest.drawn_is_quickest(job, seed)
-  proof row_rules.valid_is_distinct(job, quickest.drawn_quickest(job, seed))
+  proof quickest_round.drawn_is_quickest(job, seed)
+  proof row_rules.valid_is_distinct(job, quickest_round.drawn_quickest(job, seed))
   copy best.stops[..start.size]
 }

@@ -7,7 +7,7 @@ import ./effort { draws_per_shake, moves_per_shake, tries_for_quickest, tries_pe
 import ./job { Job, StopId }
 import ./moves { Move, is_move, moved, moves_for, rank }
 import ./progress { Drawn, drawn_order }
-import ./quickest { drawn_quickest }
+import ./quickest_round { drawn_quickest }
 import ./round { is_quicker, is_valid, round_trip_time, time_back }
 import ./soonest { drawn_soonest, soonest_back }
 

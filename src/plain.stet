@@ -6,7 +6,7 @@ import ./job { Job, StopId }
 import ./model { after_tries, best_of, descent, searched, shaken }
 import ./moves as shuffles { is_listed_below, moves_for, rank_limit, rank_of }
 import ./progress { has_round }
-import ./quickest
+import ./quickest_round
 import ./round { is_rideable, is_round_of, is_valid }
 import ./soonest
 import ./timed_builder
@@ -197,7 +197,7 @@ pub fn search(job: Job, start: [StopId], seed: u64, tries: Size) -> List<StopId>
 
   // The tries may have missed the quickest round.
   if tries >= tries_for_quickest and not job.has_clock() {
-    exact = try_ride(job, quickest.random_order(job, seed)) else panic("a built round is valid")
+    exact = try_ride(job, quickest_round.draw(job, seed)) else panic("a built round is valid")
     if exact.is_quicker_than(best) { best = exact }
   }
 

@@ -1,6 +1,9 @@
-// Builds valid rounds for a job with a clock, for both searches. Leaving a stop sooner never hurts,
-// since the bike can wait. So of all the ways to visit a set of stops and end at one of them, only
-// the soonest matters, and a table of those says exactly how soon the bike can be back.
+// Builds the valid rounds that are back soonest, for both searches. A job with a clock draws each
+// new round from here. One with no clock comes by way of quickest_round.stet, which gives it one.
+//
+// Leaving a stop sooner never hurts, since the bike can wait. So of all the ways to visit a set of
+// stops and end at one of them, only the soonest matters, and a table of those says exactly how
+// soon the bike can be back.
 import random { Rng }
 import ./builder { load_of_each_set, set_of }
 import ./job { Job, StopId, no_way, place_of, workshop }

@@ -173,7 +173,7 @@ pub proof fn search_settles(job: Job, start: [StopId], seed: u64, tries: Int) {
   progress.valid_has_size(job, start)
   progress.valid_order_is_found(job)
   tries_settle(job, start, seed, tries)
-  quickest.drawn_is_quickest(job, seed)
+  quickest_round.drawn_is_quickest(job, seed)
   if not job.has_clock() { quickest_is_settled(job, drawn_quickest(job, seed)) }
 }
 
@@ -215,7 +215,7 @@ pub proof fn search_is_quickest(job: Job, start: [StopId], seed: u64, tries: Int
   }
 
   progress.valid_order_is_found(job)
-  quickest.drawn_is_quickest(job, seed)
+  quickest_round.drawn_is_quickest(job, seed)
   progress.valid_has_size(job, start)
   progress.valid_has_size(job, drawn_quickest(job, seed))
 }

@@ -1,7 +1,7 @@
 // Builds a round with the least travel time, for both searches, when the job has no clock. A bike
 // that leaves at midnight, and never waits or stays, is back after just its travel time. So the
 // timed builder's table does the work, for times of any size.
-part proofs/quickest
+part proofs/quickest_round
 
 import random
 import ./job { Job, Stop, StopId }
@@ -19,8 +19,8 @@ pub spec fn drawn_quickest(job: Job, seed: u64) -> [StopId] {
   drawn_soonest(nonstop_from_midnight(job), random.new(seed)).order
 }
 
-// Sixteen stops need a table of 8 MB.
-pub fn random_order(job: Job, seed: u64) -> List<StopId> {
+// The seed picks among the rounds that are quickest. Sixteen stops need a table of 8 MB.
+pub fn draw(job: Job, seed: u64) -> List<StopId> {
   proved require progress.has_round(job)
   claim result == drawn_quickest(job, seed)
   claim is_rideable(job, result) and is_at_most_quickest(job, round_trip_time(job, result))

@@ -1,4 +1,4 @@
-part of quickest
+part of quickest_round
 
 import ../round { departure, is_valid, time_back, time_out }
 

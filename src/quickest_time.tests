@@ -9,7 +9,7 @@ fn expect_quickest_time(job: Job, edit rng: Rng) {
   any_time = round.ride(job, builder.random_order(edit rng)).time
   quickest = plain_quickest_time(job)
   for known in [quickest, quickest + 1, quickest + quickest / 20, any_time] {
-    found = quickest_time(job, known)
+    found = find(job, known)
     expect found == quickest or (found is none and known > 4_000_000)
   }
 }

@@ -1,4 +1,4 @@
-part of optimum
+part of quickest_time
 
 import ../row_rules
 

@@ -1,9 +1,10 @@
 // Works out the time of the quickest round there is, so that a search that has reached it can stop.
+// That's far less work than building the round itself, as quickest_round.stet does.
 //
 // It extends partial rounds a stop at a time. Of those that have visited the same set of stops,
 // only the quickest way on to each next stop matters. One is dropped as soon as the bound shows
 // that it can't beat a round that's already known.
-part proofs/optimum
+part proofs/quickest_time
 
 import masks
 import ./bound { Bound, Excess, bound_is_safe, is_round }
@@ -260,7 +261,7 @@ inline fn Layer.advance(edit self, bound: Bound, edit scratch: Scratch) {
 }
 
 // `known` is the time of a valid round. Returns none if the times are too large to work with.
-pub simd fn quickest_time(job: Job, known: Int) -> Int? {
+pub simd fn find(job: Job, known: Int) -> Int? {
   require job.stops.size > 0
   proved require job.start_load <= job.capacity and known >= 0
   claim if result is some(time) { is_at_most_quickest(job, time) }
