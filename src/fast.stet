@@ -9,8 +9,8 @@ import ./effort { draws_per_shake, moves_per_shake, tries_for_quickest, tries_pe
 import ./estimates { Estimates, Estimator, first_lane_with, highest_estimate, ruled_out }
 import ./hours { Hours }
 import ./job { Amount, Job, StopId, max_amount, max_stops, place_of, workshop }
-import ./lazy_builder
-import ./model { after_tries, best_of, descent, improved, searched, shaken, time_with }
+import ./lazy_builder { LazyBuilder }
+import ./model { after_tries, best_of, descent, drawn_round, improved, searched, shaken, time_with }
 import ./move_times { hop, place_at, row_time, time_added, time_before, turning_before }
 import ./moves { Cut, Move, Row, is_move, moved, moves_for, row_of, shuffled }
 import ./plain
@@ -23,12 +23,11 @@ import ./screen { Clearances, Screen, scaling_is_safe }
 import ./sets
 import ./soonest
 import ./steps { Steps }
-import ./timed_builder
+import ./timed_builder { TimedBuilder }
 
-// The quicker the best round so far, the less work it is to find the time of the quickest. Neither
-// of these changes the round that a seed gives.
-const tries_before_optimum = 12
-const tries_worth_an_optimum = 32
+// The quicker the best round so far, the less work it is to find the quickest time, so that waits
+// for this many tries. Any number up to `tries_for_quickest` gives each seed the same round.
+const tries_before_quickest_time = 12
 
 const settled_slots = 64
 
@@ -66,6 +65,11 @@ data Candidate { stops: Row, time: Int, back_at: Int = 0 }
 
 inline fn Candidate.is_quicker_than(self, other: Candidate) -> Bool {
   @back_at < other.back_at or (@back_at == other.back_at and @time < other.time)
+}
+
+// `least_time` is that of the quickest round, or none if that hasn't been worked out.
+fn Candidate.is_known_quickest(self, least_time: Int?) -> Bool {
+  least_time is some(time) and @time == time
 }
 
 fn Searcher.new(job: Job) -> Searcher {
@@ -425,6 +429,154 @@ simd fn Searcher.shake(self, start: Row, edit rng: Rng) -> Row {
   stops
 }
 
+// Where a restart gets its new round. Only the timed builder keeps a job's hours.
+type Restarts = untimed(LazyBuilder) | timed(TimedBuilder)
+
+fn Restarts.new(job: Job) -> Restarts {
+  proved require has_round(job) and (not job.has_clock() or soonest.has_timely_round(job))
+  claim result.are_for(job)
+  claim never panics except ["deep recursion"]
+  claim terminates
+
+  if job.has_clock() {
+    :timed(timed_builder.for_job(job) else panic("the starting round is valid"))
+  } else {
+    :untimed(lazy_builder.for_job(job) else panic("the starting round is valid"))
+  }
+}
+
+fn Restarts.draw(edit self, edit rng: Rng, job: ProofOnly<Job>) -> List<StopId> {
+  proved require @are_for(job)
+  spec drawn = drawn_round(job, old rng)
+  claim result == drawn.order and rng == drawn.rng
+  claim is_valid(job, result) and @are_for(job)
+  claim never panics except ["deep recursion"]
+  claim terminates
+
+  match edit self {
+    :untimed(builder) => builder.random_order(edit rng)
+    :timed(builder) => builder.random_order(edit rng)
+  }
+}
+
+// A search that's under way. Each try shakes the round that the last one ended on, or restarts from
+// a new one, and then descends.
+type Search {
+  searcher: Searcher,
+  scratch: Scratch,
+  restarts: Restarts,
+  rng: Rng,
+  tries_made: Size,
+  current: Candidate,
+  best: Candidate,
+  start: ProofOnly<List<StopId>>,
+  seed: ProofOnly<u64>,
+}
+  claim @scratch.is_ready_for(@searcher) and @restarts.are_for(@searcher.job())
+  claim @searcher.is_timed(@current) and @searcher.is_timed(@best)
+  claim @follows_model()
+
+inline fn Search.new(job: Job, start: [StopId], seed: u64) -> Search {
+  proved require is_valid(job, start) and start.size >= 2
+  claim result.is_of(job, start, seed) and result.tries_made == 0
+  claim never panics except ["deep recursion"]
+  claim terminates
+
+  proof row_rules.valid_is_plausible(job, start)
+  proof row_rules.valid_is_distinct(job, start)
+  proof progress.valid_order_is_found(job)
+  proof if job.has_clock() { soonest.valid_is_no_sooner(job, start) }
+  searcher = Searcher(job)
+  var scratch = Scratch {}
+  first = searcher.descend(row_of(start), edit scratch)
+  Search {
+    searcher,
+    scratch,
+    restarts: Restarts(job),
+    rng: random.new(seed),
+    tries_made: 0,
+    current: first,
+    best: first,
+    start: proof_only(start),
+    seed: proof_only(seed),
+  }
+}
+
+fn Search.try_again(edit self) {
+  proved require @tries_made < Size.largest()
+  claim @tries_made == old @tries_made + 1
+  claim never panics except ["deep recursion"]
+  claim terminates
+
+  number = @tries_made + 1
+  stops = if number % tries_per_restart == 0 {
+    order = @restarts.draw(edit @rng, @searcher.steps.job)
+    proof row_rules.valid_is_distinct(@searcher.job(), order)
+    row_of(order)
+  } else {
+    @searcher.shake(@current.stops, edit @rng)
+  }
+
+  @current = @searcher.descend(stops, edit @scratch)
+  if @current.is_quicker_than(@best) { @best = @current }
+  @tries_made = number
+}
+
+// Goes on until it has made this many tries in all, or its best round is known to be the quickest.
+// Only a quicker round replaces the best, so the other tries would then change nothing.
+fn Search.try_up_to(edit self, tries: Size, least_time: Int? = none) {
+  proved require @tries_made <= tries
+  claim @tries_made == tries or (@tries_made < tries and @best.is_known_quickest(least_time))
+  claim never panics except ["deep recursion"]
+  claim terminates
+
+  while @tries_made < tries and not @best.is_known_quickest(least_time) { @try_again() }
+}
+
+fn Search.best_order(self) -> List<StopId> { copy @best.stops[..@searcher.size] }
+
+// Makes every try, and returns the quickest order that they reach.
+fn best_of_tries(job: Job, start: [StopId], seed: u64, tries: Size) -> List<StopId> {
+  proved require is_valid(job, start) and start.size >= 2
+  claim result == after_tries(job, start, seed, tries).best and is_valid(job, result)
+  claim never panics except ["deep recursion"]
+  claim terminates
+
+  var search = Search(job, start, seed)
+  search.try_up_to(tries)
+  search.best_order()
+}
+
+// Returns an order with the least travel time. That's the best of the tries, unless they miss.
+fn quickest_order(job: Job, start: [StopId], seed: u64, tries: Size) -> List<StopId> {
+  proved require is_valid(job, start) and start.size >= 2
+  proved require not job.has_clock() and tries >= tries_for_quickest
+  claim result == searched(job, start, seed, tries) and is_valid(job, result)
+  claim never panics except ["deep recursion"]
+  claim terminates
+
+  proof progress.valid_order_is_found(job)
+  proof row_rules.valid_is_plausible(job, start)
+  proof quickest_round.drawn_is_quickest(job, seed)
+  proof row_rules.valid_is_distinct(job, quickest_round.drawn_quickest(job, seed))
+  var search = Search(job, start, seed)
+  search.try_up_to(tries_before_quickest_time)
+  least_time = quickest_time.find(job, search.best.time)
+  search.try_up_to(tries, least_time)
+  if search.best.is_known_quickest(least_time) {
+    proof model.best_is_final(job, start, seed, search.tries_made, tries)
+    return search.best_order()
+  }
+
+  // Building the quickest round takes far longer than a workshop's whole search, so it comes last.
+  exact = quickest_round.draw(job, seed)
+  if search.searcher.time_of(row_of(exact)) < search.best.time {
+    exact
+  } else {
+    search.best_order()
+  }
+}
+
 // Returns a rideable order to start from, or none if the job has none.
 pub fn first_order(job: Job, seed: u64) -> List<StopId>? {
   claim same as plain.first_order except ["deep recursion"]
@@ -447,67 +599,9 @@ pub fn search(job: Job, start: [StopId], seed: u64, tries: Size) -> List<StopId>
   claim same as plain.search except ["deep recursion"]
 
   if start.size < 2 { return start }
-  proof row_rules.valid_is_plausible(job, start)
-  proof row_rules.valid_is_distinct(job, start)
-  proof progress.valid_order_is_found(job)
-  proof if job.has_clock() { soonest.valid_is_no_sooner(job, start) }
-  searcher = Searcher(job)
-  var builder = lazy_builder.for_job(job) else panic("the starting round is valid")
-  timed = timed_builder.for_job(job)
-  var scratch = Scratch {}
-  var rng = random.new(seed), current = searcher.descend(row_of(start), edit scratch)
-  var best = current, least_time: Int? = none
-  for number in 1..tries + 1 {
-    spec before = after_tries(job, start, seed, number - 1)
-
-    invariant searcher.order_of(current.stops) == before.current and rng == before.rng
-    invariant searcher.order_of(best.stops) == before.best and searcher.is_timed(best)
-    invariant if least_time is some(time) { not job.has_clock() and is_at_most_quickest(job, time) }
-    invariant searcher.is_timed(current)
-      and scratch.is_ready_for(searcher)
-      and builder.steps.job == job
-
-    // Only a quicker round replaces the best, so once there's none the other tries change nothing.
-    // The least travel time doesn't say which round is quickest by the clock.
-    if number == tries_before_optimum + 1
-        and tries >= tries_worth_an_optimum
-        and not job.has_clock() {
-      least_time = quickest_time.find(job, best.time)
-    }
-
-    if best.time == least_time {
-      proof model.best_is_final(job, start, seed, number - 1, tries)
-      break
-    }
-
-    stops = if number % tries_per_restart == 0 {
-      order = if timed is some(by_clock) {
-        by_clock.random_order(edit rng)
-      } else {
-        builder.random_order(edit rng)
-      }
-
-      proof row_rules.valid_is_distinct(job, order)
-      row_of(order)
-    } else {
-      searcher.shake(current.stops, edit rng)
-    }
-
-    current = searcher.descend(stops, edit scratch)
-    if current.is_quicker_than(best) { best = current }
+  if job.has_clock() or tries < tries_for_quickest {
+    best_of_tries(job, start, seed, tries)
+  } else {
+    quickest_order(job, start, seed, tries)
   }
-
-  prove searcher.order_of(best.stops) == after_tries(job, start, seed, tries).best
-
-  // The tries may have missed the quickest round. Building one takes far longer than a workshop's
-  // whole search, so that's skipped if the best is known to be as quick.
-  if tries >= tries_for_quickest and not job.has_clock() and best.time != least_time {
-    order = quickest_round.draw(job, seed)
-    proof row_rules.valid_is_distinct(job, order)
-    if searcher.time_of(row_of(order)) < best.time { return order }
-  }
-
-  proof quickest_round.drawn_is_quickest(job, seed)
-  proof row_rules.valid_is_distinct(job, quickest_round.drawn_quickest(job, seed))
-  copy best.stops[..start.size]
 }

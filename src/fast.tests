@@ -52,11 +52,7 @@ test "a seed gives the plain search's round, on a workshop's job" (seed: u32, is
 
 // These go past the try at which the search may stop early.
 test "stopping early doesn't change the round" (seed: u32, size: u8, scale: Scale, tries: u8) {
-  expect_same_round(
-    random_case(seed, 2 + size % 7, scale),
-    seed,
-    tries_worth_an_optimum + tries % 40,
-  )
+  expect_same_round(random_case(seed, 2 + size % 7, scale), seed, tries_for_quickest + tries % 40)
 }
 
 // Scaling hides the one gram that's missing if the delivery comes first, which would be quicker.
@@ -70,7 +66,7 @@ test "a move that only just runs short isn't made" {
   }
 
   expect Searcher(job).screen.passes(row_of([1, 0]))
-  expect search(job, [0, 1], 1, tries_worth_an_optimum) == [0, 1]
+  expect search(job, [0, 1], 1, tries_for_quickest) == [0, 1]
 }
 
 // This job has two valid rounds, and no single move leads from one to the other.

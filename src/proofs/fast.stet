@@ -271,3 +271,22 @@ spec fn are_settled(searcher: Searcher, rows: [Row]) -> Bool {
       or improved(searcher.job(), searcher.order_of(stops)) == searcher.order_of(stops)
   }
 }
+
+spec fn Restarts.are_for(self, job: Job) -> Bool {
+  match self {
+    :untimed(builder) => builder.steps.job == job and has_round(job) and not job.has_clock()
+    :timed(builder) => builder.is_for(job)
+  }
+}
+
+spec fn Search.is_of(self, job: Job, start: [StopId], seed: u64) -> Bool {
+  @searcher.job() == job and @start == start and @seed == seed
+}
+
+// The search is where the model is after as many tries.
+spec fn Search.follows_model(self) -> Bool {
+  modeled = after_tries(@searcher.job(), @start, @seed, @tries_made)
+  @searcher.order_of(@current.stops) == modeled.current
+    and @searcher.order_of(@best.stops) == modeled.best
+    and @rng == modeled.rng
+}
