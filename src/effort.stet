@@ -11,5 +11,9 @@ pub const draws_per_shake = 100
 // Valid moves can't always reach every valid round, so now and then a try begins with a new one.
 pub const tries_per_restart = 32
 
-// With no clock, a search of this many tries or more ends on a round that's as quick as any.
+// A search of this many tries or more ends on a round that's as quick as any, or with a clock, on
+// one that's back as soon as any. README.md and `plan` promise both for 32.
 pub const tries_for_quickest = 32
+
+// With a clock, it's the first restart that finds such a round. The two needn't be equal.
+claim tries_per_restart <= tries_for_quickest

@@ -76,12 +76,12 @@ fn search(job: Job, start: [StopId], settings: Settings) -> Round {
   claim is_round_of(job, result)
   claim result.order == searched(job, start, settings.seed, settings.tries)
   claim is_settled(job, result.order)
-  claim if job.has_clock() and settings.tries >= effort.tries_per_restart {
-    result.back_at <= soonest.soonest_back(job)
-  }
-
-  claim if not job.has_clock() and settings.tries >= effort.tries_for_quickest {
-    round.is_at_most_quickest(job, result.time)
+  claim if settings.tries >= effort.tries_for_quickest {
+    if job.has_clock() {
+      result.back_at <= soonest.soonest_back(job)
+    } else {
+      round.is_at_most_quickest(job, result.time)
+    }
   }
 
   proof model.search_is_quickest(job, start, settings.seed, settings.tries)
@@ -141,8 +141,9 @@ pub fn plan(job: Job, start: [StopId], settings: Settings) -> Plan {
   // The dispatcher can't do better by reversing or relocating one run of stops.
   claim if succeeds { is_settled(job, result.best.order) }
 
-  // With a clock, and enough tries for one restart, no valid round is back sooner.
-  claim if succeeds and job.has_clock() and settings.tries >= effort.tries_per_restart {
+  // With a clock, and 32 tries or more, no valid round is back sooner. This claim and the next give
+  // the number that README.md promises, so that a change to effort.stet can't weaken them.
+  claim if succeeds and job.has_clock() and settings.tries >= 32 {
     every order: List<StopId> {
       if is_valid(job, order) { result.best.back_at <= time_back(job, order) }
     }
