@@ -69,7 +69,8 @@ test "a move that only just runs short isn't made" {
   expect search(job, [0, 1], 1, tries_for_quickest) == [0, 1]
 }
 
-// This job has two valid rounds, and no single move leads from one to the other.
+// This job has two valid rounds, and no single move leads from one to the other. The exact round
+// would find the other too, so the tries have to find it without that.
 test "a restart reaches a round that no valid move can" {
   var stops = [2, -7, 9, -4, 2].map(change => job.Stop { name: "any", change })
   stops[3].after = [2]
@@ -81,6 +82,10 @@ test "a restart reaches a round that no valid move can" {
   expect search(job, case.start, seed, tries_per_restart - 1) == case.start
   expect search(job, case.start, seed, effort.default_tries) == [4, 1, 2, 3, 0]
   expect_same_round(case, seed, tries_per_restart)
+
+  expect best_of_tries(job, case.start, seed, effort.default_tries) == [4, 1, 2, 3, 0]
+  expect best_of_tries(job, case.start, seed, tries_per_restart)
+    == plain.best_of_tries(job, case.start, seed, tries_per_restart).order
 }
 
 test "with a clock, a move is valid just if its round is" (seed: u32, size: u8, scale: Scale) {

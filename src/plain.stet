@@ -156,11 +156,10 @@ pub fn first_order(job: Job, seed: u64) -> List<StopId>? {
   (try builder.for_job(job)).random_order(edit rng)
 }
 
-// Returns the quickest order that it finds.
-pub fn search(job: Job, start: [StopId], seed: u64, tries: Size) -> List<StopId> {
-  require round.keeps_rules(job, start)
-  claim result == searched(job, start, seed, tries)
-  claim is_valid(job, result)
+// Makes every try, and returns the quickest round that they reach.
+pub fn best_of_tries(job: Job, start: [StopId], seed: u64, tries: Size) -> round.Round {
+  proved require is_valid(job, start) and start.size >= 2
+  claim result.order == after_tries(job, start, seed, tries).best and is_round_of(job, result)
   claim never panics
   claim terminates
 
@@ -169,8 +168,6 @@ pub fn search(job: Job, start: [StopId], seed: u64, tries: Size) -> List<StopId>
   proof if job.has_clock() { soonest.valid_is_no_sooner(job, start) }
   proof shuffles.has_moves(start.size)
   moves = all_moves(start.size)
-  if moves.is_empty() { return start }
-
   builder = builder.for_job(job) else panic("the starting round is valid")
   timed = timed_builder.for_job(job)
   var rng = random.new(seed), current = descend(job, moves, start)
@@ -194,6 +191,21 @@ pub fn search(job: Job, start: [StopId], seed: u64, tries: Size) -> List<StopId>
     current = descend(job, moves, order)
     if current.is_quicker_than(best) { best = current }
   }
+
+  best
+}
+
+// Returns the quickest order that it finds.
+pub fn search(job: Job, start: [StopId], seed: u64, tries: Size) -> List<StopId> {
+  require round.keeps_rules(job, start)
+  claim result == searched(job, start, seed, tries)
+  claim is_valid(job, result)
+  claim never panics
+  claim terminates
+
+  if start.size < 2 { return start }
+  proof progress.valid_order_is_found(job)
+  var best = best_of_tries(job, start, seed, tries)
 
   // The tries may have missed the quickest round.
   if tries >= tries_for_quickest and not job.has_clock() {

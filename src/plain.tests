@@ -9,12 +9,32 @@ test "a move reverses or relocates a run of stops" {
   expect all_moves(each(0, 1)).is_empty()
 }
 
+// The listed round takes 10, and any one move makes it slower. The quickest takes 5.
+fn job_that_needs_a_shake() -> Job {
+  Job {
+    capacity: 0,
+    start_load: 0,
+    stops: List.filled(4, job.Stop { name: "any", change: 0 }),
+    times: [[0, 2, 1, 9, 9], [9, 0, 2, 9, 1], [9, 1, 0, 2, 9], [1, 9, 9, 0, 2], [2, 9, 9, 1, 0]],
+  }
+}
+
+// The exact round would make up for the tries, so they have to find it without that too.
 test "finds the quickest round of a small job" (seed: u32, size: u8, scale: Scale) {
   var rng = random.new(seed)
   job = samples.feasible_job(edit rng, size % 6, scale)
   builder = builder.for_job(job) else panic("the job has a valid round")
-  found = search(job, builder.random_order(edit rng), seed, tries: 400)
-  expect time_of(job, found) == samples.valid_orders(job).map(order => time_of(job, order)).min()
+  start = builder.random_order(edit rng)
+  quickest = samples.valid_orders(job).map(order => time_of(job, order)).min()
+  expect time_of(job, search(job, start, seed, tries: 400)) == quickest
+  if start.size >= 2 {
+    expect best_of_tries(job, start, seed, tries: 400).time == quickest
+  }
+
+  // Few jobs this small need any tries, so here's one that does.
+  stuck = job_that_needs_a_shake()
+  expect best_of_tries(stuck, stuck.listed_order(), seed, tries: 0).time == 10
+  expect best_of_tries(stuck, stuck.listed_order(), seed, tries_per_restart - 1).time == 5
 }
 
 test "finds the quickest round of a small job with a clock" (seed: u32, size: u8, scale: Scale) {
