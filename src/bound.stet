@@ -37,7 +37,7 @@ pub type Bound {
   cheapest_home: Quarters<Excess>,
 }
 
-// A leg that no valid round has costs `known`, and so does one that takes longer.
+// A leg that no rideable round has costs `known`, and so does one that takes longer.
 fn costs_of(job: Job, steps: Steps, known: Cost) -> Costs {
   proved require steps.job == job
   claim has_costs_before(job, result, job.stops.size)
@@ -123,7 +123,7 @@ inline fn shared_fees(prices: Prices) -> [[FeeTotal; 16]; 17] {
 // A leg with its toll, less the fees of the clusters that it enters.
 type Shifted = i32 where -17 * max_cost <= it <= 18 * max_cost
 
-// `known` is the time of a valid round. Returns none if the figures are too large for the lanes.
+// `known` is the time of a rideable round. Returns none if the figures are too large for the lanes.
 pub simd fn for_job(job: Job, steps: Steps, known: Int) -> Bound? {
   require job.stops.size > 0
   proved require steps.job == job

@@ -4,7 +4,7 @@
 import random { Rng }
 import ./job { Job, StopId }
 import ./progress {
-  all_stops, choices_after, drawn_order, has_round, is_begun, is_open, leads_on, load_fits,
+  all_stops, choices_after, drawn_order, has_rideable_round, is_begun, is_open, leads_on, load_fits,
   load_with,
 }
 import ./round { is_rideable }
@@ -41,7 +41,7 @@ spec fn Builder.is_filled_from(self, first: Int) -> Bool {
 }
 
 pub spec fn Builder.is_for(self, job: Job) -> Bool {
-  @job == job and @is_filled_from(0) and has_round(job)
+  @job == job and @is_filled_from(0) and has_rideable_round(job)
 }
 
 pub fn load_of_each_set(job: Job) -> List<Int> {
@@ -83,7 +83,7 @@ fn Builder.can_go_next(self, visited: u16, stop: StopId) -> Bool {
 
 // Returns none if the job has no rideable round.
 pub fn for_job(job: Job) -> Builder? {
-  claim if result is some(builder) { builder.is_for(job) } else { not has_round(job) }
+  claim if result is some(builder) { builder.is_for(job) } else { not has_rideable_round(job) }
   claim never panics
   claim terminates
 
@@ -137,6 +137,6 @@ pub fn Builder.random_order(self, edit rng: Rng) -> List<StopId> {
   }
 
   proof progress.begun_has_size(@job, order)
-  proof progress.valid_by_steps(@job, order)
+  proof progress.rideable_by_steps(@job, order)
   order
 }

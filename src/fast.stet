@@ -14,7 +14,7 @@ import ./model { after_tries, best_of, descent, drawn_round, improved, searched,
 import ./move_times { hop, place_at, row_time, time_added, time_before, turning_before }
 import ./moves { Cut, Move, Row, is_move, moved, moves_for, row_of, shuffled }
 import ./plain
-import ./progress { has_round }
+import ./progress { has_rideable_round }
 import ./quickest_round
 import ./quickest_time
 import ./round { is_at_most_quickest, is_rideable, is_valid, round_trip_time, time_back }
@@ -119,7 +119,7 @@ inline fn Searcher.fits(self, stops: Row) -> Bool {
 
 inline fn Searcher.is_valid(self, stops: Row) -> Bool {
   proved require is_row(stops, @size)
-  claim result == @is_round(stops)
+  claim result == @is_valid_row(stops)
 
   proof screened_row(self, stops)
   if not (@screen.passes(stops) and @fits(stops)) { return false }
@@ -226,7 +226,7 @@ inline fn Searcher.time_of(self, stops: Row) -> Int {
 // Times each move whose estimate is close enough to the best so far, and returns the quickest.
 simd fn Searcher.compare_closely(self, stops: Row, estimates: Estimates) -> Candidate {
   proved require not @job().has_clock()
-  proved require @is_round(stops) and @has_estimates(stops, estimates)
+  proved require @is_valid_row(stops) and @has_estimates(stops, estimates)
   claim @is_timed(result) and @order_of(result.stops) == improved(@job(), @order_of(stops))
 
   legs = @legs(stops)
@@ -284,7 +284,7 @@ simd fn Searcher.compare_closely(self, stops: Row, estimates: Estimates) -> Cand
 // Makes the valid move that saves the most time, until none saves any.
 simd fn Searcher.descend_by_legs(self, start: Row, edit scratch: Scratch) -> Candidate {
   proved require not @job().has_clock()
-  proved require @is_round(start) and scratch.is_ready_for(self)
+  proved require @is_valid_row(start) and scratch.is_ready_for(self)
   claim @is_timed(result) and @order_of(result.stops) == descent(@job(), @order_of(start))
   claim scratch.is_ready_for(self)
   claim never panics
@@ -370,7 +370,7 @@ simd fn Searcher.improve_by_clock(self, hours: Hours, current: Candidate) -> Can
 }
 
 fn Searcher.descend_by_clock(self, hours: Hours, start: Row) -> Candidate {
-  proved require hours.job == @job() and @is_round(start)
+  proved require hours.job == @job() and @is_valid_row(start)
   claim @is_timed(result) and @order_of(result.stops) == descent(@job(), @order_of(start))
   claim never panics
   claim terminates
@@ -389,7 +389,7 @@ fn Searcher.descend_by_clock(self, hours: Hours, start: Row) -> Candidate {
 }
 
 inline fn Searcher.descend(self, start: Row, edit scratch: Scratch) -> Candidate {
-  proved require @is_round(start) and scratch.is_ready_for(self)
+  proved require @is_valid_row(start) and scratch.is_ready_for(self)
   claim @is_timed(result) and @order_of(result.stops) == descent(@job(), @order_of(start))
   claim scratch.is_ready_for(self)
   claim never panics
@@ -404,8 +404,8 @@ inline fn Searcher.descend(self, start: Row, edit scratch: Scratch) -> Candidate
 
 simd fn Searcher.shake(self, start: Row, edit rng: Rng) -> Row {
   spec whole = shaken(@job(), @order_of(start), old rng, draws_per_shake, moves_per_shake)
-  proved require @is_round(start)
-  claim @is_round(result) and @order_of(result) == whole.order and rng == whole.rng
+  proved require @is_valid_row(start)
+  claim @is_valid_row(result) and @order_of(result) == whole.order and rng == whole.rng
   claim never panics
   claim terminates
 
@@ -413,7 +413,7 @@ simd fn Searcher.shake(self, start: Row, edit rng: Rng) -> Row {
   proof moves.has_moves(@size)
   var stops = start, made = 0
   for draw in 0..draws_per_shake {
-    invariant made < moves_per_shake and @is_round(stops)
+    invariant made < moves_per_shake and @is_valid_row(stops)
     invariant shaken(@job(), @order_of(stops), rng, draws_per_shake - draw, moves_per_shake - made)
       == whole
 
@@ -433,7 +433,7 @@ simd fn Searcher.shake(self, start: Row, edit rng: Rng) -> Row {
 type Restarts = untimed(LazyBuilder) | timed(TimedBuilder)
 
 fn Restarts.new(job: Job) -> Restarts {
-  proved require has_round(job) and (not job.has_clock() or soonest.has_timely_round(job))
+  proved require has_rideable_round(job) and (not job.has_clock() or soonest.has_timely_round(job))
   claim result.are_for(job)
   claim never panics except ["deep recursion"]
   claim terminates
@@ -482,9 +482,9 @@ inline fn Search.new(job: Job, start: [StopId], seed: u64) -> Search {
   claim never panics except ["deep recursion"]
   claim terminates
 
-  proof row_rules.valid_is_plausible(job, start)
-  proof row_rules.valid_is_distinct(job, start)
-  proof progress.valid_order_is_found(job)
+  proof row_rules.rideable_is_plausible(job, start)
+  proof row_rules.rideable_is_distinct(job, start)
+  proof progress.rideable_order_is_found(job)
   proof if job.has_clock() { soonest.valid_is_no_sooner(job, start) }
   searcher = Searcher(job)
   var scratch = Scratch {}
@@ -511,7 +511,7 @@ fn Search.try_again(edit self) {
   number = @tries_made + 1
   stops = if number % tries_per_restart == 0 {
     order = @restarts.draw(edit @rng, @searcher.steps.job)
-    proof row_rules.valid_is_distinct(@searcher.job(), order)
+    proof row_rules.rideable_is_distinct(@searcher.job(), order)
     row_of(order)
   } else {
     @searcher.shake(@current.stops, edit @rng)
@@ -555,10 +555,10 @@ fn quickest_order(job: Job, start: [StopId], seed: u64, tries: Size) -> List<Sto
   claim never panics except ["deep recursion"]
   claim terminates
 
-  proof progress.valid_order_is_found(job)
-  proof row_rules.valid_is_plausible(job, start)
+  proof progress.rideable_order_is_found(job)
+  proof row_rules.rideable_is_plausible(job, start)
   proof quickest_round.drawn_is_quickest(job, seed)
-  proof row_rules.valid_is_distinct(job, quickest_round.drawn_quickest(job, seed))
+  proof row_rules.rideable_is_distinct(job, quickest_round.drawn_quickest(job, seed))
   var search = Search(job, start, seed)
   search.try_up_to(tries_before_quickest_time)
   least_time = quickest_time.find(job, search.best.time)
@@ -578,9 +578,9 @@ fn quickest_order(job: Job, start: [StopId], seed: u64, tries: Size) -> List<Sto
 }
 
 // Returns a rideable order to start from, or none if the job has none.
-pub fn first_order(job: Job, seed: u64) -> List<StopId>? {
-  claim same as plain.first_order except ["deep recursion"]
-  claim if result is some(order) { is_rideable(job, order) } else { not has_round(job) }
+pub fn rideable_order(job: Job, seed: u64) -> List<StopId>? {
+  claim same as plain.rideable_order except ["deep recursion"]
+  claim if result is some(order) { is_rideable(job, order) } else { not has_rideable_round(job) }
   claim never panics except ["deep recursion"]
   claim terminates
 

@@ -28,10 +28,10 @@ fn expect_same_round(case: Case, seed: u64, tries: Size) {
     == plain.search(case.job, case.start, seed, tries)
 }
 
-test "a seed gives the plain first order" (seed: u32, size: u8, scale: Scale) {
+test "a seed gives the plain rideable order" (seed: u32, size: u8, scale: Scale) {
   var rng = random.new(seed)
   job = samples.any_job(edit rng, size % 13, scale)
-  expect first_order(job, seed) == plain.first_order(job, seed)
+  expect rideable_order(job, seed) == plain.rideable_order(job, seed)
 }
 
 // With only a few tries, the result still depends on every step that was taken.

@@ -6,8 +6,8 @@ import masks
 import random { Rng }
 import ./job { Amount, Job, StopId }
 import ./progress {
-  all_stops, awaited_by, can_step, change_at, changes_of, choices_after, drawn_order, has_round,
-  is_begun, is_open, leads_on, load_fits, load_with,
+  all_stops, awaited_by, can_step, change_at, changes_of, choices_after, drawn_order,
+  has_rideable_round, is_begun, is_open, leads_on, load_fits, load_with,
 }
 import ./round { is_rideable }
 import ./sets { is_within, stops_in, total_of, with_stop }
@@ -126,7 +126,7 @@ fn never_runs_short(job: Job) -> Bool {
 
 // Returns none if the job has no rideable round.
 pub fn for_job(job: Job) -> LazyBuilder? {
-  claim (result is not none) == has_round(job)
+  claim (result is not none) == has_rideable_round(job)
   claim if result is some(builder) { builder.steps.job == job }
   claim never panics except ["deep recursion"]
   claim terminates
@@ -151,7 +151,7 @@ pub fn for_job(job: Job) -> LazyBuilder? {
 pub simd fn LazyBuilder.random_order(edit self, edit rng: Rng) -> List<StopId> {
   spec job = (old self).steps.job
   spec drawn = drawn_order(job, old rng, job.stops.size)
-  proved require has_round(job)
+  proved require has_rideable_round(job)
   claim result == drawn.order and rng == drawn.rng
   claim is_rideable(job, result)
   claim @steps == old @steps
@@ -203,6 +203,6 @@ pub simd fn LazyBuilder.random_order(edit self, edit rng: Rng) -> List<StopId> {
   }
 
   proof progress.begun_has_size(job, order)
-  proof progress.valid_by_steps(job, order)
+  proof progress.rideable_by_steps(job, order)
   order
 }

@@ -1,5 +1,5 @@
-// Whether a valid round still keeps the rules after a move, going by the runs that it moves. Only
-// proofs use this.
+// Whether a rideable round still keeps the rules after a move, going by the runs that it moves.
+// Only proofs use this.
 import ./job { Job, StopId }
 import ./moves { Move, is_move, moved, source }
 import ./progress { awaited_by }

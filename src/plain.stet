@@ -5,7 +5,7 @@ import ./effort { draws_per_shake, moves_per_shake, tries_for_quickest, tries_pe
 import ./job { Job, StopId }
 import ./model { after_tries, best_of, descent, searched, shaken }
 import ./moves as shuffles { is_listed_below, moves_for, rank_limit, rank_of }
-import ./progress { has_round }
+import ./progress { has_rideable_round }
 import ./quickest_round
 import ./round { is_rideable, is_round_of, is_valid }
 import ./soonest
@@ -147,8 +147,8 @@ fn shake(job: Job, moves: [Move], start: [StopId], edit rng: Rng) -> List<StopId
 }
 
 // Returns a rideable order to start from, or none if the job has none.
-pub fn first_order(job: Job, seed: u64) -> List<StopId>? {
-  claim if result is some(order) { is_rideable(job, order) } else { not has_round(job) }
+pub fn rideable_order(job: Job, seed: u64) -> List<StopId>? {
+  claim if result is some(order) { is_rideable(job, order) } else { not has_rideable_round(job) }
   claim never panics
   claim terminates
 
@@ -164,7 +164,7 @@ pub fn best_of_tries(job: Job, start: [StopId], seed: u64, tries: Size) -> round
   claim terminates
 
   proof progress.valid_has_size(job, start)
-  proof progress.valid_order_is_found(job)
+  proof progress.rideable_order_is_found(job)
   proof if job.has_clock() { soonest.valid_is_no_sooner(job, start) }
   proof shuffles.has_moves(start.size)
   moves = all_moves(start.size)
@@ -204,7 +204,7 @@ pub fn search(job: Job, start: [StopId], seed: u64, tries: Size) -> List<StopId>
   claim terminates
 
   if start.size < 2 { return start }
-  proof progress.valid_order_is_found(job)
+  proof progress.rideable_order_is_found(job)
   var best = best_of_tries(job, start, seed, tries)
 
   // The tries may have missed the quickest round.

@@ -43,16 +43,16 @@ fn rideable_order(job: Job, settings: Settings) -> List<StopId>? {
     every order: List<StopId> { not is_rideable(job, order) }
   }
 
-  proof progress.valid_order_is_found(job)
+  proof progress.rideable_order_is_found(job)
   if settings.is_plain {
-    plain.first_order(job, settings.seed)
+    plain.rideable_order(job, settings.seed)
   } else {
-    fast.first_order(job, settings.seed)
+    fast.rideable_order(job, settings.seed)
   }
 }
 
 // Returns a valid order to take the place of a starting round that has this fault.
-fn first_order(job: Job, settings: Settings, fault: Fault) -> List<StopId> {
+fn valid_order(job: Job, settings: Settings, fault: Fault) -> List<StopId> {
   claim if succeeds {
     is_valid(job, result) and result == drawn_start(job, settings.seed)
   }
@@ -163,9 +163,9 @@ pub fn plan(job: Job, start: [StopId], settings: Settings) -> Plan {
   }
 
   claim if settings.is_plain {
-    fast.first_order never called and fast.search never called
+    fast.rideable_order never called and fast.search never called
   } else {
-    plain.first_order never called and plain.search never called
+    plain.rideable_order never called and plain.search never called
   }
 
   // A job that has a valid round always gets one. The lazy builder recurses once for each stop.
@@ -174,7 +174,7 @@ pub fn plan(job: Job, start: [StopId], settings: Settings) -> Plan {
 
   proof soonest.valid_order_is_found(job)
   given = ride(job, start) catch fault {
-    first = first_order(job, settings, fault)
+    first = valid_order(job, settings, fault)
     return Plan { best: search(job, first, settings), start: :broke(fault) }
   }
 

@@ -56,7 +56,9 @@ pub spec fn leads_on(job: Job, visited: u16, stop: Int) -> Bool {
   can_step(job, visited, stop) and is_open(job, with_stop(visited, stop))
 }
 
-pub spec fn has_round(job: Job) -> Bool { job.start_load <= job.capacity and is_open(job, 0) }
+pub spec fn has_rideable_round(job: Job) -> Bool {
+  job.start_load <= job.capacity and is_open(job, 0)
+}
 
 // No rule has been broken so far.
 pub spec fn is_begun(job: Job, order: [StopId]) -> Bool {
@@ -65,7 +67,7 @@ pub spec fn is_begun(job: Job, order: [StopId]) -> Bool {
   is_begun(job, earlier) and can_step(job, stops_in(earlier), last)
 }
 
-// The stops below `count` that lead on to a valid round, as they're listed.
+// The stops below `count` that lead on to a rideable round, as they're listed.
 pub spec fn choices_after(job: Job, visited: u16, count: Int) -> [StopId] {
   require count <= 16
   claim result.size <= max(count, 0)
@@ -82,7 +84,7 @@ pub spec fn choices_after(job: Job, visited: u16, count: Int) -> [StopId] {
 // An order, and the generator that's left once it has been drawn.
 pub spec data Drawn { order: List<StopId>, rng: Rng }
 
-// Draws the first `count` stops of a random valid order.
+// Draws the first `count` stops of a random rideable order.
 pub spec fn drawn_order(job: Job, start: Rng, count: Int) -> Drawn {
   if count <= 0 { return Drawn { order: [], rng: start } }
   earlier = drawn_order(job, start, count - 1)

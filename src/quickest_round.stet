@@ -21,7 +21,7 @@ pub spec fn drawn_quickest(job: Job, seed: u64) -> [StopId] {
 
 // The seed picks among the rounds that are quickest. Sixteen stops need a table of 8 MB.
 pub fn draw(job: Job, seed: u64) -> List<StopId> {
-  proved require progress.has_round(job)
+  proved require progress.has_rideable_round(job)
   claim result == drawn_quickest(job, seed)
   claim is_rideable(job, result) and is_at_most_quickest(job, round_trip_time(job, result))
   claim never panics

@@ -7,7 +7,7 @@
 part proofs/quickest_time
 
 import masks
-import ./bound { Bound, Excess, bound_is_safe, is_round }
+import ./bound { Bound, Excess, bound_is_safe, is_rideable_row }
 import ./job { Amount, Job, StopId, max_amount }
 import ./move_rules { visited_by }
 import ./moves { Row }
@@ -260,7 +260,7 @@ inline fn Layer.advance(edit self, bound: Bound, edit scratch: Scratch) {
   }
 }
 
-// `known` is the time of a valid round. Returns none if the times are too large to work with.
+// `known` is the time of a rideable round. Returns none if the times are too large to work with.
 pub simd fn find(job: Job, known: Int) -> Int? {
   require job.stops.size > 0
   proved require job.start_load <= job.capacity and known >= 0

@@ -44,7 +44,7 @@ pub spec fn is_in_order(job: Job, stops: [StopId]) -> Bool {
   }
 }
 
-// What's true of any job that has a valid round.
+// What's true of any job that has a rideable round.
 pub spec fn is_plausible(job: Job) -> Bool {
   job.start_load <= job.capacity and every stop in 0..16 {
     -job.capacity <= change_at(job, stop) <= job.capacity
@@ -56,18 +56,18 @@ pub spec fn are_changes_of(job: Job, changes: [Int]) -> Bool {
   changes.size == 16 and every stop in 0..16 { changes[stop] == change_at(job, stop) }
 }
 
-pub proof fn valid_is_distinct(job: Job, order: [StopId]) {
+pub proof fn rideable_is_distinct(job: Job, order: [StopId]) {
   require is_rideable(job, order)
   claim order.size == job.stops.size and every stop in order { stop < job.stops.size }
   claim every j in 0..order.size {
     every i in 0..j { order[i] != order[j] }
   }
 
-  progress.valid_by_steps(job, order)
+  progress.rideable_by_steps(job, order)
   progress.begun_has_size(job, order)
 }
 
-pub proof fn valid_is_plausible(job: Job, order: [StopId]) {
+pub proof fn rideable_is_plausible(job: Job, order: [StopId]) {
   require is_rideable(job, order)
   claim is_plausible(job)
 
@@ -95,7 +95,7 @@ proof fn row_pickups(job: Job, stops: [StopId]) {
   }
 }
 
-pub proof fn valid_row(job: Job, changes: [Int], stops: [StopId]) {
+pub proof fn rideable_by_lanes(job: Job, changes: [Int], stops: [StopId]) {
   require is_row(stops, job.stops.size), are_changes_of(job, changes), is_plausible(job)
 
   spec order = stops[..job.stops.size]

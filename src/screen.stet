@@ -56,8 +56,8 @@ pub spec fn Screen.keeps(self, stops: Row, move: Move) -> Bool {
 }
 
 // Scaling rounds every load down, so a running total can be too low, by at most all that was
-// rounded away. Starting that much higher, with that much more room, keeps a valid move from being
-// ruled out. The job has to have a valid round.
+// rounded away. Starting that much higher, with that much more room, keeps a rideable move from
+// being ruled out. The job has to have a rideable round.
 pub fn Screen.new(job: Job, steps: Steps) -> Screen {
   proved require steps.job == job and is_plausible(job)
   claim result.job == job
@@ -99,8 +99,8 @@ inline fn Screen.arrange(self, stops: Row) -> Arranged {
   Arranged { loads, visited, pickups: shuffled(@pickups, stops) }
 }
 
-// Screens one order. It's true for a valid one, and unless the screen is exact, for some that only
-// just don't fit.
+// Screens one order. It's true for a rideable one, and unless the screen is exact, for some that
+// only just don't fit.
 pub inline fn Screen.passes(self, stops: Row) -> Bool {
   proved require is_row(stops, @job.stops.size)
   claim result == @allows(stops)
@@ -113,7 +113,7 @@ pub inline fn Screen.passes(self, stops: Row) -> Bool {
   }) == 0
 }
 
-// What the runs of one valid round allow. A run that doesn't exist allows no load.
+// What the runs of one rideable round allow. A run that doesn't exist allows no load.
 pub type Clearances {
   load_before: [Load; 16],
   load_after: [Load; 16],
@@ -149,7 +149,7 @@ pub fn Clearances.new() -> Clearances {
   }
 }
 
-// `stops` has to be valid.
+// `stops` has to be rideable.
 pub inline fn Screen.measure(self, stops: Row, edit clearances: Clearances) {
   proved require @allows(stops) and clearances.is_ready_for(@job.stops.size)
   claim clearances.are_for(self, stops) and clearances.is_ready_for(@job.stops.size)
@@ -225,7 +225,7 @@ pub inline fn Screen.measure(self, stops: Row, edit clearances: Clearances) {
   }
 }
 
-// Returns its value for each run of a chunk that it may be valid to move to `first`, and
+// Returns its value for each run of a chunk that it may be rideable to move to `first`, and
 // `otherwise` for the rest.
 pub inline fn Clearances.screen_relocations(
   self,

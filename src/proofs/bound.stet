@@ -1,10 +1,10 @@
 part of bound
 
-pub spec fn is_round(job: Job, stops: Row) -> Bool {
+pub spec fn is_rideable_row(job: Job, stops: Row) -> Bool {
   is_row(stops, job.stops.size) and is_rideable(job, stops[..job.stops.size])
 }
 
-// What a valid round asks of its first stop, of two stops in a row, and of its last.
+// What a rideable round asks of its first stop, of two stops in a row, and of its last.
 spec fn may_start(job: Job, stop: Int) -> Bool {
   awaited_by(job, stop) == 0 and 0 <= job.start_load + change_at(job, stop) <= job.capacity
 }
@@ -21,7 +21,7 @@ spec fn may_end(job: Job, stop: Int) -> Bool {
 }
 
 proof fn round_has_possible_legs(job: Job, stops: Row) {
-  require is_round(job, stops), job.stops.size > 0
+  require is_rideable_row(job, stops), job.stops.size > 0
 
   spec size = job.stops.size
   claim may_start(job, stops[0]) and may_end(job, stops[size - 1])
@@ -29,8 +29,8 @@ proof fn round_has_possible_legs(job: Job, stops: Row) {
 
   order = stops[..size]
   changes = range_list(0, 16).map(stop => change_at(job, stop))
-  row_rules.valid_is_plausible(job, order)
-  row_rules.valid_row(job, changes, stops)
+  row_rules.rideable_is_plausible(job, order)
+  row_rules.rideable_by_lanes(job, changes, stops)
   row_rules.row_has_every_stop(stops, size)
   prove every at in 0..size {
     load_after(job, order[..at + 1]) == load_after(job, order[..at]) + change_at(job, stops[at])
@@ -39,7 +39,7 @@ proof fn round_has_possible_legs(job: Job, stops: Row) {
   prove load_after(job, order[..0]) == job.start_load
   prove every at in 0..16 { not has_bit(awaited_by(job, stops[0]), stops[at]) }
   sets.same_stops(awaited_by(job, stops[0]), 0)
-  progress.valid_end_load(job, order)
+  progress.rideable_end_load(job, order)
   prove every at in 0..16 { not has_bit(awaited_by(job, stops[at]), stops[size - 1]) }
   prove every at in 1..size { may_follow(job, stops[at - 1], stops[at]) } by {
     prove 0 <= load_after(job, order[..at - 1]) <= job.capacity
@@ -275,12 +275,12 @@ proof fn excess_only_grows(bound: Bound, stops: Row, count: Int, later: Int) {
   claim bound.excess_to(stops, count) <= bound.excess_to(stops, later)
 }
 
-// No valid round is quicker than the known one by more than its excess is below the budget.
+// No rideable round is quicker than the known one by more than its excess is below the budget.
 pub spec fn Bound.is_fair(self, job: Job, known: Int) -> Bool {
   opaque
 
   every stops: Row {
-    if is_round(job, stops) {
+    if is_rideable_row(job, stops) {
       known - (@budget - @excess_of(job, stops)) <= round_trip_time(job, stops[..job.stops.size])
     }
   }
@@ -321,7 +321,7 @@ proof fn prices_cancel(
   require figures.has_shifted(shifted, job.stops.size + 1),
     figures.make(shifted, bound, job.stops.size)
   require has_costs_before(job, figures.costs, job.stops.size),
-    is_round(job, stops),
+    is_rideable_row(job, stops),
     1 <= count <= job.stops.size
 
   spec last = stops[count - 1]
@@ -374,14 +374,14 @@ proof fn figures_are_fair(
 
   size = job.stops.size
   prove every stops: Row {
-    if is_round(job, stops) {
+    if is_rideable_row(job, stops) {
       known - (bound.budget - bound.excess_of(job, stops)) <= round_trip_time(job, stops[..size])
     }
   } by {
     last = stops[size - 1]
     prices_cancel(figures, shifted, bound, stops, size)
     round_has_possible_legs(job, stops)
-    progress.valid_by_steps(job, stops[..size])
+    progress.rideable_by_steps(job, stops[..size])
     move_times.exact_time(job, stops)
     prove figures.has_legs(
       shifted[last],

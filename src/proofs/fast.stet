@@ -4,14 +4,14 @@ spec fn Searcher.job(self) -> Job { @steps.job }
 
 spec fn Searcher.order_of(self, stops: Row) -> [StopId] { stops[..@size] }
 
-spec fn Searcher.is_round(self, stops: Row) -> Bool {
+spec fn Searcher.is_valid_row(self, stops: Row) -> Bool {
   is_row(stops, @size) and is_valid(@job(), @order_of(stops))
 }
 
 spec fn Searcher.time_in(self, stops: Row) -> Int { round_trip_time(@job(), @order_of(stops)) }
 
 spec fn Searcher.is_timed(self, candidate: Candidate) -> Bool {
-  @is_round(candidate.stops)
+  @is_valid_row(candidate.stops)
     and candidate.time == @time_in(candidate.stops)
     and candidate.back_at == time_back(@job(), @order_of(candidate.stops))
 }
@@ -25,7 +25,7 @@ proof fn screened_row(searcher: Searcher, stops: Row) {
   claim is_rideable(job, searcher.order_of(stops))
     == (screen.allows(stops) and (screen.is_exact or fits))
 
-  row_rules.valid_row(job, searcher.steps.changes, stops)
+  row_rules.rideable_by_lanes(job, searcher.steps.changes, stops)
   scaling_is_safe(screen, searcher.steps.changes, stops)
 }
 
@@ -115,7 +115,7 @@ spec fn row_after(stops: Row, move: Move) -> Row {
 
 // A lane that isn't ruled out has a move that has passed the screen.
 proof fn estimated_lane(searcher: Searcher, stops: Row, lane: Int) {
-  require searcher.is_round(stops),
+  require searcher.is_valid_row(stops),
     0 <= lane < lane_count,
     searcher.estimate_in(stops, lane) != ruled_out
 
@@ -128,7 +128,7 @@ proof fn estimated_lane(searcher: Searcher, stops: Row, lane: Int) {
 
 // A lane whose estimate is above the cutoff for `time` has no valid move that adds less.
 proof fn cutoff_is_safe(searcher: Searcher, stops: Row, lane: Int, time: Int) {
-  require searcher.is_round(stops), 0 <= lane < lane_count, time <= 0
+  require searcher.is_valid_row(stops), 0 <= lane < lane_count, time <= 0
   claim if searcher.lane_time(stops, lane) < searcher.time_in(stops) + time {
     searcher.estimate_in(stops, lane) <= highest_estimate(searcher.estimator.unit, time)
   }
@@ -197,7 +197,7 @@ proof fn chosen_is_best(searcher: Searcher, stops: Row, chosen: Int, best: Candi
 
 proof fn nothing_is_close(searcher: Searcher, stops: Row) {
   require not searcher.job().has_clock()
-  require searcher.is_round(stops), searcher.time_in(stops) <= Int.max_value()
+  require searcher.is_valid_row(stops), searcher.time_in(stops) <= Int.max_value()
   require every lane in 0..lane_count {
     searcher.estimate_in(stops, lane) > highest_estimate(searcher.estimator.unit, 0)
   }
@@ -221,7 +221,7 @@ proof fn least_is_best(
   least: Int,
   best: Row,
 ) {
-  require searcher.is_round(stops),
+  require searcher.is_valid_row(stops),
     searcher.has_estimates(stops, estimates),
     searcher.estimator.unit == 1
   require not searcher.job().has_clock()
@@ -234,13 +234,13 @@ proof fn least_is_best(
       and every at in 0..16 { best[at] == stops[moves.source(move, at)] }
 
   claim searcher.screen.allows(best) and searcher.time_in(best) == searcher.time_in(stops) + least
-  claim if searcher.is_round(best) {
+  claim if searcher.is_valid_row(best) {
     searcher.order_of(best) == improved(searcher.job(), searcher.order_of(stops))
   }
 
   estimated_lane(searcher, stops, chosen)
   if move_in(chosen) is some(move) { move_is_made(searcher, stops, move, best) }
-  if not searcher.is_round(best) { return }
+  if not searcher.is_valid_row(best) { return }
   time = searcher.time_in(best)
   time_is_limited(searcher, best)
   prove every lane in 0..lane_count { searcher.is_beaten(stops, lane, chosen, time) } by {
@@ -274,7 +274,8 @@ spec fn are_settled(searcher: Searcher, rows: [Row]) -> Bool {
 
 spec fn Restarts.are_for(self, job: Job) -> Bool {
   match self {
-    :untimed(builder) => builder.steps.job == job and has_round(job) and not job.has_clock()
+    :untimed(builder) =>
+      builder.steps.job == job and has_rideable_round(job) and not job.has_clock()
     :timed(builder) => builder.is_for(job)
   }
 }

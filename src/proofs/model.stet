@@ -58,7 +58,7 @@ pub proof fn best_move_is_made(job: Job, order: [StopId], best: Move) {
 }
 
 proof fn drawn_is_valid(job: Job, start: [StopId], rng: Rng) {
-  require is_valid(job, start), progress.has_round(job)
+  require is_valid(job, start), progress.has_rideable_round(job)
 
   spec order = drawn_round(job, rng).order
   claim is_valid(job, order) and (not job.has_clock() or time_back(job, order) <= soonest_back(job))
@@ -67,12 +67,12 @@ proof fn drawn_is_valid(job: Job, start: [StopId], rng: Rng) {
     soonest.valid_is_no_sooner(job, start)
     soonest.drawn_is_valid(job, rng)
   } else {
-    progress.drawn_is_valid(job, rng)
+    progress.drawn_is_rideable(job, rng)
   }
 }
 
 proof fn tries_are_valid(job: Job, start: [StopId], seed: u64, tries: Int) {
-  require is_valid(job, start), progress.has_round(job)
+  require is_valid(job, start), progress.has_rideable_round(job)
   claim is_valid(job, after_tries(job, start, seed, tries).current)
 
   if tries > 0 {
@@ -85,7 +85,7 @@ proof fn tries_are_valid(job: Job, start: [StopId], seed: u64, tries: Int) {
 pub proof fn best_is_final(job: Job, start: [StopId], seed: u64, made: Int, tries: Int) {
   spec best = after_tries(job, start, seed, made).best
 
-  require is_valid(job, start), progress.has_round(job), 0 <= made <= tries
+  require is_valid(job, start), progress.has_rideable_round(job), 0 <= made <= tries
   require not job.has_clock(), round.is_at_most_quickest(job, round_trip_time(job, best))
 
   claim after_tries(job, start, seed, tries).best == best
@@ -93,7 +93,7 @@ pub proof fn best_is_final(job: Job, start: [StopId], seed: u64, made: Int, trie
   if made < tries {
     best_is_final(job, start, seed, made, tries - 1)
     tries_are_valid(job, start, seed, tries)
-    row_rules.valid_is_distinct(job, after_tries(job, start, seed, tries).current)
+    row_rules.rideable_is_distinct(job, after_tries(job, start, seed, tries).current)
   }
 }
 
@@ -162,7 +162,7 @@ proof fn quickest_is_settled(job: Job, order: [StopId]) {
   claim is_settled(job, order)
 
   prove every move: Move { round_trip_time(job, order) <= time_with(job, order, move) } by {
-    if is_valid(job, moved(order, move)) { row_rules.valid_is_distinct(job, moved(order, move)) }
+    if is_valid(job, moved(order, move)) { row_rules.rideable_is_distinct(job, moved(order, move)) }
   }
 }
 
@@ -171,7 +171,7 @@ pub proof fn search_settles(job: Job, start: [StopId], seed: u64, tries: Int) {
   claim is_settled(job, searched(job, start, seed, tries))
 
   progress.valid_has_size(job, start)
-  progress.valid_order_is_found(job)
+  progress.rideable_order_is_found(job)
   tries_settle(job, start, seed, tries)
   quickest_round.drawn_is_quickest(job, seed)
   if not job.has_clock() { quickest_is_settled(job, drawn_quickest(job, seed)) }
@@ -179,7 +179,10 @@ pub proof fn search_settles(job: Job, start: [StopId], seed: u64, tries: Int) {
 
 // The first restart is from a round that's back as soon as any.
 proof fn restart_is_soonest(job: Job, start: [StopId], seed: u64, tries: Int) {
-  require job.has_clock(), is_valid(job, start), progress.has_round(job), tries >= tries_per_restart
+  require job.has_clock(),
+    is_valid(job, start),
+    progress.has_rideable_round(job),
+    tries >= tries_per_restart
   claim time_back(job, after_tries(job, start, seed, tries).best) <= soonest_back(job)
 
   if tries > tries_per_restart {
@@ -196,8 +199,8 @@ pub proof fn search_is_soonest(job: Job, start: [StopId], seed: u64, tries: Int)
   }
 
   if not job.has_clock() or tries < tries_per_restart { return }
-  progress.valid_by_steps(job, start)
-  progress.valid_order_is_found(job)
+  progress.rideable_by_steps(job, start)
+  progress.rideable_order_is_found(job)
   if start.size >= 2 {
     restart_is_soonest(job, start, seed, tries)
   } else {
@@ -214,7 +217,7 @@ pub proof fn search_is_quickest(job: Job, start: [StopId], seed: u64, tries: Int
     round.is_at_most_quickest(job, round_trip_time(job, searched(job, start, seed, tries)))
   }
 
-  progress.valid_order_is_found(job)
+  progress.rideable_order_is_found(job)
   quickest_round.drawn_is_quickest(job, seed)
   progress.valid_has_size(job, start)
   progress.valid_has_size(job, drawn_quickest(job, seed))

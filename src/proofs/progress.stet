@@ -60,7 +60,7 @@ proof fn rules_by_steps(job: Job, order: [StopId]) {
   }
 }
 
-pub proof fn valid_by_steps(job: Job, order: [StopId]) {
+pub proof fn rideable_by_steps(job: Job, order: [StopId]) {
   claim is_rideable(job, order) == (is_begun(job, order) and stops_in(order) == all_stops(job))
 
   rules_by_steps(job, order)
@@ -86,16 +86,16 @@ pub proof fn begun_has_size(job: Job, order: [StopId]) {
 
 proof fn open_from_start(job: Job, order: [StopId]) {
   require is_begun(job, order), is_open(job, stops_in(order))
-  claim has_round(job)
+  claim has_rideable_round(job)
 
   if not order.is_empty() { open_from_start(job, order[..order.size - 1]) }
 }
 
-pub proof fn valid_order_is_found(job: Job) {
+pub proof fn rideable_order_is_found(job: Job) {
   claim every order: List<StopId> {
-    if is_rideable(job, order) { has_round(job) }
+    if is_rideable(job, order) { has_rideable_round(job) }
   } by {
-    valid_by_steps(job, order)
+    rideable_by_steps(job, order)
     open_from_start(job, order)
   }
 }
@@ -112,9 +112,9 @@ proof fn open_set_ends_well(job: Job, visited: u16) {
 
 pub proof fn load_at_end(job: Job) {
   claim load_with(job, all_stops(job)) == job.start_load + job.stops.sum(stop => stop.change)
-  claim if has_round(job) { load_fits(job, all_stops(job)) }
+  claim if has_rideable_round(job) { load_fits(job, all_stops(job)) }
 
-  if has_round(job) { open_set_ends_well(job, 0) }
+  if has_rideable_round(job) { open_set_ends_well(job, 0) }
 }
 
 pub proof fn no_choices_between(job: Job, visited: u16, from: Int, to: Int) {
@@ -126,15 +126,15 @@ pub proof fn valid_has_size(job: Job, order: [StopId]) {
   require is_rideable(job, order)
   claim order.size == job.stops.size
 
-  valid_by_steps(job, order)
+  rideable_by_steps(job, order)
   begun_has_size(job, order)
 }
 
-pub proof fn valid_end_load(job: Job, order: [StopId]) {
+pub proof fn rideable_end_load(job: Job, order: [StopId]) {
   require is_rideable(job, order)
   claim load_after(job, order) == load_with(job, all_stops(job))
 
-  valid_by_steps(job, order)
+  rideable_by_steps(job, order)
   rules_by_steps(job, order)
 }
 
@@ -146,7 +146,7 @@ pub proof fn each_step_is_allowed(job: Job, order: [StopId], at: Int) {
 }
 
 proof fn drawn_so_far(job: Job, rng: Rng, count: Int) {
-  require has_round(job), 0 <= count <= job.stops.size
+  require has_rideable_round(job), 0 <= count <= job.stops.size
 
   spec order = drawn_order(job, rng, count).order
   claim order.size == count and is_begun(job, order) and is_open(job, stops_in(order))
@@ -158,13 +158,13 @@ proof fn drawn_so_far(job: Job, rng: Rng, count: Int) {
   }
 }
 
-pub proof fn drawn_is_valid(job: Job, rng: Rng) {
-  require has_round(job)
+pub proof fn drawn_is_rideable(job: Job, rng: Rng) {
+  require has_rideable_round(job)
 
   spec order = drawn_order(job, rng, job.stops.size).order
   claim is_rideable(job, order)
 
   drawn_so_far(job, rng, job.stops.size)
   begun_has_size(job, order)
-  valid_by_steps(job, order)
+  rideable_by_steps(job, order)
 }

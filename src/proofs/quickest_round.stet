@@ -21,13 +21,13 @@ proof fn is_back_after_travel(job: Job, order: [StopId]) {
   claim is_valid(timed, order) and time_back(timed, order) == round_trip_time(job, order)
 
   same_rules(job, order)
-  progress.valid_by_steps(job, order)
+  progress.rideable_by_steps(job, order)
   progress.begun_has_size(job, order)
   never_waits(job, order, order.size)
 }
 
 pub proof fn drawn_is_quickest(job: Job, seed: u64) {
-  require progress.has_round(job)
+  require progress.has_rideable_round(job)
 
   spec (timed, drawn) = (nonstop_from_midnight(job), drawn_quickest(job, seed))
   claim soonest.has_timely_round(timed)
@@ -43,7 +43,7 @@ pub proof fn drawn_is_quickest(job: Job, seed: u64) {
   }
 
   // Some round is rideable, so the timed job has one to draw.
-  progress.drawn_is_valid(job, random.new(seed))
+  progress.drawn_is_rideable(job, random.new(seed))
   soonest.drawn_is_valid(timed, random.new(seed))
   same_rules(job, drawn)
 

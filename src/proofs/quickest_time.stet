@@ -2,9 +2,9 @@ part of quickest_time
 
 import ../row_rules
 
-// A valid round that's under the budget, as any is that beats the known one.
+// A rideable round that's under the budget, as any is that beats the known one.
 spec fn is_quick(job: Job, bound: Bound, stops: Row) -> Bool {
-  is_round(job, stops) and bound.excess_of(job, stops) < bound.budget
+  is_rideable_row(job, stops) and bound.excess_of(job, stops) < bound.budget
 }
 
 // A set of `count` stops that the bike can have visited.
@@ -270,7 +270,7 @@ proof fn quick_round_goes_on(job: Job, bound: Bound, layer: Layer, stops: Row, c
   prove layer.has_round(bound, stops, count)
 
   bound_is_safe(bound, job, stops, count)
-  progress.valid_by_steps(job, stops[..job.stops.size])
+  progress.rideable_by_steps(job, stops[..job.stops.size])
   progress.each_step_is_allowed(job, stops[..job.stops.size], count)
 }
 
@@ -315,7 +315,7 @@ spec fn padded(order: [StopId]) -> Row {
 proof fn least_excess(job: Job, bound: Bound, known: Int, least: Int) {
   require bound.is_fair(job, known),
     every stops: Row {
-      if is_round(job, stops) { least <= bound.excess_of(job, stops) }
+      if is_rideable_row(job, stops) { least <= bound.excess_of(job, stops) }
     }
 
   claim is_at_most_quickest(job, known - (bound.budget - least))
@@ -325,7 +325,7 @@ proof fn least_excess(job: Job, bound: Bound, known: Int, least: Int) {
       known - (bound.budget - least) <= round_trip_time(job, order)
     }
   } by {
-    row_rules.valid_is_distinct(job, order)
+    row_rules.rideable_is_distinct(job, order)
     prove padded(order)[..job.stops.size] == order
   }
 }

@@ -56,7 +56,7 @@ pub proof fn drawn_is_valid(job: Job, rng: Rng) {
   claim is_valid(job, order) and time_back(job, order) <= soonest_back(job)
 
   drawn_is_in_time(job, rng, all_stops(job), workshop, soonest_back(job))
-  progress.valid_by_steps(job, order)
+  progress.rideable_by_steps(job, order)
 }
 
 proof fn begun_is_no_sooner(job: Job, order: [StopId], place: Int) {
@@ -74,7 +74,7 @@ pub proof fn valid_is_no_sooner(job: Job, order: [StopId]) {
   require job.has_clock(), is_valid(job, order)
   claim has_timely_round(job) and soonest_back(job) <= time_back(job, order)
 
-  progress.valid_by_steps(job, order)
+  progress.rideable_by_steps(job, order)
   progress.valid_has_size(job, order)
   prove round.load_after(job, order[..0]) == job.start_load
   begun_is_no_sooner(job, order, workshop)
