@@ -483,7 +483,7 @@ inline fn Search.new(job: Job, start: [StopId], seed: u64) -> Search {
   claim terminates
 
   proof row_rules.rideable_is_plausible(job, start)
-  proof row_rules.rideable_is_distinct(job, start)
+  proof progress.rideable_is_distinct(job, start)
   proof progress.rideable_order_is_found(job)
   proof if job.has_clock() { soonest.valid_is_no_sooner(job, start) }
   searcher = Searcher(job)
@@ -511,7 +511,7 @@ fn Search.try_again(edit self) {
   number = @tries_made + 1
   stops = if number % tries_per_restart == 0 {
     order = @restarts.draw(edit @rng, @searcher.steps.job)
-    proof row_rules.rideable_is_distinct(@searcher.job(), order)
+    proof progress.rideable_is_distinct(@searcher.job(), order)
     row_of(order)
   } else {
     @searcher.shake(@current.stops, edit @rng)
@@ -558,7 +558,7 @@ fn quickest_order(job: Job, start: [StopId], seed: u64, tries: Size) -> List<Sto
   proof progress.rideable_order_is_found(job)
   proof row_rules.rideable_is_plausible(job, start)
   proof quickest_round.drawn_is_quickest(job, seed)
-  proof row_rules.rideable_is_distinct(job, quickest_round.drawn_quickest(job, seed))
+  proof progress.rideable_is_distinct(job, quickest_round.drawn_quickest(job, seed))
   var search = Search(job, start, seed)
   search.try_up_to(tries_before_quickest_time)
   least_time = quickest_time.find(job, search.best.time)

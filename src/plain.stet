@@ -108,7 +108,7 @@ fn descend(job: Job, moves: [Move], start: [StopId]) -> round.Round {
     decreases (best.back_at, best.time)
 
     current = copy best
-    proof progress.valid_has_size(job, current.order)
+    proof progress.rideable_is_distinct(job, current.order)
     for at, move in moves {
       invariant is_round_of(job, best)
       invariant best.order == best_of(job, current.order, moves_for(job.stops.size)[..at])
@@ -135,7 +135,7 @@ fn shake(job: Job, moves: [Move], start: [StopId], edit rng: Rng) -> List<StopId
     invariant made < moves_per_shake and is_valid(job, order)
     invariant shaken(job, order, rng, draws_per_shake - draw, moves_per_shake - made) == whole
 
-    proof progress.valid_has_size(job, order)
+    proof progress.rideable_is_distinct(job, order)
     candidate = moved(order, moves[rng.below(moves.size)])
     if try_ride(job, candidate) is none { continue }
     order = candidate
@@ -163,7 +163,7 @@ pub fn best_of_tries(job: Job, start: [StopId], seed: u64, tries: Size) -> round
   claim never panics
   claim terminates
 
-  proof progress.valid_has_size(job, start)
+  proof progress.rideable_is_distinct(job, start)
   proof progress.rideable_order_is_found(job)
   proof if job.has_clock() { soonest.valid_is_no_sooner(job, start) }
   proof shuffles.has_moves(start.size)

@@ -56,17 +56,6 @@ pub spec fn are_changes_of(job: Job, changes: [Int]) -> Bool {
   changes.size == 16 and every stop in 0..16 { changes[stop] == change_at(job, stop) }
 }
 
-pub proof fn rideable_is_distinct(job: Job, order: [StopId]) {
-  require is_rideable(job, order)
-  claim order.size == job.stops.size and every stop in order { stop < job.stops.size }
-  claim every j in 0..order.size {
-    every i in 0..j { order[i] != order[j] }
-  }
-
-  progress.rideable_by_steps(job, order)
-  progress.begun_has_size(job, order)
-}
-
 pub proof fn rideable_is_plausible(job: Job, order: [StopId]) {
   require is_rideable(job, order)
   claim is_plausible(job)

@@ -225,7 +225,7 @@ pub inline fn Screen.measure(self, stops: Row, edit clearances: Clearances) {
   }
 }
 
-// Returns its value for each run of a chunk that it may be rideable to move to `first`, and
+// Returns its value for each run of a chunk whose move to `first` may be rideable, and
 // `otherwise` for the rest.
 pub inline fn Clearances.screen_relocations(
   self,

@@ -1,7 +1,5 @@
 part of model
 
-import ../row_rules
-
 // With no clock, the move is the quickest, and the first of those that are.
 pub spec fn is_best_move(job: Job, order: [StopId], best: Move) -> Bool {
   not job.has_clock()
@@ -93,7 +91,7 @@ pub proof fn best_is_final(job: Job, start: [StopId], seed: u64, made: Int, trie
   if made < tries {
     best_is_final(job, start, seed, made, tries - 1)
     tries_are_valid(job, start, seed, tries)
-    row_rules.rideable_is_distinct(job, after_tries(job, start, seed, tries).current)
+    progress.rideable_is_distinct(job, after_tries(job, start, seed, tries).current)
   }
 }
 
@@ -162,7 +160,7 @@ proof fn quickest_is_settled(job: Job, order: [StopId]) {
   claim is_settled(job, order)
 
   prove every move: Move { round_trip_time(job, order) <= time_with(job, order, move) } by {
-    if is_valid(job, moved(order, move)) { row_rules.rideable_is_distinct(job, moved(order, move)) }
+    if is_valid(job, moved(order, move)) { progress.rideable_is_distinct(job, moved(order, move)) }
   }
 }
 
@@ -170,7 +168,7 @@ pub proof fn search_settles(job: Job, start: [StopId], seed: u64, tries: Int) {
   require is_valid(job, start)
   claim is_settled(job, searched(job, start, seed, tries))
 
-  progress.valid_has_size(job, start)
+  progress.rideable_is_distinct(job, start)
   progress.rideable_order_is_found(job)
   tries_settle(job, start, seed, tries)
   quickest_round.drawn_is_quickest(job, seed)
@@ -206,8 +204,8 @@ pub proof fn search_is_soonest(job: Job, start: [StopId], seed: u64, tries: Int)
   } else {
     only = drawn_round(job, random.new(seed)).order
     drawn_is_valid(job, start, random.new(seed))
-    progress.valid_has_size(job, start)
-    progress.valid_has_size(job, only)
+    progress.rideable_is_distinct(job, start)
+    progress.rideable_is_distinct(job, only)
   }
 }
 
@@ -219,6 +217,6 @@ pub proof fn search_is_quickest(job: Job, start: [StopId], seed: u64, tries: Int
 
   progress.rideable_order_is_found(job)
   quickest_round.drawn_is_quickest(job, seed)
-  progress.valid_has_size(job, start)
-  progress.valid_has_size(job, drawn_quickest(job, seed))
+  progress.rideable_is_distinct(job, start)
+  progress.rideable_is_distinct(job, drawn_quickest(job, seed))
 }

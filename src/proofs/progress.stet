@@ -122,9 +122,12 @@ pub proof fn no_choices_between(job: Job, visited: u16, from: Int, to: Int) {
   claim choices_after(job, visited, to) == choices_after(job, visited, from)
 }
 
-pub proof fn valid_has_size(job: Job, order: [StopId]) {
+pub proof fn rideable_is_distinct(job: Job, order: [StopId]) {
   require is_rideable(job, order)
-  claim order.size == job.stops.size
+  claim order.size == job.stops.size and every stop in order { stop < job.stops.size }
+  claim every j in 0..order.size {
+    every i in 0..j { order[i] != order[j] }
+  }
 
   rideable_by_steps(job, order)
   begun_has_size(job, order)

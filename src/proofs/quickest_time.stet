@@ -325,7 +325,7 @@ proof fn least_excess(job: Job, bound: Bound, known: Int, least: Int) {
       known - (bound.budget - least) <= round_trip_time(job, order)
     }
   } by {
-    row_rules.rideable_is_distinct(job, order)
+    progress.rideable_is_distinct(job, order)
     prove padded(order)[..job.stops.size] == order
   }
 }

@@ -75,7 +75,7 @@ pub proof fn valid_is_no_sooner(job: Job, order: [StopId]) {
   claim has_timely_round(job) and soonest_back(job) <= time_back(job, order)
 
   progress.rideable_by_steps(job, order)
-  progress.valid_has_size(job, order)
+  progress.rideable_is_distinct(job, order)
   prove round.load_after(job, order[..0]) == job.start_load
   begun_is_no_sooner(job, order, workshop)
 }
