@@ -1,127 +1,21 @@
-// Reads the dispatcher's JSON file. README.md describes it.
+// Reads the dispatcher's JSON file. README.md describes it, and input_rules.stet restates that for
+// the claims.
+part proofs/input
+
 import json
 import unicode
 import ./document { Document, Scalar, StopEntry }
+import ./input_rules {
+  has_no_hours, is_good_entry, is_request_for, is_stop_for, is_unclear, is_well_formed, time_in,
+}
 import ./job { Amount, Job, Stop, StopId, TimeOfDay, max_amount, max_stops }
 import ./returns { total_returns }
-import ./written_time { minutes_in }
+import ./written_time
 
 // The starting round may break any rule, but it only names the job's stops.
 pub data Request { job: Job, start: List<StopId> } where job.has_stops(start)
 
 pub data Invalid { message: Text }
-
-spec fn is_pickup_named(entries: [StopEntry], name: Str) -> Bool {
-  any entry in entries { entry.name == name and entry.pickup is not none }
-}
-
-spec fn time_in(value: Scalar) -> Int? {
-  if value is :text(text) { minutes_in(text) } else { none }
-}
-
-// Each is a time or is left out, and they're in order.
-spec fn is_good_span(first: Scalar, last: Scalar) -> Bool {
-  (first is :null or time_in(first) is not none)
-    and (last is :null or time_in(last) is not none)
-    and (time_in(first) else 0) <= (time_in(last) else (24 * 60))
-}
-
-spec fn has_good_hours(entry: StopEntry) -> Bool {
-  is_good_span(entry.opens, entry.closes) and entry.stay is :null | :amount(_)
-}
-
-spec fn has_no_hours(document: Document) -> Bool {
-  document.back_by is :null and every entry in document.stops {
-    entry.opens is :null and entry.closes is :null and entry.stay is :null
-  }
-}
-
-// It's written with a one-digit hour from 1 to 6, and is earlier than `leave_at`.
-spec fn is_unclear(opens: Scalar, leave_at: Int) -> Bool {
-  opens is :text(text)
-    and text.size == "1:00".size
-    and minutes_in(text) is some(time)
-    and 1 * 60 <= time < 7 * 60
-    and time < leave_at
-}
-
-spec fn is_good_entry(entries: [StopEntry], entry: StopEntry) -> Bool {
-  (any char in entry.name.chars.remaining() {
-    not char.is_space() and not unicode.is_default_ignorable(char)
-  })
-    and entries.count(other => other.name == entry.name) <= 1
-    and (entry.pickup is none) != (entry.delivery is none)
-    and (entry.pickup is none or entry.awaited().is_empty())
-    and has_good_hours(entry)
-    and every name in entry.awaited() { is_pickup_named(entries, name) }
-}
-
-// What README.md asks of a job.
-spec fn is_well_formed(document: Document) -> Bool {
-  entries = document.stops
-  entries.size <= 16
-    and (every entry in entries { is_good_entry(entries, entry) })
-    and is_good_span(document.leave_at, document.back_by)
-    and (document.leave_at is not :null or has_no_hours(document))
-    and (every entry in entries {
-      not is_unclear(entry.opens, time_in(document.leave_at) else 0)
-    })
-    and document.times.size == entries.size + 1
-    and (every row in document.times { row.size == entries.size + 1 })
-    and every name in document.round else [] {
-      any entry in entries { entry.name == name }
-    }
-}
-
-// The stop has the entry's name, size and hours, and waits for just the stops that the entry names.
-spec fn is_stop_for(entries: [StopEntry], entry: StopEntry, stop: Stop) -> Bool {
-  stop.name == entry.name
-    and stop.change == (entry.pickup else 0) - (entry.delivery else 0)
-    and stop.opens == (time_in(entry.opens) else 0)
-    and stop.closes == time_in(entry.closes)
-    and stop.stay == (if entry.stay is :amount(minutes) { minutes } else { 0 })
-    and (every id in stop.after { id < entries.size and entry.awaited().has(entries[id].name) })
-    and every name in entry.awaited() {
-      any id in stop.after { id < entries.size and entries[id].name == name }
-    }
-}
-
-// The request is for the job that's written, and starts from the round that's written.
-pub spec fn is_request_for(document: Document, request: Request) -> Bool {
-  (job, start, entries) = (request.job, request.start, document.stops)
-  job.capacity == document.capacity
-    and job.start_load == document.start_load
-    and job.times == document.times
-    and job.leave_at == time_in(document.leave_at)
-    and job.back_by == time_in(document.back_by)
-    and job.stops.size == entries.size
-    and (every id, stop in job.stops { is_stop_for(entries, entries[id], stop) })
-    and match document.round {
-      some(names) => start.size == names.size
-        and every at, id in start { job.stops[id].name == names[at] }
-      none => start.size == entries.size and every at, id in start { id == at }
-    }
-}
-
-proof fn only_one_named(entries: [StopEntry], at: Int) {
-  require 0 <= at < entries.size
-
-  spec name = entries[at].name
-  claim if entries.count(other => other.name == name) <= 1 {
-    every i, entry in entries { i == at or entry.name != name }
-  }
-}
-
-proof fn returns_are_as_written(document: Document, request: Request) {
-  require is_well_formed(document), is_request_for(document, request)
-  claim total_returns(request.job) == document.stops.sum(entry => {
-    if entry.awaited().is_empty() { entry.delivery else 0 } else { 0 }
-  })
-
-  prove every id, entry in document.stops {
-    request.job.stops[id].after.is_empty() == entry.awaited().is_empty()
-  }
-}
 
 fn invalid(message: Str) -> Invalid { Invalid { message } }
 
