@@ -1,5 +1,4 @@
 import random
-import ./builder
 import ./round
 import ./samples { Scale }
 import ./steps { Steps }
@@ -7,8 +6,7 @@ import ./steps { Steps }
 // Every valid move from a random valid round has an estimate that's within its cutoff, and that's
 // exact if the times weren't scaled.
 fn expect_sound_estimates(job: Job, edit rng: random.Rng) {
-  builder = builder.for_job(job) else panic("the job has a valid round")
-  start = round.ride(job, builder.random_order(edit rng))
+  start = round.ride(job, samples.rideable_order(edit rng, job))
   stops = moves.row_of(start.order)
   estimator = Estimator(job)
   var clearances = Clearances(), estimates = Estimates(), by_move = Map<moves.Move, i16>()

@@ -1,11 +1,8 @@
-import ./builder
 import ./samples { Case, Scale }
 
 fn random_case(seed: u32, size: Size, scale: Scale) -> Case {
   var rng = random.new(seed)
-  job = samples.feasible_job(edit rng, size, scale)
-  builder = builder.for_job(job) else panic("the job has a valid round")
-  Case { start: builder.random_order(edit rng), job }
+  samples.feasible_case(edit rng, size, scale)
 }
 
 test "a move's time is that of the whole round that it gives" (seed: u32, size: u8, scale: Scale) {
@@ -46,8 +43,7 @@ test "a seed gives the plain search's round, past a restart" {
 test "a seed gives the plain search's round, on a workshop's job" (seed: u32, is_in_grams: Bool) {
   var rng = random.new(seed)
   job = samples.workshop_job(edit rng, 16, kilogram: if is_in_grams { 1000 } else { 1 })
-  builder = builder.for_job(job) else panic("the job has a valid round")
-  expect_same_round(Case { start: builder.random_order(edit rng), job }, seed, 1)
+  expect_same_round(Case { start: samples.rideable_order(edit rng, job), job }, seed, 1)
 }
 
 // These go past the try at which the search may stop early.

@@ -22,9 +22,7 @@ fn job_that_needs_a_shake() -> Job {
 // The exact round would make up for the tries, so they have to find it without that too.
 test "finds the quickest round of a small job" (seed: u32, size: u8, scale: Scale) {
   var rng = random.new(seed)
-  job = samples.feasible_job(edit rng, size % 6, scale)
-  builder = builder.for_job(job) else panic("the job has a valid round")
-  start = builder.random_order(edit rng)
+  samples.Case { job, start, .. } = samples.feasible_case(edit rng, size % 6, scale)
   quickest = samples.valid_orders(job).map(order => time_of(job, order)).min()
   expect time_of(job, search(job, start, seed, tries: 400)) == quickest
   if start.size >= 2 {

@@ -1,12 +1,10 @@
 import random
-import ./builder
 import ./samples { Scale }
 
 test "a valid start is kept unless a round is quicker" (seed: u32, size: u8, scale: Scale) {
   var rng = random.new(seed)
   job = samples.feasible_job(edit rng, size % 9, scale)
-  builder = builder.for_job(job) else panic("the job has a valid round")
-  start = ride(job, builder.random_order(edit rng))
+  start = ride(job, samples.rideable_order(edit rng, job))
   planned = plan(job, start.order, Settings { seed, tries: 2 })
   expect planned.start == :took(start.time, 0)
   expect planned.best == start or planned.best.time < start.time

@@ -1,12 +1,10 @@
 import random { Rng }
-import ./builder
 import ./round
 import ./samples { Scale, plain_quickest_time }
 
 // The known round may be the quickest, or nearly so, or any other.
 fn expect_quickest_time(job: Job, edit rng: Rng) {
-  builder = builder.for_job(job) else panic("the job has a valid round")
-  any_time = round.ride(job, builder.random_order(edit rng)).time
+  any_time = round.ride(job, samples.rideable_order(edit rng, job)).time
   quickest = plain_quickest_time(job)
   for known in [quickest, quickest + 1, quickest + quickest / 20, any_time] {
     found = find(job, known)

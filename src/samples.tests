@@ -95,13 +95,25 @@ pub fn with_closed_roads(edit rng: Rng, job: Job, time: Amount) -> Job {
   Job { ..job, times }
 }
 
+// Draws one of the job's rideable orders, which is valid too if the job has no clock.
+pub fn rideable_order(edit rng: Rng, job: Job) -> List<StopId> {
+  builder = builder.for_job(job) else panic("the job has a rideable round")
+  builder.random_order(edit rng)
+}
+
 pub data Case { job: Job, start: List<StopId> }
+
+// Returns a job with no clock, and one of its valid rounds.
+pub fn feasible_case(edit rng: Rng, size: Size, scale: Scale) -> Case {
+  job = feasible_job(edit rng, size, scale)
+  Case { start: rideable_order(edit rng, job), job }
+}
 
 // Returns a job with a clock, and one of its valid rounds. The hours are set around that round's
 // visits, often to the minute. Some rounds are far too long for a day, and have few hours.
 pub fn timed_case(edit rng: Rng, size: Size, scale: Scale) -> Case {
   var job = feasible_job(edit rng, size, scale)
-  start = (builder.for_job(job) else panic("the job has a valid round")).random_order(edit rng)
+  start = rideable_order(edit rng, job)
   longest = [3, 3, 30, 30, Scale.huge.largest][rng.below(5)]
   times: List<List<Amount>> =
     List.filled_by(size + 1, _ => List.filled_by(size + 1, _ => rng.between(0, longest)))

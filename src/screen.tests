@@ -1,5 +1,4 @@
 import random
-import ./builder
 import ./moves { Lane, Move }
 import ./round
 import ./samples { Scale }
@@ -29,8 +28,7 @@ fn passing_moves(screen: Screen, stops: Row) -> List<Move> {
 // Every move from a random valid round: the order that it gives, and whether it passes the screen.
 fn screened(job: Job, seed: u32) -> List<(List<Lane>, Bool)> {
   var rng = random.new(seed)
-  builder = builder.for_job(job) else panic("the job has a valid round")
-  stops = moves.row_of(builder.random_order(edit rng))
+  stops = moves.row_of(samples.rideable_order(edit rng, job))
   screen = Screen(job, Steps(job))
   passing = Set.of(passing_moves(screen, stops))
   moves.all_moves(u8(job.stops.size)).map(move => {
