@@ -2,6 +2,7 @@
 import server/scenarios { CommandResult, run_command }
 
 const morning: Str = embed "../examples/morning.json"
+const appointments: Str = embed "../examples/appointments.json"
 
 fn with_tool(scene: fn()) {
   scenarios.run(main, autostart: false, files: [("morning.json", morning)], scene)
@@ -90,6 +91,18 @@ test "input that can't be read exits with 2" with scenarios {
 // Ann's repair goes back to her, and Bo's is collected.
 const ann_and_bo = `[{"name": "Ann", "delivery": 40}, {"name": "Bo", "pickup": 40}]`
 
+// What's printed for those two stops, with a start load of 40.
+const ann_and_bo_table = """
+  #  Stop        Change  Load
+  0  (workshop)            40
+  1  Ann            -40     0
+  2  Bo             +40    40
+
+  Travel time: 27
+  Starting round: 27
+
+  """
+
 fn two_stop_job(stops: Str, start_load: Int, capacity: Int = 50, more: Str = "") -> Text {
   "\{\"capacity\": {capacity}, \"start_load\": {start_load}, \"stops\": {stops}, "
     + "\"times\": [[0, 9, 5], [5, 0, 9], [9, 5, 0]]{more}}"
@@ -126,16 +139,6 @@ test "a job whose returns add up to more than its start load is refused" with sc
 }
 
 test "a start load may equal the returns, or be larger" with scenarios {
-  equal = """
-    #  Stop        Change  Load
-    0  (workshop)            40
-    1  Ann            -40     0
-    2  Bo             +40    40
-
-    Travel time: 27
-    Starting round: 27
-
-    """
   larger = """
     #  Stop        Change  Load
     0  (workshop)            30
@@ -148,7 +151,8 @@ test "a start load may equal the returns, or be larger" with scenarios {
 
     """
   with_tool(() => {
-    expect run_command("", input: two_stop_job(ann_and_bo, 40)) == CommandResult { stdout: equal }
+    expect run_command("", input: two_stop_job(ann_and_bo, 40))
+      == CommandResult { stdout: ann_and_bo_table }
     expect run_command("", input: two_returns_job(30)) == CommandResult { stdout: larger }
   })
 }
@@ -218,12 +222,6 @@ test "a round is planned around the customers' hours" with scenarios {
 }
 
 test "a longer ride wins if it's back sooner" with scenarios {
-  input = """
-    \{"capacity": 50, "start_load": 0, "leave_at": "9:00", "stops": [
-      \{"name": "Ann", "pickup": 10, "opens": "10:00", "stay": 5},
-      \{"name": "Bo", "pickup": 20, "stay": 10}
-    ], "times": [[0, 5, 12], [12, 0, 5], [5, 12, 0]]}
-    """
   stdout = """
     #  Stop        Change  Load  Arrive  Wait  Leave
     0  (workshop)             0                09:00
@@ -235,7 +233,7 @@ test "a longer ride wins if it's back sooner" with scenarios {
     Starting round: 15, back at 10:25
 
     """
-  expect_result("", input, CommandResult { stdout })
+  expect_result("", appointments, CommandResult { stdout })
 }
 
 test "of two rounds that are back together, the shorter ride wins" with scenarios {
@@ -351,12 +349,6 @@ test "with no stops, the bike is back at `leave_at`" with scenarios {
 }
 
 test "--leave-late spends the wait at the workshop" with scenarios {
-  input = """
-    \{"capacity": 50, "start_load": 0, "leave_at": "9:00", "stops": [
-      \{"name": "Ann", "pickup": 10, "opens": "10:00", "stay": 5},
-      \{"name": "Bo", "pickup": 20, "stay": 10}
-    ], "times": [[0, 5, 12], [12, 0, 5], [5, 12, 0]]}
-    """
   stdout = """
     #  Stop        Change  Load  Arrive  Wait  Leave
     0  (workshop)             0                09:26
@@ -368,7 +360,7 @@ test "--leave-late spends the wait at the workshop" with scenarios {
     Starting round: 15, back at 10:25
 
     """
-  expect_result("--leave-late", input, CommandResult { stdout })
+  expect_result("--leave-late", appointments, CommandResult { stdout })
 }
 
 test "--leave-late adds up the waits along the round" with scenarios {
@@ -462,17 +454,7 @@ test "--leave-late changes nothing for a round with no waiting" with scenarios {
 
 test "--leave-late changes nothing for a job with no clock" with scenarios {
   input = two_stop_job(ann_and_bo, 40)
-  stdout = """
-    #  Stop        Change  Load
-    0  (workshop)            40
-    1  Ann            -40     0
-    2  Bo             +40    40
-
-    Travel time: 27
-    Starting round: 27
-
-    """
-  expect_result("--leave-late", input, CommandResult { stdout })
+  expect_result("--leave-late", input, CommandResult { stdout: ann_and_bo_table })
 }
 
 test "--leave-late changes nothing for a job with no stops" with scenarios {
@@ -504,12 +486,7 @@ test "--leave-late changes nothing for a job that's refused" with scenarios {
 }
 
 test "--leave-late never makes a visit end after its `closes`" with scenarios {
-  input = """
-    \{"capacity": 50, "start_load": 0, "leave_at": "9:00", "stops": [
-      \{"name": "Ann", "pickup": 10, "opens": "10:00", "stay": 5},
-      \{"name": "Bo", "pickup": 20, "stay": 10, "closes": "9:30"}
-    ], "times": [[0, 5, 12], [12, 0, 5], [5, 12, 0]]}
-    """
+  input = appointments.replace(`"stay": 10`, `"stay": 10, "closes": "9:30"`)
   stdout = """
     #  Stop        Change  Load  Arrive  Wait  Leave
     0  (workshop)             0                09:08
@@ -691,17 +668,7 @@ test "an early `opens` is clear if the bike leaves by then" with scenarios {
 test "an `after` that's null counts as left out" with scenarios {
   stops = `[{"name": "Ann", "delivery": 40, "after": null}, `
     + `{"name": "Bo", "pickup": 40, "after": null}]`
-  stdout = """
-    #  Stop        Change  Load
-    0  (workshop)            40
-    1  Ann            -40     0
-    2  Bo             +40    40
-
-    Travel time: 27
-    Starting round: 27
-
-    """
-  expect_result("", two_stop_job(stops, 40), CommandResult { stdout })
+  expect_result("", two_stop_job(stops, 40), CommandResult { stdout: ann_and_bo_table })
   expect_result("", two_stop_job(stops, 39), uncovered(39, 40))
 }
 
