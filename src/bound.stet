@@ -12,6 +12,7 @@ import ./move_times { time_before }
 import ./moves { Row }
 import ./prices { Cost, Costs, Fee, Prices, max_cost }
 import ./progress { all_stops, awaited_by, change_at, load_with }
+import ./quarters { Quarters, choices_in, quarter_of }
 import ./round { is_rideable, load_after, round_trip_time }
 import ./row_rules { is_row }
 import ./sets { stops_in, total_of, with_stop }
@@ -21,9 +22,6 @@ import ./steps { Steps, depot, has, stop_bits }
 const max_excess = 1 << 25
 
 pub type Excess = i32 where 0 <= it <= max_excess
-
-// A figure for each choice of stops from each quarter of a set.
-type Quarters<T> = [[T; 16]; 4]
 
 // A round is quicker than the known one by just as much as its legs' excess is below the budget. An
 // excess that's over the budget is kept as the budget, since either rules a round out.
@@ -120,6 +118,14 @@ inline fn shared_fees(prices: Prices) -> [[FeeTotal; 16]; 17] {
   totals
 }
 
+inline fn cheaper(a: [Excess; 16], b: [Excess; 16]) -> [Excess; 16] {
+  claim every to in 0..16 { result[to] == min(a[to], b[to]) }
+
+  var least = a
+  for to in 0..16 { least[to] = min(a[to], b[to]) }
+  least
+}
+
 // A leg with its toll, less the fees of the clusters that it enters.
 type Shifted = i32 where -17 * max_cost <= it <= 18 * max_cost
 
@@ -194,7 +200,7 @@ pub simd fn for_job(job: Job, steps: Steps, known: Int) -> Bound? {
   for from in 0..job.stops.size {
     // The earlier stops have their legs, and none of those is below the tables of the cheapest.
     invariant figures.make(shifted, bound, from)
-    invariant figures.has_cheapest(shifted, bound.cheapest_in, bound.cheapest_home, from, 0)
+    invariant figures.has_cheapest(shifted, bound.cheapest_in, bound.cheapest_home, from)
 
     prove figures.has_shifted_row(shifted[from], from)
     fees_inside = inside[from]
@@ -214,32 +220,12 @@ pub simd fn for_job(job: Job, steps: Steps, known: Int) -> Bound? {
     home = min(i32(costs[depot][from] + prices.tolls[from] - least_home), budget)
     bound.legs_home[from] = min(home + fees_inside, budget)
 
-    (quarter, bit) = (from / 4, 1 << (from % 4))
-    for others in 0..bit {
-      invariant figures.has_cheapest(shifted, bound.cheapest_in, bound.cheapest_home, from, others)
-
-      spec (was, was_home) = (bound.cheapest_in, bound.cheapest_home)
-      without = bound.cheapest_in[quarter][others]
-      for to in 0..16 {
-        invariant every q in 0..4 {
-          every choice in 0..16 {
-            (q == quarter and choice == others + bit)
-              or bound.cheapest_in[q][choice] == was[q][choice]
-          }
-        }
-
-        invariant every k in 0..to {
-          bound.cheapest_in[quarter][others + bit][k] == min(without[k], excess[k])
-        }
-
-        bound.cheapest_in[quarter][others + bit][to] = min(without[to], excess[to])
-      }
-
-      bound.cheapest_home[quarter][others + bit] = min(bound.cheapest_home[quarter][others], home)
-      proof one_more_choice(
-        figures, shifted, was, was_home, bound.cheapest_in, bound.cheapest_home, from, others,
-      )
-    }
+    spec (was, was_home) = (bound.cheapest_in, bound.cheapest_home)
+    quarters.add_stop(edit bound.cheapest_in, from, others => cheaper(others, excess))
+    quarters.add_stop(edit bound.cheapest_home, from, others => min(others, home))
+    proof one_more_stop(
+      figures, shifted, was, was_home, bound.cheapest_in, bound.cheapest_home, from,
+    )
   }
 
   proof figures_are_fair(figures, shifted, bound, known)
@@ -256,14 +242,8 @@ pub inline fn Bound.promising(self, remaining: u16, onward: [Excess; 16]) -> u16
     has_bit(result, stop) == (onward[stop] + @least_after(remaining, stop) < @budget)
   }
 
-  (a, b, c, d) = (remaining % 16, remaining / 16 % 16, remaining / 256 % 16, remaining / 4096)
-  var cheapest: [Excess; 16] = [0; 16]
-  for to in 0..16 {
-    cheapest[to] = min(
-      min(@cheapest_in[0][a][to], @cheapest_in[1][b][to]),
-      min(@cheapest_in[2][c][to], @cheapest_in[3][d][to]),
-    )
-  }
+  (a, b, c, d) = quarters.look_up(@cheapest_in, remaining)
+  cheapest = cheaper(cheaper(a, b), cheaper(c, d))
 
   var parts: [Part; 16] = [0; 16]
   for lane in 0..16 {
@@ -288,10 +268,8 @@ pub inline fn Bound.promising(self, remaining: u16, onward: [Excess; 16]) -> u16
     rest += parts[lane]
   }
 
-  home = min(
-    min(@cheapest_home[0][a], @cheapest_home[1][b]),
-    min(@cheapest_home[2][c], @cheapest_home[3][d]),
-  )
+  homes = quarters.look_up(@cheapest_home, remaining)
+  home = min(min(homes.0, homes.1), min(homes.2, homes.3))
 
   // The leg to the next stop is already in `onward`.
   room = @budget - home - rest

@@ -12,6 +12,7 @@ import ./job { Amount, Job, StopId, max_amount }
 import ./move_rules { visited_by }
 import ./moves { Row }
 import ./progress { all_stops, can_step, change_at, changes_of, load_fits, load_with }
+import ./quarters { Quarters, choices_in, quarter_of }
 import ./round { is_at_most_quickest, is_rideable, round_trip_time }
 import ./sets { total_of, with_stop }
 import ./steps { Steps, depot }
@@ -38,24 +39,19 @@ type Scratch {
 }
 
 // The change in the load for each choice of stops from each quarter of a set.
-type Loads { start: Amount, changes: [[Int; 16]; 4], job: ProofOnly<Job> }
-  claim @start == @job.start_load and has_changes(@job, @changes, @job.stops.size, 0)
+type Loads { start: Amount, changes: Quarters<Int>, job: ProofOnly<Job> }
+  claim @start == @job.start_load and has_changes(@job, @changes, @job.stops.size)
 
 inline fn Loads.new(steps: Steps) -> Loads {
   claim result.job == steps.job
 
   proof no_change(steps.job)
-  var changes = [[0; 16]; 4]
+  var changes: Quarters<Int> = [[0; 16]; 4]
   for stop in 0..steps.all.count_ones() {
-    invariant has_changes(steps.job, changes, stop, 0)
+    invariant has_changes(steps.job, changes, stop)
 
-    (quarter, bit) = (stop / 4, 1 << (stop % 4))
-    for others in 0..bit {
-      invariant has_changes(steps.job, changes, stop, others)
-
-      proof next_change(steps.job, stop, others)
-      changes[quarter][others + bit] = changes[quarter][others] + steps.changes[stop]
-    }
+    proof next_change(steps.job, stop)
+    quarters.add_stop(edit changes, stop, change => change + steps.changes[stop])
   }
 
   Loads { start: steps.start_load, changes, job: steps.job }
@@ -66,11 +62,8 @@ inline fn Loads.after(self, visited: u16) -> Amount {
   claim result == load_with(@job, visited)
 
   proof load_by_quarters(@job, @changes, visited)
-  @start
-    + @changes[0][visited % 16]
-    + @changes[1][visited / 16 % 16]
-    + @changes[2][visited / 256 % 16]
-    + @changes[3][visited / 4096]
+  (a, b, c, d) = quarters.look_up(@changes, visited)
+  @start + a + b + c + d
 }
 
 // Lists the stops that may follow each set, and returns how many that makes.

@@ -157,13 +157,6 @@ spec fn Figures.has_shifted_row(self, row: [Shifted; 16], from: Int) -> Bool {
   }
 }
 
-// How many choices of stops a quarter has, among the first `count` stops.
-spec fn choices_in(quarter: Int, count: Int) -> Int {
-  claim 1 <= result <= 16
-
-  1 << (count - 4 * quarter).clamp(0, 4)
-}
-
 // The excess of the legs that leave a stop is what its figures make it.
 spec fn Figures.has_legs(
   self,
@@ -200,27 +193,24 @@ spec fn Figures.is_no_dearer(
   home <= @excess_home(from) and every to in 0..16 { cheapest[to] <= shifted[to] - @least[to] }
 }
 
-// The table is right for the first `count` stops, and for `more` choices that have the next one.
+// The table is right for the first `count` stops.
 spec fn Figures.has_cheapest(
   self,
   shifted: [[Shifted; 16]; 17],
   cheapest: Quarters<[Excess; 16]>,
   home: Quarters<Excess>,
   count: Int,
-  more: Int,
 ) -> Bool {
   every from in 0..16 {
     every choice in 0..16 {
-      if has_bit(u64(choice), from % 4)
-          and choice
-            < choices_in(from / 4, count) + (if from / 4 == count / 4 { more } else { 0 }) {
+      if has_bit(u64(choice), from % 4) and choice < choices_in(from / 4, count) {
         @is_no_dearer(shifted[from], from, cheapest[from / 4][choice], home[from / 4][choice])
       }
     }
   }
 }
 
-proof fn one_more_choice(
+proof fn one_more_stop(
   figures: Figures,
   shifted: [[Shifted; 16]; 17],
   was: Quarters<[Excess; 16]>,
@@ -228,32 +218,24 @@ proof fn one_more_choice(
   cheapest: Quarters<[Excess; 16]>,
   home: Quarters<Excess>,
   stop: Int,
-  others: Int,
 ) {
-  require 0 <= stop < 16
+  require 0 <= stop < 16, figures.has_cheapest(shifted, was, was_home, stop)
 
-  spec (quarter, bit) = (stop / 4, 1 << (stop % 4))
+  spec bit = 1 << (stop % 4)
 
-  require 0 <= others < bit, figures.has_cheapest(shifted, was, was_home, stop, others)
   require every q in 0..4 {
     every choice in 0..16 {
-      (q == quarter and choice == others + bit)
-        or (cheapest[q][choice] == was[q][choice] and home[q][choice] == was_home[q][choice])
+      if q == stop / 4 and bit <= choice < 2 * bit {
+        figures.is_no_dearer(shifted[stop], stop, cheapest[q][choice], home[q][choice])
+          and home[q][choice] <= was_home[q][choice - bit]
+          and every to in 0..16 { cheapest[q][choice][to] <= was[q][choice - bit][to] }
+      } else {
+        cheapest[q][choice] == was[q][choice] and home[q][choice] == was_home[q][choice]
+      }
     }
   }
 
-  require figures.is_no_dearer(
-    shifted[stop],
-    stop,
-    cheapest[quarter][others + bit],
-    home[quarter][others + bit],
-  )
-  require home[quarter][others + bit] <= was_home[quarter][others],
-    every to in 0..16 {
-      cheapest[quarter][others + bit][to] <= was[quarter][others][to]
-    }
-
-  claim figures.has_cheapest(shifted, cheapest, home, stop, others + 1)
+  claim figures.has_cheapest(shifted, cheapest, home, stop + 1)
 }
 
 // The excess of a round's legs to its first `count` stops.
@@ -397,17 +379,13 @@ proof fn figures_are_fair(
 spec fn Bound.cheapest_from(self, set: u16, to: Int) -> Int {
   require 0 <= to < 16
 
-  min(
-    min(@cheapest_in[0][set % 16][to], @cheapest_in[1][set / 16 % 16][to]),
-    min(@cheapest_in[2][set / 256 % 16][to], @cheapest_in[3][set / 4096][to]),
-  )
+  (a, b, c, d) = quarters.look_up(@cheapest_in, set)
+  min(min(a[to], b[to]), min(c[to], d[to]))
 }
 
 spec fn Bound.cheapest_home_from(self, set: u16) -> Int {
-  min(
-    min(@cheapest_home[0][set % 16], @cheapest_home[1][set / 16 % 16]),
-    min(@cheapest_home[2][set / 256 % 16], @cheapest_home[3][set / 4096]),
-  )
+  (a, b, c, d) = quarters.look_up(@cheapest_home, set)
+  min(min(a, b), min(c, d))
 }
 
 spec fn Bound.cheapest_legs(self, set: u16) -> [Int] {
@@ -453,13 +431,13 @@ proof fn set_is_below_legs(
   spec size = figures.job.stops.size
 
   require figures.make(shifted, bound, size),
-    figures.has_cheapest(shifted, bound.cheapest_in, bound.cheapest_home, size, 0)
+    figures.has_cheapest(shifted, bound.cheapest_in, bound.cheapest_home, size)
   require 0 <= from < 16, set <= all_stops(figures.job), has_bit(set, from)
 
   claim bound.is_below_legs(set, from)
 
   quarter = from / 4
-  choice = [set % 16, set / 16 % 16, set / 256 % 16, set / 4096][quarter]
+  choice = quarter_of(set, quarter)
   sets.within_by_size(set, size)
   prove set < 1 << size
   prove has_bit(u64(choice), from % 4)
@@ -470,7 +448,7 @@ proof fn figures_are_low(figures: Figures, shifted: [[Shifted; 16]; 17], bound: 
   spec job = figures.job
 
   require figures.make(shifted, bound, job.stops.size),
-    figures.has_cheapest(shifted, bound.cheapest_in, bound.cheapest_home, job.stops.size, 0)
+    figures.has_cheapest(shifted, bound.cheapest_in, bound.cheapest_home, job.stops.size)
 
   claim bound.is_low(job)
 

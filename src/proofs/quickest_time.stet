@@ -55,12 +55,6 @@ spec fn have_quick_rounds(arrivals: [Arrival], job: Job, bound: Bound, at: Int) 
   }
 }
 
-spec fn choices_in(quarter: Int, count: Int) -> Int {
-  claim 1 <= result <= 16
-
-  1 << (count - 4 * quarter).clamp(0, 4)
-}
-
 // What a choice of stops from a quarter does to the load.
 spec fn change_of(job: Job, quarter: Int, choice: Int) -> Int {
   opaque
@@ -74,11 +68,11 @@ spec fn change_of(job: Job, quarter: Int, choice: Int) -> Int {
     + if choice / 8 == 1 { change_at(job, 4 * quarter + 3) } else { 0 }
 }
 
-// The table is right for the first `count` stops, and for `more` choices that have the next one.
-spec fn has_changes(job: Job, changes: [[Int; 16]; 4], count: Int, more: Int) -> Bool {
+// The table is right for the first `count` stops.
+spec fn has_changes(job: Job, changes: Quarters<Int>, count: Int) -> Bool {
   every quarter in 0..4 {
     every choice in 0..16 {
-      if choice < choices_in(quarter, count) + (if quarter == count / 4 { more } else { 0 }) {
+      if choice < choices_in(quarter, count) {
         changes[quarter][choice] == change_of(job, quarter, choice)
       }
     }
@@ -89,22 +83,13 @@ proof fn no_change(job: Job) {
   claim every quarter in 0..4 { change_of(job, quarter, 0) == 0 }
 }
 
-proof fn next_change(job: Job, stop: Int, others: Int) {
+proof fn next_change(job: Job, stop: Int) {
   require 0 <= stop < 16
 
   spec (quarter, bit) = (stop / 4, 1 << (stop % 4))
-
-  require 0 <= others < bit
-
-  claim change_of(job, quarter, others + bit)
-    == change_of(job, quarter, others) + change_at(job, stop)
-}
-
-spec fn quarter_of(set: u16, quarter: Int) -> Int {
-  require 0 <= quarter < 4
-  claim 0 <= result < 16
-
-  [set % 16, set / 16 % 16, set / 256 % 16, set / 4096][quarter]
+  claim every choice in bit..2 * bit {
+    change_of(job, quarter, choice) == change_of(job, quarter, choice - bit) + change_at(job, stop)
+  }
 }
 
 proof fn load_of_quarter(job: Job, set: u16, quarter: Int) {
@@ -127,8 +112,8 @@ proof fn load_of_quarter(job: Job, set: u16, quarter: Int) {
   }
 }
 
-proof fn load_by_quarters(job: Job, changes: [[Int; 16]; 4], set: u16) {
-  require has_changes(job, changes, job.stops.size, 0), set <= all_stops(job)
+proof fn load_by_quarters(job: Job, changes: Quarters<Int>, set: u16) {
+  require has_changes(job, changes, job.stops.size), set <= all_stops(job)
   claim every quarter in 0..4 {
     changes[quarter][quarter_of(set, quarter)] == change_of(job, quarter, quarter_of(set, quarter))
   }
