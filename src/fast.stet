@@ -24,6 +24,7 @@ import ./sets
 import ./soonest
 import ./steps { Steps }
 import ./timed_builder { TimedBuilder }
+import ./travel_times { TravelTimes, has_times_of }
 
 // The quicker the best round so far, the less work it is to find the quickest time, so that waits
 // for this many tries. Any number up to `tries_for_quickest` gives each seed the same round.
@@ -37,7 +38,7 @@ type Place = u8 where it <= max_stops
 type Searcher {
   size: Cut,
   steps: Steps,
-  times: [[Amount; 17]; 17],
+  times: TravelTimes,
   screen: Screen,
   estimator: Estimator,
   hours: Hours?,
@@ -46,9 +47,7 @@ type Searcher {
   claim @screen.job == @steps.job and @estimator.job == @steps.job
   claim if @hours is some(hours) { hours.job == @steps.job } else { not @steps.job.has_clock() }
   claim @size >= 2 and @size == @steps.job.stops.size and @moves == moves_for(@size)
-  claim every from in 0..@size + 1 {
-    every to in 0..@size + 1 { @times[from][to] == @steps.job.times[from][to] }
-  }
+  claim has_times_of(@times, @steps.job)
 
 // Space that's used again for each step of a descent.
 type Scratch {
@@ -81,12 +80,10 @@ fn Searcher.new(job: Job) -> Searcher {
 
   size = u8(job.stops.size)
   steps = Steps(job)
-  var times: [[Amount; 17]; 17] = [[0; 17]; 17]
-  for from, row in job.times { times[from][..row.size].copy_from(row) }
   Searcher {
     size,
     steps,
-    times,
+    times: travel_times.for_job(job),
     screen: Screen(job, steps),
     estimator: Estimator(job),
     hours: hours.for_job(job),

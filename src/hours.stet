@@ -7,6 +7,7 @@ import ./round {
   arrival, departure, keeps_hours, leg, place_after, time_back, visit_end, visits_end_in_time,
 }
 import ./row_rules { is_row }
+import ./travel_times { TravelTimes, has_times_of }
 
 // A limit that isn't given is `no_way`, which no round reaches.
 pub type Hours {
@@ -16,7 +17,7 @@ pub type Hours {
   opens: [TimeOfDay; 16],
   closes: [Int; 16],
   stays: [Amount; 16],
-  times: [[Amount; 17]; 17],
+  times: TravelTimes,
   pub readonly job: ProofOnly<Job>,
 }
   claim @size == @job.stops.size and @job.leave_at == @leave_at
@@ -27,9 +28,7 @@ pub type Hours {
       and @closes[id] == (stop.closes else no_way)
       and @stays[id] == stop.stay
   }
-  claim every from in 0..@size + 1 {
-    every to in 0..@size + 1 { @times[from][to] == @job.times[from][to] }
-  }
+  claim has_times_of(@times, @job)
 
 // Returns none if the job has no clock.
 pub fn for_job(job: Job) -> Hours? {
@@ -43,8 +42,6 @@ pub fn for_job(job: Job) -> Hours? {
     stays[id] = stop.stay
   }
 
-  var times: [[Amount; 17]; 17] = [[0; 17]; 17]
-  for from, row in job.times { times[from][..row.size].copy_from(row) }
   back_by = job.back_by else no_way
   Hours {
     size: u8(job.stops.size),
@@ -53,7 +50,7 @@ pub fn for_job(job: Job) -> Hours? {
     opens,
     closes,
     stays,
-    times,
+    times: travel_times.for_job(job),
     job: proof_only(job),
   }
 }
