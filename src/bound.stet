@@ -54,17 +54,17 @@ fn costs_of(job: Job, steps: Steps, known: Cost) -> Costs {
 
       fits = (change + steps.changes[to]).abs() <= job.capacity
       is_possible = (from != to) & fits & (not has(steps.pickups[from], to))
-      costs[to][from] = i32(if is_possible { min(times[place_of(u8(to))], known) } else { known })
+      costs[from][to] = i32(if is_possible { min(times[place_of(u8(to))], known) } else { known })
     }
 
     if steps.pickups[from] == 0 and 0 <= job.start_load + change <= job.capacity {
-      costs[from][depot] = i32(min(job.times[workshop][place_of(u8(from))], known))
+      costs[depot][from] = i32(min(job.times[workshop][place_of(u8(from))], known))
     }
 
     is_awaited = masks.bitmask_x16(stop => has(steps.pickups[stop], from)) != 0
     prove if may_end(job, from) { not is_awaited }
     if not is_awaited and 0 <= end_load - change <= job.capacity {
-      costs[depot][from] = i32(min(times[workshop], known))
+      costs[from][depot] = i32(min(times[workshop], known))
     }
   }
 
@@ -155,20 +155,18 @@ pub simd fn for_job(job: Job, steps: Steps, known: Int) -> Bound? {
 
     from = if row == job.stops.size { depot } else { row }
     toll = prices.tolls[from]
-    var outward: [Cost; 16] = [0; 16]
-    for to in 0..job.stops.size { outward[to] = costs[to][from] }
     for to in 0..16 {
       invariant every k in 0..to {
         least[k] <= shifted[from][k]
           and (k >= job.stops.size or shifted[from][k] == shifted_leg(costs, prices, from, k))
       }
 
-      leg = outward[to] + toll - inside[to] + shared[from][to]
+      leg = costs[from][to] + toll - inside[to] + shared[from][to]
       shifted[from][to] = leg
       least[to] = min(least[to], leg)
     }
 
-    least_home = min(least_home, costs[depot][from] + toll)
+    least_home = min(least_home, costs[from][depot] + toll)
   }
 
   spec figures = Figures { job, costs, prices, least, least_home }
@@ -217,7 +215,7 @@ pub simd fn for_job(job: Job, steps: Steps, known: Int) -> Bound? {
       bound.legs[from][to] = min(excess[to] + fees_inside - shared[from][to], budget)
     }
 
-    home = min(i32(costs[depot][from] + prices.tolls[from] - least_home), budget)
+    home = min(i32(costs[from][depot] + prices.tolls[from] - least_home), budget)
     bound.legs_home[from] = min(home + fees_inside, budget)
 
     spec (was, was_home) = (bound.cheapest_in, bound.cheapest_home)

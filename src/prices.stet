@@ -13,8 +13,21 @@ pub type Cost = i32 where 0 <= it <= max_cost
 pub type Toll = i32 where -max_cost <= it <= max_cost
 pub type Fee = Cost
 
-// `costs[to][from]` is the time of a leg.
+// `costs[from][to]` is the time of a leg, with the workshop last.
 pub type Costs = [[Cost; 17]; 17]
+
+// The same costs, with a row for the legs into each place. A tree chooses among those, so it needs
+// them side by side in a vector.
+data Inward { into: [[Cost; 17]; 17] }
+
+inline fn Inward.new(costs: Costs) -> Inward {
+  var into = costs
+  for from in 0..17 {
+    for to in 0..17 { into[to][from] = costs[from][to] }
+  }
+
+  Inward { into }
+}
 
 // Lanes with no cluster have no fee.
 pub data Prices {
@@ -51,17 +64,17 @@ data Entry { stops: u16, source: u8, target: u8 }
 // left any number of times. If each is left once, it's the quickest round.
 data Tree { prices: Prices, cost: Int, departures: [Int; 17] }
 
-inline fn legs_into(costs: Costs, tolls: [Toll; 17], sources: u16, place: Int) -> [i32; 16] {
+inline fn legs_into(inward: Inward, tolls: [Toll; 17], sources: u16, place: Int) -> [i32; 16] {
   var legs = [i32(0); 16]
   for from in 0..16 {
-    leg = costs[place][from] + tolls[from]
+    leg = inward.into[place][from] + tolls[from]
     legs[from] = if has(sources, from) { leg } else { unusable }
   }
 
   legs
 }
 
-inline fn single(costs: Costs, tolls: [Toll; 17], all: u16, stop: Int) -> Cluster {
+inline fn single(inward: Inward, tolls: [Toll; 17], all: u16, stop: Int) -> Cluster {
   require 0 <= stop < 16
   claim result.has_legs_from(-max_cost) and result.stops == u16(1) << stop
   claim result.stops.count_ones() == 1 and has_bit(result.stops, stop)
@@ -69,9 +82,9 @@ inline fn single(costs: Costs, tolls: [Toll; 17], all: u16, stop: Int) -> Cluste
   stops = u16(1) << stop
   Cluster {
     stops,
-    from_stops: legs_into(costs, tolls, all & ~stops, stop),
+    from_stops: legs_into(inward, tolls, all & ~stops, stop),
     targets: [i32(stop); 16],
-    from_depot: costs[stop][depot] + tolls[depot],
+    from_depot: inward.into[stop][depot] + tolls[depot],
     depot_target: i32(stop),
   }
 }
@@ -114,7 +127,7 @@ inline fn Cluster.enter(edit self) -> (Entry, i32) {
 // Edmonds's algorithm. It follows cheapest legs backward until they come from a stop that's already
 // reached, and merges the clusters of any loop that they make on the way.
 inline fn cheapest_tree(
-  costs: Costs,
+  inward: Inward,
   tolls: [Toll; 17],
   all: u16,
   edit path: [Cluster; 16],
@@ -143,7 +156,7 @@ inline fn cheapest_tree(
     decreases unreached
 
     proof one_more_done(unreached, 0, unreached.trailing_zeros())
-    var cluster = single(costs, tolls, all, unreached.trailing_zeros())
+    var cluster = single(inward, tolls, all, unreached.trailing_zeros())
     var depth = 0, on_path = u32(cluster.stops)
     loop {
       invariant (on_path & unreached) != 0 and every entry in entries { entry.is_in_range() }
@@ -180,7 +193,7 @@ inline fn cheapest_tree(
         proof one_more_done(unreached, on_path, entry.source)
         path[depth] = cluster
         depth += 1
-        cluster = single(costs, tolls, all, entry.source)
+        cluster = single(inward, tolls, all, entry.source)
         on_path |= source
       } else {
         spec deepest = depth
@@ -212,7 +225,7 @@ inline fn cheapest_tree(
     tree.departures[entry.source] += Int(is_used)
   }
 
-  homeward = legs_into(costs, tolls, all, depot)
+  homeward = legs_into(inward, tolls, all, depot)
   var home = homeward[0]
   for from in 0..16 { home = min(home, homeward[from]) }
   tree.departures[masks.bitmask_x16(from => homeward[from] == home).trailing_zeros()] += 1
@@ -227,14 +240,15 @@ pub simd fn propose(costs: Costs, all: u16, known: Cost) -> Prices {
   claim never panics
   claim terminates
 
+  inward = Inward(costs)
   var tolls: [Toll; 17] = [0; 17]
-  var path = [single(costs, tolls, all, 0); 16]
+  var path = [single(inward, tolls, all, 0); 16]
   var best = Prices { tolls, clusters: [0; 16], fees: [0; 16], count: 0 }
   var best_cost = Int.min_value()
   var pace: F32 = 1.0
   places = u32(all) | (1 << depot)
   for _ in 0..adjustments {
-    tree = cheapest_tree(costs, tolls, all, edit path)
+    tree = cheapest_tree(inward, tolls, all, edit path)
     if tree.cost > best_cost { (best, best_cost) = (tree.prices, tree.cost) }
 
     var excess = copy tree.departures, spread = 0

@@ -52,8 +52,8 @@ proof fn round_has_possible_legs(job: Job, stops: Row) {
 spec fn has_costs_before(job: Job, costs: Costs, count: Int) -> Bool {
   every from in 0..min(count, job.stops.size) {
     has_costs_from(job, costs, from, job.stops.size)
-      and (not may_start(job, from) or costs[from][depot] <= job.times[0][from + 1])
-      and (not may_end(job, from) or costs[depot][from] <= job.times[from + 1][0])
+      and (not may_start(job, from) or costs[depot][from] <= job.times[0][from + 1])
+      and (not may_end(job, from) or costs[from][depot] <= job.times[from + 1][0])
   }
 }
 
@@ -61,7 +61,7 @@ spec fn has_costs_from(job: Job, costs: Costs, from: Int, count: Int) -> Bool {
   require 0 <= from < job.stops.size
 
   every to in 0..min(count, job.stops.size) {
-    not may_follow(job, from, to) or costs[to][from] <= job.times[from + 1][to + 1]
+    not may_follow(job, from, to) or costs[from][to] <= job.times[from + 1][to + 1]
   }
 }
 
@@ -136,7 +136,7 @@ spec data Figures { job: Job, costs: Costs, prices: Prices, least: [Shifted; 16]
 spec fn shifted_leg(costs: Costs, prices: Prices, from: Int, to: Int) -> Int {
   require 0 <= from <= depot, 0 <= to < 16
 
-  costs[to][from] + prices.tolls[from] - shared_fee(prices, to, to) + shared_fee(prices, from, to)
+  costs[from][to] + prices.tolls[from] - shared_fee(prices, to, to) + shared_fee(prices, from, to)
 }
 
 // The first `rows` places have their shifted legs, and none is below the least into its stop.
@@ -151,7 +151,7 @@ spec fn Figures.has_shifted(self, shifted: [[Shifted; 16]; 17], rows: Int) -> Bo
 spec fn Figures.has_shifted_row(self, row: [Shifted; 16], from: Int) -> Bool {
   require 0 <= from <= depot
 
-  @least_home <= @costs[depot][from] + @prices.tolls[from] and every to in 0..16 {
+  @least_home <= @costs[from][depot] + @prices.tolls[from] and every to in 0..16 {
     @least[to] <= row[to]
       and (to >= @job.stops.size or row[to] == shifted_leg(@costs, @prices, from, to))
   }
@@ -177,7 +177,7 @@ spec fn Figures.has_legs(
 spec fn Figures.excess_home(self, from: Int) -> Int {
   require 0 <= from < 16
 
-  @costs[depot][from] + @prices.tolls[from] - @least_home
+  @costs[from][depot] + @prices.tolls[from] - @least_home
 }
 
 // No leg out of `from` is cheaper than these.
@@ -322,13 +322,13 @@ proof fn prices_cancel(
   if count == 1 {
     sets.empty_total(figures.allowances(), job.stops.size)
     prove figures.has_shifted_row(shifted[depot], depot)
-    prove figures.costs[last][depot] <= job.times[0][last + 1]
+    prove figures.costs[depot][last] <= job.times[0][last + 1]
   } else {
     from = stops[count - 2]
     prices_cancel(figures, shifted, bound, stops, count - 1)
     prove figures.has_shifted_row(shifted[from], from)
     prove has_costs_from(job, figures.costs, from, job.stops.size) and may_follow(job, from, last)
-    prove figures.costs[last][from] <= job.times[from + 1][last + 1]
+    prove figures.costs[from][last] <= job.times[from + 1][last + 1]
     prove figures.has_legs(
       shifted[from],
       from,
