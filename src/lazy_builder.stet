@@ -33,6 +33,8 @@ pub type LazyBuilder {
   claim every set in @open { set == 0 or is_open(@steps.job, set) }
   claim are_dead_ends(@steps.job, @dead_ends)
 
+// Fibonacci hashing. The factor is 2^16 over the golden ratio, so every stop affects the product's
+// top byte, and sets that differ by a stop or two seldom share a slot.
 fn open_slot(visited: u16) -> u8 { u8((visited *% 40_503) >> 8) }
 
 fn LazyBuilder.is_known_dead_end(self, visited: u16) -> Bool {

@@ -44,6 +44,15 @@ pub spec fn Prices.has_no_stray_fees(self) -> Bool {
 // More of these tighten the bound by too little to pay for themselves.
 const adjustments = 10
 
+// A step in the tolls aims to close the gap between the tree's cost and the known round's time. If
+// that round is far from the quickest, the gap is overstated and the step would overshoot. So it
+// aims for no more than one part in this many of the known time.
+const parts_of_known = 5
+
+// Steps of a steady size swing back and forth past the best tolls, so each is scaled down by this
+// much more than the last. Like the two above, it affects only the speed, and never the round.
+const slowdown: F32 = 0.8
+
 // Stands for a leg that can't be chosen. It's above any cost, even after fees are taken off.
 const unusable = 1 << 30
 
@@ -257,14 +266,14 @@ pub simd fn propose(costs: Costs, all: u16, known: Cost) -> Prices {
       spread += excess[place] * excess[place]
     }
 
-    gap = min(known - tree.cost, known / 5)
+    gap = min(known - tree.cost, known / parts_of_known)
     if spread == 0 or gap <= 0 { break }
     step = (pace * F32(gap) / F32(spread)).to_int_clamped(1, max_cost)
     for place in 0..17 {
       tolls[place] = i32((tolls[place] + step * excess[place]).clamp(-max_cost, max_cost))
     }
 
-    pace *= 0.8
+    pace *= slowdown
   }
 
   best

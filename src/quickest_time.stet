@@ -194,6 +194,8 @@ inline fn Scratch.number_sets(edit self, edit visited: List<u16>) {
 
     spec (was, was_found) = (@arrivals, found)
     key = u32(arrival.set)
+
+    // Fibonacci hashing: the factor is a prime near 2^32 over the golden ratio.
     var slot = Int((key *% 0x9e37_79b1) >> (32 - slot_bits))
     spec (home, end) = (slot, end_of_probe(@slots, key))
     prove home == home_slot(key, slot_bits) by { unfold home_slot(key, slot_bits) }
