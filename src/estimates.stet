@@ -48,8 +48,6 @@ pub fn Estimator.new(job: Job) -> Estimator {
     invariant is_longest_before(job, longest, from, 0)
 
     for to, time in row {
-      invariant is_longest_before(job, longest, from, to)
-
       longest = max(longest, if from == to { 0 } else { time })
     }
   }
@@ -65,8 +63,6 @@ pub fn Estimator.new(job: Job) -> Estimator {
 
   proof legs_fit(job, longest)
   for from, row in job.times {
-    invariant estimator.has_legs_before(from, 0)
-
     for to, time in row {
       invariant estimator.has_legs_before(from, to)
 

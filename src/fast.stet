@@ -473,7 +473,7 @@ type Search {
   claim @searcher.is_timed(@current) and @searcher.is_timed(@best)
   claim @follows_model()
 
-inline fn Search.new(job: Job, start: [StopId], seed: u64) -> Search {
+fn Search.new(job: Job, start: [StopId], seed: u64) -> Search {
   proved require is_valid(job, start) and start.size >= 2
   claim result.is_of(job, start, seed) and result.tries_made == 0
   claim never panics except ["deep recursion"]
@@ -530,7 +530,12 @@ fn Search.try_up_to(edit self, tries: Size, least_time: Int? = none) {
   while @tries_made < tries and not @best.is_known_quickest(least_time) { @try_again() }
 }
 
-fn Search.best_order(self) -> List<StopId> { copy @best.stops[..@searcher.size] }
+fn Search.best_order(self) -> List<StopId> {
+  claim result == after_tries(@searcher.job(), @start, @seed, @tries_made).best
+  claim is_valid(@searcher.job(), result) and round_trip_time(@searcher.job(), result) == @best.time
+
+  copy @best.stops[..@searcher.size]
+}
 
 // Makes every try, and returns the quickest order that they reach.
 fn best_of_tries(job: Job, start: [StopId], seed: u64, tries: Size) -> List<StopId> {
@@ -554,24 +559,20 @@ fn quickest_order(job: Job, start: [StopId], seed: u64, tries: Size) -> List<Sto
 
   proof progress.rideable_order_is_found(job)
   proof row_rules.rideable_is_plausible(job, start)
-  proof quickest_round.drawn_is_quickest(job, seed)
-  proof progress.rideable_is_distinct(job, quickest_round.drawn_quickest(job, seed))
   var search = Search(job, start, seed)
   search.try_up_to(tries_before_quickest_time)
   least_time = quickest_time.find(job, search.best.time)
   search.try_up_to(tries, least_time)
+  best = search.best_order()
   if search.best.is_known_quickest(least_time) {
-    proof model.best_is_final(job, start, seed, search.tries_made, tries)
-    return search.best_order()
+    proof model.quickest_is_searched(job, start, seed, search.tries_made, tries)
+    return best
   }
 
   // Building the quickest round takes far longer than a workshop's whole search, so it comes last.
   exact = quickest_round.draw(job, seed)
-  if search.searcher.time_of(row_of(exact)) < search.best.time {
-    exact
-  } else {
-    search.best_order()
-  }
+  proof progress.rideable_is_distinct(job, exact)
+  if search.searcher.time_of(row_of(exact)) < search.best.time { exact } else { best }
 }
 
 // Returns a rideable order to start from, or none if the job has none.

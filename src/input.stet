@@ -103,8 +103,6 @@ fn read_after(entries: [StopEntry], entry: StopEntry) -> List<StopId> {
 
   var after = List<StopId>()
   for earlier in entry.awaited() {
-    invariant every id in after { id < entries.size and entry.awaited().has(entries[id].name) }
-
     pickup = find_stop(entries, earlier) else fail not_a_stop("`after` in {quoted(entry)}", earlier)
     proof only_one_named(entries, pickup)
     if entries[pickup].pickup is none {

@@ -206,7 +206,6 @@ inline fn cheapest_tree(
         on_path |= source
       } else {
         spec deepest = depth
-        proof source_by_mask(cluster.stops, entry.source)
         while (u32(cluster.stops) & source) == 0 {
           invariant cluster.has_legs_from(0) and is_on_path(on_path, cluster.stops, path, depth)
           invariant depth < deepest or (depth == deepest and (u32(cluster.stops) & source) == 0)

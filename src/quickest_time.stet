@@ -109,7 +109,6 @@ inline fn Scratch.list_arrivals(edit self, layer: Layer, count: Size) {
   claim layer.has_arrivals(@next_stops, @arrivals, 16 * @next_stops.size)
   claim @next_stops == old @next_stops and @arrivals.size == count
 
-  proof no_arrivals(layer, @next_stops)
   @arrivals.grow_to(count, Arrival { excess: 0, set: 0, stop: 0 })
   @arrivals.truncate(count)
   var arrived = 0
@@ -158,7 +157,6 @@ inline fn Scratch.list_arrivals(edit self, layer: Layer, count: Size) {
       (at, stop) = (first + bit / 16, u8(bit % 16))
       set = layer.visited[at] | (u16(1) << stop)
       @arrivals[arrived] = Arrival { excess: layer.onward[at][stop], set, stop }
-      proof sets.stop_by_mask(layer.visited[at], stop)
       proof one_more_arrival(layer, @next_stops, earlier, at, @arrivals[arrived])
       spec listed = 16 * first + bit + 1
       arrived += 1
@@ -278,6 +276,8 @@ pub simd fn find(job: Job, known: Int) -> Int? {
   for length in 0..job.stops.size {
     // Every round that could beat the known one is still there, at no more than its real excess.
     invariant layer.has_sets_of(job, length) and layer.has_quick_rounds(job, bound, length)
+
+    // So is its latest stop, which is where the leg home is added after the loop.
     invariant length == 0 or have_quick_rounds(scratch.arrivals, job, bound, length - 1)
 
     count = choose_next_stops(layer, steps, loads, bound, edit scratch.next_stops)

@@ -334,7 +334,6 @@ fn checked_timetable(job: Job, order: [StopId]) -> Timetable {
     invariant visits_end_in_time(job, order[..at])
     invariant visits.size == at and are_visits_of(job, order, visits)
 
-    proof one_more_visit(job, order[..at], id)
     stop = job.stops[id]
     arrive = now + job.times[place][place_of(id)]
     wait = max(stop.opens - arrive, 0)

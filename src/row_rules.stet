@@ -92,7 +92,6 @@ pub proof fn rideable_by_lanes(job: Job, changes: [Int], stops: [StopId]) {
     == (loads_fit(job.start_load, changes, job.capacity, stops) and is_in_order(job, stops))
 
   row_has_every_stop(stops, job.stops.size)
-  prove every stop in 0..job.stops.size { order.count(visited => visited == stop) == 1 }
 
   row_pickups(job, stops)
   prove every count in 0..17 {

@@ -96,7 +96,6 @@ pub fn for_job(job: Job) -> TimedBuilder? {
       }
     }
 
-    prove every k in 0..16 { row[k] == soonest_departure(job, u16(visited), k) }
     builder.departures.push(row)
   }
 

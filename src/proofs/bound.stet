@@ -37,10 +37,11 @@ proof fn round_has_possible_legs(job: Job, stops: Row) {
   }
 
   prove load_after(job, order[..0]) == job.start_load
-  prove every at in 0..16 { not has_bit(awaited_by(job, stops[0]), stops[at]) }
   sets.same_stops(awaited_by(job, stops[0]), 0)
   progress.rideable_end_load(job, order)
   prove every at in 0..16 { not has_bit(awaited_by(job, stops[at]), stops[size - 1]) }
+
+  // Two changes in a row add up to the difference between two loads, and both of those fit.
   prove every at in 1..size { may_follow(job, stops[at - 1], stops[at]) } by {
     prove 0 <= load_after(job, order[..at - 1]) <= job.capacity
       and 0 <= load_after(job, order[..at + 1]) <= job.capacity
@@ -360,18 +361,10 @@ proof fn figures_are_fair(
       known - (bound.budget - bound.excess_of(job, stops)) <= round_trip_time(job, stops[..size])
     }
   } by {
-    last = stops[size - 1]
     prices_cancel(figures, shifted, bound, stops, size)
     round_has_possible_legs(job, stops)
     progress.rideable_by_steps(job, stops[..size])
     move_times.exact_time(job, stops)
-    prove figures.has_legs(
-      shifted[last],
-      last,
-      bound.legs[last],
-      bound.legs_home[last],
-      bound.budget,
-    )
   }
 }
 

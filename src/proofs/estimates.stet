@@ -305,8 +305,6 @@ proof fn relocation_lane(
   unfold move_in(lane)
   (before, last) = (Int(before_run[run]), Int(last_of_run[run]))
   if first <= before < last < estimator.size {
-    move = Move { first: u8(first), middle: u8(before + 1), end: u8(last + 1) }
-    prove move_in(lane) == move
     prove estimates.skipping[first][before] == estimator.skipped(stops, first, before)
     prove estimates.returning[first][last] == estimator.returned(stops, first, last)
   }

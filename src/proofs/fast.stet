@@ -79,8 +79,6 @@ proof fn sums_fit(job: Job, stops: Row, cut: Int) {
   spec most = 17 * max_amount
   claim time_before(job, 1, stops, cut) <= most
     and -most <= turning_before(job, 1, stops, cut) <= most
-
-  move_times.limited_time(job, 1, stops, max_amount, cut)
 }
 
 // The time after a lane's move, if it has one that's valid.

@@ -44,10 +44,11 @@ proof fn delivery_can_go_first(job: Job, visited: u16, delivery: Int) {
     step_is_reached(job, visited, stop)
     progress.load_after_step(job, other, delivery)
 
-    // After the other stop, the bike still has enough for the delivery.
+    // Each stop in `both` has its pickups there too.
     prove is_closed(job, both)
+
+    // So after the other stop, the bike still has enough for the delivery.
     prove load_with(job, both) >= 0 by { unfold has_enough(job) }
-    prove can_step(job, other, delivery)
     delivery_can_go_first(job, other, delivery)
     prove leads_on(job, delivered, stop)
   }

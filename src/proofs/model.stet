@@ -80,7 +80,7 @@ proof fn tries_are_valid(job: Job, start: [StopId], seed: u64, tries: Int) {
 }
 
 // Once no valid round is quicker than the best, the other tries change nothing.
-pub proof fn best_is_final(job: Job, start: [StopId], seed: u64, made: Int, tries: Int) {
+proof fn best_is_final(job: Job, start: [StopId], seed: u64, made: Int, tries: Int) {
   spec best = after_tries(job, start, seed, made).best
 
   require is_valid(job, start), progress.has_rideable_round(job), 0 <= made <= tries
@@ -93,6 +93,23 @@ pub proof fn best_is_final(job: Job, start: [StopId], seed: u64, made: Int, trie
     tries_are_valid(job, start, seed, tries)
     progress.rideable_is_distinct(job, after_tries(job, start, seed, tries).current)
   }
+}
+
+// Nor does the exact round replace it.
+pub proof fn quickest_is_searched(job: Job, start: [StopId], seed: u64, made: Int, tries: Int) {
+  spec best = after_tries(job, start, seed, made).best
+
+  require is_valid(job, start),
+    progress.has_rideable_round(job),
+    start.size >= 2,
+    0 <= made <= tries
+  require not job.has_clock(), round.is_at_most_quickest(job, round_trip_time(job, best))
+
+  claim searched(job, start, seed, tries) == best
+
+  best_is_final(job, start, seed, made, tries)
+  quickest_round.drawn_is_quickest(job, seed)
+  progress.rideable_is_distinct(job, drawn_quickest(job, seed))
 }
 
 proof fn tries_keep_or_beat_start(job: Job, start: [StopId], seed: u64, tries: Int) {

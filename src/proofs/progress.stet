@@ -7,11 +7,7 @@ pub proof fn load_after_step(job: Job, visited: u16, stop: Int) {
   sets.total_with_stop(visited, stop, changes_of(job), job.stops.size)
 }
 
-pub proof fn load_at_start(job: Job) {
-  claim load_with(job, 0) == job.start_load
-
-  sets.empty_total(changes_of(job), job.stops.size)
-}
+pub proof fn load_at_start(job: Job) { claim load_with(job, 0) == job.start_load }
 
 // What the rules ask of a round, apart from that no stop is left out.
 spec fn keeps_rules_so_far(job: Job, order: [StopId]) -> Bool {

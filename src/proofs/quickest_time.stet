@@ -216,10 +216,6 @@ spec fn Layer.has_arrivals(self, next_stops: [u16], arrivals: [Arrival], count: 
     }
 }
 
-proof fn no_arrivals(layer: Layer, next_stops: [u16]) {
-  claim layer.has_arrivals(next_stops, [], 0)
-}
-
 proof fn none_between(layer: Layer, next_stops: [u16], arrivals: [Arrival], from: Int, to: Int) {
   require layer.has_arrivals(next_stops, arrivals, from), 0 <= from, to <= 16 * next_stops.size
   require every k in from..to { not has_bit(next_stops[k / 16], k % 16) }
@@ -400,17 +396,6 @@ proof fn quick_rounds_advance(
   require every arrival in arrivals { layer.has_taken(bound, arrival) }
   claim have_quick_rounds(arrivals, job, bound, count)
     and layer.has_quick_rounds(job, bound, count + 1)
-
-  prove every stops: Row {
-    if is_quick(job, bound, stops) {
-      has_arrival(
-        arrivals,
-        visited_by(stops, count + 1),
-        stops[count],
-        bound.excess_to(stops, count + 1),
-      )
-    }
-  }
 }
 
 proof fn quick_rounds_end(job: Job, bound: Bound, arrivals: [Arrival], known: Int, least: Int) {
@@ -541,8 +526,9 @@ proof fn probe_has_end(slots: [u32], slot_bits: Int, like: u16, set: u16) {
     last_bit_is_known(slots[i] >> 16, slots[j] >> 16)
   }
 
-  // So a full table would have a set that differs from this one in just its last bit, if that.
   pigeonhole_in_range(slots, entry => Int((entry >> 16) / 2), 0, 1 << 15)
+
+  // So a full table would have a set that differs from this one in just its last bit, if that.
   prove any entry in slots { (entry >> 16) / 2 == set / 2 }
   prove every entry in slots { (entry >> 16) / 2 != set / 2 } by {
     last_bit_is_known(entry >> 16, set)

@@ -78,7 +78,6 @@ proof fn load_in_units(
     stop = stops[cut - 1]
     load_in_units(job, unit, exact, scaled, start, stops, cut - 1)
     sets.total_with_stop(stops_in(stops[..cut - 1]), stop, remainders(job, unit), 16)
-    prove exact[stop] == unit * scaled[stop] + remainders(job, unit)[stop]
   }
 }
 

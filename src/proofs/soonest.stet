@@ -66,7 +66,6 @@ proof fn begun_is_no_sooner(job: Job, order: [StopId], place: Int) {
   last = order.last() else return
   earlier = order[..order.size - 1]
   begun_is_no_sooner(job, earlier, Int(last) + 1)
-  prove soonest_departure(job, stops_in(order), last) <= departure(job, order)
   arrival_is_least(job, stops_in(order), place, job.stops.size, last)
 }
 
