@@ -97,7 +97,7 @@ riding. In examples/appointments.json, the bike leaves at 9:00 and Ann opens at 
     Back at: 10:17
     Starting round: 15, back at 10:25
 
-With `--leave-late`, the bike sets off at 09:26, rides the same round and is back at the same time. It
+With `--leave-late`, this bike sets off at 09:26, rides the same round and is back at the same time. It
 never sets off so late that a visit ends after its `closes`, so some waiting may be left. Rounds are
 still compared as if they left at `leave_at`, and the last line still assumes that too.
 
