@@ -57,7 +57,6 @@ pub fn load_of_each_set(job: Job) -> List<Int> {
     prove every set in loads.size..2 * loads.size {
       load_with(job, u16(set)) == load_with(job, u16(set - loads.size)) + stop.change
     } by {
-      prove not has_bit(u16(set - loads.size), id)
       progress.load_after_step(job, u16(set - loads.size), id)
     }
 

@@ -217,7 +217,6 @@ inline fn cheapest_tree(
       }
     }
 
-    proof path_is_done(unreached, on_path)
     unreached &= ~on_path
   }
 

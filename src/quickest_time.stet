@@ -148,7 +148,6 @@ inline fn Scratch.list_arrivals(edit self, layer: Layer, count: Size) {
 
       bit = masks.first_set_bit(pending)
       spec earlier = @arrivals[..arrived]
-      proof sets.lowest_bit(pending)
       proof one_bit_fewer(pending)
       prove has_bit(pending, (16 * first + bit) - 16 * first)
         and has_bit(@next_stops[(16 * first + bit) / 16], (16 * first + bit) % 16)

@@ -42,10 +42,7 @@ proof fn round_has_possible_legs(job: Job, stops: Row) {
   prove every at in 0..16 { not has_bit(awaited_by(job, stops[at]), stops[size - 1]) }
 
   // Two changes in a row add up to the difference between two loads, and both of those fit.
-  prove every at in 1..size { may_follow(job, stops[at - 1], stops[at]) } by {
-    prove 0 <= load_after(job, order[..at - 1]) <= job.capacity
-      and 0 <= load_after(job, order[..at + 1]) <= job.capacity
-  }
+  prove every at in 1..size { may_follow(job, stops[at - 1], stops[at]) }
 }
 
 // No possible leg out of the first `count` stops, or from the workshop to one, costs more than it

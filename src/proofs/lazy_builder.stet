@@ -48,7 +48,7 @@ proof fn delivery_can_go_first(job: Job, visited: u16, delivery: Int) {
     prove is_closed(job, both)
 
     // So after the other stop, the bike still has enough for the delivery.
-    prove load_with(job, both) >= 0 by { unfold has_enough(job) }
+    prove load_with(job, both) >= 0
     delivery_can_go_first(job, other, delivery)
     prove leads_on(job, delivered, stop)
   }
